@@ -1,0 +1,72 @@
+// Trees for tests.
+import random
+import ./division { Division, Variety }
+import ./tree { Span, Tree }
+
+// Reads a tree such as "((ab)(cd)e)", where a is variety 0.
+pub fn tree_of(text: Str) -> Tree {
+  var tips = List<Variety>(), clades = List<Span>(), starts = List<Size>()
+  for letter in text.bytes {
+    match letter {
+      '(' => starts.push(tips.size)
+      ')' => clades.push(Span { start: starts.pop() else panic("unbalanced"), end: tips.size })
+      else => tips.push(Int(letter - 'a'))
+    }
+  }
+
+  Tree { tips, clades }
+}
+
+pub fn letters(varieties: [Variety]) -> Text {
+  varieties.map(variety => "{Char(u8(variety) + 'a')}").join("")
+}
+
+// Spells each division's smaller group, in alphabetical order.
+pub fn spell(divisions: [Division]) -> Text {
+  divisions.map(division => letters(division.group().list())).sorted().join(" ")
+}
+
+// A tree with no root, as a graph. The first `tip_count` nodes are the varieties.
+pub data Unrooted { tip_count: Size, branches: List<(Size, Size)> }
+
+// Grows a tree by joining each variety to a fork, or to the middle of a branch. Trees from one
+// `shape` seed are alike, apart from a few varieties that `noise` puts elsewhere.
+pub fn Unrooted.grow(tip_count: Size, shape: Int, edit noise: random.Rng) -> Unrooted {
+  var rng = random.new(shape), last_fork = tip_count
+  var branches: List<(Size, Size)> = [(0, last_fork)]
+  for tip in 1..tip_count {
+    var at = rng.below(branches.size)
+    if noise.chance(0.2) { at = noise.below(branches.size) }
+    (near, fork) = branches[at]
+    if rng.chance(0.15) {
+      branches.push((tip, fork))
+    } else {
+      last_fork += 1
+      branches[at] = (near, last_fork)
+      branches.extend([(last_fork, fork), (tip, last_fork)])
+    }
+  }
+
+  Unrooted { tip_count, branches }
+}
+
+fn Unrooted.neighbors(self, node: Size) -> List<Size> {
+  @branches.filter_map(((a, b)) => if a == node { b } else if b == node { a } else { none })
+}
+
+fn Unrooted.text_below(self, node: Size, parent: Size?, edit rng: random.Rng) -> Text {
+  if node < @tip_count { return letters([node]) }
+  var children = @neighbors(node).filter(other => other != parent)
+  rng.shuffle(edit children)
+  "(" + children.map(child => @text_below(child, node, edit rng)).join("") + ")"
+}
+
+// Writes the tree for `tree_of`, with its root on any branch or fork, and its branches in any
+// order.
+pub fn Unrooted.text(self, edit rng: random.Rng) -> Text {
+  (near, fork) = @branches[rng.below(@branches.size)]
+  if rng.chance(0.5) { return @text_below(fork, none, edit rng) }
+  "({@text_below(near, fork, edit rng)}{@text_below(fork, near, edit rng)})"
+}
+
+pub type TipCount = Int where 1 <= it <= 14
