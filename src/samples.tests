@@ -1,6 +1,7 @@
 // Trees for tests.
 import random
 import ./division { Division, Variety }
+import ./tally { Tally }
 import ./tree { Span, Tree }
 
 // Reads a tree such as "((ab)(cd)e)", where a is variety 0.
@@ -15,6 +16,12 @@ pub fn tree_of(text: Str) -> Tree {
   }
 
   Tree { tips, clades }
+}
+
+pub fn tally_of(trees: [Text]) -> Tally {
+  var tally = Tally.new()
+  for text in trees { tally.add_tree(tree_of(text).divisions()) }
+  tally
 }
 
 pub fn letters(varieties: [Variety]) -> Text {
