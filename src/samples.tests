@@ -77,3 +77,13 @@ pub fn Unrooted.text(self, edit rng: random.Rng) -> Text {
 }
 
 pub type TipCount = Int where 1 <= it <= 14
+pub type TreeCount = Int where 1 <= it <= 8
+
+// Trees that mostly agree, as the results of different analyses do.
+pub data Study { tips: TipCount, trees: TreeCount, seed: Int }
+
+// `layout` chooses only the roots and the order of branches.
+pub fn Study.texts(self, layout: Int = 0) -> List<Text> {
+  var noise = random.stream(@seed, 1), rng = random.stream(layout, 2)
+  List.filled_by(@trees, _ => Unrooted.grow(@tips, @seed, edit noise).text(edit rng))
+}

@@ -1,0 +1,35 @@
+// The spec's rules, worked out slowly on text such as "((ab)(cd)e)". It calls none of the program.
+
+pub fn varieties(tree: Str) -> Text { sorted_letters(tree, letter => letter.is_letter()) }
+
+fn sorted_letters(text: Str, keep: fn(u8) -> Bool) -> Text {
+  text.bytes.filter(keep).sorted().into_text() else panic("letters are ASCII")
+}
+
+// Lists a tree's divisions into two groups of two or more, each as in "ab|cde".
+pub fn divisions(tree: Str) -> List<Text> {
+  var found = List<Text>(), starts = List<Size>()
+  for at, symbol in tree.bytes {
+    if symbol == '(' { starts.push(at) }
+    if symbol != ')' { continue }
+    inside = varieties(tree[(starts.pop() else panic("unbalanced"))..at])
+    outside = sorted_letters(varieties(tree), letter => not inside.bytes.has(letter))
+    if inside.size >= 2 and outside.size >= 2 {
+      found.push_unique([inside, outside].sorted().join("|"))
+    }
+  }
+
+  found
+}
+
+// Maps each division to the number of trees that contain it.
+pub fn counts(trees: [Text]) -> Map<Text, Int> {
+  all = trees.flat_map(tree => divisions(tree))
+  Map.of(all, division => (division, Int(all.count(other => other == division))))
+}
+
+pub fn majority(trees: [Text]) -> Map<Text, Int> {
+  var kept = counts(trees)
+  kept.retain((_, count) => 2 * count > trees.size)
+  kept
+}
