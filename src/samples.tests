@@ -87,3 +87,22 @@ pub fn Study.texts(self, layout: Int = 0) -> List<Text> {
   var noise = random.stream(@seed, 1), rng = random.stream(layout, 2)
   List.filled_by(@trees, _ => Unrooted.grow(@tips, @seed, edit noise).text(edit rng))
 }
+
+// Writes trees such as "((ab)cd)" as one phyloXML file, with a tip for each letter.
+pub fn document_of(trees: [Text]) -> Text {
+  var document = `<phyloxml xmlns="http://www.phyloxml.org">`
+  for tree in trees {
+    document.add("<phylogeny>")
+    for symbol in tree.chars {
+      document.add(match symbol {
+        '(' => "<clade>"
+        ')' => "</clade>"
+        else => "<clade><name>{symbol}</name></clade>"
+      })
+    }
+
+    document.add("</phylogeny>")
+  }
+
+  document + "</phyloxml>"
+}

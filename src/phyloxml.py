@@ -1,0 +1,78 @@
+"""The Python side of phyloxml.stet."""
+import io
+import xml.etree.ElementTree as ElementTree
+
+from stet import InvalidDocument, Phylogeny, Span
+
+NAMESPACE = "{http://www.phyloxml.org}"
+
+# Where a tip's name may be, best first.
+NAME_PATHS = ["name", "taxonomy/scientific_name", "taxonomy/common_name", "taxonomy/code"]
+
+
+def read(document: bytes) -> list[Phylogeny]:
+    phylogenies = []
+    for element in top_level_elements(document):
+        if element.tag == "phylogeny":
+            phylogenies.append(flatten(element, len(phylogenies) + 1))
+        # A file may hold thousands of trees, so only one is kept as XML at a time.
+        element.clear()
+
+    if not phylogenies:
+        raise InvalidDocument("it has no <phylogeny>")
+    return phylogenies
+
+
+def top_level_elements(document):
+    """Yields each child of <phyloxml> as it ends. Files differ in whether they use the namespace, so it's removed."""
+    depth = 0
+    try:
+        for event, element in ElementTree.iterparse(io.BytesIO(document), ("start", "end")):
+            if event == "start":
+                element.tag = element.tag.removeprefix(NAMESPACE)
+                if depth == 0 and element.tag != "phyloxml":
+                    raise InvalidDocument(f"it starts with <{element.tag}>, and not with <phyloxml>")
+                depth += 1
+            else:
+                depth -= 1
+                if depth == 1:
+                    yield element
+    # The last two are how the parser refuses an encoding.
+    except (ElementTree.ParseError, LookupError, ValueError) as error:
+        raise InvalidDocument(f"it can't be read as XML: {error}") from error
+
+
+def flatten(phylogeny, number):
+    """Walks the clades with a stack, since a ladder-like tree is deeper than Python can recurse."""
+    roots = phylogeny.findall("clade")
+    if len(roots) != 1:
+        raise InvalidDocument(f"tree {number} has {len(roots)} root clades, and needs one")
+
+    tips, clades = [], []
+    root = roots[0]
+
+    # This is how a tree is written when it's rooted at one of its tips.
+    if len(root.findall("clade")) == 1 and (name := name_of(root)):
+        tips.append(name)
+
+    # Each entry is a clade to enter, or the start of one whose children have all been visited.
+    pending = [root]
+    while pending:
+        entry = pending.pop()
+        if isinstance(entry, int):
+            clades.append(Span(entry, len(tips)))
+        elif children := entry.findall("clade"):
+            pending.append(len(tips))
+            pending.extend(reversed(children))
+        elif name := name_of(entry):
+            tips.append(name)
+        else:
+            raise InvalidDocument(f"tip {len(tips) + 1} of tree {number} has no name")
+    return Phylogeny(tips, clades)
+
+
+def name_of(clade):
+    for path in NAME_PATHS:
+        if words := clade.findtext(path, "").split():
+            return " ".join(words)
+    return None

@@ -1,0 +1,82 @@
+import ./samples { document_of }
+
+fn wrap(clades: Str) -> Text { "<phyloxml><phylogeny>{clades}</phylogeny></phyloxml>" }
+
+fn tips_of(clades: Str) -> List<Text> { PhyloXml.read(wrap(clades))[0].tips }
+
+fn refusal(document: [u8]) -> Text {
+  _ = PhyloXml.read(document) catch e { return e.reason }
+  "accepted"
+}
+
+test "every tree in a file is read" {
+  expect PhyloXml.read(document_of(["(c(ab))", "z"])) == [
+    Phylogeny {
+      tips: ["c", "a", "b"],
+      clades: [Span { start: 1, end: 3 }, Span { start: 0, end: 3 }],
+    },
+    Phylogeny { tips: ["z"], clades: [] },
+  ]
+}
+
+test "a tip is named by its own name, or else by its taxonomy" {
+  expect tips_of("""
+    <clade><name>an inner label</name>
+      <clade><name> Chinese
+        Spring </name><taxonomy><scientific_name>Triticum</scientific_name></taxonomy></clade>
+      <clade><name/><taxonomy><code>X</code><scientific_name>Emmer</scientific_name></taxonomy></clade>
+      <clade><taxonomy><common_name>Spelt &amp; co</common_name></taxonomy></clade>
+      <clade><taxonomy><code>TRIMO</code></taxonomy><x:clade xmlns:x="urn:other"/></clade>
+    </clade>
+    """)
+    == ["Chinese Spring", "Emmer", "Spelt & co", "TRIMO"]
+}
+
+test "a named root with one branch is a tip" {
+  below = "<clade><clade><name>b</name></clade><clade><name>c</name></clade></clade>"
+  expect tips_of("<clade><name>a</name>{below}</clade>") == ["a", "b", "c"]
+  expect tips_of("<clade>{below}</clade>") == ["b", "c"]
+}
+
+test "a file's own encoding is used" {
+  document = concat([
+    `<?xml version="1.0" encoding="ISO-8859-1"?><phyloxml><phylogeny><clade><name>M`,
+    [0xfc],
+    "ller</name></clade></phylogeny></phyloxml>",
+  ])
+
+  expect PhyloXml.read(document)[0].tips == ["Müller"]
+}
+
+test "a tree can be deeper than Python recurses" {
+  ladder = "(a".repeat(5000) + "b" + ")".repeat(5000)
+  expect PhyloXml.read(document_of([ladder]))[0].clades.size == 5000
+}
+
+test "what isn't phyloXML is refused" {
+  expect refusal("") == "it can't be read as XML: no element found: line 1, column 0"
+  expect refusal("<nexml/>") == "it starts with <nexml>, and not with <phyloxml>"
+  expect refusal("<phyloxml/>") == "it has no <phylogeny>"
+  expect refusal(wrap("")) == "tree 1 has 0 root clades, and needs one"
+  expect refusal(wrap("<clade/><clade/>")) == "tree 1 has 2 root clades, and needs one"
+  expect refusal(document_of(["(ab)", "(a())"])) == "tip 2 of tree 2 has no name"
+  expect refusal(
+    `<?xml version="1.0" encoding="{}"?><phyloxml/>`.replace("\{}", each("nope", "big5"))
+  ).starts_with("it can't be read as XML")
+}
+
+test "an entity can't read a file" {
+  entity = `<!DOCTYPE phyloxml [<!ENTITY secret SYSTEM "secret.txt">]>`
+  expect refusal(entity + wrap("<clade><name>&secret;</name></clade>")).contains("undefined entity")
+}
+
+test "a file that's cut short is refused, even after a whole tree" (length: u16) {
+  document = document_of(["(ab)", "(ab)"])
+  expect refusal(document[..Int(length) % document.size]).starts_with("it can't be read as XML")
+}
+
+test "a damaged file is read or refused, and never crashes the reader" (position: u16, byte: u8) {
+  var document = concat([`<?xml version="1.0" encoding="UTF-8"?>`, document_of(["((ab)c)"])])
+  document[Int(position) % document.size] = byte
+  _ = refusal(document)
+}
