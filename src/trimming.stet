@@ -1,0 +1,76 @@
+// Trims the trees to the varieties that they all share.
+import ./division { Variety }
+import ./names
+import ./phyloxml { Phylogeny }
+import ./tree { Span, Tree }
+
+// `trees` is the number of trees that have the variety, and `spellings` is sorted.
+pub data Sighting { name: Text, spellings: List<Text>, trees: Size }
+
+// Both lists of varieties are in alphabetical order, and a Variety is a position in `shared`.
+pub data Trimmed { shared: List<Sighting>, left_out: List<Sighting>, trees: List<Tree> }
+
+// `tree` is a position in the list of phylogenies.
+pub type Problem = nothing_shared | repeated(tree: Size, name: Text)
+
+pub fn trim(phylogenies: [Phylogeny]) -> Trimmed {
+  sightings = find_varieties(phylogenies)
+  shared = sightings.filter(sighting => sighting.trees == phylogenies.size)
+  left_out = sightings.filter(sighting => sighting.trees < phylogenies.size)
+  if shared.is_empty() { fail Problem.nothing_shared }
+
+  var varieties = Map<Text, Variety>()
+  for variety, sighting in shared {
+    for spelling in sighting.spellings { varieties[spelling] = variety }
+  }
+
+  var trees = List<Tree>()
+  for number, phylogeny in phylogenies {
+    tree = keep_tips(phylogeny.clades, phylogeny.tips.map(name => varieties.get(name)))
+    var seen = Set<Variety>()
+    for variety in tree.tips {
+      if not seen.add(variety) { fail Problem.repeated(number, shared[variety].name) }
+    }
+
+    trees.push(tree)
+  }
+
+  Trimmed { shared, left_out, trees }
+}
+
+// Lists every variety. Neither their order nor their names depend on the order of the input.
+fn find_varieties(phylogenies: [Phylogeny]) -> List<Sighting> {
+  var keys = Map<Text, Text>(), tree_counts = Map<Text, Size>()
+  for phylogeny in phylogenies {
+    var present = Set<Text>()
+    for name in phylogeny.tips {
+      present.add(keys.get_or_insert_by(name, () => names.key(name)))
+    }
+
+    for key in present { tree_counts.get_or_insert(key, 0) += 1 }
+  }
+
+  spellings_by_key = keys.keys().sorted().group_by(spelling => keys[spelling])
+  tree_counts.keys().sorted().map(key => {
+    spellings = spellings_by_key[key]
+    Sighting { name: spellings[0], spellings, trees: tree_counts[key] }
+  })
+}
+
+// Drops the tips that are none. A clade may be left empty or the same as another, and then makes no
+// division of its own.
+fn keep_tips(clades: [Span], tips: [Variety?]) -> Tree {
+  var kept = List<Variety>(), kept_before: List<Size> = [0]
+  for tip in tips {
+    if tip is some(variety) { kept.push(variety) }
+    kept_before.push(kept.size)
+  }
+
+  Tree {
+    tips: kept,
+    clades: clades.map(clade => Span {
+      start: kept_before[clade.start],
+      end: kept_before[clade.end],
+    }),
+  }
+}

@@ -1,0 +1,35 @@
+import ./phyloxml { PhyloXml }
+import ./samples { document_of, spell }
+
+fn trimmed(trees: [Text]) -> Trimmed { trim(PhyloXml.read(document_of(trees))) }
+
+fn groups(trees: [Text]) -> List<Text> {
+  trimmed(trees).trees.map(tree => spell(tree.divisions().keys()))
+}
+
+test "varieties that some tree lacks are left out" {
+  result = trimmed(["(cyabz)", "(zbca)", "(abc)"])
+  expect result.shared.map(sighting => sighting.name) == ["a", "b", "c"]
+  expect result.left_out.map(sighting => "{sighting.name}{sighting.trees}") == ["y1", "z2"]
+}
+
+test "trimming joins branches, and drops those that are left with one tip or none" {
+  expect groups(["(((ab)x)(cy)((de)(vw)))", "((ac)b(de))"]) == ["ab de", "ac de"]
+}
+
+test "spellings are reconciled before trimming, whichever comes first" {
+  expect trimmed(each(["(a)", "(A)"], ["(A)", "(a)"])).shared
+    == [Sighting { name: "A", spellings: ["A", "a"], trees: 2 }]
+}
+
+test "trees with nothing in common are refused" {
+  expect trimmed(["(ab)", "(bc)", "(ca)"]) fails :nothing_shared
+}
+
+test "a shared variety in two places is refused" {
+  expect trimmed(["(abc)", "((ab)(cA))"]) fails :repeated(1, "A")
+}
+
+test "a variety that's twice in one tree and not in the other isn't shared" {
+  expect groups(["((abx)(cdx))", "(abcd)"]) == ["cd", ""]
+}
