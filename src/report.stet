@@ -1,0 +1,41 @@
+// The report that people read.
+import printf
+import ./consensus { Consensus }
+import ./trimming { Trimmed }
+
+pub fn summary(trimmed: Trimmed) -> Text {
+  trees = trimmed.trees.size.with_noun("tree", "trees")
+  var text = "{trees}, {trimmed.shared.size.with_noun("shared variety", "shared varieties")}\n"
+  for variety in trimmed.shared {
+    others = variety.spellings.filter(spelling => spelling != variety.name)
+    if not others.is_empty() {
+      text.add(line("Read as {variety.name}: {others.join(", ")}"))
+    }
+  }
+
+  for variety in trimmed.left_out {
+    text.add(line("Left out: {variety.name} (in {variety.trees} of {trees})"))
+  }
+
+  text
+}
+
+pub fn drawing(consensus: Consensus, trimmed: Trimmed) -> Text {
+  var text = "Consensus, with the number of trees that support each grouping\n"
+  var margins = List<Text>()
+  for row in consensus.rows() {
+    margins.truncate(row.depth)
+    label = match row.node {
+      :tip(variety) => printf.replace_control_chars(trimmed.shared[variety].name)
+      :grouping(support) => "{support}/{trimmed.trees.size}"
+    }
+
+    text.add("{margins.join("")}{if row.is_last { "└─" } else { "├─" }} {label}\n")
+    margins.push(if row.is_last { "   " } else { "│  " })
+  }
+
+  text
+}
+
+// Names come from other people's files, so they mustn't be able to control a terminal.
+fn line(text: Str) -> Text { printf.replace_control_chars(text) + "\n" }
