@@ -4,6 +4,7 @@ import io
 import system
 import ./consensus { Consensus }
 import ./phyloxml { PhyloXml, Phylogeny }
+import ./ranking { Ranking }
 import ./report
 import ./tally { Tally }
 import ./trimming { Trimmed }
@@ -55,8 +56,13 @@ fn run(options: Options) {
   var tally = Tally.new()
   for tree in trimmed.trees { tally.add_tree(tree.divisions()) }
   consensus = Consensus.of(tally, trimmed.shared.size)
+  ranking = Ranking.of(tally, trimmed.shared.size)
 
-  sections: List<Text> = [report.summary(trimmed), report.drawing(consensus, trimmed)]
+  sections: List<Text> = [
+    report.summary(trimmed),
+    report.drawing(consensus, trimmed),
+    report.agreement(ranking, trimmed),
+  ]
   io.with_stdout(add => add(sections.join("\n"))) catch e {
     fail Failure { cause: :output_lost, message: "the report is incomplete: {e.unquoted()}" }
   }

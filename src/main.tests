@@ -32,6 +32,18 @@ test "the report" with scenarios {
            ├─ d
            └─ e
 
+        Disputed divisions: 4 of the trees' 9
+        Changing places: c, x
+
+        Varieties, by how much removing each one improves agreement
+        Rank  Variety  Disputes settled  Disputes left
+           1  c                       3              1
+           1  x                       3              1
+           3  d                       1              3
+           3  e                       1              3
+           5  A                       0              4
+           5  b                       0              4
+
         """,
     }
   })

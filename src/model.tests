@@ -33,3 +33,13 @@ pub fn majority(trees: [Text]) -> Map<Text, Int> {
   kept.retain((_, count) => 2 * count > trees.size)
   kept
 }
+
+// Counts the times that a tree has a division which no majority has.
+pub fn disputes(trees: [Text]) -> Int {
+  counts(trees).values().sum() - majority(trees).values().sum()
+}
+
+// Removes the variety from every tree, and counts again.
+pub fn settled_without(trees: [Text], variety: Str) -> Int {
+  disputes(trees) - disputes(trees.map(tree => tree.replace(variety, "")))
+}

@@ -1,6 +1,8 @@
 // The report that people read.
 import printf
+import unicode
 import ./consensus { Consensus }
+import ./ranking { Ranking }
 import ./trimming { Trimmed }
 
 pub fn summary(trimmed: Trimmed) -> Text {
@@ -35,6 +37,22 @@ pub fn drawing(consensus: Consensus, trimmed: Trimmed) -> Text {
   }
 
   text
+}
+
+pub fn agreement(ranking: Ranking, trimmed: Trimmed) -> Text {
+  wanderers = ranking.wanderers().map(variety => trimmed.shared[variety].name)
+  var rows: List<List<Text>> = [["Rank", "Variety", "Disputes settled", "Disputes left"]]
+  var rank = 1
+  for at, score in ranking.scores {
+    if at > 0 and score.settled < ranking.scores[at - 1].settled { rank = at + 1 }
+    name = trimmed.shared[score.variety].name
+    rows.push(["{rank}", name, "{score.settled}", "{ranking.disputes - score.settled}"])
+  }
+
+  "Disputed divisions: {ranking.disputes} of the trees' {ranking.divisions}\n"
+    + line("Changing places: {if wanderers.is_empty() { "(none)" } else { wanderers.join(", ") }}")
+    + "\nVarieties, by how much removing each one improves agreement\n"
+    + unicode.format_table(rows, [:right, :left, :right, :right])
 }
 
 // Names come from other people's files, so they mustn't be able to control a terminal.
