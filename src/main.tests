@@ -49,6 +49,13 @@ test "the report" with scenarios {
   })
 }
 
+test "tips with no name are mentioned" with scenarios {
+  with_tool(() => {
+    write_file("nameless.xml", document_of(["(a()b())"]))
+    expect run_command("nameless.xml").stdout.contains("\nLeft out: 2 tips with no name\n")
+  })
+}
+
 test "a name can't control the terminal" with scenarios {
   with_tool(() => {
     write_file("odd.xml", document_of(["(a\u{9b}\u{202e})", "(a\u{9b})"]))

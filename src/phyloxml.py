@@ -64,10 +64,8 @@ def flatten(phylogeny, number):
         elif children := entry.findall("clade"):
             pending.append(len(tips))
             pending.extend(reversed(children))
-        elif name := name_of(entry):
-            tips.append(name)
         else:
-            raise InvalidDocument(f"tip {len(tips) + 1} of tree {number} has no name")
+            tips.append(name_of(entry))
     return Phylogeny(tips, clades)
 
 

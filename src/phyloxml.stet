@@ -1,8 +1,8 @@
 // Reads phyloXML with Python's xml.etree.ElementTree. phyloxml.py answers the port.
 import ./tree { Span }
 
-// A tree as its file has it. The tips' names are in the file's order.
-pub data Phylogeny { tips: List<Text>, clades: List<Span> }
+// A tree as its file has it. The tips' names are in the file's order, and a tip may have none.
+pub data Phylogeny { tips: List<Text?>, clades: List<Span> }
   where every clade in clades { clade.end <= tips.size }
 
 pub data InvalidDocument { reason: Text }

@@ -2,7 +2,7 @@ import ./samples { document_of }
 
 fn wrap(clades: Str) -> Text { "<phyloxml><phylogeny>{clades}</phylogeny></phyloxml>" }
 
-fn tips_of(clades: Str) -> List<Text> { PhyloXml.read(wrap(clades))[0].tips }
+fn tips_of(clades: Str) -> List<Text?> { PhyloXml.read(wrap(clades))[0].tips }
 
 fn refusal(document: [u8]) -> Text {
   _ = PhyloXml.read(document) catch e { return e.reason }
@@ -32,6 +32,10 @@ test "a tip is named by its own name, or else by its taxonomy" {
     == ["Chinese Spring", "Emmer", "Spelt & co", "TRIMO"]
 }
 
+test "a tip may have no name" {
+  expect tips_of("<clade><clade/><clade><name> </name></clade></clade>") == [none, none]
+}
+
 test "a named root with one branch is a tip" {
   below = "<clade><clade><name>b</name></clade><clade><name>c</name></clade></clade>"
   expect tips_of("<clade><name>a</name>{below}</clade>") == ["a", "b", "c"]
@@ -59,7 +63,6 @@ test "what isn't phyloXML is refused" {
   expect refusal("<phyloxml/>") == "it has no <phylogeny>"
   expect refusal(wrap("")) == "tree 1 has 0 root clades, and needs one"
   expect refusal(wrap("<clade/><clade/>")) == "tree 1 has 2 root clades, and needs one"
-  expect refusal(document_of(["(ab)", "(a())"])) == "tip 2 of tree 2 has no name"
   expect refusal(
     `<?xml version="1.0" encoding="{}"?><phyloxml/>`.replace("\{}", each("nope", "big5"))
   ).starts_with("it can't be read as XML")

@@ -19,6 +19,10 @@ pub fn summary(trimmed: Trimmed) -> Text {
     text.add(line("Left out: {variety.name} (in {variety.trees} of {trees})"))
   }
 
+  if trimmed.unnamed_tips > 0 {
+    text.add("Left out: {trimmed.unnamed_tips.with_noun("tip", "tips")} with no name\n")
+  }
+
   text
 }
 

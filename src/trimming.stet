@@ -8,7 +8,12 @@ import ./tree { Span, Tree }
 pub data Sighting { name: Text, spellings: List<Text>, trees: Size }
 
 // Both lists of varieties are in alphabetical order, and a Variety is a position in `shared`.
-pub data Trimmed { shared: List<Sighting>, left_out: List<Sighting>, trees: List<Tree> }
+pub data Trimmed {
+  shared: List<Sighting>,
+  left_out: List<Sighting>,
+  unnamed_tips: Int,
+  trees: List<Tree>,
+}
 
 // `tree` is a position in the list of phylogenies.
 pub type Problem = nothing_shared | repeated(tree: Size, name: Text)
@@ -26,7 +31,7 @@ pub fn trim(phylogenies: [Phylogeny]) -> Trimmed {
 
   var trees = List<Tree>()
   for number, phylogeny in phylogenies {
-    tree = keep_tips(phylogeny.clades, phylogeny.tips.map(name => varieties.get(name)))
+    tree = keep_tips(phylogeny.clades, phylogeny.tips.map(name => varieties.get(try name)))
     var seen = Set<Variety>()
     for variety in tree.tips {
       if not seen.add(variety) { fail Problem.repeated(number, shared[variety].name) }
@@ -35,7 +40,8 @@ pub fn trim(phylogenies: [Phylogeny]) -> Trimmed {
     trees.push(tree)
   }
 
-  Trimmed { shared, left_out, trees }
+  unnamed_tips = phylogenies.sum(phylogeny => phylogeny.tips.count(name => name is none))
+  Trimmed { shared, left_out, unnamed_tips, trees }
 }
 
 // Lists every variety. Neither their order nor their names depend on the order of the input.
@@ -43,7 +49,8 @@ fn find_varieties(phylogenies: [Phylogeny]) -> List<Sighting> {
   var keys = Map<Text, Text>(), tree_counts = Map<Text, Size>()
   for phylogeny in phylogenies {
     var present = Set<Text>()
-    for name in phylogeny.tips {
+    for tip in phylogeny.tips {
+      name = tip else continue
       present.add(keys.get_or_insert_by(name, () => names.key(name)))
     }
 

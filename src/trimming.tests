@@ -17,6 +17,11 @@ test "trimming joins branches, and drops those that are left with one tip or non
   expect groups(["(((ab)x)(cy)((de)(vw)))", "((ac)b(de))"]) == ["ab de", "ac de"]
 }
 
+test "the nameless tip that's left when a tree with a stem is rerooted is trimmed" {
+  expect groups(["(((ab)(cd)))", "(a(b(()(cd))))"]) == ["cd", "cd"]
+  expect trimmed(["(a)", "(a())"]).unnamed_tips == 1
+}
+
 test "spellings are reconciled before trimming, whichever comes first" {
   expect trimmed(each(["(a)", "(A)"], ["(A)", "(a)"])).shared
     == [Sighting { name: "A", spellings: ["A", "a"], trees: 2 }]
