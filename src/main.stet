@@ -3,6 +3,7 @@ import cli
 import io
 import system
 import ./consensus { Consensus }
+import ./export
 import ./phyloxml { PhyloXml, Phylogeny }
 import ./ranking { Ranking }
 import ./report
@@ -13,14 +14,15 @@ type Files = List<cli.File> where it.size > 0
 
 // Combines phyloXML trees of plant varieties into the groupings that most of them support.
 data Options {
-  files: Files,  // phyloXML files, each with one tree or more
+  files: Files,    // phyloXML files, each with one tree or more
+  out: cli.File?,  // also save the consensus tree here, as phyloXML
 }
 
-Options is cli.Cli { files as "FILE" }
+Options is cli.Cli { files as "FILE", out as "-o --out FILE" }
 
 table Cause     | exit_code: u8 {
   invalid_input | 1
-  unreadable    | 2
+  bad_argument  | 2
   output_lost   | 3
 }
 
@@ -28,9 +30,22 @@ type Failure { cause: Cause, message: Text }
 
 fn invalid_input(take message: Text) -> Failure { Failure { cause: :invalid_input, message } }
 
+// Fails if saving to `out` would replace one of the inputs.
+fn protect_inputs(out: cli.File, inputs: [cli.File]) {
+  for input in inputs {
+    is_input = io.is_same_file(out.path(), input.path()) catch e {
+      fail Failure { cause: :bad_argument, message: "{e.unquoted()}" }
+    }
+
+    if is_input {
+      fail Failure { cause: :bad_argument, message: "--out would overwrite {input.text()}" }
+    }
+  }
+}
+
 fn read_file(file: cli.File) -> List<u8> {
   io.read(file.path()) catch e {
-    fail Failure { cause: :unreadable, message: "{e.unquoted()}" }
+    fail Failure { cause: :bad_argument, message: "{e.unquoted()}" }
   }
 }
 
@@ -52,11 +67,20 @@ fn read_trees(files: [cli.File]) -> Trimmed {
 }
 
 fn run(options: Options) {
+  if options.out is some(out) { protect_inputs(out, options.files) }
+
   trimmed = read_trees(options.files)
   var tally = Tally.new()
   for tree in trimmed.trees { tally.add_tree(tree.divisions()) }
   consensus = Consensus.of(tally, trimmed.shared.size)
   ranking = Ranking.of(tally, trimmed.shared.size)
+
+  if options.out is some(out) {
+    document = export.document(consensus, trimmed)
+    io.save_or_print(out.path(), add => add(document)) catch e {
+      fail Failure { cause: :output_lost, message: "the tree wasn't saved: {e.unquoted()}" }
+    }
+  }
 
   sections: List<Text> = [
     report.summary(trimmed),

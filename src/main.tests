@@ -1,5 +1,7 @@
 // These tests run the real main, and the real Python, on a simulated machine.
-import server/scenarios { CommandResult, run_command, start_command, write_file }
+import server/scenarios {
+  CommandResult, check_all_or_nothing, run_command, start_command, write_file,
+}
 import ./samples { document_of }
 
 fn with_tool(scene: fn()) {
@@ -75,6 +77,36 @@ test "input that can't be used is refused, with where the trouble is" with scena
       == refusal(1, "twice.xml: tree 2 has a in more than one place")
     expect run_command("absent.xml") == refusal(2, "absent.xml: no such file or folder")
     expect run_command("").exit_code == 2
+  })
+}
+
+test "--out saves a tree that can be read again" with scenarios {
+  with_tool(() => {
+    expect run_command("one.xml two.xml --out saved.xml") == run_command("one.xml two.xml")
+    expect run_command("saved.xml").stdout.contains("└─ 1/1\n   ├─ d\n   └─ e\n")
+  })
+}
+
+test "--out never replaces an input" with scenarios {
+  with_tool(() => {
+    before = scenarios.read_file("two.xml")
+    expect run_command("one.xml two.xml --out ./two.xml")
+      == refusal(2, "--out would overwrite two.xml")
+    expect scenarios.read_file("two.xml") == before
+  })
+}
+
+test "a tree that can't be saved is reported" with scenarios {
+  with_tool(() => {
+    expect run_command("one.xml --out absent/saved.xml")
+      == refusal(3, "the tree wasn't saved: absent/saved.xml: no such file or folder")
+  })
+}
+
+test "whatever fails, the saved tree is the old one or the new one" with scenarios {
+  with_tool(() => {
+    write_file("saved.xml", "an earlier result")
+    check_all_or_nothing("one.xml two.xml --out saved.xml")
   })
 }
 

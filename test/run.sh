@@ -23,6 +23,13 @@ examples=$(dirname "$0")/../examples
 expect_exit 0 "$PROGRAM" "$examples"/*.xml
 expect_text out 'Left out: Riesling (in 1 of 3 trees)'
 
+expect_exit 0 "$PROGRAM" "$examples"/*.xml --out saved.xml
+expect_text saved.xml '<confidence type="count">2</confidence>'
+
+ln -s saved.xml link.xml
+expect_exit 2 "$PROGRAM" saved.xml --out link.xml
+expect_text err 'would overwrite saved.xml'
+
 echo '(a,b,c);' > newick
 expect_exit 1 "$PROGRAM" newick
 expect_text err "newick: it can't be read as XML"

@@ -1,0 +1,45 @@
+// Writes the consensus as phyloXML. ElementTree's writer recurses, so it can't write a deep tree.
+import codec
+import ./consensus { Consensus }
+import ./trimming { Trimmed }
+
+const markup = ascii_set("&<>")
+
+pub fn document(consensus: Consensus, trimmed: Trimmed) -> Text {
+  var text = """
+    <?xml version="1.0" encoding="UTF-8"?>
+    <phyloxml xmlns="http://www.phyloxml.org">
+      <phylogeny rooted="false">
+        <name>Majority-rule consensus of {trimmed.trees.size.with_noun("tree", "trees")}</name>
+        <clade>
+
+    """
+  var open_clades = 0
+  for row in consensus.rows() {
+    close_clades(edit text, open_clades, row.depth)
+    open_clades = row.depth
+    match row.node {
+      :tip(variety) => {
+        name = codec.escape_markup(trimmed.shared[variety].name, markup)
+        add_line(edit text, row.depth, "<clade><name>{name}</name></clade>")
+      }
+      :grouping(support) => {
+        add_line(edit text, row.depth, "<clade>")
+        add_line(edit text, row.depth + 1, "<confidence type=\"count\">{support}</confidence>")
+        open_clades += 1
+      }
+    }
+  }
+
+  close_clades(edit text, open_clades, 0)
+  text + "    </clade>\n  </phylogeny>\n</phyloxml>\n"
+}
+
+fn close_clades(edit text: Text, open: Size, keep_open: Size) {
+  for depth in reverse keep_open..open { add_line(edit text, depth, "</clade>") }
+}
+
+// Depth 0 is inside <phyloxml>, <phylogeny> and the root clade.
+fn add_line(edit text: Text, depth: Size, line: Str) {
+  text.add("{"  ".repeat(depth + 3)}{line}\n")
+}
