@@ -1,11 +1,12 @@
 import ./model
+import ./names { Synonyms }
 import ./phyloxml { PhyloXml }
 import ./samples { Study, document_of }
 import ./tally { Tally }
 import ./trimming
 
 fn export(input: Str) -> Text {
-  trimmed = trimming.trim(PhyloXml.read(input))
+  trimmed = trimming.trim(PhyloXml.read(input), Synonyms.new())
   var tally = Tally.new()
   for tree in trimmed.trees { tally.add_tree(tree.divisions()) }
   document(Consensus.of(tally, trimmed.shared.size), trimmed)

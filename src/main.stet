@@ -4,6 +4,7 @@ import io
 import system
 import ./consensus { Consensus }
 import ./export
+import ./names { Synonyms }
 import ./phyloxml { PhyloXml, Phylogeny }
 import ./ranking { Ranking }
 import ./report
@@ -14,11 +15,14 @@ type Files = List<cli.File> where it.size > 0
 
 // Combines phyloXML trees of plant varieties into the groupings that most of them support.
 data Options {
-  files: Files,    // phyloXML files, each with one tree or more
-  out: cli.File?,  // also save the consensus tree here, as phyloXML
+  files: Files,         // phyloXML files, each with one tree or more
+  synonyms: cli.File?,  // CSV rows of a preferred name and then its synonyms
+  out: cli.File?,       // also save the consensus tree here, as phyloXML
 }
 
-Options is cli.Cli { files as "FILE", out as "-o --out FILE" }
+Options is cli.Cli {
+  files as "FILE", synonyms as "-s --synonyms FILE", out as "-o --out FILE"
+}
 
 table Cause     | exit_code: u8 {
   invalid_input | 1
@@ -30,16 +34,14 @@ type Failure { cause: Cause, message: Text }
 
 fn invalid_input(take message: Text) -> Failure { Failure { cause: :invalid_input, message } }
 
-// Fails if saving to `out` would replace one of the inputs.
-fn protect_inputs(out: cli.File, inputs: [cli.File]) {
-  for input in inputs {
-    is_input = io.is_same_file(out.path(), input.path()) catch e {
-      fail Failure { cause: :bad_argument, message: "{e.unquoted()}" }
-    }
+// Fails if saving to `out` would replace the input.
+fn protect_input(out: cli.File, input: cli.File) {
+  is_input = io.is_same_file(out.path(), input.path()) catch e {
+    fail Failure { cause: :bad_argument, message: "{e.unquoted()}" }
+  }
 
-    if is_input {
-      fail Failure { cause: :bad_argument, message: "--out would overwrite {input.text()}" }
-    }
+  if is_input {
+    fail Failure { cause: :bad_argument, message: "--out would overwrite {input.text()}" }
   }
 }
 
@@ -49,7 +51,12 @@ fn read_file(file: cli.File) -> List<u8> {
   }
 }
 
-fn read_trees(files: [cli.File]) -> Trimmed {
+fn read_synonyms(file: cli.File) -> Synonyms {
+  contents = read_file(file)
+  Synonyms.parse(contents) catch e { fail invalid_input("{file.text()}: {e.reason}") }
+}
+
+fn read_trees(files: [cli.File], synonyms: Synonyms) -> Trimmed {
   var phylogenies = List<Phylogeny>(), origins = List<Text>()
   for file in files {
     document = read_file(file)
@@ -58,7 +65,7 @@ fn read_trees(files: [cli.File]) -> Trimmed {
     phylogenies.append(found)
   }
 
-  trimming.trim(phylogenies) catch problem {
+  trimming.trim(phylogenies, synonyms) catch problem {
     fail invalid_input(match problem {
       :nothing_shared => "no variety is in every tree"
       :repeated(tree, name) => "{origins[tree]} has {name} in more than one place"
@@ -67,9 +74,13 @@ fn read_trees(files: [cli.File]) -> Trimmed {
 }
 
 fn run(options: Options) {
-  if options.out is some(out) { protect_inputs(out, options.files) }
+  if options.out is some(out) {
+    for file in options.files { protect_input(out, file) }
+    if options.synonyms is some(file) { protect_input(out, file) }
+  }
 
-  trimmed = read_trees(options.files)
+  synonyms = if options.synonyms is some(file) { read_synonyms(file) } else { Synonyms.new() }
+  trimmed = read_trees(options.files, synonyms)
   var tally = Tally.new()
   for tree in trimmed.trees { tally.add_tree(tree.divisions()) }
   consensus = Consensus.of(tally, trimmed.shared.size)

@@ -80,6 +80,21 @@ test "input that can't be used is refused, with where the trouble is" with scena
   })
 }
 
+test "--synonyms joins names, and its file is an input like any other" with scenarios {
+  with_tool(() => {
+    write_file("names.csv", "Alpha,a\nZed,z,y\n")
+    write_file("three.xml", document_of(["(aby)"]))
+    expect run_command("one.xml three.xml --synonyms names.csv").stdout
+      .starts_with("2 trees, 3 shared varieties\nRead as Alpha: a\nRead as Zed: y, z\n")
+    expect run_command("one.xml -s names.csv -o names.csv")
+      == refusal(2, "--out would overwrite names.csv")
+
+    write_file("names.csv", "a,x\nb,x\n")
+    expect run_command("one.xml -s names.csv")
+      == refusal(1, "names.csv: line 2: x is listed under both a and b")
+  })
+}
+
 test "--out saves a tree that can be read again" with scenarios {
   with_tool(() => {
     expect run_command("one.xml two.xml --out saved.xml") == run_command("one.xml two.xml")

@@ -1,13 +1,62 @@
 // Decides which names mean the same variety.
+import csv
 import unicode
 
 // Two names are the same if they differ only in case, in spacing, or in underscores for spaces,
 // which is how trees that came from Newick files spell them.
-pub fn key(name: Str) -> Text {
-  unicode.name_key(unicode.words(name.replace("_", " ")).join(" "))
+fn spelling_key(name: Str) -> Text { unicode.name_key(tidy(name.replace("_", " "))) }
+
+fn tidy(name: Str) -> Text { unicode.words(name).join(" ") }
+
+// Maps the spelling key of each listed name to its variety's preferred name.
+pub type Synonyms { preferred: Map<Text, Text> = Map() }
+
+pub data InvalidSynonyms { reason: Text }
+
+pub fn Synonyms.new() -> Synonyms { Synonyms {} }
+
+// Reads CSV in which each row has a variety's preferred name, and then its other names.
+pub fn Synonyms.parse(contents: [u8]) -> Synonyms {
+  text = contents.utf8() else fail InvalidSynonyms { reason: "it isn't UTF-8" }
+  var synonyms = Synonyms {}, reader = csv.reader(text, ','), has_synonyms = false
+  while (reader.next() catch e { fail InvalidSynonyms { reason: "{e}" } }) {
+    row = reader.row.map(cell => tidy(cell))
+    synonyms.add_row(row) catch e {
+      fail InvalidSynonyms { reason: "line {reader.line}: {e.reason}" }
+    }
+
+    if row.count(name => not name.is_empty()) > 1 { has_synonyms = true }
+  }
+
+  // A spreadsheet that was saved with semicolons or tabs would otherwise silently do nothing.
+  if not has_synonyms {
+    fail InvalidSynonyms { reason: "no line has two names with a comma between" }
+  }
+
+  synonyms
 }
 
-expect key("Chinese_Spring") == key(" chinese  SPRING")
-expect key("Mu\u{308}ller") == key("MÜLLER")
-expect key("Muller") != key("Müller")
-expect key("IR 64") != key("IR64")
+fn Synonyms.add_row(edit self, row: [Text]) {
+  if row.all(name => name.is_empty()) { return }
+  if row[0].is_empty() {
+    fail InvalidSynonyms { reason: "the preferred name is missing" }
+  }
+
+  if row[0].chars.any(c => c < ' ' or c is '\u{fffe}' | '\u{ffff}') {
+    fail InvalidSynonyms { reason: "the preferred name has a character that XML can't hold" }
+  }
+
+  // A variety may have several rows, and the first decides how its name is spelled.
+  preferred = @preferred_name(row[0]) else row[0]
+  for name in row.filter(cell => not cell.is_empty()) {
+    listed = @preferred.get_or_insert(spelling_key(name), preferred)
+    if spelling_key(listed) != spelling_key(row[0]) {
+      fail InvalidSynonyms { reason: "{name} is listed under both {listed} and {row[0]}" }
+    }
+  }
+}
+
+pub fn Synonyms.preferred_name(self, name: Str) -> Text? { @preferred.get(spelling_key(name)) }
+
+// Two names have the same key exactly when they mean the same variety.
+pub fn Synonyms.key(self, name: Str) -> Text { spelling_key(@preferred_name(name) else name) }

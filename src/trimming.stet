@@ -1,6 +1,6 @@
 // Trims the trees to the varieties that they all share.
 import ./division { Variety }
-import ./names
+import ./names { Synonyms }
 import ./phyloxml { Phylogeny }
 import ./tree { Span, Tree }
 
@@ -18,8 +18,8 @@ pub data Trimmed {
 // `tree` is a position in the list of phylogenies.
 pub type Problem = nothing_shared | repeated(tree: Size, name: Text)
 
-pub fn trim(phylogenies: [Phylogeny]) -> Trimmed {
-  sightings = find_varieties(phylogenies)
+pub fn trim(phylogenies: [Phylogeny], synonyms: Synonyms) -> Trimmed {
+  sightings = find_varieties(phylogenies, synonyms)
   shared = sightings.filter(sighting => sighting.trees == phylogenies.size)
   left_out = sightings.filter(sighting => sighting.trees < phylogenies.size)
   if shared.is_empty() { fail Problem.nothing_shared }
@@ -45,13 +45,13 @@ pub fn trim(phylogenies: [Phylogeny]) -> Trimmed {
 }
 
 // Lists every variety. Neither their order nor their names depend on the order of the input.
-fn find_varieties(phylogenies: [Phylogeny]) -> List<Sighting> {
+fn find_varieties(phylogenies: [Phylogeny], synonyms: Synonyms) -> List<Sighting> {
   var keys = Map<Text, Text>(), tree_counts = Map<Text, Size>()
   for phylogeny in phylogenies {
     var present = Set<Text>()
     for tip in phylogeny.tips {
       name = tip else continue
-      present.add(keys.get_or_insert_by(name, () => names.key(name)))
+      present.add(keys.get_or_insert_by(name, () => synonyms.key(name)))
     }
 
     for key in present { tree_counts.get_or_insert(key, 0) += 1 }
@@ -60,7 +60,8 @@ fn find_varieties(phylogenies: [Phylogeny]) -> List<Sighting> {
   spellings_by_key = keys.keys().sorted().group_by(spelling => keys[spelling])
   tree_counts.keys().sorted().map(key => {
     spellings = spellings_by_key[key]
-    Sighting { name: spellings[0], spellings, trees: tree_counts[key] }
+    name = synonyms.preferred_name(spellings[0]) else spellings[0]
+    Sighting { name, spellings, trees: tree_counts[key] }
   })
 }
 

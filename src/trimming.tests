@@ -1,7 +1,7 @@
 import ./phyloxml { PhyloXml }
 import ./samples { document_of, spell }
 
-fn trimmed(trees: [Text]) -> Trimmed { trim(PhyloXml.read(document_of(trees))) }
+fn trimmed(trees: [Text]) -> Trimmed { trim(PhyloXml.read(document_of(trees)), Synonyms.new()) }
 
 fn groups(trees: [Text]) -> List<Text> {
   trimmed(trees).trees.map(tree => spell(tree.divisions().keys()))
@@ -25,6 +25,12 @@ test "the nameless tip that's left when a tree with a stem is rerooted is trimme
 test "spellings are reconciled before trimming, whichever comes first" {
   expect trimmed(each(["(a)", "(A)"], ["(A)", "(a)"])).shared
     == [Sighting { name: "A", spellings: ["A", "a"], trees: 2 }]
+}
+
+test "synonyms are reconciled before trimming, even if no tree has the preferred name" {
+  result = trim(PhyloXml.read(document_of(["(am)", "(mb)"])), Synonyms.parse("Zed,a,b"))
+  expect result.shared.map(sighting => sighting.name) == ["m", "Zed"]
+  expect result.trees.map(tree => tree.tips) == [[1, 0], [0, 1]]
 }
 
 test "trees with nothing in common are refused" {

@@ -23,7 +23,8 @@ examples=$(dirname "$0")/../examples
 expect_exit 0 "$PROGRAM" "$examples"/*.xml
 expect_text out 'Left out: Riesling (in 1 of 3 trees)'
 
-expect_exit 0 "$PROGRAM" "$examples"/*.xml --out saved.xml
+expect_exit 0 "$PROGRAM" "$examples"/*.xml --synonyms "$examples"/synonyms.csv --out saved.xml
+expect_text out 'Changing places: Regent'
 expect_text saved.xml '<confidence type="count">2</confidence>'
 
 ln -s saved.xml link.xml

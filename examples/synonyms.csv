@@ -1,0 +1,2 @@
+Pinot Noir,Spätburgunder,Pinot Nero
+Syrah,Shiraz

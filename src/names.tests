@@ -1,0 +1,33 @@
+expect spelling_key("Chinese_Spring") == spelling_key(" chinese  SPRING")
+expect spelling_key("Mu\u{308}ller") == spelling_key("MÜLLER")
+expect spelling_key("Muller") != spelling_key("Müller")
+expect spelling_key("IR 64") != spelling_key("IR64")
+
+fn refusal(contents: [u8]) -> Text {
+  _ = Synonyms.parse(contents) catch e { return e.reason }
+  "accepted"
+}
+
+test "every name in a row means the first, however it's spelled" {
+  synonyms = Synonyms.parse("\u{feff}Syrah, Shiraz,,\r\n\n,,\nsyrah,\"Hermitage, red\"\nGamay\n")
+  expect synonyms.preferred_name(each("SYRAH", "shiraz", "Hermitage,_red")) == "Syrah"
+  expect synonyms.key("Shiraz") == synonyms.key("Syrah")
+  expect synonyms.key("Gamay") != synonyms.key("Syrah")
+  expect synonyms.preferred_name("Merlot") is none
+}
+
+test "a name can't belong to two varieties" {
+  expect refusal("a,x\nb,X") == "line 2: X is listed under both a and b"
+  expect refusal("a,b\nb,c") == "line 2: b is listed under both a and b"
+  expect refusal("b,c\na,b") == "line 2: b is listed under both b and a"
+}
+
+test "a file that can't be what was meant is refused" {
+  expect refusal([0xff]) == "it isn't UTF-8"
+  expect refusal("a,b\n,c") == "line 2: the preferred name is missing"
+  expect refusal("a\u{1},b") == "line 1: the preferred name has a character that XML can't hold"
+  expect refusal(each("", "a;b\nc;d")) == "no line has two names with a comma between"
+  expect refusal("a,b\n\"c,d").contains("line 2")
+}
+
+test "no file crashes the reader" (text: Text) { _ = refusal(text) }
