@@ -51,6 +51,15 @@ test "the report" with scenarios {
   })
 }
 
+test "a variety at neighboring tips is mentioned" with scenarios {
+  with_tool(() => {
+    write_file("pair.xml", document_of(["((aa)bc)"]))
+    expect run_command("pair.xml").stdout.starts_with(
+      "1 tree, 3 shared varieties\nCounted once: a (at neighboring tips of one tree)\n"
+    )
+  })
+}
+
 test "tips with no name are mentioned" with scenarios {
   with_tool(() => {
     write_file("nameless.xml", document_of(["(a()b())"]))

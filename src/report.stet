@@ -15,6 +15,10 @@ pub fn summary(trimmed: Trimmed) -> Text {
     }
   }
 
+  for variety in trimmed.merged {
+    text.add(line("Counted once: {trimmed.shared[variety].name} (at neighboring tips of one tree)"))
+  }
+
   for variety in trimmed.left_out {
     text.add(line("Left out: {variety.name} (in {variety.trees} of {trees})"))
   }

@@ -7,8 +7,8 @@ pub data Span { start: Size, end: Size } where start <= end
 
 pub fn Span.size(self) -> Size { @end - @start }
 
-// The tips are in the order that they're drawn, so each clade's are next to each other. They hold
-// each variety from 0 to `tips.size - 1` once.
+// The tips are in the order that they're drawn, so each clade's are next to each other. Once it's
+// trimmed, they hold each variety from 0 to `tips.size - 1` once.
 pub data Tree { tips: List<Variety>, clades: List<Span> }
   where every clade in clades { clade.end <= tips.size }
 

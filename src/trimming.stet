@@ -7,10 +7,11 @@ import ./tree { Span, Tree }
 // `trees` is the number of trees that have the variety, and `spellings` is sorted.
 pub data Sighting { name: Text, spellings: List<Text>, trees: Size }
 
-// Both lists of varieties are in alphabetical order, and a Variety is a position in `shared`.
+// The lists of varieties are in alphabetical order, and a Variety is a position in `shared`.
 pub data Trimmed {
   shared: List<Sighting>,
   left_out: List<Sighting>,
+  merged: List<Variety>,  // These were at several tips of some tree, side by side.
   unnamed_tips: Int,
   trees: List<Tree>,
 }
@@ -29,19 +30,19 @@ pub fn trim(phylogenies: [Phylogeny], synonyms: Synonyms) -> Trimmed {
     for spelling in sighting.spellings { varieties[spelling] = variety }
   }
 
-  var trees = List<Tree>()
+  var trees = List<Tree>(), merged = Set<Variety>()
   for number, phylogeny in phylogenies {
     tree = keep_tips(phylogeny.clades, phylogeny.tips.map(name => varieties.get(try name)))
-    var seen = Set<Variety>()
-    for variety in tree.tips {
-      if not seen.add(variety) { fail Problem.repeated(number, shared[variety].name) }
+    for variety in repeated_varieties(tree) {
+      if not is_in_one_place(tree, variety) { fail Problem.repeated(number, shared[variety].name) }
+      merged.add(variety)
     }
 
-    trees.push(tree)
+    trees.push(drop_repeats(tree))
   }
 
   unnamed_tips = phylogenies.sum(phylogeny => phylogeny.tips.count(name => name is none))
-  Trimmed { shared, left_out, unnamed_tips, trees }
+  Trimmed { shared, left_out, merged: merged.keys().sorted(), unnamed_tips, trees }
 }
 
 // Lists every variety. Neither their order nor their names depend on the order of the input.
@@ -63,6 +64,35 @@ fn find_varieties(phylogenies: [Phylogeny], synonyms: Synonyms) -> List<Sighting
     name = synonyms.preferred_name(spellings[0]) else spellings[0]
     Sighting { name, spellings, trees: tree_counts[key] }
   })
+}
+
+fn repeated_varieties(tree: Tree) -> List<Variety> {
+  var seen = Set<Variety>(), repeated = Set<Variety>()
+  for variety in tree.tips {
+    if not seen.add(variety) { repeated.add(variety) }
+  }
+
+  repeated.keys().sorted()
+}
+
+// Returns true unless some branch has both this variety and another on each of its sides. Then it
+// makes no difference which of the variety's tips is kept.
+fn is_in_one_place(tree: Tree, variety: Variety) -> Bool {
+  var copies_before: List<Size> = [0], copies = 0
+  for tip in tree.tips {
+    if tip == variety { copies += 1 }
+    copies_before.push(copies)
+  }
+
+  not tree.clades.any(clade => {
+    inside = copies_before[clade.end] - copies_before[clade.start]
+    0 < inside < clade.size() and 0 < copies - inside < tree.tips.size - clade.size()
+  })
+}
+
+fn drop_repeats(tree: Tree) -> Tree {
+  var seen = Set<Variety>()
+  keep_tips(tree.clades, tree.tips.map(tip => if seen.add(tip) { some(tip) } else { none }))
 }
 
 // Drops the tips that are none. A clade may be left empty or the same as another, and then makes no

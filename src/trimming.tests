@@ -1,5 +1,6 @@
+import ./model
 import ./phyloxml { PhyloXml }
-import ./samples { document_of, spell }
+import ./samples { Study, document_of, spell }
 
 fn trimmed(trees: [Text]) -> Trimmed { trim(PhyloXml.read(document_of(trees)), Synonyms.new()) }
 
@@ -39,6 +40,27 @@ test "trees with nothing in common are refused" {
 
 test "a shared variety in two places is refused" {
   expect trimmed(["(abc)", "((ab)(cA))"]) fails :repeated(1, "A")
+  expect trimmed(["((ac)(ad))"]) fails :repeated(0, "a")
+}
+
+test "neighboring tips of one variety count as one, wherever the root is" {
+  tree = each("(((aa)b)c(de))", "(a(a(b(c(de)))))", "((aab)c(de))", "((a(ax)b)c(de))")
+  expect groups([tree, "(abcde)"]) == ["ab de", ""]
+  expect trimmed([tree, "(abcde)"]).merged == [0]
+}
+
+// Makes b a second tip of a.
+test "two tips are merged unless a division parts them, and either could be kept" (study: Study) {
+  original = study.texts()[0]
+  doubled = original.replace("b", "a")
+  if model.divisions(original).any(division => not division.contains("ab")) {
+    expect trimmed([doubled]) fails :repeated(0, "a")
+  } else {
+    expect groups([doubled]) == groups([original.replace("b", "")])
+    if original.has('b') {
+      expect groups([doubled]) == groups([original.replace("a", "")])
+    }
+  }
 }
 
 test "a variety that's twice in one tree and not in the other isn't shared" {
