@@ -2,7 +2,7 @@
 import server/scenarios {
   CommandResult, check_all_or_nothing, run_command, start_command, write_file,
 }
-import ./samples { document_of }
+import ./samples { Study, document_of }
 
 fn with_tool(scene: fn()) {
   scenarios.run(main, autostart: false, () => {
@@ -48,6 +48,38 @@ test "the report" with scenarios {
 
         """,
     }
+  })
+}
+
+// The first tree lacks c, so that the others are trimmed.
+fn results_for(trees: [Text]) -> (Text, Text?) {
+  write_file("first.xml", document_of([trees[0].replace("c", "x")]))
+  write_file("all.xml", document_of(trees))
+  result = run_command("first.xml all.xml --out saved.xml")
+  expect result.exit_code == 0
+
+  // A stem is the root in one layout and a nameless tip in another, which the report has to
+  // mention.
+  nameless = trees[0].count("()") + trees.sum(tree => tree.count("()"))
+  mention = "Left out: {nameless.with_noun("tip", "tips")} with no name\n"
+  expect result.stdout.contains(mention) == (nameless > 0)
+  (result.stdout.replace(mention, ""), scenarios.read_file("saved.xml"))
+}
+
+test "roots and branch order don't change the results" (study: Study, layout: Int) with scenarios {
+  with_tool(() => {
+    expect results_for(study.texts()) == results_for(study.texts(layout))
+  })
+}
+
+test "a tree that's rooted at a tip gives the same report" with scenarios {
+  with_tool(() => {
+    write_file("fork.xml", document_of(["(ab(c(de)))"]))
+    write_file(
+      "tip.xml",
+      document_of(["(a(b(c(de))))"]).replace("<clade><name>a</name></clade>", "<name>a</name>"),
+    )
+    expect run_command("tip.xml two.xml") == run_command("fork.xml two.xml")
   })
 }
 
