@@ -14,3 +14,16 @@
 5. A variety's score is just what I'd get by removing it from every tree and counting again.
 6. If a name is ambiguous or a file is damaged, I'm told, and I get no result that rests on a guess.
 7. My input files are never overwritten.
+
+## Other rules that a user would notice
+- A tip's name is its `<name>`, or else its taxonomy's scientific name, common name or code, in that order. A tip with none is left out, and the report counts those.
+- Accents, punctuation and word breaks matter in a name, so "IR64" and "IR 64" need a row of synonyms.
+- A variety is shown by its preferred name, or if it has none, by the spelling that sorts first by its bytes.
+- A synonyms file is refused if it lists a name under two varieties, if no row has two names, or if a preferred name is missing or can't be written in XML. A variety may have several rows.
+- Two tips of one variety are side by side unless some branch has that variety and another on each of its sides. This is judged after trimming.
+- A division with one variety on a side is in every tree, so it isn't counted or shown.
+- Trees with no variety in common are refused. One tree, or one shared variety, is enough.
+- A file with no tree, or a tree without exactly one root clade, is refused. The phyloXML namespace is optional.
+- A file that's named twice votes twice.
+- Varieties with equal scores share a rank, and are listed alphabetically.
+- `--out` is saved whole or not at all, before the report is printed.
