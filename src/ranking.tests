@@ -41,3 +41,36 @@ test "each score is what removing the variety and counting again gives" (study: 
 test "roots, branch order and tree order don't change the ranking" (study: Study, layout: Int) {
   expect ranking_of(study.texts()) == ranking_of(study.texts(layout).reversed())
 }
+
+// Writes a tree whose branches cut off each of these masks of varieties. Each holds the one before.
+fn nested(masks: [Int], variety_count: Size) -> Text {
+  var text = "", inside = 0
+  for mask in masks + [(1 << variety_count) - 1] {
+    added = List
+      .filled_by(variety_count, variety => Size(variety))
+      .filter(variety => ((mask & ~inside) >> variety) & 1 == 1)
+    text = "({text}{letters(added)})"
+    inside = mask
+  }
+
+  text
+}
+
+// Generated studies seldom have two sides of nearly equal size with variety 0 or 1 between them.
+test "the score is right for every two divisions that differ by one variety" {
+  variety_count = each(4..=7)
+  moved = each(0..variety_count)
+  for mask in 0..(1 << variety_count) {
+    if (mask >> moved) & 1 == 1 { continue }
+    wider = mask | (1 << moved)
+    trees: List<Text> = [
+      nested([mask], variety_count),
+      nested([wider], variety_count),
+      nested([mask, wider], variety_count),
+      nested([], variety_count),
+    ]
+
+    score = ranking_of(trees).scores.first_where(score => score.variety == moved)
+    expect score?.settled == model.settled_without(trees, letters([moved]))
+  }
+}
