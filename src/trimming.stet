@@ -1,11 +1,9 @@
 // Trims the trees to the varieties that they all share.
+import ./census { Census, Sighting }
 import ./division { Variety }
 import ./names { Synonyms }
 import ./phyloxml { Phylogeny }
 import ./tree { Span, Tree }
-
-// `trees` is the number of trees that have the variety, and `spellings` is sorted.
-pub data Sighting { name: Text, spellings: List<Text>, trees: Size }
 
 // The lists of varieties are in alphabetical order, and a Variety is a position in `shared`.
 pub data Trimmed {
@@ -20,21 +18,17 @@ pub data Trimmed {
 pub type Problem = nothing_shared | repeated(tree: Size, name: Text)
 
 pub fn trim(phylogenies: [Phylogeny], synonyms: Synonyms) -> Trimmed {
-  sightings = find_varieties(phylogenies, synonyms)
-  shared = sightings.filter(sighting => sighting.trees == phylogenies.size)
-  left_out = sightings.filter(sighting => sighting.trees < phylogenies.size)
-  if shared.is_empty() { fail Problem.nothing_shared }
-
-  var varieties = Map<Text, Variety>()
-  for variety, sighting in shared {
-    for spelling in sighting.spellings { varieties[spelling] = variety }
-  }
+  census = Census.of(phylogenies, synonyms)
+  if census.shared.is_empty() { fail Problem.nothing_shared }
 
   var trees = List<Tree>(), merged = Set<Variety>()
   for number, phylogeny in phylogenies {
-    tree = keep_tips(phylogeny.clades, phylogeny.tips.map(name => varieties.get(try name)))
+    tree = keep_tips(phylogeny.clades, phylogeny.tips.map(tip => census.variety_at(tip)))
     for variety in repeated_varieties(tree) {
-      if not is_in_one_place(tree, variety) { fail Problem.repeated(number, shared[variety].name) }
+      if not is_in_one_place(tree, variety) {
+        fail Problem.repeated(number, census.shared[variety].name)
+      }
+
       merged.add(variety)
     }
 
@@ -42,28 +36,13 @@ pub fn trim(phylogenies: [Phylogeny], synonyms: Synonyms) -> Trimmed {
   }
 
   unnamed_tips = phylogenies.sum(phylogeny => phylogeny.tips.count(name => name is none))
-  Trimmed { shared, left_out, merged: merged.keys().sorted(), unnamed_tips, trees }
-}
-
-// Lists every variety. Neither their order nor their names depend on the order of the input.
-fn find_varieties(phylogenies: [Phylogeny], synonyms: Synonyms) -> List<Sighting> {
-  var keys = Map<Text, Text>(), tree_counts = Map<Text, Size>()
-  for phylogeny in phylogenies {
-    var present = Set<Text>()
-    for tip in phylogeny.tips {
-      name = tip else continue
-      present.add(keys.get_or_insert_by(name, () => synonyms.key(name)))
-    }
-
-    for key in present { tree_counts.get_or_insert(key, 0) += 1 }
+  Trimmed {
+    shared: census.shared,
+    left_out: census.left_out,
+    merged: merged.keys().sorted(),
+    unnamed_tips,
+    trees,
   }
-
-  spellings_by_key = keys.keys().sorted().group_by(spelling => keys[spelling])
-  tree_counts.keys().sorted().map(key => {
-    spellings = spellings_by_key[key]
-    name = synonyms.preferred_name(spellings[0]) else spellings[0]
-    Sighting { name, spellings, trees: tree_counts[key] }
-  })
 }
 
 fn repeated_varieties(tree: Tree) -> List<Variety> {

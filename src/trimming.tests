@@ -25,7 +25,7 @@ test "the nameless tip that's left when a tree with a stem is rerooted is trimme
 
 test "spellings are reconciled before trimming, whichever comes first" {
   expect trimmed(each(["(a)", "(A)"], ["(A)", "(a)"])).shared
-    == [Sighting { name: "A", spellings: ["A", "a"], trees: 2 }]
+    == [Sighting { key: "a", name: "A", spellings: ["A", "a"], trees: 2 }]
 }
 
 test "synonyms are reconciled before trimming, even if no tree has the preferred name" {

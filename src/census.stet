@@ -1,0 +1,201 @@
+// Finds the varieties that the trees have, and those that they all share.
+import ./division { Variety }
+import ./names { Synonyms }
+import ./phyloxml { Phylogeny }
+
+// `key` is what the variety's names have in common. `trees` is the number of trees that have it,
+// and `spellings` is sorted.
+pub data Sighting { key: Text, name: Text, spellings: List<Text>, trees: Size }
+
+// The lists are in alphabetical order, and a Variety is a position in `shared`. Neither their order
+// nor their names depend on the order of the input.
+pub type Census {
+  pub readonly shared: List<Sighting>,
+  pub readonly left_out: List<Sighting>,
+  varieties: Map<Text, Variety>,  // Has each spelling of each shared variety.
+}
+
+// Two tips are the same variety if they have the same key. A tip with no name has none.
+pub fn key_of(tip: Text?, synonyms: Synonyms) -> Text? { synonyms.key(try tip) }
+
+pub spec fn has_variety(phylogeny: Phylogeny, key: Text, synonyms: Synonyms) -> Bool {
+  any tip in phylogeny.tips { key_of(tip, synonyms) == key }
+}
+
+// The list has just the varieties that every tree has, each once and in order.
+pub spec fn lists_shared(shared: [Sighting], phylogenies: [Phylogeny], synonyms: Synonyms) -> Bool {
+  (every j in 0..shared.size {
+    every i in 0..j { shared[i].key < shared[j].key }
+  })
+    and every key: Text {
+      (any sighting in shared { sighting.key == key })
+        == (phylogenies.size > 0
+          and every phylogeny in phylogenies { has_variety(phylogeny, key, synonyms) })
+    }
+}
+
+// Which of the shared varieties a tip is, if it's any of them.
+pub spec fn variety_of(tip: Text?, shared: [Sighting], synonyms: Synonyms) -> Int? {
+  shared.find_where(sighting => key_of(tip, synonyms) == sighting.key)
+}
+
+pub fn Census.of(phylogenies: [Phylogeny], synonyms: Synonyms) -> Census {
+  claim lists_shared(result.shared, phylogenies, synonyms)
+  claim every phylogeny in phylogenies {
+    every tip in phylogeny.tips {
+      result.variety_at(tip) == variety_of(tip, result.shared, synonyms)
+    }
+  }
+
+  keys = find_keys(phylogenies, synonyms)
+  sightings = list_sightings(count_trees(phylogenies, keys), keys, synonyms)
+  shared = sightings.filter(sighting => sighting.trees == phylogenies.size)
+  left_out = sightings.filter(sighting => sighting.trees < phylogenies.size)
+  prove every key: Text {
+    phylogenies.count(phylogeny => has_key(phylogeny, key, keys))
+      == phylogenies.count(phylogeny => has_variety(phylogeny, key, synonyms))
+  } by {
+    prove every phylogeny in phylogenies {
+      has_key(phylogeny, key, keys) == has_variety(phylogeny, key, synonyms)
+    }
+  }
+
+  Census { shared, left_out, varieties: number_spellings(keys, shared) }
+}
+
+pub fn Census.variety_at(self, tip: Text?) -> Variety? { @varieties.get(try tip) }
+
+// Maps each spelling to its key, which is slow to work out.
+fn find_keys(phylogenies: [Phylogeny], synonyms: Synonyms) -> Map<Text, Text> {
+  claim every phylogeny in phylogenies { knows_keys(result, phylogeny.tips, synonyms) }
+
+  var keys = Map<Text, Text>()
+  for number, phylogeny in phylogenies {
+    invariant every spelling, key in keys { key_of(spelling, synonyms) == key }
+    invariant every earlier in phylogenies[..number] {
+      every tip in earlier.tips {
+        if tip is some(name) { keys.has(name) }
+      }
+    }
+
+    for at, tip in phylogeny.tips {
+      invariant every spelling, key in keys { key_of(spelling, synonyms) == key }
+      invariant every earlier in phylogenies[..number] {
+        every other in earlier.tips {
+          if other is some(name) { keys.has(name) }
+        }
+      }
+
+      invariant every other in phylogeny.tips[..at] {
+        if other is some(name) { keys.has(name) }
+      }
+
+      if tip is some(name) and not keys.has(name) and key_of(tip, synonyms) is some(key) {
+        keys[name] = key
+      }
+    }
+  }
+
+  keys
+}
+
+spec fn knows_keys(keys: Map<Text, Text>, tips: [Text?], synonyms: Synonyms) -> Bool {
+  every tip in tips {
+    if tip is some(name) { keys.has(name) and key_of(tip, synonyms) == keys[name] }
+  }
+}
+
+spec fn has_key(phylogeny: Phylogeny, key: Text, keys: Map<Text, Text>) -> Bool {
+  any tip in phylogeny.tips { tip is some(name) and keys.get(name) == key }
+}
+
+// Maps each key to the number of trees that have it.
+fn count_trees(phylogenies: [Phylogeny], keys: Map<Text, Text>) -> Map<Text, Size> {
+  claim every key: Text {
+    (result.get(key) else 0) == phylogenies.count(phylogeny => has_key(phylogeny, key, keys))
+  }
+
+  claim every _, count in result { count > 0 }
+
+  var counts = Map<Text, Size>()
+  for number, phylogeny in phylogenies {
+    invariant every key: Text {
+      (counts.get(key) else 0)
+        == phylogenies[..number].count(earlier => has_key(earlier, key, keys))
+    }
+
+    present = keys_in(phylogeny, keys)
+    spec before = counts
+    for key in present {
+      invariant every other: Text {
+        (counts.get(other) else 0)
+          == (before.get(other) else 0) + Int(present.has(other) and not _rest.has(other))
+      }
+
+      counts.get_or_insert(key, 0) += 1
+    }
+  }
+
+  counts
+}
+
+fn keys_in(phylogeny: Phylogeny, keys: Map<Text, Text>) -> Set<Text> {
+  claim every key: Text { result.has(key) == has_key(phylogeny, key, keys) }
+
+  var present = Set<Text>()
+  for at, tip in phylogeny.tips {
+    invariant every key: Text {
+      present.has(key)
+        == any earlier in phylogeny.tips[..at] { earlier is some(name) and keys.get(name) == key }
+    }
+
+    if tip is some(name) { present.add(keys[name]) }
+  }
+
+  present
+}
+
+fn list_sightings(
+  counts: Map<Text, Size>,
+  keys: Map<Text, Text>,
+  synonyms: Synonyms,
+) -> List<Sighting> {
+  claim every j in 0..result.size {
+    every i in 0..j { result[i].key < result[j].key }
+  }
+
+  claim every sighting in result { counts.get(sighting.key) == sighting.trees }
+  claim every key, _ in counts {
+    any sighting in result { sighting.key == key }
+  }
+
+  spellings_by_key = keys.keys().sorted().group_by(spelling => keys[spelling])
+  counts.keys().sorted().map(key => {
+    spellings = spellings_by_key[key]
+    name = synonyms.preferred_name(spellings[0]) else spellings[0]
+    Sighting { key, name, spellings, trees: counts[key] }
+  })
+}
+
+fn number_spellings(keys: Map<Text, Text>, shared: [Sighting]) -> Map<Text, Variety> {
+  proved require shared.all_distinct(sighting => sighting.key)
+  claim every spelling, key in keys {
+    result.get(spelling) == shared.find_where(sighting => sighting.key == key)
+  }
+
+  var by_key = Map<Text, Variety>()
+  for variety, sighting in shared {
+    invariant every key: Text {
+      by_key.get(key) == shared[..variety].find_where(earlier => earlier.key == key)
+    }
+
+    by_key[sighting.key] = variety
+  }
+
+  var varieties = Map<Text, Variety>()
+  for spelling, key in keys {
+    if by_key.get(key) is some(variety) { varieties[spelling] = variety }
+  }
+
+  varieties
+}
