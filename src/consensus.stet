@@ -1,7 +1,7 @@
 // Arranges the divisions that most trees contain into one tree.
 import ./division { Division, Variety }
 import ./tally { Tally }
-import ./tree { Span, Tree }
+import ./tree { Span, Tree, has_each_once }
 
 // The root is at the tree's center, so that each clade is the smaller group of its division. The
 // clades are in the order that they're drawn, and `supports` has the count for each.
@@ -23,7 +23,7 @@ pub fn Consensus.of(tally: Tally, variety_count: Size) -> Consensus {
 
   var groupings = majority.map(division => (span_of(division, positions), division))
   groupings.sort_by(((span, _)) => (span.start, -span.end))
-  tree = Tree { tips, clades: groupings.map(((span, _)) => span) }
+  tree = Tree.new(tips, groupings.map(((span, _)) => span))
 
   divisions = groupings.map(((_, division)) => division)
   if tree.divisions().keys() != divisions { panic("a majority's divisions always fit one tree") }
@@ -34,6 +34,7 @@ pub fn Consensus.of(tally: Tally, variety_count: Size) -> Consensus {
 // together.
 fn order_tips(divisions: [Division], variety_count: Size) -> List<Variety> {
   claim is_permutation(result, range_list(0, variety_count))
+  claim has_each_once(result, variety_count)
 
   var paths = List.filled(variety_count, List<Size>())
   for number, division in divisions {

@@ -15,7 +15,7 @@ pub fn tree_of(text: Str) -> Tree {
     }
   }
 
-  Tree { tips, clades }
+  Tree.new(tips, clades)
 }
 
 pub fn tally_of(trees: [Text]) -> Tally {

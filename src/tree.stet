@@ -7,10 +7,27 @@ pub data Span { start: Size, end: Size } where start <= end
 
 pub fn Span.size(self) -> Size { @end - @start }
 
-// The tips are in the order that they're drawn, so each clade's are next to each other. Once it's
-// trimmed, they hold each variety from 0 to `tips.size - 1` once.
-pub data Tree { tips: List<Variety>, clades: List<Span> }
+pub spec fn Span.has(self, position: Int) -> Bool { @start <= position < @end }
+
+// The tips are in the order that they're drawn, so each clade's are next to each other.
+pub type Tree { pub readonly tips: List<Variety>, pub readonly clades: List<Span> }
   where every clade in clades { clade.end <= tips.size }
+  claim has_each_once(@tips, @tips.size)
+
+pub spec fn has_each_once(tips: [Variety], variety_count: Int) -> Bool {
+  tips.size == variety_count
+    and tips.all_distinct(tip => tip)
+    and (every tip in tips { tip < variety_count })
+    and every variety in 0..variety_count {
+      any tip in tips { tip == variety }
+    }
+}
+
+pub fn Tree.new(take tips: List<Variety>, take clades: List<Span>) -> Tree {
+  proved require has_each_once(tips, tips.size)
+
+  Tree { tips, clades }
+}
 
 // Returns the divisions that the tree's branches make. Two branches can make the same one, as those
 // on either side of the root do.

@@ -1,9 +1,9 @@
 // Trims the trees to the varieties that they all share.
-import ./census { Census, Sighting }
+import ./census { Census, Sighting, has_variety, key_of, lists_shared, variety_of }
 import ./division { Variety }
 import ./names { Synonyms }
 import ./phyloxml { Phylogeny }
-import ./tree { Span, Tree }
+import ./tree { Span, Tree, has_each_once }
 
 // The lists of varieties are in alphabetical order, and a Variety is a position in `shared`.
 pub data Trimmed {
@@ -18,21 +18,54 @@ pub data Trimmed {
 pub type Problem = nothing_shared | repeated(tree: Size, name: Text)
 
 pub fn trim(phylogenies: [Phylogeny], synonyms: Synonyms) -> Trimmed {
+  spec shared = Census.of(phylogenies, synonyms).shared
+
+  // No tree is lost, and each has every shared variety once and no other.
+  claim if succeeds {
+    result.shared == shared
+      and lists_shared(result.shared, phylogenies, synonyms)
+      and result.trees.size == phylogenies.size
+      and every tree in result.trees { has_each_once(tree.tips, result.shared.size) }
+  }
+
+  // Trees are refused only if they share nothing, or if one has a shared variety in two places.
+  claim fails
+    == (shared.is_empty() or any phylogeny in phylogenies {
+      is_ambiguous(varieties_in(phylogeny, shared, synonyms), phylogeny.clades)
+    })
+
   census = Census.of(phylogenies, synonyms)
   if census.shared.is_empty() { fail Problem.nothing_shared }
 
   var trees = List<Tree>(), merged = Set<Variety>()
   for number, phylogeny in phylogenies {
-    tree = keep_tips(phylogeny.clades, phylogeny.tips.map(tip => census.variety_at(tip)))
-    for variety in repeated_varieties(tree) {
-      if not is_in_one_place(tree, variety) {
-        fail Problem.repeated(number, census.shared[variety].name)
-      }
-
-      merged.add(variety)
+    invariant trees.size == number
+    invariant every tree in trees { tree.tips.size == shared.size }
+    invariant every earlier in phylogenies[..number] {
+      not is_ambiguous(varieties_in(earlier, shared, synonyms), earlier.clades)
     }
 
-    trees.push(drop_repeats(tree))
+    tips = phylogeny.tips.map(tip => census.variety_at(tip))
+    prove tips == varieties_in(phylogeny, shared, synonyms)
+    repeated = repeated_varieties(tips)
+    if repeated.first_where(variety => is_in_two_places(tips, phylogeny.clades, variety))
+        is some(variety) {
+      fail Problem.repeated(number, census.shared[variety].name)
+    }
+
+    prove every variety in 0..shared.size {
+      any tip in tips { tip == variety }
+    } by {
+      prove has_variety(phylogeny, shared[variety].key, synonyms)
+      prove every tip in phylogeny.tips {
+        if key_of(tip, synonyms) == shared[variety].key {
+          variety_of(tip, shared, synonyms) == variety
+        }
+      }
+    }
+
+    merged.extend(repeated)
+    trees.push(keep_first_tips(tips, phylogeny.clades, census.shared.size))
   }
 
   unnamed_tips = phylogenies.sum(phylogeny => phylogeny.tips.count(name => name is none))
@@ -45,49 +78,143 @@ pub fn trim(phylogenies: [Phylogeny], synonyms: Synonyms) -> Trimmed {
   }
 }
 
-fn repeated_varieties(tree: Tree) -> List<Variety> {
+pub spec fn varieties_in(phylogeny: Phylogeny, shared: [Sighting], synonyms: Synonyms) -> [Int?] {
+  phylogeny.tips.map(tip => variety_of(tip, shared, synonyms))
+}
+
+// The variety is at some tip inside the clade, or if `inside` is false, at one outside it.
+pub spec fn side_has(tips: [Int?], clade: Span, inside: Bool, variety: Int) -> Bool {
+  any at, tip in tips { clade.has(at) == inside and tip == variety }
+}
+
+pub spec fn side_has_another(tips: [Int?], clade: Span, inside: Bool, variety: Int) -> Bool {
+  any at, tip in tips {
+    clade.has(at) == inside and tip is some(other) and other != variety
+  }
+}
+
+// The branch has both this variety and another on each of its sides.
+pub spec fn splits(tips: [Int?], clade: Span, variety: Int) -> Bool {
+  side_has(tips, clade, true, variety)
+    and side_has_another(tips, clade, true, variety)
+    and side_has(tips, clade, false, variety)
+    and side_has_another(tips, clade, false, variety)
+}
+
+// The tree's divisions would depend on which of some variety's tips was kept.
+pub spec fn is_ambiguous(tips: [Int?], clades: [Span]) -> Bool {
+  any tip in tips {
+    tip is some(variety) and any clade in clades { splits(tips, clade, variety) }
+  }
+}
+
+fn repeated_varieties(tips: [Variety?]) -> List<Variety> {
+  claim every variety in result { tips.has(variety) }
+  claim every j in 0..tips.size {
+    every i in 0..j {
+      if tips[j] is some(variety) and tips[i] == variety { result.has(variety) }
+    }
+  }
+
   var seen = Set<Variety>(), repeated = Set<Variety>()
-  for variety in tree.tips {
-    if not seen.add(variety) { repeated.add(variety) }
+  for at, tip in tips {
+    invariant every earlier in tips[..at] {
+      if earlier is some(variety) { seen.has(variety) }
+    }
+
+    invariant every variety in repeated { tips.has(variety) }
+    invariant every j in 0..at {
+      every i in 0..j {
+        if tips[j] is some(variety) and tips[i] == variety { repeated.has(variety) }
+      }
+    }
+
+    if tip is some(variety) and not seen.add(variety) { repeated.add(variety) }
   }
 
   repeated.keys().sorted()
 }
 
-// Returns true unless some branch has both this variety and another on each of its sides. Then it
-// makes no difference which of the variety's tips is kept.
-fn is_in_one_place(tree: Tree, variety: Variety) -> Bool {
-  var copies_before: List<Size> = [0], copies = 0
-  for tip in tree.tips {
-    if tip == variety { copies += 1 }
-    copies_before.push(copies)
+fn is_in_two_places(tips: [Variety?], clades: [Span], variety: Variety) -> Bool {
+  proved require every clade in clades { clade.end <= tips.size }
+  claim result == any clade in clades { splits(tips, clade, variety) }
+
+  copies = running_count(tips.map(tip => tip == variety))
+  others = running_count(tips.map(tip => tip is not none and tip != variety))
+  clades.any(clade => is_on_both_sides(copies, clade) and is_on_both_sides(others, clade))
+}
+
+// Item i of the result counts the marks before position i.
+fn running_count(marks: [Bool]) -> List<Size> {
+  claim result.size == marks.size + 1 and result[0] == 0
+  claim every j in 0..result.size {
+    every i in 0..=j {
+      result[i] <= result[j] and (result[i] < result[j]) == any at in i..j { marks[at] }
+    }
   }
 
-  not tree.clades.any(clade => {
-    inside = copies_before[clade.end] - copies_before[clade.start]
-    0 < inside < clade.size() and 0 < copies - inside < tree.tips.size - clade.size()
-  })
+  var counts: List<Size> = [0]
+  for done, mark in marks {
+    invariant counts.size == done + 1 and counts[0] == 0
+    invariant every j in 0..counts.size {
+      every i in 0..=j {
+        counts[i] <= counts[j] and (counts[i] < counts[j]) == any at in i..j { marks[at] }
+      }
+    }
+
+    counts.push(counts[done] + Int(mark))
+  }
+
+  counts
 }
 
-fn drop_repeats(tree: Tree) -> Tree {
-  var seen = Set<Variety>()
-  keep_tips(tree.clades, tree.tips.map(tip => if seen.add(tip) { some(tip) } else { none }))
+fn is_on_both_sides(counts: [Size], clade: Span) -> Bool {
+  0 < counts[clade.end] - counts[clade.start] < counts[counts.size - 1]
 }
 
-// Drops the tips that are none. A clade may be left empty or the same as another, and then makes no
-// division of its own.
-fn keep_tips(clades: [Span], tips: [Variety?]) -> Tree {
+// Keeps the first tip of each variety. A clade may be left empty or the same as another, and then
+// makes no division of its own.
+fn keep_first_tips(tips: [Variety?], clades: [Span], variety_count: Size) -> Tree {
+  proved require every tip in tips {
+    if tip is some(variety) { variety < variety_count }
+  }
+
+  proved require every variety in 0..variety_count {
+    any tip in tips { tip == variety }
+  }
+
+  claim result.tips.size == variety_count
+
   var kept = List<Variety>(), kept_before: List<Size> = [0]
-  for tip in tips {
-    if tip is some(variety) { kept.push(variety) }
+  var is_kept = List.filled(variety_count, false)
+  for at, tip in tips {
+    invariant is_kept.size == variety_count and kept.all_distinct(variety => variety)
+    invariant every variety in kept { variety < variety_count and is_kept[variety] }
+    invariant every variety in 0..variety_count {
+      if is_kept[variety] { kept.has(variety) }
+    }
+
+    invariant every earlier in tips[..at] {
+      if earlier is some(variety) { is_kept[variety] }
+    }
+
+    if tip is some(variety) and not is_kept[variety] {
+      is_kept[variety] = true
+      kept.push(variety)
+    }
+
     kept_before.push(kept.size)
   }
 
-  Tree {
-    tips: kept,
-    clades: clades.map(clade => Span {
-      start: kept_before[clade.start],
-      end: kept_before[clade.end],
-    }),
-  }
+  prove every variety in 0..variety_count { kept.has(variety) }
+  proof pigeonhole_in_range(kept, variety => variety, 0, variety_count)
+  proof pigeonhole(
+    range_list(0, variety_count),
+    variety => variety,
+    kept.map(variety => Int(variety)),
+  )
+  Tree.new(kept, clades.map(clade => Span {
+    start: kept_before[clade.start],
+    end: kept_before[clade.end],
+  }))
 }
