@@ -1,5 +1,5 @@
 // Finds the varieties that the trees have, and those that they all share.
-import ./division { Variety }
+import ./group { Variety }
 import ./names { Synonyms }
 import ./phyloxml { Phylogeny }
 

@@ -1,5 +1,6 @@
 // Arranges the divisions that most trees contain into one tree.
-import ./division { Division, Variety }
+import ./division { Division }
+import ./group { Variety }
 import ./tally { Tally }
 import ./tree { Span, Tree, has_each_once }
 
@@ -12,10 +13,8 @@ pub fn Consensus.of(tally: Tally, variety_count: Size) -> Consensus {
   claim is_permutation(result.tree.tips, range_list(0, variety_count))
 
   // Outer groups come first. Groups of one size never overlap, so the order is fixed.
-  majority = tally.majority().sorted_by(division => {
-    group = division.group()
-    (-group.count(), group.first_from(0) else panic("a group is never empty"))
-  })
+  majority =
+    tally.majority().sorted_by(division => (-division.group.size, division.group.members()[0]))
 
   tips = order_tips(majority, variety_count)
   var positions = List.filled(variety_count, Size(0))
@@ -38,7 +37,7 @@ fn order_tips(divisions: [Division], variety_count: Size) -> List<Variety> {
 
   var paths = List.filled(variety_count, List<Size>())
   for number, division in divisions {
-    for variety in division.group().iter() { paths[variety].push(number) }
+    for variety in division.group.members() { paths[variety].push(number) }
   }
 
   var tips = List<Variety>()
@@ -48,7 +47,7 @@ fn order_tips(divisions: [Division], variety_count: Size) -> List<Variety> {
 }
 
 fn span_of(division: Division, positions: [Size]) -> Span {
-  members = division.group().list()
+  members = division.group.members()
   start = members.map(variety => positions[variety]).min() else panic("a group is never empty")
   Span { start, end: start + members.size }
 }

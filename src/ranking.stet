@@ -4,8 +4,8 @@
 // disputes in two ways. A division vanishes if the variety was one of a pair, and two divisions
 // become one if they differ only in which side the variety is on. So every score can be worked out
 // from the tally, without trimming the trees again for each variety.
-import bitset { BitSet }
-import ./division { Division, Variety }
+import ./division { Division }
+import ./group { Group, Variety }
 import ./tally { Tally }
 
 pub data Score { variety: Variety, settled: Int }
@@ -20,8 +20,8 @@ pub fn Ranking.of(tally: Tally, variety_count: Size) -> Ranking {
     divisions += holders.size
     disputes += disputes_for(tally, holders.size)
 
-    group = division.group()
-    rest = group.complement(variety_count)
+    group = division.group
+    rest = group.rest()
     score_side(tally, holders, group, rest, edit scores)
     score_side(tally, holders, rest, group, edit scores)
   }
@@ -42,22 +42,22 @@ fn disputes_for(tally: Tally, support: Size) -> Size {
 }
 
 // Scores the removal of each variety on one side of a division, which the trees in `holders` have.
-fn score_side(tally: Tally, holders: [Size], side: BitSet, other: BitSet, edit scores: [Score]) {
-  size = side.count()
-  other_size = other.count()
+fn score_side(tally: Tally, holders: [Size], side: Group, other: Group, edit scores: [Score]) {
+  size = side.size
+  other_size = other.size
 
   // Two divisions that would merge are scored once, from the one where the variety's side is
   // smaller.
   if size > other_size + 1 { return }
 
   before = disputes_for(tally, holders.size)
-  for variety in side.iter() {
+  for variety in side.members() {
     // If its side is the same size in both, the lowest of the other varieties decides.
     if size > other_size and other.has(if variety == 0 { 1 } else { 0 }) { continue }
 
     var remaining = copy side
-    remaining.remove(variety)
-    if Division.of(remaining, scores.size) is some(moved) {
+    remaining.toggle(variety)
+    if Division.of(remaining) is some(moved) {
       moved_holders = tally.holders.get(moved) else continue
       after = disputes_for(tally, union_size(holders, moved_holders))
       scores[variety].settled += before + disputes_for(tally, moved_holders.size) - after

@@ -1,6 +1,7 @@
 // Trees for tests.
 import random
-import ./division { Division, Variety }
+import ./division { Division }
+import ./group { Group, Variety }
 import ./tally { Tally }
 import ./tree { Span, Tree }
 
@@ -18,6 +19,12 @@ pub fn tree_of(text: Str) -> Tree {
   Tree.new(tips, clades)
 }
 
+pub fn group_of(members: [Variety], variety_count: Size) -> Group {
+  var group = Group.empty(variety_count)
+  for variety in Set.of(members) { group.toggle(variety) }
+  group
+}
+
 pub fn tally_of(trees: [Text]) -> Tally {
   var tally = Tally.new()
   for text in trees { tally.add_tree(tree_of(text).divisions()) }
@@ -30,7 +37,7 @@ pub fn letters(varieties: [Variety]) -> Text {
 
 // Spells each division's smaller group, in alphabetical order.
 pub fn spell(divisions: [Division]) -> Text {
-  divisions.map(division => letters(division.group().list())).sorted().join(" ")
+  divisions.map(division => letters(division.group.members())).sorted().join(" ")
 }
 
 // A tree with no root, as a graph. The first `tip_count` nodes are the varieties.

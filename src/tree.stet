@@ -1,6 +1,6 @@
 // A tree, kept flat so that nothing has to recurse, however deep it is.
-import bitset { BitSet }
-import ./division { Division, Variety }
+import ./division { Division }
+import ./group { Group, Variety }
 
 // A clade, as the positions of the tips below it, from `start` up to but not including `end`.
 pub data Span { start: Size, end: Size } where start <= end
@@ -32,19 +32,34 @@ pub fn Tree.new(take tips: List<Variety>, take clades: List<Span>) -> Tree {
 // Returns the divisions that the tree's branches make. Two branches can make the same one, as those
 // on either side of the root do.
 pub fn Tree.divisions(self) -> Set<Division> {
-  // Item i holds the first i tips, so a clade's varieties are the difference of two items.
-  var prefixes: List<BitSet> = [BitSet.new()], seen = BitSet.new()
-  for variety in @tips {
-    seen.add(variety)
-    prefixes.push(seen)
-  }
-
+  prefixes = @prefixes()
   var divisions = Set<Division>()
   for clade in @clades {
-    var group = copy prefixes[clade.end]
-    group.remove_all(prefixes[clade.start])
-    if Division.of(group, @tips.size) is some(division) { divisions.add(division) }
+    group = prefixes[clade.end].without(prefixes[clade.start])
+    if Division.of(group) is some(division) { divisions.put(division) }
   }
 
   divisions
+}
+
+// Item i holds the first i tips, so a clade's varieties are the difference of two items.
+fn Tree.prefixes(self) -> List<Group> {
+  claim result.size == @tips.size + 1
+  claim every end, prefix in result { holds_first(prefix, @tips, end) }
+
+  var seen = Group.empty(@tips.size)
+  var prefixes: List<Group> = [seen]
+  for done, variety in @tips {
+    invariant prefixes.size == done + 1 and holds_first(seen, @tips, done)
+    invariant every end, prefix in prefixes { holds_first(prefix, @tips, end) }
+
+    seen.toggle(variety)
+    prefixes.push(seen)
+  }
+
+  prefixes
+}
+
+spec fn holds_first(group: Group, tips: [Variety], end: Int) -> Bool {
+  group.variety_count == tips.size and every at, tip in tips { group.has(tip) == (at < end) }
 }

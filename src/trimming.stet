@@ -1,6 +1,6 @@
 // Trims the trees to the varieties that they all share.
 import ./census { Census, Sighting, has_variety, key_of, lists_shared, variety_of }
-import ./division { Variety }
+import ./group { Variety }
 import ./names { Synonyms }
 import ./phyloxml { Phylogeny }
 import ./tree { Span, Tree, has_each_once }

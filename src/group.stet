@@ -1,0 +1,170 @@
+// A group of the shared varieties, with one bit for each. Proofs know neither the size nor the
+// words of the library's BitSet, and a division's form rests on both.
+
+// A variety's position in the list of shared varieties.
+pub type Variety = Size
+
+pub type Group { words: List<u64>, pub readonly variety_count: Size, pub readonly size: Size }
+  claim @words.size == (@variety_count + 63) / 64
+  claim every variety: Int {
+    if holds(@words, variety) { variety < @variety_count }
+  }
+  claim @size == count_below(@words, @variety_count)
+
+spec fn holds(words: [u64], variety: Int) -> Bool {
+  opaque
+  0 <= variety < 64 * words.size and has_bit(words[variety / 64], variety % 64)
+}
+
+spec fn count_below(words: [u64], end: Int) -> Int {
+  range_list(0, end).count(variety => holds(words, variety))
+}
+
+pub fn Group.empty(variety_count: Size) -> Group {
+  claim result.variety_count == variety_count and result.size == 0
+  claim every variety: Int { not result.has(variety) }
+
+  Group { words: List.filled((variety_count + 63) / 64, u64(0)), variety_count, size: 0 }
+}
+
+pub fn Group.has(self, variety: Int) -> Bool {
+  claim result == holds(@words, variety)
+
+  0 <= variety < 64 * @words.size and (@words[variety / 64] >> (variety % 64)) & 1 == 1
+}
+
+// Puts the variety in the group if it's outside, and takes it out if it's inside.
+pub fn Group.toggle(edit self, variety: Variety) {
+  require variety < @variety_count
+  claim @variety_count == old @variety_count
+  claim @size == old @size + if @has(variety) { 1 } else { -1 }
+  claim every other: Int { @has(other) == ((old self).has(other) != (other == variety)) }
+
+  was_inside = @has(variety)
+  @words[variety / 64] ^= u64(1) << (variety % 64)
+  @size += if was_inside { -1 } else { 1 }
+  prove every other: Int {
+    holds(@words, other) == (holds(old @words, other) != (other == variety))
+  }
+
+  proof count_differs_at(
+    range_list(0, @variety_count),
+    variety,
+    other => holds(@words, other),
+    other => holds(old @words, other),
+  )
+}
+
+// Returns the varieties that aren't in the group.
+pub fn Group.rest(self) -> Group {
+  claim result.variety_count == @variety_count and result.size == @variety_count - @size
+  claim every variety in 0..@variety_count { result.has(variety) != @has(variety) }
+
+  var words = @words.map(word => ~word)
+  if @variety_count % 64 > 0 {
+    words[words.size - 1] &= (u64(1) << (@variety_count % 64)) - 1
+  }
+
+  prove every variety: Int {
+    holds(words, variety) == (0 <= variety < @variety_count and not holds(@words, variety))
+  }
+
+  prove every end in 0..=@variety_count {
+    count_below(words, end) == end - count_below(@words, end)
+  }
+
+  Group { words, variety_count: @variety_count, size: @variety_count - @size }
+}
+
+pub fn Group.without(self, part: Group) -> Group {
+  proved require part.variety_count == @variety_count
+  proved require every variety in 0..@variety_count {
+    if part.has(variety) { @has(variety) }
+  }
+
+  claim result.variety_count == @variety_count
+  claim every variety in 0..@variety_count {
+    result.has(variety) == (@has(variety) and not part.has(variety))
+  }
+
+  words = List.filled_by(@words.size, at => @words[at] & ~part.words[at])
+  prove every variety: Int {
+    holds(words, variety) == (holds(@words, variety) and not holds(part.words, variety))
+  }
+
+  prove every variety in 0..@variety_count {
+    if holds(part.words, variety) { holds(@words, variety) }
+  } by {
+    prove if part.has(variety) { @has(variety) }
+  }
+
+  prove every end in 0..=@variety_count {
+    count_below(words, end) == count_below(@words, end) - count_below(part.words, end)
+  }
+
+  Group { words, variety_count: @variety_count, size: @size - part.size }
+}
+
+// Lists the group's varieties in order.
+pub fn Group.members(self) -> List<Variety> {
+  claim result.size == @size and result.all_distinct(variety => variety)
+  claim every variety: Variety { result.has(variety) == @has(variety) }
+
+  var members = List<Variety>()
+  for at, word in @words {
+    invariant lists_below(members, @words, 64 * at)
+
+    prove if word == 0 {
+      every bit in 0..=64 { lists_below(members, @words, 64 * at + bit) }
+    }
+
+    if word == 0 { continue }
+    for bit in 0..64 {
+      invariant lists_below(members, @words, 64 * at + bit)
+
+      prove holds(@words, 64 * at + bit) == ((word >> bit) & 1 == 1)
+      if (word >> bit) & 1 == 1 { members.push(64 * at + bit) }
+    }
+  }
+
+  prove every end in @variety_count..=64 * @words.size { count_below(@words, end) == @size }
+  members
+}
+
+spec fn lists_below(members: [Variety], words: [u64], end: Int) -> Bool {
+  members.size == count_below(words, end)
+    and members.all_distinct(variety => variety)
+    and every variety: Variety {
+      members.has(variety) == (variety < end and holds(words, variety))
+    }
+}
+
+// A group has one form, so `==` and a Map's keys go by its varieties alone.
+pub proof fn same_members_are_equal(first: Group, second: Group) {
+  require first.variety_count == second.variety_count
+  require every variety in 0..first.variety_count { first.has(variety) == second.has(variety) }
+  claim first == second
+
+  prove every variety in 0..64 * first.words.size {
+    holds(first.words, variety) == holds(second.words, variety)
+  } by {
+    prove if variety < first.variety_count { first.has(variety) == second.has(variety) }
+  }
+
+  prove every at in 0..first.words.size { first.words[at] == second.words[at] } by {
+    prove every bit in 0..64 {
+      has_bit(first.words[at], bit) == has_bit(second.words[at], bit)
+    } by {
+      prove holds(first.words, 64 * at + bit) == holds(second.words, 64 * at + bit)
+    }
+
+    same_bits(first.words[at], second.words[at])
+  }
+
+  prove first.words == second.words
+}
+
+proof fn same_bits(first: u64, second: u64) {
+  require every bit in 0..64 { has_bit(first, bit) == has_bit(second, bit) }
+  claim first == second
+}
