@@ -48,8 +48,7 @@ pub fn trim(phylogenies: [Phylogeny], synonyms: Synonyms) -> Trimmed {
     tips = phylogeny.tips.map(tip => census.variety_at(tip))
     prove tips == varieties_in(phylogeny, shared, synonyms)
     repeated = repeated_varieties(tips)
-    if repeated.first_where(variety => is_in_two_places(tips, phylogeny.clades, variety))
-        is some(variety) {
+    if find_split(tips, phylogeny.clades, repeated) is some(variety) {
       fail Problem.repeated(number, census.shared[variety].name)
     }
 
@@ -135,41 +134,96 @@ fn repeated_varieties(tips: [Variety?]) -> List<Variety> {
   repeated.keys().sorted()
 }
 
-fn is_in_two_places(tips: [Variety?], clades: [Span], variety: Variety) -> Bool {
+// Returns the first of these varieties that some branch splits.
+fn find_split(tips: [Variety?], clades: [Span], varieties: [Variety]) -> Variety? {
   proved require every clade in clades { clade.end <= tips.size }
-  claim result == any clade in clades { splits(tips, clade, variety) }
+  claim if result is some(variety) {
+    varieties.has(variety) and any clade in clades { splits(tips, clade, variety) }
+  }
 
-  copies = running_count(tips.map(tip => tip == variety))
-  others = running_count(tips.map(tip => tip is not none and tip != variety))
-  clades.any(clade => is_on_both_sides(copies, clade) and is_on_both_sides(others, clade))
-}
-
-// Item i of the result counts the marks before position i.
-fn running_count(marks: [Bool]) -> List<Size> {
-  claim result.size == marks.size + 1 and result[0] == 0
-  claim every j in 0..result.size {
-    every i in 0..=j {
-      result[i] <= result[j] and (result[i] < result[j]) == any at in i..j { marks[at] }
+  claim if result is none {
+    every variety in varieties {
+      every clade in clades { not splits(tips, clade, variety) }
     }
   }
 
-  var counts: List<Size> = [0]
-  for done, mark in marks {
-    invariant counts.size == done + 1 and counts[0] == 0
-    invariant every j in 0..counts.size {
-      every i in 0..=j {
-        counts[i] <= counts[j] and (counts[i] < counts[j]) == any at in i..j { marks[at] }
-      }
+  all = running_count(tips, tip => tip is not none)
+  for at, variety in varieties {
+    invariant every earlier in varieties[..at] {
+      every clade in clades { not splits(tips, clade, earlier) }
     }
 
-    counts.push(counts[done] + Int(mark))
+    copies = running_count(tips, tip => tip == variety)
+    prove every clade in clades {
+      is_split(all, copies, clade) == splits(tips, clade, variety)
+    } by {
+      counts_show_split(tips, clade, variety, all, copies)
+    }
+
+    if clades.any(clade => is_split(all, copies, clade)) { return variety }
+  }
+
+  none
+}
+
+// Item i of the result is the number of the first i tips that pass the test.
+fn running_count(tips: [Variety?], test: fn(Variety?) -> Bool) -> List<Size> {
+  var counts = List.filled(tips.size + 1, Size(0)), count = 0
+  for at, tip in tips {
+    invariant counts.size == tips.size + 1 and count == tips[..at].count(test)
+    invariant every end in 0..=at { counts[end] == tips[..end].count(test) }
+
+    count += Int(test(tip))
+    counts[at + 1] = count
   }
 
   counts
 }
 
-fn is_on_both_sides(counts: [Size], clade: Span) -> Bool {
-  0 < counts[clade.end] - counts[clade.start] < counts[counts.size - 1]
+fn is_split(all: [Size], copies: [Size], clade: Span) -> Bool {
+  inside = copies[clade.end] - copies[clade.start]
+  outside = copies[copies.size - 1] - inside
+  all_inside = all[clade.end] - all[clade.start]
+  0 < inside < all_inside and 0 < outside < all[all.size - 1] - all_inside
+}
+
+proof fn counts_show_split(
+  tips: [Variety?],
+  clade: Span,
+  variety: Variety,
+  all: [Size],
+  copies: [Size],
+) {
+  require clade.end <= tips.size, all.size == tips.size + 1, copies.size == tips.size + 1
+  require every end in 0..=tips.size { all[end] == tips[..end].count(tip => tip is not none) }
+  require every end in 0..=tips.size { copies[end] == tips[..end].count(tip => tip == variety) }
+  claim is_split(all, copies, clade) == splits(tips, clade, variety)
+
+  counts_between(tips, 0, clade.start, variety, all, copies)
+  counts_between(tips, clade.start, clade.end, variety, all, copies)
+  counts_between(tips, clade.end, tips.size, variety, all, copies)
+}
+
+proof fn counts_between(
+  tips: [Variety?],
+  from: Int,
+  to: Int,
+  variety: Variety,
+  all: [Size],
+  copies: [Size],
+) {
+  require 0 <= from <= to <= tips.size, all.size == tips.size + 1, copies.size == tips.size + 1
+  require every end in 0..=tips.size { all[end] == tips[..end].count(tip => tip is not none) }
+  require every end in 0..=tips.size { copies[end] == tips[..end].count(tip => tip == variety) }
+  claim 0 <= copies[to] - copies[from] <= all[to] - all[from]
+  claim (copies[to] > copies[from]) == any at in from..to { tips[at] == variety }
+  claim (all[to] - all[from] > copies[to] - copies[from])
+    == any at in from..to { tips[at] is some(other) and other != variety }
+
+  if from < to {
+    counts_between(tips, from, to - 1, variety, all, copies)
+    prove tips[..to] == tips[..to - 1] + [tips[to - 1]]
+  }
 }
 
 // Keeps the first tip of each variety. A clade may be left empty or the same as another, and then
