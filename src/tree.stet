@@ -29,13 +29,38 @@ pub fn Tree.new(take tips: List<Variety>, take clades: List<Span>) -> Tree {
   Tree { tips, clades }
 }
 
+// Some branch has the division's two groups on its two sides.
+pub spec fn Tree.contains(self, division: Division) -> Bool {
+  division.group.variety_count == @tips.size
+    and any clade in @clades { makes(@tips, clade, division) }
+}
+
+pub spec fn makes(tips: [Variety], clade: Span, division: Division) -> Bool {
+  (every at, tip in tips { division.group.has(tip) == clade.has(at) })
+    or every at, tip in tips { division.group.has(tip) != clade.has(at) }
+}
+
 // Returns the divisions that the tree's branches make. Two branches can make the same one, as those
 // on either side of the root do.
 pub fn Tree.divisions(self) -> Set<Division> {
+  claim every division: Division { result.has(division) == @contains(division) }
+
   prefixes = @prefixes()
   var divisions = Set<Division>()
-  for clade in @clades {
+  for done, clade in @clades {
+    invariant every division: Division {
+      divisions.has(division)
+        == (division.group.variety_count == @tips.size
+          and any earlier in @clades[..done] { makes(@tips, earlier, division) })
+    }
+
     group = prefixes[clade.end].without(prefixes[clade.start])
+    prove every at, tip in @tips { group.has(tip) == clade.has(at) }
+    prove every division: Division {
+      division.cuts_off(group)
+        == (division.group.variety_count == @tips.size and makes(@tips, clade, division))
+    }
+
     if Division.of(group) is some(division) { divisions.put(division) }
   }
 
