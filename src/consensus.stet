@@ -8,16 +8,16 @@ import ./tree { Span, Tree, has_each_once }
 // clades are in the order that they're drawn, and `supports` has the count for each.
 pub type Consensus { pub readonly tree: Tree, pub readonly supports: List<Size> }
 
-pub fn Consensus.of(tally: Tally, variety_count: Size) -> Consensus {
+pub fn Consensus.of(tally: Tally) -> Consensus {
   // Each variety appears once.
-  claim is_permutation(result.tree.tips, range_list(0, variety_count))
+  claim is_permutation(result.tree.tips, range_list(0, tally.variety_count))
 
   // Outer groups come first. Groups of one size never overlap, so the order is fixed.
   majority =
     tally.majority().sorted_by(division => (-division.group.size, division.group.members()[0]))
 
-  tips = order_tips(majority, variety_count)
-  var positions = List.filled(variety_count, Size(0))
+  tips = order_tips(majority, tally.variety_count)
+  var positions = List.filled(tally.variety_count, Size(0))
   for position, variety in tips { positions[variety] = position }
 
   var groupings = majority.map(division => (span_of(division, positions), division))

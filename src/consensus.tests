@@ -1,9 +1,7 @@
 import ./model
-import ./samples { Study, letters, tally_of, tree_of }
+import ./samples { Study, letters, tally_of }
 
-fn consensus_of(trees: [Text]) -> Consensus {
-  Consensus.of(tally_of(trees), tree_of(trees[0]).tips.size)
-}
+fn consensus_of(trees: [Text]) -> Consensus { Consensus.of(tally_of(trees)) }
 
 // Writes the rows as in "(e2(ab)3(cd))", with each support before its group.
 fn Consensus.text(self) -> Text {

@@ -7,9 +7,7 @@ import ./trimming
 
 fn export(input: Str) -> Text {
   trimmed = trimming.trim(PhyloXml.read(input), Synonyms.new())
-  var tally = Tally.new()
-  for tree in trimmed.trees { tally.add_tree(tree.divisions()) }
-  document(Consensus.of(tally, trimmed.shared.size), trimmed)
+  document(Consensus.of(Tally.of(trimmed.trees, trimmed.shared.size)), trimmed)
 }
 
 test "each grouping has its count" {

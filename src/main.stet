@@ -81,10 +81,9 @@ fn run(options: Options) {
 
   synonyms = if options.synonyms is some(file) { read_synonyms(file) } else { Synonyms.new() }
   trimmed = read_trees(options.files, synonyms)
-  var tally = Tally.new()
-  for tree in trimmed.trees { tally.add_tree(tree.divisions()) }
-  consensus = Consensus.of(tally, trimmed.shared.size)
-  ranking = Ranking.of(tally, trimmed.shared.size)
+  tally = Tally.of(trimmed.trees, trimmed.shared.size)
+  consensus = Consensus.of(tally)
+  ranking = Ranking.of(tally)
 
   if options.out is some(out) {
     document = export.document(consensus, trimmed)

@@ -13,8 +13,8 @@ pub data Score { variety: Variety, settled: Int }
 // The highest score comes first, and ties are in alphabetical order.
 pub data Ranking { tree_count: Size, divisions: Int, disputes: Int, scores: List<Score> }
 
-pub fn Ranking.of(tally: Tally, variety_count: Size) -> Ranking {
-  var scores = List.filled_by(variety_count, variety => Score { variety, settled: 0 })
+pub fn Ranking.of(tally: Tally) -> Ranking {
+  var scores = List.filled_by(tally.variety_count, variety => Score { variety, settled: 0 })
   var divisions = 0, disputes = 0
   for division, holders in tally.holders {
     divisions += holders.size

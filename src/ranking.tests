@@ -1,7 +1,7 @@
 import ./model
-import ./samples { Study, letters, tally_of, tree_of }
+import ./samples { Study, letters, tally_of }
 
-fn ranking_of(trees: [Text]) -> Ranking { Ranking.of(tally_of(trees), tree_of(trees[0]).tips.size) }
+fn ranking_of(trees: [Text]) -> Ranking { Ranking.of(tally_of(trees)) }
 
 fn scores_of(trees: [Text]) -> Text {
   ranking_of(trees).scores.map(score => "{letters([score.variety])}{score.settled}").join(" ")

@@ -25,10 +25,9 @@ pub fn group_of(members: [Variety], variety_count: Size) -> Group {
   group
 }
 
-pub fn tally_of(trees: [Text]) -> Tally {
-  var tally = Tally.new()
-  for text in trees { tally.add_tree(tree_of(text).divisions()) }
-  tally
+pub fn tally_of(texts: [Text]) -> Tally {
+  trees = texts.map(text => tree_of(text))
+  Tally.of(trees, trees.first()?.tips.size else 0)
 }
 
 pub fn letters(varieties: [Variety]) -> Text {

@@ -1,50 +1,72 @@
 // Counts how many trees contain each division.
 import ./division { Division }
+import ./tree { Tree }
 
 pub type Tally {
-  pub readonly tree_count: Size = 0,
+  pub readonly variety_count: Size,
+  pub readonly tree_count: Size,
 
   // For each division, the numbers of the trees that contain it.
-  pub readonly holders: Map<Division, List<Size>> = Map(),
+  pub readonly holders: Map<Division, List<Size>>,
 
-  // The divisions of each tree that has been added.
-  trees: ProofOnly<List<Set<Division>>> = proof_only([]),
+  pub readonly trees: ProofOnly<List<Tree>>,
 }
   claim @tree_count == @trees.size
+  claim every tree in @trees { tree.tips.size == @variety_count }
   claim every division: Division {
-    holder_count(@holders, division) == @trees.count(tree => tree.has(division))
+    holders_of(@holders, division) == containing(@trees, division)
   }
+  claim every _, numbers in @holders { numbers.size > 0 }
 
-spec fn holder_count(holders: Map<Division, List<Size>>, division: Division) -> Int {
-  if holders.get(division) is some(trees) { trees.size } else { 0 }
+pub spec fn holders_of(holders: Map<Division, List<Size>>, division: Division) -> [Int] {
+  if holders.get(division) is some(numbers) { numbers } else { [] }
 }
 
-pub fn Tally.new() -> Tally {
-  claim result.trees.is_empty()
+// The numbers of the trees that contain the division.
+pub spec fn containing(trees: [Tree], division: Division) -> [Int] {
+  claim result.size == trees.count(tree => tree.contains(division))
 
-  Tally {}
+  last = trees.last() else return []
+  earlier = containing(trees[..trees.size - 1], division)
+  if last.contains(division) { earlier + [trees.size - 1] } else { earlier }
 }
 
-pub fn Tally.add_tree(edit self, divisions: Set<Division>) {
-  claim @trees == old @trees + [divisions]
+// Gives each tree one vote.
+pub fn Tally.of(trees: [Tree], variety_count: Size) -> Tally {
+  proved require every tree in trees { tree.tips.size == variety_count }
+  claim result.trees == trees and result.variety_count == variety_count
 
-  spec before = @holders
-  for division in divisions {
-    invariant every other: Division {
-      holder_count(@holders, other)
-        == holder_count(before, other) + Int(divisions.has(other) and not _rest.has(other))
+  var holders = Map<Division, List<Size>>()
+  for number, tree in trees {
+    invariant every division: Division {
+      holders_of(holders, division) == containing(trees[..number], division)
     }
 
-    @holders.get_or_insert(division, []).push(@tree_count)
+    invariant every _, numbers in holders { numbers.size > 0 }
+
+    spec before = holders
+    divisions = tree.divisions()
+    for division in divisions {
+      invariant every _, numbers in holders { numbers.size > 0 }
+      invariant every other: Division {
+        holders_of(holders, other)
+          == if divisions.has(other) and not _rest.has(other) {
+            holders_of(before, other) + [number]
+          } else {
+            holders_of(before, other)
+          }
+      }
+
+      holders.get_or_insert(division, []).push(number)
+    }
   }
 
-  @tree_count += 1
-  @trees = proof_only(@trees + [divisions])
+  Tally { variety_count, tree_count: trees.size, holders, trees: proof_only(trees) }
 }
 
 // Returns how many trees contain the division.
 pub fn Tally.support(self, division: Division) -> Size {
-  claim result == @trees.count(tree => tree.has(division))
+  claim result == @trees.count(tree => tree.contains(division))
 
   @holders.get(division)?.size else 0
 }
@@ -53,14 +75,15 @@ pub fn Tally.is_majority(self, count: Size) -> Bool { count > @tree_count / 2 }
 
 // Returns the divisions that more than half of the trees contain.
 pub fn Tally.majority(self) -> List<Division> {
+  claim result.all_distinct(division => division)
   claim every division: Division {
-    result.has(division) == (2 * @trees.count(tree => tree.has(division)) > @trees.size)
+    result.has(division) == (2 * @trees.count(tree => tree.contains(division)) > @trees.size)
   }
 
   // The trees never outvote themselves: any two of these stand together in some tree.
   claim every first in result {
     every second in result {
-      any tree in @trees { tree.has(first) and tree.has(second) }
+      any tree in @trees { tree.contains(first) and tree.contains(second) }
     }
   }
 
