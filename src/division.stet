@@ -1,5 +1,5 @@
 // A division of the varieties into two groups, which is what cutting one branch of a tree makes.
-import ./group { Group, same_members_are_equal }
+import ./group { Group, has_another, same_members_are_equal }
 
 // Holds the smaller group, or in a tie, the group without variety 0. So a division has one form,
 // whichever side of the branch the root was on.
@@ -43,4 +43,17 @@ pub fn Division.of(take group: Group) -> Division? {
 // It makes no difference which side of a branch the root is on.
 pub proof fn either_side_will_do(group: Group) {
   claim Division.of(group) == Division.of(group.rest())
+}
+
+pub proof fn has_another_on_each_side(division: Division, variety: Int) {
+  claim any other in 0..division.group.variety_count {
+    other != variety and division.group.has(other)
+  }
+
+  claim any other in 0..division.group.variety_count {
+    other != variety and not division.group.has(other)
+  }
+
+  has_another(division.group, variety)
+  has_another(division.group.rest(), variety)
 }

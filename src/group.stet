@@ -27,8 +27,10 @@ pub fn Group.empty(variety_count: Size) -> Group {
   Group { words: List.filled((variety_count + 63) / 64, u64(0)), variety_count, size: 0 }
 }
 
+pub spec fn Group.holds(self, variety: Int) -> Bool { holds(@words, variety) }
+
 pub fn Group.has(self, variety: Int) -> Bool {
-  claim result == holds(@words, variety)
+  claim result == @holds(variety)
 
   0 <= variety < 64 * @words.size and (@words[variety / 64] >> (variety % 64)) & 1 == 1
 }
@@ -167,4 +169,21 @@ pub proof fn same_members_are_equal(first: Group, second: Group) {
 proof fn same_bits(first: u64, second: u64) {
   require every bit in 0..64 { has_bit(first, bit) == has_bit(second, bit) }
   claim first == second
+}
+
+pub proof fn has_another(group: Group, variety: Int) {
+  require group.size >= 2
+  claim any other in 0..group.variety_count { other != variety and group.has(other) }
+
+  if every other in 0..group.variety_count { other == variety or not group.has(other) } {
+    prove every other in 0..group.variety_count {
+      other == variety or not holds(group.words, other)
+    } by {
+      prove other == variety or not group.has(other)
+    }
+
+    prove every end in 0..=group.variety_count {
+      count_below(group.words, end) <= Int(variety < end)
+    }
+  }
 }

@@ -1,9 +1,10 @@
 // Trims the trees to the varieties that they all share.
 import ./census { Census, Sighting, has_variety, key_of, lists_shared, variety_of }
-import ./group { Variety }
+import ./division { Division, has_another_on_each_side }
+import ./group { Group, Variety }
 import ./names { Synonyms }
 import ./phyloxml { Phylogeny }
-import ./tree { Span, Tree, has_each_once }
+import ./tree { Span, Tree, has_each_once, makes }
 
 // The lists of varieties are in alphabetical order, and a Variety is a position in `shared`.
 pub data Trimmed {
@@ -28,6 +29,17 @@ pub fn trim(phylogenies: [Phylogeny], synonyms: Synonyms) -> Trimmed {
       and every tree in result.trees { has_each_once(tree.tips, result.shared.size) }
   }
 
+  // A trimmed tree contains just the divisions that its input makes of the shared varieties.
+  claim if succeeds {
+    every number, tree in result.trees {
+      is_trimmed_from(
+        tree,
+        varieties_in(phylogenies[number], shared, synonyms),
+        phylogenies[number].clades,
+      )
+    }
+  }
+
   // Trees are refused only if they share nothing, or if one has a shared variety in two places.
   claim fails
     == (shared.is_empty() or any phylogeny in phylogenies {
@@ -40,6 +52,14 @@ pub fn trim(phylogenies: [Phylogeny], synonyms: Synonyms) -> Trimmed {
   var trees = List<Tree>(), merged = Set<Variety>()
   for number, phylogeny in phylogenies {
     invariant trees.size == number
+    invariant every earlier, tree in trees {
+      is_trimmed_from(
+        tree,
+        varieties_in(phylogenies[earlier], shared, synonyms),
+        phylogenies[earlier].clades,
+      )
+    }
+
     invariant every tree in trees { tree.tips.size == shared.size }
     invariant every earlier in phylogenies[..number] {
       not is_ambiguous(varieties_in(earlier, shared, synonyms), earlier.clades)
@@ -79,6 +99,27 @@ pub fn trim(phylogenies: [Phylogeny], synonyms: Synonyms) -> Trimmed {
 
 pub spec fn varieties_in(phylogeny: Phylogeny, shared: [Sighting], synonyms: Synonyms) -> [Int?] {
   phylogeny.tips.map(tip => variety_of(tip, shared, synonyms))
+}
+
+pub spec fn is_trimmed_from(tree: Tree, tips: [Int?], clades: [Span]) -> Bool {
+  every division: Division {
+    tree.contains(division)
+      == (division.group.variety_count == tree.tips.size and divides(tips, clades, division))
+  }
+}
+
+// Some branch has all the tips of the division's group on one side, and all those of the other
+// shared varieties on the other.
+pub spec fn divides(tips: [Int?], clades: [Span], division: Division) -> Bool {
+  any clade in clades {
+    side_is(tips, clade, true, division.group) or side_is(tips, clade, false, division.group)
+  }
+}
+
+pub spec fn side_is(tips: [Int?], clade: Span, inside: Bool, group: Group) -> Bool {
+  every at, tip in tips {
+    if tip is some(variety) { group.holds(variety) == (clade.has(at) == inside) }
+  }
 }
 
 // The variety is at some tip inside the clade, or if `inside` is false, at one outside it.
@@ -237,11 +278,23 @@ fn keep_first_tips(tips: [Variety?], clades: [Span], variety_count: Size) -> Tre
     any tip in tips { tip == variety }
   }
 
-  claim result.tips.size == variety_count
+  proved require every clade in clades { clade.end <= tips.size }
+  proved require not is_ambiguous(tips, clades)
+  claim result.tips.size == variety_count and is_trimmed_from(result, tips, clades)
 
   var kept = List<Variety>(), kept_before: List<Size> = [0]
   var is_kept = List.filled(variety_count, false)
+  spec var sources: [Int] = []
   for at, tip in tips {
+    invariant kept_before.size == at + 1
+      and kept_before[at] == kept.size
+      and sources.size == kept.size
+    invariant every count in kept_before { count <= kept.size }
+    invariant every place, source in sources { 0 <= source < at and tips[source] == kept[place] }
+    invariant every place, source in sources {
+      every end, count in kept_before { (place < count) == (source < end) }
+    }
+
     invariant is_kept.size == variety_count and kept.all_distinct(variety => variety)
     invariant every variety in kept { variety < variety_count and is_kept[variety] }
     invariant every variety in 0..variety_count {
@@ -255,6 +308,7 @@ fn keep_first_tips(tips: [Variety?], clades: [Span], variety_count: Size) -> Tre
     if tip is some(variety) and not is_kept[variety] {
       is_kept[variety] = true
       kept.push(variety)
+      spec sources = sources + [at]
     }
 
     kept_before.push(kept.size)
@@ -267,8 +321,92 @@ fn keep_first_tips(tips: [Variety?], clades: [Span], variety_count: Size) -> Tre
     variety => variety,
     kept.map(variety => Int(variety)),
   )
-  Tree.new(kept, clades.map(clade => Span {
+  tree = Tree.new(kept, clades.map(clade => Span {
     start: kept_before[clade.start],
     end: kept_before[clade.end],
   }))
+
+  prove every number, clade in clades {
+    every place, variety in tree.tips {
+      side_has(tips, clade, tree.clades[number].has(place), variety)
+    }
+  } by {
+    prove tips[sources[place]] == variety
+      and clade.has(sources[place]) == tree.clades[number].has(place)
+  }
+
+  proof any_tip_will_do(tips, clades, tree)
+  tree
+}
+
+// Unless the tree is ambiguous, its divisions don't depend on which tip of each variety is kept.
+proof fn any_tip_will_do(tips: [Int?], clades: [Span], tree: Tree) {
+  require not is_ambiguous(tips, clades), tree.clades.size == clades.size
+  require every tip in tips {
+    if tip is some(variety) { 0 <= variety < tree.tips.size }
+  }
+
+  require every number, clade in clades {
+    every place, variety in tree.tips {
+      side_has(tips, clade, tree.clades[number].has(place), variety)
+    }
+  }
+
+  claim is_trimmed_from(tree, tips, clades)
+
+  prove every division: Division {
+    if division.group.variety_count == tree.tips.size {
+      tree.contains(division) == divides(tips, clades, division)
+    }
+  } by {
+    prove every number, clade in clades {
+      makes(tree.tips, tree.clades[number], division)
+        == (side_is(tips, clade, true, division.group)
+          or side_is(tips, clade, false, division.group))
+    } by {
+      same_side(tips, clade, tree, tree.clades[number], division, true)
+      same_side(tips, clade, tree, tree.clades[number], division, false)
+    }
+  }
+}
+
+proof fn same_side(
+  tips: [Int?],
+  clade: Span,
+  tree: Tree,
+  kept: Span,
+  division: Division,
+  inside: Bool,
+) {
+  require division.group.variety_count == tree.tips.size
+  require every tip in tips {
+    if tip is some(variety) {
+      0 <= variety < tree.tips.size and not splits(tips, clade, variety)
+    }
+  }
+
+  require every place, variety in tree.tips { side_has(tips, clade, kept.has(place), variety) }
+  claim side_is(tips, clade, inside, division.group) == every place, variety in tree.tips {
+    division.group.has(variety) == (kept.has(place) == inside)
+  }
+
+  if every place, variety in tree.tips {
+    division.group.has(variety) == (kept.has(place) == inside)
+  } {
+    prove every variety in 0..tree.tips.size {
+      side_has(tips, clade, division.group.has(variety) == inside, variety)
+    }
+
+    prove every at, tip in tips {
+      if tip is some(variety) { division.group.holds(variety) == (clade.has(at) == inside) }
+    } by {
+      if tip is some(variety) {
+        has_another_on_each_side(division, variety)
+        prove side_has_another(tips, clade, true, variety)
+          and side_has_another(tips, clade, false, variety)
+        prove side_has(tips, clade, clade.has(at), variety)
+        prove side_has(tips, clade, division.group.has(variety) == inside, variety)
+      }
+    }
+  }
 }
