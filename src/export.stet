@@ -15,7 +15,7 @@ pub fn document(consensus: Consensus, trimmed: Trimmed) -> Text {
 
     """
   var open_clades = 0
-  for row in consensus.rows() {
+  for row in consensus.rows {
     close_clades(edit text, open_clades, row.depth)
     open_clades = row.depth
     match row.node {
@@ -23,7 +23,7 @@ pub fn document(consensus: Consensus, trimmed: Trimmed) -> Text {
         name = codec.escape_markup(trimmed.shared[variety].name, markup)
         add_line(edit text, row.depth, "<clade><name>{name}</name></clade>")
       }
-      :grouping(support) => {
+      :grouping(_, support) => {
         add_line(edit text, row.depth, "<clade>")
         add_line(edit text, row.depth + 1, "<confidence type=\"count\">{support}</confidence>")
         open_clades += 1

@@ -33,11 +33,11 @@ pub fn summary(trimmed: Trimmed) -> Text {
 pub fn drawing(consensus: Consensus, trimmed: Trimmed) -> Text {
   var text = "Consensus, with the number of trees that support each grouping\n"
   var margins = List<Text>()
-  for row in consensus.rows() {
+  for row in consensus.rows {
     margins.truncate(row.depth)
     label = match row.node {
       :tip(variety) => printf.replace_control_chars(trimmed.shared[variety].name)
-      :grouping(support) => "{support}/{trimmed.trees.size}"
+      :grouping(_, support) => "{support}/{trimmed.trees.size}"
     }
 
     text.add("{margins.join("")}{if row.is_last { "└─" } else { "├─" }} {label}\n")
