@@ -2,14 +2,11 @@
 import cli
 import io
 import system
-import ./consensus { Consensus }
+import ./analysis { Analysis }
 import ./export
 import ./names { Synonyms }
 import ./phyloxml { PhyloXml, Phylogeny }
-import ./ranking { Ranking }
 import ./report
-import ./tally { Tally }
-import ./trimming { Trimmed }
 
 type Files = List<cli.File> where it.size > 0
 
@@ -56,34 +53,84 @@ fn read_synonyms(file: cli.File) -> Synonyms {
   Synonyms.parse(contents) catch e { fail invalid_input("{file.text()}: {e.reason}") }
 }
 
-fn read_trees(files: [cli.File], synonyms: Synonyms) -> Trimmed {
+// `origins` says where each tree came from.
+data Input { phylogenies: List<Phylogeny>, origins: List<Text> }
+
+fn read_trees(files: [cli.File]) -> Input {
+  // Each file is read once, in order, and each tree that's found is kept once.
+  claim if succeeds {
+    PhyloXml.read.calls.size == files.size and result.phylogenies == trees_found()
+  }
+
+  claim before read_file(file) { files.get(PhyloXml.read.calls.size) == file }
+  claim before PhyloXml.read(document) {
+    read_file.calls.size == PhyloXml.read.calls.size + 1
+      and last read_file returned contents
+      and document == contents
+  }
+
+  // No result rests on just some of the files.
+  claim if succeeds { read_file never failed and PhyloXml.read never failed }
+
   var phylogenies = List<Phylogeny>(), origins = List<Text>()
-  for file in files {
+  for done, file in files {
+    invariant PhyloXml.read.calls.size == done
+      and read_file.calls.size == done
+      and phylogenies == trees_found()
+
     document = read_file(file)
     found = PhyloXml.read(document) catch e { fail invalid_input("{file.text()}: {e.reason}") }
     for index in 0..found.size { origins.push("{file.text()}: tree {index + 1}") }
     phylogenies.append(found)
   }
 
-  trimming.trim(phylogenies, synonyms) catch problem {
+  Input { phylogenies, origins }
+}
+
+spec fn trees_found() -> [Phylogeny] { PhyloXml.read.calls.flat_map(call => call.result else []) }
+
+fn analyze(input: Input, synonyms: Synonyms) -> Analysis {
+  Analysis.of(input.phylogenies, synonyms) catch problem {
     fail invalid_input(match problem {
       :nothing_shared => "no variety is in every tree"
-      :repeated(tree, name) => "{origins[tree]} has {name} in more than one place"
+      :repeated(tree, name) => "{input.origins[tree]} has {name} in more than one place"
     })
   }
 }
 
 fn run(options: Options) {
+  // The analysis is of all the trees in the files that were named.
+  claim before read_trees(files) { files == options.files }
+  claim before Analysis.of(phylogenies, _) {
+    last read_trees returned input and phylogenies == input.phylogenies
+  }
+
+  // What's printed and saved is that analysis.
+  claim before export.document(consensus, trimmed) {
+    last Analysis.of returned analysis
+      and consensus == analysis.consensus
+      and trimmed == analysis.trimmed
+  }
+
+  claim before report.drawing(consensus, trimmed) {
+    last Analysis.of returned analysis
+      and consensus == analysis.consensus
+      and trimmed == analysis.trimmed
+  }
+
+  claim before report.agreement(ranking, trimmed) {
+    last Analysis.of returned analysis
+      and ranking == analysis.ranking
+      and trimmed == analysis.trimmed
+  }
+
   if options.out is some(out) {
     for file in options.files { protect_input(out, file) }
     if options.synonyms is some(file) { protect_input(out, file) }
   }
 
   synonyms = if options.synonyms is some(file) { read_synonyms(file) } else { Synonyms.new() }
-  trimmed = read_trees(options.files, synonyms)
-  tally = Tally.of(trimmed.trees, trimmed.shared.size)
-  consensus = Consensus.of(tally)
-  ranking = Ranking.of(tally)
+  Analysis { trimmed, consensus, ranking } = analyze(read_trees(options.files), synonyms)
 
   if options.out is some(out) {
     document = export.document(consensus, trimmed)
