@@ -22,15 +22,21 @@ pub spec fn has_variety(phylogeny: Phylogeny, key: Text, synonyms: Synonyms) -> 
   any tip in phylogeny.tips { key_of(tip, synonyms) == key }
 }
 
+pub spec fn is_shared(key: Text, phylogenies: [Phylogeny], synonyms: Synonyms) -> Bool {
+  phylogenies.size > 0 and every phylogeny in phylogenies { has_variety(phylogeny, key, synonyms) }
+}
+
 // The list has just the varieties that every tree has, each once and in order.
 pub spec fn lists_shared(shared: [Sighting], phylogenies: [Phylogeny], synonyms: Synonyms) -> Bool {
+  opaque
   (every j in 0..shared.size {
     every i in 0..j { shared[i].key < shared[j].key }
   })
+    and (every sighting in shared { is_shared(sighting.key, phylogenies, synonyms) })
     and every key: Text {
-      (any sighting in shared { sighting.key == key })
-        == (phylogenies.size > 0
-          and every phylogeny in phylogenies { has_variety(phylogeny, key, synonyms) })
+      if is_shared(key, phylogenies, synonyms) {
+        any sighting in shared { sighting.key == key }
+      }
     }
 }
 
@@ -58,6 +64,22 @@ pub fn Census.of(phylogenies: [Phylogeny], synonyms: Synonyms) -> Census {
     prove every phylogeny in phylogenies {
       has_key(phylogeny, key, keys) == has_variety(phylogeny, key, synonyms)
     }
+  }
+
+  prove every key: Text {
+    is_shared(key, phylogenies, synonyms)
+      == (phylogenies.size > 0
+        and phylogenies.count(phylogeny => has_variety(phylogeny, key, synonyms))
+          == phylogenies.size)
+  }
+
+  prove every sighting in shared { is_shared(sighting.key, phylogenies, synonyms) }
+  prove every key: Text {
+    if is_shared(key, phylogenies, synonyms) {
+      any sighting in shared { sighting.key == key }
+    }
+  } by {
+    prove any sighting in sightings { sighting.key == key and sighting.trees == phylogenies.size }
   }
 
   Census { shared, left_out, varieties: number_spellings(keys, shared) }

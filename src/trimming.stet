@@ -19,34 +19,14 @@ pub data Trimmed {
 pub type Problem = nothing_shared | repeated(tree: Size, name: Text)
 
 pub fn trim(phylogenies: [Phylogeny], synonyms: Synonyms) -> Trimmed {
-  spec shared = Census.of(phylogenies, synonyms).shared
-
-  // No tree is lost, and each has every shared variety once and no other.
   claim if succeeds {
-    result.shared == shared
-      and lists_shared(result.shared, phylogenies, synonyms)
-      and result.trees.size == phylogenies.size
-      and every tree in result.trees { has_each_once(tree.tips, result.shared.size) }
+    is_trimming(result, phylogenies, synonyms)
+  } else {
+    is_unusable(phylogenies, synonyms)
   }
-
-  // A trimmed tree contains just the divisions that its input makes of the shared varieties.
-  claim if succeeds {
-    every number, tree in result.trees {
-      is_trimmed_from(
-        tree,
-        varieties_in(phylogenies[number], shared, synonyms),
-        phylogenies[number].clades,
-      )
-    }
-  }
-
-  // Trees are refused only if they share nothing, or if one has a shared variety in two places.
-  claim fails
-    == (shared.is_empty() or any phylogeny in phylogenies {
-      is_ambiguous(varieties_in(phylogeny, shared, synonyms), phylogeny.clades)
-    })
 
   census = Census.of(phylogenies, synonyms)
+  spec shared = census.shared
   if census.shared.is_empty() { fail Problem.nothing_shared }
 
   var trees = List<Tree>(), merged = Set<Variety>()
@@ -94,6 +74,36 @@ pub fn trim(phylogenies: [Phylogeny], synonyms: Synonyms) -> Trimmed {
     merged: merged.keys().sorted(),
     unnamed_tips,
     trees,
+  }
+}
+
+// No tree is lost. Each has every shared variety once and no other, and contains just the divisions
+// that its input makes of them.
+pub spec fn is_trimming(trimmed: Trimmed, phylogenies: [Phylogeny], synonyms: Synonyms) -> Bool {
+  lists_shared(trimmed.shared, phylogenies, synonyms)
+    and not must_refuse(phylogenies, trimmed.shared, synonyms)
+    and trimmed.trees.size == phylogenies.size
+    and every number, tree in trimmed.trees {
+      has_each_once(tree.tips, trimmed.shared.size)
+        and is_trimmed_from(
+          tree,
+          varieties_in(phylogenies[number], trimmed.shared, synonyms),
+          phylogenies[number].clades,
+        )
+    }
+}
+
+pub spec fn is_unusable(phylogenies: [Phylogeny], synonyms: Synonyms) -> Bool {
+  any shared: List<Sighting> {
+    lists_shared(shared, phylogenies, synonyms) and must_refuse(phylogenies, shared, synonyms)
+  }
+}
+
+// The trees share nothing, or one of them has a shared variety in two places.
+pub spec fn must_refuse(phylogenies: [Phylogeny], shared: [Sighting], synonyms: Synonyms) -> Bool {
+  opaque
+  shared.is_empty() or any phylogeny in phylogenies {
+    is_ambiguous(varieties_in(phylogeny, shared, synonyms), phylogeny.clades)
   }
 }
 
