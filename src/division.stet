@@ -57,3 +57,17 @@ pub proof fn has_another_on_each_side(division: Division, variety: Int) {
   has_another(division.group, variety)
   has_another(division.group.rest(), variety)
 }
+
+pub proof fn has_one_form(first: Division, second: Division) {
+  claim (first == second) == first.cuts_off(second.group)
+
+  if first.cuts_off(second.group) {
+    if every variety in 0..second.group.variety_count {
+      first.group.has(variety) == second.group.has(variety)
+    } {
+      same_members_are_equal(first.group, second.group)
+    } else {
+      same_members_are_equal(first.group, second.group.rest())
+    }
+  }
+}

@@ -57,6 +57,12 @@ pub fn Group.toggle(edit self, variety: Variety) {
   )
 }
 
+pub fn Group.toggled(self, variety: Variety) -> Group {
+  var group = copy self
+  group.toggle(variety)
+  group
+}
+
 // Returns the varieties that aren't in the group.
 pub fn Group.rest(self) -> Group {
   claim result.variety_count == @variety_count and result.size == @variety_count - @size
