@@ -1,8 +1,9 @@
 // Everything that's worked out from the trees, and the rules that it keeps from end to end.
 import ./consensus { Consensus, is_outline, shows_each_once, shows_majority }
+import ./division { Division }
 import ./names { Synonyms }
 import ./phyloxml { Phylogeny }
-import ./ranking { Ranking }
+import ./ranking { Ranking, is_ranking }
 import ./tally { Tally }
 import ./trimming { Trimmed, is_trimming, is_unusable, trim }
 
@@ -26,6 +27,13 @@ pub fn Analysis.of(phylogenies: [Phylogeny], synonyms: Synonyms) -> Analysis {
   claim if succeeds {
     is_outline(result.consensus.rows)
       and shows_majority(result.consensus.rows, result.trimmed.trees)
+  }
+
+  // A variety's score is what removing it from every tree and counting again gives.
+  claim if succeeds {
+    any divisions: List<Division> {
+      is_ranking(result.ranking, divisions, result.trimmed.trees, result.trimmed.shared.size)
+    }
   }
 
   trimmed = trim(phylogenies, synonyms)

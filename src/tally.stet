@@ -25,6 +25,7 @@ pub spec fn holders_of(holders: Map<Division, List<Size>>, division: Division) -
 // The numbers of the trees that contain the division.
 pub spec fn containing(trees: [Tree], division: Division) -> [Int] {
   claim result.size == trees.count(tree => tree.contains(division))
+  claim every number in result { 0 <= number < trees.size }
 
   last = trees.last() else return []
   earlier = containing(trees[..trees.size - 1], division)

@@ -8,6 +8,7 @@ import ./disputes {
 }
 import ./division { Division, has_one_form }
 import ./group { Group, Variety, same_members_are_equal }
+import ./tally { containing }
 import ./tree { Tree }
 
 pub spec fn are_twins(first: Division, second: Division, variety: Int) -> Bool {
@@ -199,6 +200,41 @@ pub proof fn finds_twin(division: Division, side: Group, moved: Group, variety: 
     has_one_form(division, other)
     lowest = if variety == 0 { 1 } else { 0 }
     prove moved.has(lowest) == side.has(lowest) and moved.has(variety) != side.has(variety)
+  }
+}
+
+pub proof fn side_sizes(division: Division, side: Group) {
+  require division.cuts_off(side)
+  claim every variety in 0..side.variety_count {
+    if side.has(variety) { side_size(division, variety) == side.size }
+  }
+
+  claim 2 <= side.size <= side.variety_count - 2
+
+  if every variety in 0..side.variety_count { division.group.has(variety) == side.has(variety) } {
+    same_members_are_equal(division.group, side)
+  } else {
+    same_members_are_equal(division.group, side.rest())
+  }
+}
+
+pub spec fn union_count(first: [Int], second: [Int]) -> Int {
+  opaque
+  first.size + second.count(number => not first.has(number))
+}
+
+pub proof fn union_counts_trees(trees: [Tree], first: Division, second: Division) {
+  claim trees.count(tree => tree.contains(first) or tree.contains(second))
+    == union_count(containing(trees, first), containing(trees, second))
+
+  if trees.size > 0 {
+    earlier = trees[..trees.size - 1]
+    union_counts_trees(earlier, first, second)
+    count_same(
+      containing(earlier, second),
+      number => not containing(trees, first).has(number),
+      number => not containing(earlier, first).has(number),
+    )
   }
 }
 
