@@ -31,6 +31,17 @@ type Failure { cause: Cause, message: Text }
 
 fn invalid_input(take message: Text) -> Failure { Failure { cause: :invalid_input, message } }
 
+// The only way that a file is changed is the one save in `run`.
+claim never uses files except [files.read, io.save_or_print]
+claim before io.save_or_print(_, _) inside run { not io.save_or_print called }
+
+// The system said that these are two different files, or that one is missing.
+spec fn found_apart(out: Path, input: cli.File) -> Bool {
+  any io.is_same_file(first, second) returned is_same {
+    first == out and second == input.path() and not is_same
+  }
+}
+
 // Fails if saving to `out` would replace the input.
 fn protect_input(out: cli.File, input: cli.File) {
   is_input = io.is_same_file(out.path(), input.path()) catch e {
@@ -99,6 +110,13 @@ fn analyze(input: Input, synonyms: Synonyms) -> Analysis {
 }
 
 fn run(options: Options) {
+  // An input is never overwritten.
+  claim before io.save_or_print(destination, _) {
+    destination is some(path)
+      and (every file in options.files { found_apart(path, file) })
+      and if options.synonyms is some(file) { found_apart(path, file) }
+  }
+
   // The analysis is of all the trees in the files that were named.
   claim before read_trees(files) { files == options.files }
   claim before Analysis.of(phylogenies, _) {
@@ -125,7 +143,12 @@ fn run(options: Options) {
   }
 
   if options.out is some(out) {
-    for file in options.files { protect_input(out, file) }
+    for done, file in options.files {
+      invariant every earlier in options.files[..done] { found_apart(out.path(), earlier) }
+
+      protect_input(out, file)
+    }
+
     if options.synonyms is some(file) { protect_input(out, file) }
   }
 

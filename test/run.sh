@@ -31,6 +31,14 @@ ln -s saved.xml link.xml
 expect_exit 2 "$PROGRAM" saved.xml --out link.xml
 expect_text err 'would overwrite saved.xml'
 
+ln saved.xml hard.xml
+cp saved.xml before.xml
+expect_exit 2 "$PROGRAM" link.xml --out saved.xml
+expect_exit 2 "$PROGRAM" saved.xml --out hard.xml
+expect_exit 2 "$PROGRAM" /dev/stdin --out saved.xml < saved.xml
+expect_text err 'would overwrite /dev/stdin'
+cmp saved.xml before.xml
+
 echo '(a,b,c);' > newick
 expect_exit 1 "$PROGRAM" newick
 expect_text err "newick: it can't be read as XML"
