@@ -52,7 +52,7 @@ def flatten(phylogeny, number):
     root = roots[0]
 
     # This is how a tree is written when it's rooted at one of its tips.
-    if len(root.findall("clade")) == 1 and (name := name_of(root)):
+    if len(root.findall("clade")) == 1 and (name := name_of(root, number)):
         tips.append(name)
 
     # Each entry is a clade to enter, or the start of one whose children have all been visited.
@@ -65,12 +65,21 @@ def flatten(phylogeny, number):
             pending.append(len(tips))
             pending.extend(reversed(children))
         else:
-            tips.append(name_of(entry))
+            tips.append(name_of(entry, number))
     return Phylogeny(tips, clades)
 
 
-def name_of(clade):
+def name_of(clade, number):
     for path in NAME_PATHS:
-        if words := clade.findtext(path, "").split():
-            return " ".join(words)
+        found = None
+        for element in clade.findall(path):
+            # Reading up to the markup would make IR<sub>8</sub> and IR<sub>64</sub> one variety.
+            if len(element):
+                raise InvalidDocument(f"tree {number} has <{element[0].tag}> inside a tip's name")
+            name = " ".join((element.text or "").split())
+            if found and name and name != found:
+                raise InvalidDocument(f"tree {number} has a tip with two names, {found} and {name}")
+            found = found or name
+        if found:
+            return found
     return None

@@ -32,6 +32,21 @@ test "a tip is named by its own name, or else by its taxonomy" {
     == ["Chinese Spring", "Emmer", "Spelt & co", "TRIMO"]
 }
 
+test "a name that would have to be guessed is refused" {
+  expect refusal(wrap("<clade><name>IR<sub>64</sub></name></clade>"))
+    == "tree 1 has <sub> inside a tip's name"
+  expect refusal(wrap("<clade><name>a</name><name>b</name></clade>"))
+    == "tree 1 has a tip with two names, a and b"
+
+  parents = "<taxonomy><code>a</code></taxonomy><taxonomy><code>b</code></taxonomy>"
+  expect refusal(wrap("<clade>{parents}</clade>")) == "tree 1 has a tip with two names, a and b"
+  expect tips_of("<clade><name>hybrid</name>{parents}</clade>") == ["hybrid"]
+}
+
+test "a name isn't lost to a comment, a blank one or a repeat" {
+  expect tips_of("<clade><name/><name>IR<!-- x -->64</name><name>IR64</name></clade>") == ["IR64"]
+}
+
 test "a tip may have no name" {
   expect tips_of("<clade><clade/><clade><name> </name></clade></clade>") == [none, none]
 }
