@@ -104,6 +104,7 @@ test "a name can't control the terminal" with scenarios {
     write_file("odd.xml", document_of(["(a\u{9b}\u{202e})", "(a\u{9b})"]))
     printed = run_command("odd.xml").stdout
     expect printed.contains("Left out: \u{fffd} (") and printed.contains("└─ \u{fffd}\n")
+    expect not printed.contains("\u{9b}") and not printed.contains("\u{202e}")
   })
 }
 
@@ -118,6 +119,25 @@ test "input that can't be used is refused, with where the trouble is" with scena
       == refusal(1, "twice.xml: tree 2 has a in more than one place")
     expect run_command("absent.xml") == refusal(2, "absent.xml: no such file or folder")
     expect run_command("").exit_code == 2
+  })
+}
+
+test "a file that's named twice votes twice" with scenarios {
+  with_tool(() => {
+    write_file("for.xml", document_of(["(ab(cd))"]))
+    write_file("against.xml", document_of(["(ac(bd))"]))
+    expect run_command("for.xml against.xml").stdout.contains("├─ c\n└─ d\n\n")
+    expect run_command("for.xml against.xml for.xml").stdout.contains("└─ 2/3\n   ├─ c\n   └─ d\n")
+  })
+}
+
+test "a refusal leaves an earlier result as it was" with scenarios {
+  with_tool(() => {
+    write_file("saved.xml", "an earlier result")
+    write_file("bad.xml", each("<phyloxml>", document_of(["(pq)"]), document_of(["((ab)(ca))"])))
+    result = run_command("one.xml bad.xml --out saved.xml")
+    expect result.exit_code == 1 and result.stdout == ""
+    expect scenarios.read_file("saved.xml") == "an earlier result"
   })
 }
 

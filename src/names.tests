@@ -31,3 +31,34 @@ test "a file that can't be what was meant is refused" {
 }
 
 test "no file crashes the reader" (text: Text) { _ = refusal(text) }
+
+// With so few names, rows often share one. Each has two spellings.
+data Name { letter: Letter, is_capital: Bool }
+type Letter = a | b | c | d | e | f
+data Listing { preferred: Name, synonym: Name }
+type Listings = List<Listing> where 1 <= it.size <= 4
+
+fn Name.text(self) -> Text {
+  if @is_capital { @letter.name.upper_ascii() } else { @letter.name }
+}
+
+// The varieties that a name is listed under.
+fn owners(listings: [Listing], letter: Letter) -> List<Letter> {
+  rows = listings.filter(row => row.preferred.letter == letter or row.synonym.letter == letter)
+  Set.of(rows.map(row => row.preferred.letter)).keys()
+}
+
+test "names are joined just as they're listed, or else refused" (listings: Listings) {
+  contents = listings.map(row => "{row.preferred.text()},{row.synonym.text()}\n").join("")
+  if Letter.all.any(letter => owners(listings, letter).size > 1) {
+    expect refusal(contents).contains("is listed under both")
+    return
+  }
+
+  synonyms = Synonyms.parse(contents)
+  for letter in Letter.all {
+    variety = owners(listings, letter).first() else letter
+    expect synonyms.key(letter.name) == variety.name
+    expect synonyms.key(letter.name.upper_ascii()) == variety.name
+  }
+}

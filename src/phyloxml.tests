@@ -1,4 +1,4 @@
-import ./samples { document_of }
+import ./samples { Study, document_of, letters, tree_of }
 
 fn wrap(clades: Str) -> Text { "<phyloxml><phylogeny>{clades}</phylogeny></phyloxml>" }
 
@@ -17,6 +17,19 @@ test "every tree in a file is read" {
     },
     Phylogeny { tips: ["z"], clades: [] },
   ]
+}
+
+// Every proof starts from what Python returns.
+test "each tree is read with just its own tips and clades" (study: Study) {
+  expect PhyloXml.read(document_of(study.texts())) == study.texts().map(text => {
+    // An empty clade is a tip with no name. No study has a z.
+    tree = tree_of(text.replace("()", "z"))
+    names = tree.tips.map(tip => letters([tip]))
+    Phylogeny {
+      tips: names.map(name => if name == "z" { none } else { some(name) }),
+      clades: tree.clades,
+    }
+  })
 }
 
 test "a tip is named by its own name, or else by its taxonomy" {
