@@ -1,6 +1,8 @@
 // A division of the varieties into two groups, which is what cutting one branch of a tree makes.
 import ./group { Group, has_another, same_members_are_equal }
 
+part proofs/division
+
 // Holds the smaller group, or in a tie, the group without variety 0. So a division has one form,
 // whichever side of the branch the root was on.
 pub type Division { pub readonly group: Group }
@@ -25,13 +27,7 @@ pub fn Division.of(take group: Group) -> Division? {
   prove every division: Division {
     if division.cuts_off(group) { division.group == group or division.group == group.rest() }
   } by {
-    if every variety in 0..group.variety_count {
-      division.group.has(variety) == group.has(variety)
-    } {
-      same_members_are_equal(division.group, group)
-    } else {
-      same_members_are_equal(division.group, group.rest())
-    }
+    is_a_side(division, group)
   }
 
   if inside < 2 or outside < 2 { return none }
@@ -43,31 +39,4 @@ pub fn Division.of(take group: Group) -> Division? {
 // It makes no difference which side of a branch the root is on.
 pub proof fn either_side_will_do(group: Group) {
   claim Division.of(group) == Division.of(group.rest())
-}
-
-pub proof fn has_another_on_each_side(division: Division, variety: Int) {
-  claim any other in 0..division.group.variety_count {
-    other != variety and division.group.has(other)
-  }
-
-  claim any other in 0..division.group.variety_count {
-    other != variety and not division.group.has(other)
-  }
-
-  has_another(division.group, variety)
-  has_another(division.group.rest(), variety)
-}
-
-pub proof fn has_one_form(first: Division, second: Division) {
-  claim (first == second) == first.cuts_off(second.group)
-
-  if first.cuts_off(second.group) {
-    if every variety in 0..second.group.variety_count {
-      first.group.has(variety) == second.group.has(variety)
-    } {
-      same_members_are_equal(first.group, second.group)
-    } else {
-      same_members_are_equal(first.group, second.group.rest())
-    }
-  }
 }

@@ -5,17 +5,15 @@
 // become one if they differ only in which side the variety is on. So every score can be worked out
 // from the tally, without trimming the trees again for each variety.
 import ./disputes {
-  count_disputes, count_disputes_without, lists_divisions, side_size, support, support_without,
-  disputed,
+  are_same_without, count_disputes, count_disputes_without, disputed, disputes_left_at,
+  lists_divisions, side_size, support, support_without,
 }
-import ./division { Division }
+import ./division { Division, has_one_form, is_a_side }
 import ./group { Group, Variety }
 import ./tally { Tally, containing }
 import ./tree { Tree }
-import ./twins {
-  are_twins, finds_twin, leads, share, shares_add_up, side_sizes, support_of_twins, union_count,
-  union_counts_trees,
-}
+
+part proofs/ranking
 
 pub data Score { variety: Variety, settled: Int }
 

@@ -1,22 +1,15 @@
-// Proves that the ranking's shortcut gives what counting again does. The command runs none of this.
+// Proves that the ranking's shortcut gives what counting again does.
 //
 // Two divisions are twins if they differ only in which side one variety is on. Removing that
 // variety merges them, and leaves every other division as it was, unless it vanishes.
-import ./disputes {
-  are_same_without, count_disputes, count_disputes_without, disputed, disputes_left_at,
-  lists_divisions, side_size, support, support_without,
-}
-import ./division { Division, has_one_form }
-import ./group { Group, Variety, same_members_are_equal }
-import ./tally { containing }
-import ./tree { Tree }
+part of ranking
 
-pub spec fn are_twins(first: Division, second: Division, variety: Int) -> Bool {
+spec fn are_twins(first: Division, second: Division, variety: Int) -> Bool {
   first != second and are_same_without(first, second, variety)
 }
 
 // True of just one of two twins.
-pub spec fn leads(division: Division, variety: Int) -> Bool {
+spec fn leads(division: Division, variety: Int) -> Bool {
   size = side_size(division, variety)
   other_size = division.group.variety_count - size
   lowest = if variety == 0 { 1 } else { 0 }
@@ -25,7 +18,7 @@ pub spec fn leads(division: Division, variety: Int) -> Bool {
 }
 
 // What the shortcut adds to a variety's score for one division.
-pub spec fn share(divisions: [Division], trees: [Tree], division: Division, variety: Int) -> Int {
+spec fn share(divisions: [Division], trees: [Tree], division: Division, variety: Int) -> Int {
   opaque
   before = disputed(trees, support(trees, division))
   if side_size(division, variety) <= 2 { return before }
@@ -36,7 +29,7 @@ pub spec fn share(divisions: [Division], trees: [Tree], division: Division, vari
     - disputed(trees, support_without(trees, division, variety))
 }
 
-pub proof fn shares_add_up(divisions: [Division], trees: [Tree], variety: Variety) {
+proof fn shares_add_up(divisions: [Division], trees: [Tree], variety: Variety) {
   require lists_divisions(divisions, trees)
   require every division in divisions { variety < division.group.variety_count }
   claim divisions.sum(division => share(divisions, trees, division, variety))
@@ -145,7 +138,7 @@ proof fn twins_cancel(divisions: [Division], trees: [Tree], variety: Variety, at
   prove disputes_left_at(divisions, trees, variety, other) == if other < at { after } else { 0 }
 }
 
-pub proof fn support_of_twins(trees: [Tree], first: Division, second: Division, variety: Variety) {
+proof fn support_of_twins(trees: [Tree], first: Division, second: Division, variety: Variety) {
   require variety < first.group.variety_count, are_twins(first, second, variety)
   claim support_without(trees, first, variety)
     == trees.count(tree => tree.contains(first) or tree.contains(second))
@@ -178,17 +171,12 @@ proof fn one_twin_leads(first: Division, second: Division, variety: Variety) {
 
   moved = first.group.toggled(variety)
   finds_twin(first, first.group, moved, variety)
-  if every other in 0..moved.variety_count { second.group.has(other) == moved.has(other) } {
-    same_members_are_equal(second.group, moved)
-  } else {
-    same_members_are_equal(second.group, moved.rest())
-  }
-
+  is_a_side(second, moved)
   prove side_size(first, variety) + side_size(second, variety) == moved.variety_count + 1
 }
 
 // Moving the variety across from either of a division's sides gives its twin.
-pub proof fn finds_twin(division: Division, side: Group, moved: Group, variety: Variety) {
+proof fn finds_twin(division: Division, side: Group, moved: Group, variety: Variety) {
   require division.cuts_off(side),
     variety < side.variety_count,
     moved.variety_count == side.variety_count
@@ -203,7 +191,7 @@ pub proof fn finds_twin(division: Division, side: Group, moved: Group, variety: 
   }
 }
 
-pub proof fn side_sizes(division: Division, side: Group) {
+proof fn side_sizes(division: Division, side: Group) {
   require division.cuts_off(side)
   claim every variety in 0..side.variety_count {
     if side.has(variety) { side_size(division, variety) == side.size }
@@ -211,19 +199,15 @@ pub proof fn side_sizes(division: Division, side: Group) {
 
   claim 2 <= side.size <= side.variety_count - 2
 
-  if every variety in 0..side.variety_count { division.group.has(variety) == side.has(variety) } {
-    same_members_are_equal(division.group, side)
-  } else {
-    same_members_are_equal(division.group, side.rest())
-  }
+  is_a_side(division, side)
 }
 
-pub spec fn union_count(first: [Int], second: [Int]) -> Int {
+spec fn union_count(first: [Int], second: [Int]) -> Int {
   opaque
   first.size + second.count(number => not first.has(number))
 }
 
-pub proof fn union_counts_trees(trees: [Tree], first: Division, second: Division) {
+proof fn union_counts_trees(trees: [Tree], first: Division, second: Division) {
   claim trees.count(tree => tree.contains(first) or tree.contains(second))
     == union_count(containing(trees, first), containing(trees, second))
 

@@ -1,0 +1,57 @@
+// Lemmas about a group's bits.
+part of group
+
+spec fn lists_below(members: [Variety], words: [u64], end: Int) -> Bool {
+  members.size == count_below(words, end)
+    and members.all_distinct(variety => variety)
+    and every variety: Variety {
+      members.has(variety) == (variety < end and holds(words, variety))
+    }
+}
+
+// A group has one form, so `==` and a Map's keys go by its varieties alone.
+pub proof fn same_members_are_equal(first: Group, second: Group) {
+  require first.variety_count == second.variety_count
+  require every variety in 0..first.variety_count { first.has(variety) == second.has(variety) }
+  claim first == second
+
+  prove every variety in 0..64 * first.words.size {
+    holds(first.words, variety) == holds(second.words, variety)
+  } by {
+    prove if variety < first.variety_count { first.has(variety) == second.has(variety) }
+  }
+
+  prove every at in 0..first.words.size { first.words[at] == second.words[at] } by {
+    prove every bit in 0..64 {
+      has_bit(first.words[at], bit) == has_bit(second.words[at], bit)
+    } by {
+      prove holds(first.words, 64 * at + bit) == holds(second.words, 64 * at + bit)
+    }
+
+    same_bits(first.words[at], second.words[at])
+  }
+
+  prove first.words == second.words
+}
+
+proof fn same_bits(first: u64, second: u64) {
+  require every bit in 0..64 { has_bit(first, bit) == has_bit(second, bit) }
+  claim first == second
+}
+
+pub proof fn has_another(group: Group, variety: Int) {
+  require group.size >= 2
+  claim any other in 0..group.variety_count { other != variety and group.has(other) }
+
+  if every other in 0..group.variety_count { other == variety or not group.has(other) } {
+    prove every other in 0..group.variety_count {
+      other == variety or not holds(group.words, other)
+    } by {
+      prove other == variety or not group.has(other)
+    }
+
+    prove every end in 0..=group.variety_count {
+      count_below(group.words, end) <= Int(variety < end)
+    }
+  }
+}

@@ -1,0 +1,291 @@
+// Why trees with the same branches have the same varieties, refusals and divisions.
+part of rerooting
+
+proof fn stays_usable(
+  first: [Phylogeny],
+  second: [Phylogeny],
+  shared: [Sighting],
+  synonyms: Synonyms,
+) {
+  require are_same_trees(first, second),
+    lists_shared(shared, first, synonyms),
+    not must_refuse(first, shared, synonyms)
+  claim every other: List<Sighting> {
+    not (lists_shared(other, second, synonyms) and must_refuse(second, other, synonyms))
+  } by {
+    if lists_shared(other, second, synonyms) { all_alike(first, second, shared, other, synonyms) }
+  }
+
+  claim not is_unusable(second, synonyms)
+}
+
+proof fn same_counts(
+  first: [Phylogeny],
+  second: [Phylogeny],
+  one: Trimmed,
+  two: Trimmed,
+  synonyms: Synonyms,
+) {
+  require are_same_trees(first, second),
+    is_trimming(one, first, synonyms),
+    is_trimming(two, second, synonyms)
+  claim have_same_keys(one.shared, two.shared) and have_same_counts(one.trees, two.trees)
+
+  all_alike(first, second, one.shared, two.shared, synonyms)
+  prove every number in 0..first.size {
+    every division: Division {
+      one.trees[number].contains(division) == two.trees[number].contains(division)
+    }
+  }
+
+  same_trees_same_counts(one.trees, two.trees)
+}
+
+proof fn same_trees_same_counts(first: [Tree], second: [Tree]) {
+  require first.size == second.size
+  require every number in 0..first.size {
+    every division: Division {
+      first[number].contains(division) == second[number].contains(division)
+    }
+  }
+
+  claim have_same_counts(first, second)
+}
+
+proof fn all_alike(
+  first: [Phylogeny],
+  second: [Phylogeny],
+  shared: [Sighting],
+  other_shared: [Sighting],
+  synonyms: Synonyms,
+) {
+  require are_same_trees(first, second)
+  require lists_shared(shared, first, synonyms), lists_shared(other_shared, second, synonyms)
+  claim have_same_keys(shared, other_shared)
+  claim every number in 0..first.size {
+    are_alike(first[number], shared, second[number], other_shared, synonyms)
+  }
+
+  claim must_refuse(first, shared, synonyms) == must_refuse(second, other_shared, synonyms)
+
+  same_varieties(first, second, shared, other_shared, synonyms)
+  prove every number in 0..first.size {
+    are_alike(first[number], shared, second[number], other_shared, synonyms)
+  } by {
+    prove every sighting in shared { has_variety(first[number], sighting.key, synonyms) }
+    prove every sighting in other_shared { has_variety(second[number], sighting.key, synonyms) }
+    keeps_meaning(first[number], shared, second[number], other_shared, synonyms)
+    keeps_meaning(second[number], other_shared, first[number], shared, synonyms)
+  }
+}
+
+proof fn same_varieties(
+  first: [Phylogeny],
+  second: [Phylogeny],
+  shared: [Sighting],
+  other_shared: [Sighting],
+  synonyms: Synonyms,
+) {
+  require are_same_trees(first, second)
+  require lists_shared(shared, first, synonyms), lists_shared(other_shared, second, synonyms)
+  claim have_same_keys(shared, other_shared)
+
+  prove every sighting in shared {
+    any other in other_shared { other.key == sighting.key }
+  } by {
+    stays_shared(first, second, sighting.key, synonyms)
+  }
+
+  prove every other in other_shared {
+    any sighting in shared { other.key == sighting.key }
+  } by {
+    stays_shared(first, second, other.key, synonyms)
+  }
+
+  same_members_sorted(
+    shared.map(sighting => sighting.key),
+    other_shared.map(sighting => sighting.key),
+    (a, b) => a < b,
+  )
+}
+
+proof fn stays_shared(first: [Phylogeny], second: [Phylogeny], key: Text, synonyms: Synonyms) {
+  require are_same_trees(first, second)
+  claim is_shared(key, first, synonyms) == is_shared(key, second, synonyms)
+
+  prove every number in 0..first.size {
+    has_variety(first[number], key, synonyms) == has_variety(second[number], key, synonyms)
+  } by {
+    prove keeps_branches(first[number], second[number])
+      and keeps_branches(second[number], first[number])
+  }
+}
+
+spec fn are_alike(
+  first: Phylogeny,
+  shared: [Sighting],
+  second: Phylogeny,
+  other_shared: [Sighting],
+  synonyms: Synonyms,
+) -> Bool {
+  tips = varieties_in(first, shared, synonyms)
+  other_tips = varieties_in(second, other_shared, synonyms)
+  is_ambiguous(tips, first.clades) == is_ambiguous(other_tips, second.clades)
+    and every division: Division {
+      if division.group.variety_count == shared.size {
+        divides(tips, first.clades, division) == divides(other_tips, second.clades, division)
+      }
+    }
+}
+
+proof fn keeps_meaning(
+  from: Phylogeny,
+  shared: [Sighting],
+  to: Phylogeny,
+  other_shared: [Sighting],
+  synonyms: Synonyms,
+) {
+  require keeps_branches(from, to), have_same_keys(shared, other_shared)
+  require shared.all_distinct(sighting => sighting.key)
+  require every sighting in shared { has_variety(from, sighting.key, synonyms) }
+
+  spec tips = varieties_in(from, shared, synonyms)
+  spec other_tips = varieties_in(to, other_shared, synonyms)
+  claim if is_ambiguous(tips, from.clades) { is_ambiguous(other_tips, to.clades) }
+  claim every division: Division {
+    if division.group.variety_count == shared.size and divides(tips, from.clades, division) {
+      divides(other_tips, to.clades, division)
+    }
+  }
+
+  prove every tip in to.tips {
+    variety_of(tip, shared, synonyms) == variety_of(tip, other_shared, synonyms)
+  }
+
+  prove every variety in 0..shared.size {
+    any tip in tips { tip == variety }
+  }
+
+  prove is_labeling(from, tips, to, other_tips)
+  keeps_ambiguity(from, tips, to, other_tips)
+  prove every division: Division {
+    if division.group.variety_count == shared.size and divides(tips, from.clades, division) {
+      divides(other_tips, to.clades, division)
+    }
+  } by {
+    keeps_division(from, tips, to, other_tips, division)
+  }
+}
+
+// A tip's variety depends only on its name, and a tip with no name has none.
+spec fn is_labeling(from: Phylogeny, tips: [Int?], to: Phylogeny, other_tips: [Int?]) -> Bool {
+  tips.size == from.tips.size
+    and other_tips.size == to.tips.size
+    and (every at, name in from.tips {
+      if name is none { tips[at] is none }
+    })
+    and (every at, name in to.tips {
+      if name is none { other_tips[at] is none }
+    })
+    and (every i, name in from.tips {
+      every j, other in from.tips {
+        if name == other { tips[i] == tips[j] }
+      }
+    })
+    and every i, name in from.tips {
+      every j, other in to.tips {
+        if name == other { tips[i] == other_tips[j] }
+      }
+    }
+}
+
+proof fn keeps_ambiguity(from: Phylogeny, tips: [Int?], to: Phylogeny, other_tips: [Int?]) {
+  require keeps_branches(from, to), is_labeling(from, tips, to, other_tips)
+  claim if is_ambiguous(tips, from.clades) { is_ambiguous(other_tips, to.clades) }
+
+  prove every tip in tips {
+    every clade in from.clades {
+      if tip is some(variety) and splits(tips, clade, variety) {
+        is_ambiguous(other_tips, to.clades)
+      }
+    }
+  } by {
+    if tip is some(variety) {
+      prove has_two_names(from, clade, true) and has_two_names(from, clade, false)
+      prove every other in to.clades {
+        if is_same_branch(from, clade, to, other, false) { splits(other_tips, other, variety) }
+      }
+
+      prove every other in to.clades {
+        if is_same_branch(from, clade, to, other, true) { splits(other_tips, other, variety) }
+      }
+    }
+  }
+}
+
+proof fn keeps_division(
+  from: Phylogeny,
+  tips: [Int?],
+  to: Phylogeny,
+  other_tips: [Int?],
+  division: Division,
+) {
+  require keeps_branches(from, to), is_labeling(from, tips, to, other_tips)
+  require every variety in 0..division.group.variety_count {
+    any tip in tips { tip == variety }
+  }
+
+  claim if divides(tips, from.clades, division) { divides(other_tips, to.clades, division) }
+
+  prove every clade in from.clades {
+    if side_is(tips, clade, true, division.group) { divides(other_tips, to.clades, division) }
+  } by {
+    keeps_side(from, tips, to, other_tips, division, clade, true)
+  }
+
+  prove every clade in from.clades {
+    if side_is(tips, clade, false, division.group) { divides(other_tips, to.clades, division) }
+  } by {
+    keeps_side(from, tips, to, other_tips, division, clade, false)
+  }
+}
+
+proof fn keeps_side(
+  from: Phylogeny,
+  tips: [Int?],
+  to: Phylogeny,
+  other_tips: [Int?],
+  division: Division,
+  clade: Span,
+  inside: Bool,
+) {
+  require keeps_branches(from, to), is_labeling(from, tips, to, other_tips)
+  require every variety in 0..division.group.variety_count {
+    any tip in tips { tip == variety }
+  }
+
+  require from.clades.has(clade), side_is(tips, clade, inside, division.group)
+  claim divides(other_tips, to.clades, division)
+
+  has_another_on_each_side(division, 0)
+  prove every variety in 0..division.group.variety_count {
+    has_two_names(from, clade, division.group.has(variety) == inside)
+  } by {
+    has_another_on_each_side(division, variety)
+    prove side_has(tips, clade, division.group.has(variety) == inside, variety)
+    prove side_has_another(tips, clade, division.group.has(variety) == inside, variety)
+  }
+
+  prove has_two_names(from, clade, true) and has_two_names(from, clade, false)
+  prove every other in to.clades {
+    if is_same_branch(from, clade, to, other, false) {
+      side_is(other_tips, other, inside, division.group)
+    }
+  }
+
+  prove every other in to.clades {
+    if is_same_branch(from, clade, to, other, true) {
+      side_is(other_tips, other, not inside, division.group)
+    }
+  }
+}
