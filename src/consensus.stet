@@ -185,7 +185,6 @@ fn indent(nodes: [Placed], tip_count: Size) -> List<Row> {
   var rows = List<Row>(), open_ends = List<Size>()
   for done, placed in nodes {
     invariant rows.size == done and every at, row in rows { row.node == nodes[at].node }
-    invariant is_outline(rows)
     invariant open_ends.size
       <= if done == 0 {
         0
@@ -199,12 +198,6 @@ fn indent(nodes: [Placed], tip_count: Size) -> List<Row> {
 
     invariant every top in 0..done {
       if nodes[top].node is :grouping(_, _) { is_tracked(nodes, rows, open_ends, top) }
-    }
-
-    invariant every top in 0..done {
-      every at in top + 1..done {
-        if nodes[top].node is :grouping(_, _) { is_in_step(nodes, rows, top, at) }
-      }
     }
 
     spec before = open_ends

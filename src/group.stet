@@ -79,10 +79,6 @@ pub fn Group.rest(self) -> Group {
     holds(words, variety) == (0 <= variety < @variety_count and not holds(@words, variety))
   }
 
-  prove every end in 0..=@variety_count {
-    count_below(words, end) == end - count_below(@words, end)
-  }
-
   Group { words, variety_count: @variety_count, size: @variety_count - @size }
 }
 
@@ -104,12 +100,6 @@ pub fn Group.without(self, part: Group) -> Group {
 
   prove every variety in 0..@variety_count {
     if holds(part.words, variety) { holds(@words, variety) }
-  } by {
-    prove if part.has(variety) { @has(variety) }
-  }
-
-  prove every end in 0..=@variety_count {
-    count_below(words, end) == count_below(@words, end) - count_below(part.words, end)
   }
 
   Group { words, variety_count: @variety_count, size: @size - part.size }

@@ -84,11 +84,7 @@ fn read_trees(files: [cli.File]) -> Input {
   claim if succeeds { read_file never failed and PhyloXml.read never failed }
 
   var phylogenies = List<Phylogeny>(), origins = List<Text>()
-  for done, file in files {
-    invariant PhyloXml.read.calls.size == done
-      and read_file.calls.size == done
-      and phylogenies == trees_found()
-
+  for file in files {
     document = read_file(file)
     found = PhyloXml.read(document) catch e { fail invalid_input("{file.text()}: {e.reason}") }
     for index in 0..found.size { origins.push("{file.text()}: tree {index + 1}") }
@@ -143,11 +139,7 @@ fn run(options: Options) {
   }
 
   if options.out is some(out) {
-    for done, file in options.files {
-      invariant every earlier in options.files[..done] { found_apart(out.path(), earlier) }
-
-      protect_input(out, file)
-    }
+    for file in options.files { protect_input(out, file) }
 
     if options.synonyms is some(file) { protect_input(out, file) }
   }

@@ -164,7 +164,6 @@ fn settled_by_moving(
   twin = Division.of(moved) else return before
   spec listed = tally.holders.keys()
   prove every other: Division { are_twins(division, other, variety) == (other == twin) }
-  prove side_size(division, variety) > 2
   prove if listed.find_where(other => are_twins(division, other, variety)) is some(at) {
     listed[at] == twin and tally.holders.has(twin)
   } else {
@@ -176,7 +175,6 @@ fn settled_by_moving(
   proof support_of_twins(tally.trees, division, twin, variety)
   proof union_counts_trees(tally.trees, division, twin)
   prove twin_holders == containing(tally.trees, twin)
-  prove union_count(holders, twin_holders) == support_without(tally.trees, division, variety)
   after = disputes_for(tally, union_size(holders, twin_holders))
   prove after == disputed(tally.trees, support_without(tally.trees, division, variety))
   prove twin_holders.size == support(tally.trees, twin)

@@ -76,7 +76,6 @@ fn Tree.prefixes(self) -> List<Group> {
   var prefixes: List<Group> = [seen]
   for done, variety in @tips {
     invariant prefixes.size == done + 1 and holds_first(seen, @tips, done)
-    invariant every end, prefix in prefixes { holds_first(prefix, @tips, end) }
 
     seen.toggle(variety)
     prefixes.push(seen)

@@ -34,18 +34,6 @@ pub fn trim(phylogenies: [Phylogeny], synonyms: Synonyms) -> Trimmed {
   var trees = List<Tree>(), merged = Set<Variety>()
   for number, phylogeny in phylogenies {
     invariant trees.size == number
-    invariant every earlier, tree in trees {
-      is_trimmed_from(
-        tree,
-        varieties_in(phylogenies[earlier], shared, synonyms),
-        phylogenies[earlier].clades,
-      )
-    }
-
-    invariant every tree in trees { tree.tips.size == shared.size }
-    invariant every earlier in phylogenies[..number] {
-      not is_ambiguous(varieties_in(earlier, shared, synonyms), earlier.clades)
-    }
 
     tips = phylogeny.tips.map(tip => census.variety_at(tip))
     prove tips == varieties_in(phylogeny, shared, synonyms)
@@ -58,11 +46,6 @@ pub fn trim(phylogenies: [Phylogeny], synonyms: Synonyms) -> Trimmed {
       any tip in tips { tip == variety }
     } by {
       prove has_variety(phylogeny, shared[variety].key, synonyms)
-      prove every tip in phylogeny.tips {
-        if key_of(tip, synonyms) == shared[variety].key {
-          variety_of(tip, shared, synonyms) == variety
-        }
-      }
     }
 
     merged.extend(repeated)
@@ -224,7 +207,6 @@ fn running_count(tips: [Variety?], test: fn(Variety?) -> Bool) -> List<Size> {
   var counts = List.filled(tips.size + 1, Size(0)), count = 0
   for at, tip in tips {
     invariant counts.size == tips.size + 1 and count == tips[..at].count(test)
-    invariant every end in 0..=at { counts[end] == tips[..end].count(test) }
 
     count += Int(test(tip))
     counts[at + 1] = count
@@ -268,8 +250,6 @@ fn keep_first_tips(tips: [Variety?], clades: [Span], variety_count: Size) -> Tre
       every end, count in kept_before { (place < count) == (source < end) }
     }
 
-    invariant is_kept.size == variety_count and kept.all_distinct(variety => variety)
-    invariant every variety in kept { variety < variety_count and is_kept[variety] }
     invariant every variety in 0..variety_count {
       if is_kept[variety] { kept.has(variety) }
     }
@@ -287,7 +267,6 @@ fn keep_first_tips(tips: [Variety?], clades: [Span], variety_count: Size) -> Tre
     kept_before.push(kept.size)
   }
 
-  prove every variety in 0..variety_count { kept.has(variety) }
   proof pigeonhole_in_range(kept, variety => variety, 0, variety_count)
   proof pigeonhole(
     range_list(0, variety_count),
@@ -299,13 +278,11 @@ fn keep_first_tips(tips: [Variety?], clades: [Span], variety_count: Size) -> Tre
     end: kept_before[clade.end],
   }))
 
+  // Each variety ends up on a side of each branch where one of its tips was.
   prove every number, clade in clades {
     every place, variety in tree.tips {
       side_has(tips, clade, tree.clades[number].has(place), variety)
     }
-  } by {
-    prove tips[sources[place]] == variety
-      and clade.has(sources[place]) == tree.clades[number].has(place)
   }
 
   proof any_tip_will_do(tips, clades, tree)

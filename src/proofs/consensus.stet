@@ -62,18 +62,6 @@ spec fn is_tracked(nodes: [Placed], rows: [Row], open_ends: [Size], top: Int) ->
     or (top < rows.size - 1 and nodes[rows.size - 1].span.start >= nodes[top].span.end)
 }
 
-// A grouping's block goes on until the first node that starts at or after its end.
-spec fn is_in_step(nodes: [Placed], rows: [Row], top: Int, at: Int) -> Bool {
-  require 0 <= top < at < rows.size <= nodes.size
-
-  if nodes[at].span.start < nodes[top].span.end {
-    rows[at].depth > rows[top].depth
-  } else {
-    rows[at].depth <= rows[top].depth
-      or (at > top + 1 and nodes[at - 1].span.start >= nodes[top].span.end)
-  }
-}
-
 proof fn counted_once(divisions: [Division], division: Division) {
   require divisions.all_distinct(other => other)
   claim divisions.count(other => other == division) == Int(divisions.has(division))

@@ -15,12 +15,6 @@ pub proof fn same_members_are_equal(first: Group, second: Group) {
   require every variety in 0..first.variety_count { first.has(variety) == second.has(variety) }
   claim first == second
 
-  prove every variety in 0..64 * first.words.size {
-    holds(first.words, variety) == holds(second.words, variety)
-  } by {
-    prove if variety < first.variety_count { first.has(variety) == second.has(variety) }
-  }
-
   prove every at in 0..first.words.size { first.words[at] == second.words[at] } by {
     prove every bit in 0..64 {
       has_bit(first.words[at], bit) == has_bit(second.words[at], bit)
@@ -30,8 +24,6 @@ pub proof fn same_members_are_equal(first: Group, second: Group) {
 
     same_bits(first.words[at], second.words[at])
   }
-
-  prove first.words == second.words
 }
 
 proof fn same_bits(first: u64, second: u64) {
@@ -46,12 +38,6 @@ pub proof fn has_another(group: Group, variety: Int) {
   if every other in 0..group.variety_count { other == variety or not group.has(other) } {
     prove every other in 0..group.variety_count {
       other == variety or not holds(group.words, other)
-    } by {
-      prove other == variety or not group.has(other)
-    }
-
-    prove every end in 0..=group.variety_count {
-      count_below(group.words, end) <= Int(variety < end)
     }
   }
 }

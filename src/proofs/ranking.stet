@@ -111,8 +111,6 @@ proof fn single_cancels(divisions: [Division], trees: [Tree], variety: Variety, 
       tree.contains(other) and are_same_without(division, other, variety)
     }
   }
-
-  prove support_without(trees, division, variety) == support(trees, division)
 }
 
 proof fn twins_cancel(divisions: [Division], trees: [Tree], variety: Variety, at: Int, other: Int) {
@@ -131,11 +129,7 @@ proof fn twins_cancel(divisions: [Division], trees: [Tree], variety: Variety, at
   has_no_other_twin(second, first, variety)
   support_of_twins(trees, first, second, variety)
   support_of_twins(trees, second, first, variety)
-  prove support_without(trees, first, variety) == support_without(trees, second, variety)
   prove partner(divisions, variety, at) == other and partner(divisions, variety, other) == at
-  after = disputed(trees, support_without(trees, first, variety))
-  prove disputes_left_at(divisions, trees, variety, at) == if at < other { after } else { 0 }
-  prove disputes_left_at(divisions, trees, variety, other) == if other < at { after } else { 0 }
 }
 
 proof fn support_of_twins(trees: [Tree], first: Division, second: Division, variety: Variety) {
@@ -144,11 +138,6 @@ proof fn support_of_twins(trees: [Tree], first: Division, second: Division, vari
     == trees.count(tree => tree.contains(first) or tree.contains(second))
 
   has_no_other_twin(first, second, variety)
-  prove every tree in trees {
-    (tree.contains(first) or tree.contains(second)) == any other: Division {
-      tree.contains(other) and are_same_without(first, other, variety)
-    }
-  }
 }
 
 proof fn has_no_other_twin(first: Division, second: Division, variety: Variety) {
@@ -172,7 +161,6 @@ proof fn one_twin_leads(first: Division, second: Division, variety: Variety) {
   moved = first.group.toggled(variety)
   finds_twin(first, first.group, moved, variety)
   is_a_side(second, moved)
-  prove side_size(first, variety) + side_size(second, variety) == moved.variety_count + 1
 }
 
 // Moving the variety across from either of a division's sides gives its twin.
@@ -244,12 +232,6 @@ proof fn pairs_cancel(values: [Int], partners: [Int], end: Int) {
       sum_differs_at(
         range_list(0, last),
         partners[last],
-        at => paired_value(values, partners, end, at),
-        at => paired_value(values, partners, last, at),
-      )
-    } else {
-      sum_same(
-        range_list(0, last),
         at => paired_value(values, partners, end, at),
         at => paired_value(values, partners, last, at),
       )

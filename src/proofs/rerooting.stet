@@ -37,19 +37,6 @@ proof fn same_counts(
       one.trees[number].contains(division) == two.trees[number].contains(division)
     }
   }
-
-  same_trees_same_counts(one.trees, two.trees)
-}
-
-proof fn same_trees_same_counts(first: [Tree], second: [Tree]) {
-  require first.size == second.size
-  require every number in 0..first.size {
-    every division: Division {
-      first[number].contains(division) == second[number].contains(division)
-    }
-  }
-
-  claim have_same_counts(first, second)
 }
 
 proof fn all_alike(
@@ -72,8 +59,6 @@ proof fn all_alike(
   prove every number in 0..first.size {
     are_alike(first[number], shared, second[number], other_shared, synonyms)
   } by {
-    prove every sighting in shared { has_variety(first[number], sighting.key, synonyms) }
-    prove every sighting in other_shared { has_variety(second[number], sighting.key, synonyms) }
     keeps_meaning(first[number], shared, second[number], other_shared, synonyms)
     keeps_meaning(second[number], other_shared, first[number], shared, synonyms)
   }
@@ -90,35 +75,11 @@ proof fn same_varieties(
   require lists_shared(shared, first, synonyms), lists_shared(other_shared, second, synonyms)
   claim have_same_keys(shared, other_shared)
 
-  prove every sighting in shared {
-    any other in other_shared { other.key == sighting.key }
-  } by {
-    stays_shared(first, second, sighting.key, synonyms)
-  }
-
-  prove every other in other_shared {
-    any sighting in shared { other.key == sighting.key }
-  } by {
-    stays_shared(first, second, other.key, synonyms)
-  }
-
   same_members_sorted(
     shared.map(sighting => sighting.key),
     other_shared.map(sighting => sighting.key),
     (a, b) => a < b,
   )
-}
-
-proof fn stays_shared(first: [Phylogeny], second: [Phylogeny], key: Text, synonyms: Synonyms) {
-  require are_same_trees(first, second)
-  claim is_shared(key, first, synonyms) == is_shared(key, second, synonyms)
-
-  prove every number in 0..first.size {
-    has_variety(first[number], key, synonyms) == has_variety(second[number], key, synonyms)
-  } by {
-    prove keeps_branches(first[number], second[number])
-      and keeps_branches(second[number], first[number])
-  }
 }
 
 spec fn are_alike(
@@ -166,7 +127,6 @@ proof fn keeps_meaning(
     any tip in tips { tip == variety }
   }
 
-  prove is_labeling(from, tips, to, other_tips)
   keeps_ambiguity(from, tips, to, other_tips)
   prove every division: Division {
     if division.group.variety_count == shared.size and divides(tips, from.clades, division) {
@@ -211,7 +171,6 @@ proof fn keeps_ambiguity(from: Phylogeny, tips: [Int?], to: Phylogeny, other_tip
     }
   } by {
     if tip is some(variety) {
-      prove has_two_names(from, clade, true) and has_two_names(from, clade, false)
       prove every other in to.clades {
         if is_same_branch(from, clade, to, other, false) { splits(other_tips, other, variety) }
       }
@@ -272,11 +231,9 @@ proof fn keeps_side(
     has_two_names(from, clade, division.group.has(variety) == inside)
   } by {
     has_another_on_each_side(division, variety)
-    prove side_has(tips, clade, division.group.has(variety) == inside, variety)
     prove side_has_another(tips, clade, division.group.has(variety) == inside, variety)
   }
 
-  prove has_two_names(from, clade, true) and has_two_names(from, clade, false)
   prove every other in to.clades {
     if is_same_branch(from, clade, to, other, false) {
       side_is(other_tips, other, inside, division.group)

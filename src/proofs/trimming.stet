@@ -34,10 +34,7 @@ proof fn counts_between(
   claim (all[to] - all[from] > copies[to] - copies[from])
     == any at in from..to { tips[at] is some(other) and other != variety }
 
-  if from < to {
-    counts_between(tips, from, to - 1, variety, all, copies)
-    prove tips[..to] == tips[..to - 1] + [tips[to - 1]]
-  }
+  if from < to { counts_between(tips, from, to - 1, variety, all, copies) }
 }
 
 // Unless the tree is ambiguous, its divisions don't depend on which tip of each variety is kept.
@@ -101,13 +98,7 @@ proof fn same_side(
     prove every at, tip in tips {
       if tip is some(variety) { division.group.holds(variety) == (clade.has(at) == inside) }
     } by {
-      if tip is some(variety) {
-        has_another_on_each_side(division, variety)
-        prove side_has_another(tips, clade, true, variety)
-          and side_has_another(tips, clade, false, variety)
-        prove side_has(tips, clade, clade.has(at), variety)
-        prove side_has(tips, clade, division.group.has(variety) == inside, variety)
-      }
+      if tip is some(variety) { has_another_on_each_side(division, variety) }
     }
   }
 }
