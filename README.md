@@ -56,11 +56,24 @@ The exit code is 1 for input that can't be used, 2 for a wrong argument or a fil
 1,000 similar trees of 2,000 varieties (160 MB) took 18 seconds, nearly all of it to read the XML. Long, ladder-like trees that disagree are the slowest to rank: 50 of 3,000 varieties took 15 seconds.
 
 ## How sure it is
-**Proved,** given each tree's divisions and the list of shared varieties:
-- A division's count is the number of trees that contain it.
-- A division is chosen for the consensus exactly when more than half of the trees contain it, and any two that are chosen stand together in some tree.
-- The consensus tree has each variety on that list exactly once.
+The proofs start from the trees as Python returns them, and from which names mean the same variety. They end at the consensus's rows and the ranking's scores, before those are turned into text. They cover the runs that finish, and don't show that a run can't crash. The main claims are in src/analysis.stet, src/rerooting.stet and src/main.stet.
 
-**Checked on every run:** the consensus tree has the chosen divisions and no others.
+**Proved**
+- Every tree that's read has one vote, and no result is given if any tree file can't be read.
+- A variety is kept exactly when every tree has it. Each one that's kept is in the consensus once, and no other is.
+- Trimming leaves a tree with just the divisions that its branches make of the shared varieties.
+- Trees that were read are refused exactly when they share no variety, or when one has a shared variety in two places.
+- A grouping is in the consensus, once, exactly when more than half of the trees contain it. The count beside it is the number of those trees. Any two groupings stand together in some tree.
+- Two sets of trees whose branches have the same names on their two sides give the same varieties, counts and groupings, and it can't be that just one is refused. So neither roots nor the order of branches matter. That a rerooted or reordered file is read as such a tree is only tested.
+- A variety's score is what removing it from every tree's divisions and counting again gives. Each variety has one score, and they're in order.
+- At most one file is saved, and only after the system has said that it's none of the inputs. A file that's moved during the run isn't covered.
 
-**Only tested:** reading the XML, matching names, trimming, finding a tree's divisions, putting each count beside its grouping, the ranking, writing the results, and that `--out` never replaces an input. That roots and branch order change no count is tested on generated trees. The counts and scores are compared with a slow model, and on large trees with a separate count in Python.
+**Checked on every run:** that the chosen groupings fit into one tree. Given that check, it's proved that each grouping has just its own varieties below it. If it failed, the command would crash and give no result.
+
+**Only tested**
+- Reading the XML and the synonyms, and deciding which names match.
+- Writing the report and the saved tree, including the names that are shown, the rank numbers, the "Changing places" line and the notes on what was left out or counted once.
+- That roots and branch order change neither the scores nor the order of the drawing.
+- That `--out` is saved whole or not at all.
+
+Generated studies of up to 14 varieties are compared with a slow model. A separate count in Python checks every grouping and score that the built program gives on studies of up to 193 varieties, and every grouping and a few scores on studies of up to 2,001.

@@ -140,7 +140,6 @@ fn run(options: Options) {
 
   if options.out is some(out) {
     for file in options.files { protect_input(out, file) }
-
     if options.synonyms is some(file) { protect_input(out, file) }
   }
 
