@@ -172,6 +172,18 @@ test "--out never replaces an input" with scenarios {
   })
 }
 
+test "a second --synonyms or --out is refused, so that the first isn't forgotten" with scenarios {
+  with_tool(() => {
+    write_file("red.csv", "Alpha,a\n")
+    write_file("white.csv", "Beta,b\n")
+    result = run_command("one.xml -s red.csv -s white.csv -o red.csv")
+    expect scenarios.read_file("red.csv") == "Alpha,a\n"
+    expect result == refusal(2, "--synonyms was given twice (see --help)")
+    expect run_command("one.xml --out first.xml --out second.xml")
+      == refusal(2, "--out was given twice (see --help)")
+  })
+}
+
 test "a tree that can't be saved is reported" with scenarios {
   with_tool(() => {
     expect run_command("one.xml --out absent/saved.xml")
