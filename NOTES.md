@@ -26,5 +26,6 @@
 - Trees with no variety in common are refused. One tree, or one shared variety, is enough.
 - A file with no tree, or a tree without exactly one root clade, is refused. The phyloXML namespace is optional.
 - A file that's named twice votes twice.
+- `--synonyms` and `--out` may each be given only once.
 - Varieties with equal scores share a rank, and are listed alphabetically.
 - `--out` is saved whole or not at all, before the report is printed.

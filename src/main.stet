@@ -164,7 +164,7 @@ fn run(options: Options) {
 }
 
 fn main() -> u8 {
-  options = cli.read<Options>("consensus") catch e { return cli.report(e) }
+  options = cli.read<Options>("consensus", reject_repeats: true) catch e { return cli.report(e) }
   run(options) catch failure {
     return io.report(failure.cause.exit_code, "consensus: {system.unquoted_line(failure.message)}")
   }
