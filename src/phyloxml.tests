@@ -96,6 +96,35 @@ test "what isn't phyloXML is refused" {
   ).starts_with("it can't be read as XML")
 }
 
+test "a tree or a branch that's out of place is refused, and not skipped" {
+  tree = "<phylogeny><clade/></phylogeny>"
+  expect refusal(wrap("<clade><clade/><group><clade/></group></clade>"))
+    == "it has <clade> inside <group>"
+  expect refusal(wrap("<clade><clade/><Clade><name>a</name></Clade></clade>"))
+    == "it has <name> inside <Clade>"
+  expect refusal(wrap("<clade/>{tree}")) == "it has <phylogeny> inside <phylogeny>"
+  expect refusal("<phyloxml>{tree}<clade/></phyloxml>") == "it has <clade> inside <phyloxml>"
+  expect refusal("<phyloxml>{tree}<set>{tree}</set></phyloxml>")
+    == "it has <phylogeny> inside <set>"
+  expect refusal("<phyloxml>{tree}<phyloxml>{tree}</phyloxml></phyloxml>")
+    == "it has <phyloxml> inside <phyloxml>"
+
+  include = `<include xmlns="http://www.w3.org/2001/XInclude" href="more.xml"/>`
+  expect refusal("<phyloxml>{tree}{include}</phyloxml>")
+    == "it includes another file, which can't be read from here"
+}
+
+test "annotations and other programs' elements are passed over" {
+  expect tips_of("""
+    <name>a study</name><render><charts/></render>
+    <clade xmlns:x="urn:other">
+      <clade><name>a</name><sequence><name>rbcL</name></sequence><chart>1</chart></clade>
+      <clade><name>b</name><x:breeder><name>Alleweldt</name></x:breeder></clade>
+    </clade>
+    """)
+    == ["a", "b"]
+}
+
 test "an entity can't read a file" {
   entity = `<!DOCTYPE phyloxml [<!ENTITY secret SYSTEM "secret.txt">]>`
   expect refusal(entity + wrap("<clade><name>&secret;</name></clade>")).contains("undefined entity")
