@@ -1,3 +1,4 @@
+import ./model
 import ./samples { Study, document_of, letters, tree_of }
 
 fn wrap(clades: Str) -> Text { "<phyloxml><phylogeny>{clades}</phylogeny></phyloxml>" }
@@ -112,6 +113,43 @@ test "a tree or a branch that's out of place is refused, and not skipped" {
   include = `<include xmlns="http://www.w3.org/2001/XInclude" href="more.xml"/>`
   expect refusal("<phyloxml>{tree}{include}</phyloxml>")
     == "it includes another file, which can't be read from here"
+}
+
+// Ways to write an element wrongly that leave the file well formed. TAG is its own tag.
+table Slip  | start: Str                                   | end: Str {
+  wrapped   | "<group><TAG>"                               | "</TAG></group>"
+  in_file   | "<phyloxml><TAG>"                            | "</TAG></phyloxml>"
+  in_tree   | "<phylogeny><TAG>"                           | "</TAG></phylogeny>"
+  in_clade  | "<clade><TAG>"                               | "</TAG></clade>"
+  in_field  | "<taxonomy><TAG>"                            | "</TAG></taxonomy>"
+  in_other  | `<x:set xmlns:x="urn:other"><TAG>`           | "</TAG></x:set>"
+  misspelt  | "<TAGs>"                                     | "</TAGs>"
+  versioned | `<TAG xmlns="http://www.phyloxml.org/1.10">` | "</TAG>"
+}
+
+// Makes the slip in one of the document's trees or clades.
+fn with_slip(document: Str, slip: Slip, choice: u16) -> Text {
+  var pieces: List<Text> = document.split('<').list()[1..].map(piece => "<{piece}")
+  var starts = List<Size>(), elements = List<(Size, Size)>()
+  for at, piece in pieces {
+    if piece is "<phylogeny>" | "<clade>" { starts.push(at) }
+    if piece is "</phylogeny>" | "</clade>" {
+      elements.push((starts.pop() else panic("unbalanced"), at))
+    }
+  }
+
+  (start, end) = elements[Int(choice) % elements.size]
+  tag = if pieces[start] == "<clade>" { "clade" } else { "phylogeny" }
+  pieces[start] = slip.start.replace("TAG", tag)
+  pieces[end] = slip.end.replace("TAG", tag)
+  pieces.join("")
+}
+
+test "a file that's accepted loses no tree and no tip" (study: Study, slip: Slip, choice: u16) {
+  document = document_of(study.texts())
+  found = PhyloXml.read(with_slip(document, slip, choice)) catch _ { return }
+  expect found.map(tree => tree.tips.map(name => name else "").sorted().join(""))
+    == study.texts().map(text => model.varieties(text))
 }
 
 test "annotations and other programs' elements are passed over" {
