@@ -25,6 +25,7 @@
 - A division with one variety on a side is in every tree, so it isn't counted or shown.
 - Trees with no variety in common are refused. One tree, or one shared variety, is enough.
 - A file with no tree, or a tree without exactly one root clade, is refused. The phyloXML namespace is optional.
+- A file is refused if a tree, a branch or a tip in it would be skipped: a `<phylogeny>` or a `<clade>` that's out of place, an unknown element with a name where a clade could be, a variant of phyloXML's namespace, or an XInclude. Other unknown elements, and those in other programs' namespaces, are ignored.
 - A file that's named twice votes twice.
 - `--synonyms` and `--out` may each be given only once.
 - Varieties with equal scores share a rank, and are listed alphabetically.

@@ -5,6 +5,10 @@ import xml.etree.ElementTree as ElementTree
 from stet import InvalidDocument, Phylogeny, Span
 
 NAMESPACE = "{http://www.phyloxml.org}"
+INCLUDE = "{http://www.w3.org/2001/XInclude}include"
+
+# The elements that make up the trees, and what each may be directly inside.
+PARENTS = {"phyloxml": [], "phylogeny": ["phyloxml"], "clade": ["clade", "phylogeny"]}
 
 # Where a tip's name may be, best first.
 NAME_PATHS = ["name", "taxonomy/scientific_name", "taxonomy/common_name", "taxonomy/code"]
@@ -25,21 +29,43 @@ def read(document: bytes) -> list[Phylogeny]:
 
 def top_level_elements(document):
     """Yields each child of <phyloxml> as it ends. Files differ in whether they use the namespace, so it's removed."""
-    depth = 0
+    open_tags = []
     try:
         for event, element in ElementTree.iterparse(io.BytesIO(document), ("start", "end")):
             if event == "start":
                 element.tag = element.tag.removeprefix(NAMESPACE)
-                if depth == 0 and element.tag != "phyloxml":
-                    raise InvalidDocument(f"it starts with <{element.tag}>, and not with <phyloxml>")
-                depth += 1
+                check_place(element.tag, open_tags)
+                open_tags.append(element.tag)
             else:
-                depth -= 1
-                if depth == 1:
+                open_tags.pop()
+                if len(open_tags) == 1:
                     yield element
     # The last two are how the parser refuses an encoding.
     except (ElementTree.ParseError, LookupError, ValueError) as error:
         raise InvalidDocument(f"it can't be read as XML: {error}") from error
+
+
+def check_place(tag, ancestors):
+    """Unknown elements are passed over, so this refuses a tree, a branch or a tip that would go with them."""
+    if not ancestors:
+        if tag != "phyloxml":
+            raise InvalidDocument(f"it starts with <{tag}>, and not with <phyloxml>")
+    elif is_misplaced(tag, ancestors):
+        raise InvalidDocument(f"it has <{tag}> inside <{ancestors[-1]}>")
+    elif tag == INCLUDE:
+        raise InvalidDocument("it includes another file, which can't be read from here")
+    elif "phyloxml.org" in tag:
+        raise InvalidDocument(f"it has <{tag}>, but phyloXML's namespace is {NAMESPACE}")
+
+
+def is_misplaced(tag, ancestors):
+    parent = ancestors[-1]
+    if tag in PARENTS:
+        return parent not in PARENTS[tag]
+    # What has a name and stands where a clade could is a misspelt tip, unless it has a namespace of its own.
+    if tag in ("name", "taxonomy") and parent not in ("clade", "sequence", "taxonomy"):
+        return len(ancestors) > 1 and ancestors[-2] in PARENTS["clade"] and not parent.startswith("{")
+    return False
 
 
 def flatten(phylogeny, number):
