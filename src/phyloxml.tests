@@ -57,6 +57,15 @@ test "a name that would have to be guessed is refused" {
   expect tips_of("<clade><name>hybrid</name>{parents}</clade>") == ["hybrid"]
 }
 
+test "a species' name doesn't make one variety of two" {
+  species = "<scientific_name>Vitis vinifera</scientific_name>"
+  merlot = "<clade><taxonomy>{species}<common_name>Merlot</common_name></taxonomy></clade>"
+  syrah = merlot.replace("Merlot", "Syrah")
+  expect refusal(wrap("<clade>{merlot}{syrah}</clade>"))
+    == "tree 1 would read both Merlot and Syrah as Vitis vinifera, so each needs a <name>"
+  expect tips_of("<clade>{merlot}{merlot}</clade>") == ["Vitis vinifera", "Vitis vinifera"]
+}
+
 test "a name isn't lost to a comment, a blank one or a repeat" {
   expect tips_of("<clade><name/><name>IR<!-- x -->64</name><name>IR64</name></clade>") == ["IR64"]
 }
