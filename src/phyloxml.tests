@@ -66,6 +66,35 @@ test "a species' name doesn't make one variety of two" {
   expect tips_of("<clade>{merlot}{merlot}</clade>") == ["Vitis vinifera", "Vitis vinifera"]
 }
 
+// With so few names, tips often share one. Two of these are spellings of the same name.
+table Label | text: Str | meaning: Str {
+  blank     | ""        | ""
+  plain     | "a b"     | "a b"
+  newick    | "A_b"     | "a b"
+  other     | "c"       | "c"
+}
+
+data Taxonomy { species: Label, common: Label, code: Label }
+
+fn Taxonomy.tip(self) -> Text {
+  "<clade><taxonomy><code>{@code.text}</code><scientific_name>{@species.text}</scientific_name>"
+    + "<common_name>{@common.text}</common_name></taxonomy></clade>"
+}
+
+fn Taxonomy.variety(self) -> Str {
+  if @common is :blank { @code.meaning } else { @common.meaning }
+}
+
+test "tips are refused exactly when one species stands for two varieties" (tips: [Taxonomy; 3]) {
+  known = tips.filter(tip => tip.species is not :blank and tip.variety() != "")
+  is_ambiguous = known.any(first => known.any(second => {
+    first.species.meaning == second.species.meaning and first.variety() != second.variety()
+  }))
+
+  answer = refusal(wrap("<clade>{tips.map(tip => tip.tip()).join("")}</clade>"))
+  expect if is_ambiguous { answer.contains("would read both") } else { answer == "accepted" }
+}
+
 test "a name isn't lost to a comment, a blank one or a repeat" {
   expect tips_of("<clade><name/><name>IR<!-- x -->64</name><name>IR64</name></clade>") == ["IR64"]
 }
