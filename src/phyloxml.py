@@ -1,6 +1,7 @@
 """The Python side of phyloxml.stet."""
 import io
 import xml.etree.ElementTree as ElementTree
+from collections import defaultdict
 
 from stet import InvalidDocument, Phylogeny, Span
 
@@ -11,7 +12,10 @@ INCLUDE = "{http://www.w3.org/2001/XInclude}include"
 PARENTS = {"phyloxml": [], "phylogeny": ["phyloxml"], "clade": ["clade", "phylogeny"]}
 
 # Where a tip's name may be, best first.
-NAME_PATHS = ["name", "taxonomy/scientific_name", "taxonomy/common_name", "taxonomy/code"]
+OWN_PATHS = ["name"]
+SPECIES_PATHS = ["taxonomy/scientific_name"]
+VARIETY_PATHS = ["taxonomy/common_name", "taxonomy/code"]
+NAME_PATHS = OWN_PATHS + SPECIES_PATHS + VARIETY_PATHS
 
 
 def read(document: bytes) -> list[Phylogeny]:
@@ -78,8 +82,8 @@ def flatten(phylogeny, number):
     root = roots[0]
 
     # This is how a tree is written when it's rooted at one of its tips.
-    if len(root.findall("clade")) == 1 and (name := name_of(root, number)):
-        tips.append(name)
+    if len(root.findall("clade")) == 1 and name_of(root, number):
+        tips.append(root)
 
     # Each entry is a clade to enter, or the start of one whose children have all been visited.
     pending = [root]
@@ -91,12 +95,37 @@ def flatten(phylogeny, number):
             pending.append(len(tips))
             pending.extend(reversed(children))
         else:
-            tips.append(name_of(entry, number))
-    return Phylogeny(tips, clades)
+            tips.append(entry)
+
+    check_species(tips, number)
+    return Phylogeny([name_of(tip, number) for tip in tips], clades)
 
 
-def name_of(clade, number):
-    for path in NAME_PATHS:
+def check_species(tips, number):
+    """Refuses tips that would share their species' name, though the file says that they're different varieties."""
+    by_species = defaultdict(list)
+    for tip in tips:
+        if not name_of(tip, number, OWN_PATHS) and (species := name_of(tip, number, SPECIES_PATHS)):
+            by_species[words(species)].append(tip)
+
+    for namesakes in by_species.values():
+        if len(namesakes) == 1:
+            continue
+        varieties = [name for tip in namesakes if (name := name_of(tip, number, VARIETY_PATHS))]
+        for other in varieties[1:]:
+            if words(other) != words(varieties[0]):
+                species = name_of(namesakes[0], number)
+                raise InvalidDocument(
+                    f"tree {number} would read both {varieties[0]} and {other} as {species}, so each needs a <name>"
+                )
+
+
+def words(name):
+    return tuple(name.replace("_", " ").casefold().split())
+
+
+def name_of(clade, number, paths=NAME_PATHS):
+    for path in paths:
         found = None
         for element in clade.findall(path):
             # Reading up to the markup would make IR<sub>8</sub> and IR<sub>64</sub> one variety.
