@@ -99,6 +99,15 @@ test "tips with no name are mentioned" with scenarios {
   })
 }
 
+test "a name of only underscores is blank" with scenarios {
+  with_tool(() => {
+    write_file("blank.xml", document_of(["((a_)bc)"]))
+    write_file("names.csv", "a,x,_\nb,y,_\n")
+    expect run_command(each("blank.xml", "blank.xml -s names.csv")).stdout
+      .starts_with("1 tree, 3 shared varieties\nLeft out: 1 tip with no name\n")
+  })
+}
+
 test "a name can't control the terminal" with scenarios {
   with_tool(() => {
     write_file("odd.xml", document_of(["(a\u{9b}\u{202e})", "(a\u{9b})"]))
