@@ -27,3 +27,26 @@ test "a variety is shared if every tree has it by any name, and is otherwise lef
   expect census.left_out.map(sighting => (sighting.key, sighting.trees))
     == counts.filter(((_, count)) => 0 < count < trees.size)
 }
+
+table Symbol | text: Str {
+  a          | "a"
+  b          | "b"
+  space      | " "
+  underscore | "_"
+}
+
+type Spelling = List<Symbol> where it.size <= 2
+
+// Returns the varieties of a tree with one tip, or none if the synonyms are refused.
+fn varieties_for(names: [Text]) -> List<Text>? {
+  [name, code, preferred, synonym] = names else panic("there are four names")
+  synonyms = Synonyms.parse("y,z\n{preferred},{synonym}") catch _ { return none }
+  fields = "<name>{name}</name><taxonomy><code>{code}</code></taxonomy>"
+  trees = PhyloXml.read(document_of(["(x)"]).replace("<name>x</name>", fields))
+  Census.of(trees, synonyms).shared.map(sighting => sighting.key)
+}
+
+test "wherever a name is written, an underscore does what a space does" (spellings: [Spelling; 4]) {
+  names = spellings.map(symbols => symbols.map(symbol => symbol.text).join(""))
+  expect varieties_for(names) == varieties_for(names.map(name => name.replace("_", " ")))
+}
