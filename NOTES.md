@@ -16,7 +16,7 @@
 7. My input files are never overwritten.
 
 ## Other rules that a user would notice
-- A tip's name is its `<name>`, or else its taxonomy's scientific name, common name or code, in that order. A tip with none is left out, and the report counts those.
+- A tip's name is its `<name>`, or else its taxonomy's scientific name, common name or code, in that order. A name of only spaces and underscores is blank. A tip with none is left out, and the report counts those.
 - A file is refused if a tip's name has markup inside it, or if the field that would name a tip is there twice with different text.
 - A tree is refused if two of its tips would be named by the same scientific name, but have different common names, or failing those, codes.
 - Accents, punctuation and word breaks matter in a name, so "IR64" and "IR 64" need a row of synonyms.

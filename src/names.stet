@@ -20,7 +20,7 @@ pub fn Synonyms.parse(contents: [u8]) -> Synonyms {
   text = contents.utf8() else fail InvalidSynonyms { reason: "it isn't UTF-8" }
   var synonyms = Synonyms {}, reader = csv.reader(text, ','), has_synonyms = false
   while (reader.next() catch e { fail InvalidSynonyms { reason: "{e}" } }) {
-    row = reader.row.map(cell => tidy(cell))
+    row = reader.row.map(cell => if spelling_key(cell).is_empty() { "" } else { tidy(cell) })
     synonyms.add_row(row) catch e {
       fail InvalidSynonyms { reason: "line {reader.line}: {e.reason}" }
     }

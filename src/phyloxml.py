@@ -132,9 +132,11 @@ def name_of(clade, number, paths=NAME_PATHS):
             if len(element):
                 raise InvalidDocument(f"tree {number} has <{element[0].tag}> inside a tip's name")
             name = " ".join((element.text or "").split())
-            if found and name and name != found:
+            if not words(name):
+                continue
+            if found and name != found:
                 raise InvalidDocument(f"tree {number} has a tip with two names, {found} and {name}")
-            found = found or name
+            found = name
         if found:
             return found
     return None
