@@ -108,6 +108,14 @@ test "a name of only underscores is blank" with scenarios {
   })
 }
 
+test "a name with an accent is listed alphabetically" with scenarios {
+  with_tool(() => {
+    write_file("accent.xml", document_of(["(ZÉA)"]))
+    expect run_command("accent.xml").stdout.lines().last_items(3).map(row => row.words().list()[1])
+      == ["A", "É", "Z"]
+  })
+}
+
 test "a name can't control the terminal" with scenarios {
   with_tool(() => {
     write_file("odd.xml", document_of(["(a\u{9b}\u{202e})", "(a\u{9b})"]))
