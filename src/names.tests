@@ -62,3 +62,23 @@ test "names are joined just as they're listed, or else refused" (listings: Listi
     expect synonyms.key(letter.name.upper_ascii()) == variety.name
   }
 }
+
+table Glyph | text: Str  | base: Str | lower: Str {
+  space     | " d"       | " d"      | " d"
+  d         | "d"        | "d"       | "d"
+  e         | "e"        | "e"       | "e"
+  acute     | "É"        | "e"       | "é"
+  combining | "e\u{301}" | "e"       | "é"
+  grave     | "è"        | "e"       | "è"
+  f         | "F"        | "f"       | "f"
+}
+
+type Ending = List<Glyph> where it.size <= 3
+
+test "an accent tells names apart, but their letters decide the order" (endings: [Ending; 2]) {
+  keys = endings.map(ending => Synonyms.new().key("v" + ending.map(glyph => glyph.text).join("")))
+  bases = endings.map(ending => ending.map(glyph => glyph.base).join(""))
+  lowered = endings.map(ending => ending.map(glyph => glyph.lower).join(""))
+  expect (keys[0] == keys[1]) == (lowered[0] == lowered[1])
+  if bases[0] != bases[1] { expect (keys[0] < keys[1]) == (bases[0] < bases[1]) }
+}
