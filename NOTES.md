@@ -29,5 +29,5 @@
 - A file is refused if a tree, a branch or a tip in it would be skipped: a `<phylogeny>` or a `<clade>` that's out of place, an unknown element with a name where a clade could be, a variant of phyloXML's namespace, or an XInclude. Other unknown elements, and those in other programs' namespaces, are ignored.
 - A file that's named twice votes twice.
 - `--synonyms` and `--out` may each be given only once.
-- Varieties with equal scores share a rank, and are listed alphabetically.
+- Varieties with equal scores share a rank, and are listed alphabetically. An accented letter sorts with its plain one, but letters such as ø and ł come after z.
 - `--out` is saved whole or not at all, before the report is printed.

@@ -58,5 +58,20 @@ fn Synonyms.add_row(edit self, row: [Text]) {
 
 pub fn Synonyms.preferred_name(self, name: Str) -> Text? { @preferred.get(spelling_key(name)) }
 
-// Two names have the same key exactly when they mean the same variety.
-pub fn Synonyms.key(self, name: Str) -> Text { spelling_key(@preferred_name(name) else name) }
+// Two names have the same key exactly when they mean the same variety. Keys sort alphabetically.
+pub fn Synonyms.key(self, name: Str) -> Text {
+  spelling = spelling_key(@preferred_name(name) else name)
+  letters = without_accents(spelling)
+
+  // Accents only break ties. No spelling has a tab, and it sorts before a space.
+  if letters == spelling { letters } else { "{letters}\t{spelling}" }
+}
+
+fn without_accents(name: Str) -> Text {
+  var letters = ""
+  for c in unicode.nfd(name).chars {
+    if unicode.category(c) is not :nonspacing_mark { letters.push_char(c) }
+  }
+
+  letters
+}
