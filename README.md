@@ -60,13 +60,14 @@ The proofs start from the trees as Python returns them, and from which names mea
 
 **Proved**
 - Every tree that's read has one vote, and no result is given if any tree file can't be read.
+- The synonyms that are used are those that were read from `--synonyms`, and no result is given if that file is refused.
 - A variety is kept exactly when every tree has it. Each one that's kept is in the consensus once, and no other is.
 - Trimming leaves a tree with just the divisions that its branches make of the shared varieties.
 - Trees that were read are refused exactly when they share no variety, or when one has a shared variety in two places.
 - A grouping is in the consensus, once, exactly when more than half of the trees contain it. The count beside it is the number of those trees. Any two groupings stand together in some tree.
 - Two sets of trees whose branches have the same names on their two sides give the same varieties, counts and groupings, and it can't be that just one is refused. So neither roots nor the order of branches matter. That a rerooted or reordered file is read as such a tree is only tested.
 - A variety's score is what removing it from every tree's divisions and counting again gives. Each variety has one score, and they're in order.
-- At most one file is saved, and only after the system has said that it's none of the inputs. A file that's moved during the run isn't covered.
+- At most one file is saved, and only after the system has said that it's none of the inputs. A file that's moved during the run isn't covered. With `--out`, a run succeeds only if a file was saved there.
 
 **Checked on every run:** that the chosen groupings fit into one tree. Given that check, it's proved that each grouping has just its own varieties below it. If it failed, the command would crash and give no result.
 

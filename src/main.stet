@@ -60,6 +60,9 @@ fn read_file(file: cli.File) -> List<u8> {
 }
 
 fn read_synonyms(file: cli.File) -> Synonyms {
+  claim before Synonyms.parse(parsed) { last read_file(file) returned bytes and parsed == bytes }
+  claim if succeeds { last Synonyms.parse returned listed and result == listed }
+
   contents = read_file(file)
   Synonyms.parse(contents) catch e { fail invalid_input("{file.text()}: {e.reason}") }
 }
@@ -118,6 +121,19 @@ fn run(options: Options) {
   claim before Analysis.of(phylogenies, _) {
     last read_trees returned input and phylogenies == input.phylogenies
   }
+
+  // Its synonyms are those in the file that was named, and with no file there are none.
+  claim before read_synonyms(file) { options.synonyms == file }
+  claim before Analysis.of(_, used) {
+    if options.synonyms is none {
+      used == Synonyms.new()
+    } else {
+      last read_synonyms returned listed and used == listed
+    }
+  }
+
+  // With --out, a run succeeds only if a file was saved there.
+  claim if succeeds and options.out is some(out) { io.save_or_print(out.path(), _) returned _ }
 
   // What's printed and saved is that analysis.
   claim before export.document(consensus, trimmed) {
