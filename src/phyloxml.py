@@ -105,7 +105,9 @@ def check_species(tips, number):
     """Refuses tips that would share their species' name, though the file says that they're different varieties."""
     by_species = defaultdict(list)
     for tip in tips:
-        if not name_of(tip, number, OWN_PATHS) and (species := name_of(tip, number, SPECIES_PATHS)):
+        if tip.find("taxonomy") is None or name_of(tip, number, OWN_PATHS):
+            continue
+        if species := name_of(tip, number, SPECIES_PATHS):
             by_species[words(species)].append(tip)
 
     for namesakes in by_species.values():
@@ -132,7 +134,7 @@ def name_of(clade, number, paths=NAME_PATHS):
             if len(element):
                 raise InvalidDocument(f"tree {number} has <{element[0].tag}> inside a tip's name")
             name = " ".join((element.text or "").split())
-            if not words(name):
+            if not name.strip("_ "):
                 continue
             if found and name != found:
                 raise InvalidDocument(f"tree {number} has a tip with two names, {found} and {name}")
