@@ -4,7 +4,10 @@
 - **Where do synonyms come from?** The spec doesn't say. They come from a CSV file that the user names. A tip's `<taxonomy><synonym>` isn't used, since it usually names the species, and would merge all of its varieties.
 - **What is agreement?** It's measured by disputes: the times that a tree has a division which the consensus lacks. A removal improves agreement by the number of disputes that it settles.
 - **What if a tree has one variety at two tips?** If they sit side by side they count as one. Otherwise the run is refused, since choosing one would make the counts depend on the order of branches.
-- **Is a named root with a single branch a variety?** Yes, since that's how a tree that's rooted at a tip is written. Names on all other inner clades are ignored.
+- **Is a named root with a single branch a variety?** Yes, since that's how a tree that's rooted at a tip is written. But a stem that's labeled "root", or with the species, in every tree then becomes a variety with no warning, and changes the groupings and scores. The alternative is an option that says which is meant. Names on all other inner clades are ignored.
+- **May `--out` replace a tree file that isn't an input of this run?** It does, so `--out *.xml` replaces the first file and combines the rest. The alternative is to replace only an earlier consensus unless forced.
+- **Should names match more loosely?** An invisible character, such as a soft hyphen or the byte-order mark where two CSV files were joined, makes a different name. So does Turkish case, as in Işık and IŞIK. The report lists both names as left out. Ignoring those differences could merge distinct names.
+- **Should a doubtful synonyms file be refused?** Valid CSV is taken as written, even if two stray quotes join several lines into one name, or it uses semicolons and one name has a comma. The names that it failed to join are listed as left out. The alternative is to refuse line breaks and semicolons in names.
 
 ## Rules that must always hold
 1. A grouping appears in the consensus exactly when more than half of the trees contain it. A tie isn't enough.

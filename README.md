@@ -47,13 +47,13 @@ Rank  Variety             Disputes settled  Disputes left
 ```
 
 - **Trees.** Every `<phylogeny>` in every file has one vote. The trees are trimmed to the varieties that they all have. Roots, branch lengths and the trees' own support values are ignored.
-- **Names** match whatever their case and extra spaces, and an underscore is a space. In the `--synonyms` file, which is CSV in UTF-8, each row has a preferred name and then its other names.
+- **Names** match whatever their case (except for Turkish ı and İ) and extra spaces, and an underscore is a space. In the `--synonyms` file, which is CSV in UTF-8, each row has a preferred name and then its other names.
 - **The consensus.** Cutting a branch divides the varieties into two groups. The consensus has the divisions that more than half of the trees contain, each drawn as its smaller group, so its top level isn't an ancestor. `--out` saves it as phyloXML, with each count in a `<confidence type="count">`.
 - **The ranking.** Each time that a tree has a division which the consensus lacks is one *dispute*. A variety's score is how many fewer there would be if it alone were removed from every tree. It's named as *changing places* if that's more than half the number of trees. Varieties that move together as a block can hide each other.
 
-The exit code is 1 for input that can't be used, 2 for a wrong argument or a file that can't be read, and 3 if output couldn't be written.
+The exit code is 1 for input that can't be used, 2 for a wrong argument or a file that can't be read, and 3 if output couldn't be written. A closed pipe, as after `| head`, ends it quietly with 141.
 
-1,000 similar trees of 2,000 varieties (160 MB) took 18 seconds, nearly all of it to read the XML. Long, ladder-like trees that disagree are the slowest to rank: 50 of 3,000 varieties took 15 seconds.
+1,000 similar trees of 2,000 varieties (160 MB) took 36 seconds, nearly all of it to read the XML. Long, ladder-like trees that disagree are the slowest to rank: 50 of 3,000 varieties took 15 seconds. Memory grows with the square of the number of varieties, and a ladder's time faster still: one of 20,000 took a minute and 1.3 GB.
 
 ## How sure it is
 The proofs start from the trees as Python returns them, and from which names mean the same variety. They end at the consensus's rows and the ranking's scores, before those are turned into text. They cover the runs that finish, and don't show that a run can't crash. The main claims are in src/analysis.stet, src/rerooting.stet and src/main.stet.
@@ -66,13 +66,15 @@ The proofs start from the trees as Python returns them, and from which names mea
 - Trees that were read are refused exactly when they share no variety, or when one has a shared variety in two places.
 - A grouping is in the consensus, once, exactly when more than half of the trees contain it. The count beside it is the number of those trees. Any two groupings stand together in some tree.
 - Two sets of trees whose branches have the same names on their two sides give the same varieties, counts and groupings, and it can't be that just one is refused. So neither roots nor the order of branches matter. That a rerooted or reordered file is read as such a tree is only tested.
-- A variety's score is what removing it from every tree's divisions and counting again gives. Each variety has one score, and they're in order.
+- A variety's score is what removing it from every tree's divisions and counting again gives. Each variety has one score, and the highest come first.
 - At most one file is saved, and only after the system has said that it's none of the inputs. A file that's moved during the run isn't covered. With `--out`, a run succeeds only if a file was saved there.
 
 **Checked on every run:** that the chosen groupings fit into one tree. Given that check, it's proved that each grouping has just its own varieties below it. If it failed, the command would crash and give no result.
 
 **Only tested**
-- Reading the XML and the synonyms, and deciding which names match.
+- Reading the command line, the XML and the synonyms, including that no tree or tip in a file is skipped.
+- Deciding which names match, and their alphabetical order.
+- Which tree and variety a refusal names.
 - Writing the report and the saved tree, including the names that are shown, the rank numbers, the "Changing places" line and the notes on what was left out or counted once.
 - That roots and branch order change neither the scores nor the order of the drawing.
 - That `--out` is saved whole or not at all.
