@@ -1,12 +1,9 @@
 # Notes
 
 ## Open questions
-- **Where do synonyms come from?** The spec doesn't say. They come from a CSV file that the user names. A tip's `<taxonomy><synonym>` isn't used, since it usually names the species, and would merge all of its varieties.
-- **What is agreement?** It's measured by disputes: the times that a tree has a division which the consensus lacks. A removal improves agreement by the number of disputes that it settles.
-- **What if a tree has one variety at two tips?** If they sit side by side they count as one. Otherwise the run is refused, since choosing one would make the counts depend on the order of branches.
-- **Is a named root with a single branch a variety?** Yes, since that's how a tree that's rooted at a tip is written. But a stem that's labeled "root", or with the species, in every tree then becomes a variety with no warning, and changes the groupings and scores. The alternative is an option that says which is meant. Names on all other inner clades are ignored.
+- **Is a named root with a single branch a variety?** Yes, since that's how a tree that's rooted at a tip is written. But a stem that's labeled "root", or with the species, in every tree then becomes a variety with no warning, and changes the groupings and scores. The alternative is an option that says which is meant.
 - **May `--out` replace a tree file that isn't an input of this run?** It does, so `--out *.xml` replaces the first file and combines the rest. The alternative is to replace only an earlier consensus unless forced.
-- **Should names match more loosely?** An invisible character, such as a soft hyphen or the byte-order mark where two CSV files were joined, makes a different name. So does Turkish case, as in Işık and IŞIK. The report lists both names as left out. Ignoring those differences could merge distinct names.
+- **Should names match more loosely?** An invisible character, such as a soft hyphen or the byte-order mark where two CSV files were joined, makes a different name. The report lists both names as left out. Ignoring those differences could merge distinct names.
 - **Should a doubtful synonyms file be refused?** Valid CSV is taken as written, even if two stray quotes join several lines into one name, or it uses semicolons and one name has a comma. The names that it failed to join are listed as left out. The alternative is to refuse line breaks and semicolons in names.
 
 ## Rules that must always hold
@@ -20,17 +17,20 @@
 
 ## Other rules that a user would notice
 - A tip's name is its `<name>`, or else its taxonomy's scientific name, common name or code, in that order. A name of only spaces and underscores is blank. A tip with none is left out, and the report counts those.
+- Names on inner clades are ignored, except on a root with one branch.
 - A file is refused if a tip's name has markup inside it, or if the field that would name a tip is there twice with different text.
 - A tree is refused if two of its tips would be named by the same scientific name, but have different common names, or failing those, codes.
-- Accents, punctuation and word breaks matter in a name, so "IR64" and "IR 64" need a row of synonyms.
+- Accents, punctuation and word breaks matter in a name, so "IR64" and "IR 64" need a row of synonyms. So do names that differ in Turkish case, such as Işık and IŞIK.
 - A variety is shown by its preferred name, or if it has none, by the spelling that sorts first by its bytes.
+- Synonyms come only from the CSV file. A tip's `<taxonomy><synonym>` isn't used, since it usually names the species, and would merge all of its varieties.
 - A synonyms file is refused if it lists a name under two varieties, if no row has two names, or if a preferred name is missing or can't be written in XML. A variety may have several rows.
-- Two tips of one variety are side by side unless some branch has that variety and another on each of its sides. This is judged after trimming.
+- Two tips of one variety count once if they're side by side, and otherwise the run is refused. They're side by side unless some branch has that variety and another on each of its sides. This is judged after trimming.
 - A division with one variety on a side is in every tree, so it isn't counted or shown.
 - Trees with no variety in common are refused. One tree, or one shared variety, is enough.
 - A file with no tree, or a tree without exactly one root clade, is refused. The phyloXML namespace is optional.
 - A file is refused if a tree, a branch or a tip in it would be skipped: a `<phylogeny>` or a `<clade>` that's out of place, an unknown element with a name where a clade could be, a variant of phyloXML's namespace, or an XInclude. Other unknown elements, and those in other programs' namespaces, are ignored.
 - A file that's named twice votes twice.
 - `--synonyms` and `--out` may each be given only once.
+- Agreement is measured by disputes, which README.md defines.
 - Varieties with equal scores share a rank, and are listed alphabetically. An accented letter sorts with its plain one, but letters such as ø and ł come after z.
 - `--out` is saved whole or not at all, before the report is printed.
