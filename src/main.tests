@@ -189,6 +189,19 @@ test "--out never replaces an input" with scenarios {
   })
 }
 
+fn not_replaced(name: Str) -> CommandResult {
+  refusal(2, "--out would overwrite {name}, which isn't an earlier consensus")
+}
+
+test "--out with its name forgotten leaves the first tree file alone" with scenarios {
+  with_tool(() => {
+    before = scenarios.read_file("one.xml")
+    result = run_command("--out one.xml two.xml")
+    expect scenarios.read_file("one.xml") == before
+    expect result == not_replaced("one.xml")
+  })
+}
+
 test "a second --synonyms or --out is refused, so that the first isn't forgotten" with scenarios {
   with_tool(() => {
     write_file("red.csv", "Alpha,a\n")
