@@ -1,7 +1,9 @@
 // These tests run the real main, and the real Python, on a simulated machine.
+import file_details
 import server/scenarios {
   CommandResult, check_all_or_nothing, run_command, start_command, write_file,
 }
+import sim
 import ./samples { Study, document_of }
 
 fn with_tool(scene: fn()) {
@@ -199,6 +201,97 @@ test "--out with its name forgotten leaves the first tree file alone" with scena
     result = run_command("--out one.xml two.xml")
     expect scenarios.read_file("one.xml") == before
     expect result == not_replaced("one.xml")
+  })
+}
+
+// Ways that a tree may begin. Only the first is how a consensus is saved.
+table Heading | text: Str {
+  consensus   | "<name>Majority-rule consensus of 2 trees</name><clade>"
+  missing     | "<clade>"
+  other       | "<name>AFLP</name><clade>"
+  cut_short   | "<name>Majority-rule consensus</name><clade>"
+  lower_case  | "<name>majority-rule consensus of 2 trees</name><clade>"
+  mentioned   | "<name>My Majority-rule consensus of 2 trees</name><clade>"
+  two_names   | "<name>Majority-rule consensus of 2 trees</name><name>AFLP</name><clade>"
+  in_comment  | "<!--<name>Majority-rule consensus of 2 trees</name>--><clade>"
+  on_root     | "<clade><name>Majority-rule consensus of 2 trees</name>"
+}
+
+type Headings = List<Heading> where it.size <= 2
+type Occupant = trees(Headings) | damaged(Heading, length: u16) | other(List<u8>)
+
+fn document_with(headings: [Heading]) -> Text {
+  trees = headings.map(heading => "<phylogeny>{heading.text}<clade/><clade/></clade></phylogeny>")
+  "<phyloxml>{trees.join("")}</phyloxml>"
+}
+
+fn Occupant.contents(self) -> List<u8> {
+  match self {
+    :trees(headings) => document_with(headings).into_bytes()
+    :damaged(heading, length) => {
+      whole = document_with([heading])
+      copy whole.bytes[..Int(length) % whole.size]
+    }
+    :other(contents) => contents
+  }
+}
+
+fn check_saving_over(occupant: Occupant) {
+  contents = occupant.contents()
+  write_file("taken.xml", contents)
+  result = run_command("one.xml --out taken.xml")
+  if contents.is_empty() or occupant is :trees([:consensus]) {
+    expect result.exit_code == 0 and result == run_command("one.xml --out free.xml")
+    expect scenarios.read_file("taken.xml") == scenarios.read_file("free.xml")
+  } else {
+    expect scenarios.read_file_bytes("taken.xml") == contents
+    expect result == not_replaced("taken.xml")
+  }
+}
+
+test "--out replaces just an empty file or a consensus" (occupant: Occupant) with scenarios {
+  with_tool(() => check_saving_over(occupant))
+}
+
+test "--out knows a consensus as one tree, by that tree's own name" with scenarios {
+  with_tool(() => {
+    heading = each(Heading.all)
+    check_saving_over(:trees([heading]))
+    check_saving_over(:trees([:consensus, heading]))
+  })
+}
+
+test "--out leaves a file that can't be read" with scenarios {
+  with_tool(() => {
+    write_file("locked.xml", each("", document_with([:consensus])))
+    scenarios.main_host().edit_disk(disk => {
+      with Fs, Disk, FileInfo, FileControl = edit disk { file_details.chmod("locked.xml", 0o200) }
+    })
+
+    expect run_command("one.xml --out locked.xml") == refusal(2, "locked.xml: access is denied")
+  })
+}
+
+test "--out leaves a file that's put there while the trees are read" with scenarios {
+  with_tool(() => {
+    operation = each(1..=30)
+    (result, meddling) = sim.pause_at_file_operation(
+      operation,
+      1m,
+      () => run_command("one.xml two.xml --out saved.xml"),
+      _ => {
+        write_file("saved.xml", "my notes")
+        write_file("two.xml", document_of(["(ab)"]))
+      },
+    )
+
+    if operation == 30 { expect meddling is none }
+
+    // A run that counts 3 trees had finished reading before the files changed.
+    if not result.stdout.starts_with("3 trees") {
+      expect scenarios.read_file("saved.xml") == "my notes"
+      expect result == not_replaced("saved.xml")
+    }
   })
 }
 
