@@ -2,7 +2,6 @@
 
 ## Open questions
 - **Is a named root with a single branch a variety?** Yes, since that's how a tree that's rooted at a tip is written. But a stem that's labeled "root", or with the species, in every tree then becomes a variety with no warning, and changes the groupings and scores. The alternative is an option that says which is meant.
-- **May `--out` replace a tree file that isn't an input of this run?** It does, so `--out *.xml` replaces the first file and combines the rest. The alternative is to replace only an earlier consensus unless forced.
 - **Should names match more loosely?** An invisible character, such as a soft hyphen or the byte-order mark where two CSV files were joined, makes a different name. The report lists both names as left out. Ignoring those differences could merge distinct names.
 - **Should a doubtful synonyms file be refused?** Valid CSV is taken as written, even if two stray quotes join several lines into one name, or it uses semicolons and one name has a comma. The names that it failed to join are listed as left out. The alternative is to refuse line breaks and semicolons in names.
 
@@ -14,6 +13,7 @@
 5. A variety's score is just what I'd get by removing it from every tree and counting again.
 6. If a name is ambiguous or a file is damaged, I'm told, and I get no result that rests on a guess.
 7. My input files are never overwritten.
+8. `--out` never replaces a file that holds anything but an earlier consensus.
 
 ## Other rules that a user would notice
 - A tip's name is its `<name>`, or else its taxonomy's scientific name, common name or code, in that order. A name of only spaces and underscores is blank. A tip with none is left out, and the report counts those.
@@ -34,3 +34,5 @@
 - Agreement is measured by disputes, which README.md defines.
 - Varieties with equal scores share a rank, and are listed alphabetically. An accented letter sorts with its plain one, but letters such as ø and ł come after z.
 - `--out` is saved whole or not at all, before the report is printed.
+- What's at `--out` is checked before the inputs are read, and again just before the save. A link is judged by the file that it leads to. A consensus that's damaged, so that it can't be read as phyloXML, isn't replaced.
+- Pipes and devices are written without that check. So are /dev/stdout, /dev/stderr, /dev/fd/1 and /dev/fd/2, even if the shell appends them to a file.

@@ -49,6 +49,7 @@ Rank  Variety             Disputes settled  Disputes left
 - **Trees.** Every `<phylogeny>` in every file has one vote. The trees are trimmed to the varieties that they all have. Roots, branch lengths and the trees' own support values are ignored.
 - **Names** match whatever their case (except for Turkish ı and İ) and extra spaces, and an underscore is a space. In the `--synonyms` file, which is CSV in UTF-8, each row has a preferred name and then its other names.
 - **The consensus.** Cutting a branch divides the varieties into two groups. The consensus has the divisions that more than half of the trees contain, each drawn as its smaller group, so its top level isn't an ancestor. `--out` saves it as phyloXML, with each count in a `<confidence type="count">`.
+- **Saving.** `--out` replaces a file only if it's empty or an earlier consensus: phyloXML with just one tree, whose name begins "Majority-rule consensus of". Any other file there, one that can't be read, or an input of the run is left untouched, and the run exits with 2. There's no option to force it.
 - **The ranking.** Each time that a tree has a division which the consensus lacks is one *dispute*. A variety's score is how many fewer there would be if it alone were removed from every tree. It's named as *changing places* if that's more than half the number of trees. Varieties that move together as a block can hide each other.
 
 The exit code is 1 for input that can't be used, 2 for a wrong argument or a file that can't be read, and 3 if output couldn't be written. A closed pipe, as after `| head`, ends it quietly with 141.
@@ -68,6 +69,7 @@ The proofs start from the trees as Python returns them, and from which names mea
 - Two sets of trees whose branches have the same names on their two sides give the same varieties, counts and groupings, and it can't be that just one is refused. So neither roots nor the order of branches matter. That a rerooted or reordered file is read as such a tree is only tested.
 - A variety's score is what removing it from every tree's divisions and counting again gives. Each variety has one score, and the highest come first.
 - At most one file is saved, and only after the system has said that it's none of the inputs. A file that's moved during the run isn't covered. With `--out`, a run succeeds only if a file was saved there.
+- An ordinary file at `--out` is replaced only after it has been read, and found to be empty or an earlier consensus. One that another program writes during the last check or the save isn't covered.
 
 **Checked on every run:** that the chosen groupings fit into one tree. Given that check, it's proved that each grouping has just its own varieties below it. If it failed, the command would crash and give no result.
 
@@ -77,6 +79,7 @@ The proofs start from the trees as Python returns them, and from which names mea
 - Which tree and variety a refusal names.
 - Writing the report and the saved tree, including the names that are shown, the rank numbers, the "Changing places" line and the notes on what was left out or counted once.
 - That roots and branch order change neither the scores nor the order of the drawing.
+- Telling an earlier consensus or a standard stream from any other file, and that `--out` is checked again just before the save.
 - That `--out` is saved whole or not at all.
 
 Generated studies of up to 14 varieties are compared with a slow model. A separate count in Python checks every grouping and score that the built program gives on studies of up to 193 varieties, and every grouping and a few scores on studies of up to 2,001.

@@ -1,16 +1,25 @@
 // Writes the consensus as phyloXML. ElementTree's writer recurses, so it can't write a deep tree.
 import codec
 import ./consensus { Consensus }
+import ./phyloxml { Phylogeny }
 import ./trimming { Trimmed }
 
 const markup = ascii_set("&<>")
+
+// Files that were saved earlier are known by this, so it mustn't change.
+const title_start = "Majority-rule consensus of"
+
+// Returns true if a file with these trees is a consensus, as `document` writes it.
+pub fn is_consensus(trees: [Phylogeny]) -> Bool {
+  trees is [tree] and tree.title is some(title) and title.starts_with(title_start)
+}
 
 pub fn document(consensus: Consensus, trimmed: Trimmed) -> Text {
   var text = """
     <?xml version="1.0" encoding="UTF-8"?>
     <phyloxml xmlns="http://www.phyloxml.org">
       <phylogeny rooted="false">
-        <name>Majority-rule consensus of {trimmed.trees.size.with_noun("tree", "trees")}</name>
+        <name>{title_start} {trimmed.trees.size.with_noun("tree", "trees")}</name>
         <clade>
 
     """

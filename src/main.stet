@@ -31,6 +31,10 @@ type Failure { cause: Cause, message: Text }
 
 fn invalid_input(take message: Text) -> Failure { Failure { cause: :invalid_input, message } }
 
+fn unreadable(error: io.Error) -> Failure {
+  Failure { cause: :bad_argument, message: "{error.unquoted()}" }
+}
+
 // The only way that a file is changed is the one save in `run`.
 claim never uses files except [files.read, io.save_or_print]
 claim before io.save_or_print(_, _) inside run { not io.save_or_print called }
@@ -44,19 +48,42 @@ spec fn found_apart(out: Path, input: cli.File) -> Bool {
 
 // Fails if saving to `out` would replace the input.
 fn protect_input(out: cli.File, input: cli.File) {
-  is_input = io.is_same_file(out.path(), input.path()) catch e {
-    fail Failure { cause: :bad_argument, message: "{e.unquoted()}" }
-  }
-
+  is_input = io.is_same_file(out.path(), input.path()) catch e { fail unreadable(e) }
   if is_input {
     fail Failure { cause: :bad_argument, message: "--out would overwrite {input.text()}" }
   }
 }
 
-fn read_file(file: cli.File) -> List<u8> {
-  io.read(file.path()) catch e {
-    fail Failure { cause: :bad_argument, message: "{e.unquoted()}" }
+// These are only ever added to, even if the shell has sent them to a file.
+fn is_output_stream(out: cli.File) -> Bool {
+  out.text() is "/dev/stdout" | "/dev/stderr" | "/dev/fd/1" | "/dev/fd/2"
+}
+
+// Fails if saving to `out` would replace anything but an empty file or an earlier consensus.
+fn protect_contents(out: cli.File) {
+  claim if succeeds {
+    is_output_stream(out)
+      or (last io.stat(out.path()) returned found and found?.kind != :file)
+      or (last read_file(out) returned held
+        and (held.is_empty()
+          or (last PhyloXml.read(held) returned found_trees and export.is_consensus(found_trees))))
   }
+
+  if is_output_stream(out) { return }
+  stat = io.stat(out.path()) catch e { fail unreadable(e) }
+  if stat?.kind != :file { return }
+
+  contents = read_file(out)
+  if contents.is_empty() { return }
+  is_consensus = export.is_consensus(PhyloXml.read(contents)) catch _ { false }
+  if not is_consensus {
+    message = "--out would overwrite {out.text()}, which isn't an earlier consensus"
+    fail Failure { cause: :bad_argument, message }
+  }
+}
+
+fn read_file(file: cli.File) -> List<u8> {
+  io.read(file.path()) catch e { fail unreadable(e) }
 }
 
 fn read_synonyms(file: cli.File) -> Synonyms {
@@ -116,6 +143,11 @@ fn run(options: Options) {
       and if options.synonyms is some(file) { found_apart(path, file) }
   }
 
+  // Nor is any other file, unless it's empty or an earlier consensus.
+  claim before io.save_or_print(destination, _) {
+    last protect_contents(checked) returned _ and destination == checked.path()
+  }
+
   // The analysis is of all the trees in the files that were named.
   claim before read_trees(files) { files == options.files }
   claim before Analysis.of(phylogenies, _) {
@@ -157,6 +189,7 @@ fn run(options: Options) {
   if options.out is some(out) {
     for file in options.files { protect_input(out, file) }
     if options.synonyms is some(file) { protect_input(out, file) }
+    protect_contents(out)
   }
 
   synonyms = if options.synonyms is some(file) { read_synonyms(file) } else { Synonyms.new() }
@@ -164,6 +197,9 @@ fn run(options: Options) {
 
   if options.out is some(out) {
     document = export.document(consensus, trimmed)
+
+    // A large study takes long enough for a file to have been put there meanwhile.
+    protect_contents(out)
     io.save_or_print(out.path(), add => add(document)) catch e {
       fail Failure { cause: :output_lost, message: "the tree wasn't saved: {e.unquoted()}" }
     }

@@ -152,11 +152,11 @@ test "a file that's named twice votes twice" with scenarios {
 
 test "a refusal leaves an earlier result as it was" with scenarios {
   with_tool(() => {
-    write_file("saved.xml", "an earlier result")
+    write_file("saved.xml", document_with([:consensus]))
     write_file("bad.xml", each("<phyloxml>", document_of(["(pq)"]), document_of(["((ab)(ca))"])))
     result = run_command("one.xml bad.xml --out saved.xml")
     expect result.exit_code == 1 and result.stdout == ""
-    expect scenarios.read_file("saved.xml") == "an earlier result"
+    expect scenarios.read_file("saved.xml") == document_with([:consensus])
   })
 }
 
@@ -188,6 +188,16 @@ test "--out never replaces an input" with scenarios {
     expect run_command("one.xml two.xml --out ./two.xml")
       == refusal(2, "--out would overwrite two.xml")
     expect scenarios.read_file("two.xml") == before
+  })
+}
+
+test "--out replaces what it saved before, unless that's an input" (study: Study) with scenarios {
+  with_tool(() => {
+    write_file("study.xml", document_of(study.texts()))
+    expect run_command("study.xml --out saved.xml").exit_code == 0
+    expect run_command("saved.xml --out saved.xml") == refusal(2, "--out would overwrite saved.xml")
+    expect run_command("one.xml --out saved.xml") == run_command("one.xml --out free.xml")
+    expect scenarios.read_file("saved.xml") == scenarios.read_file("free.xml")
   })
 }
 
@@ -316,7 +326,7 @@ test "a tree that can't be saved is reported" with scenarios {
 
 test "whatever fails, the saved tree is the old one or the new one" with scenarios {
   with_tool(() => {
-    write_file("saved.xml", "an earlier result")
+    write_file("saved.xml", document_with([:consensus]))
     check_all_or_nothing("one.xml two.xml --out saved.xml")
   })
 }

@@ -98,7 +98,13 @@ def flatten(phylogeny, number):
             tips.append(entry)
 
     check_species(tips, number)
-    return Phylogeny([name_of(tip, number) for tip in tips], clades)
+    return Phylogeny([name_of(tip, number) for tip in tips], clades, title_of(phylogeny))
+
+
+def title_of(phylogeny):
+    """No count depends on a tree's own name, so one that would have to be guessed is dropped, and not refused."""
+    names = phylogeny.findall("name")
+    return text_of(names[0]) if len(names) == 1 and not len(names[0]) else None
 
 
 def check_species(tips, number):
@@ -133,7 +139,7 @@ def name_of(clade, number, paths=NAME_PATHS):
             # Reading up to the markup would make IR<sub>8</sub> and IR<sub>64</sub> one variety.
             if len(element):
                 raise InvalidDocument(f"tree {number} has <{element[0].tag}> inside a tip's name")
-            name = " ".join((element.text or "").split())
+            name = text_of(element)
             if not name.strip("_ "):
                 continue
             if found and name != found:
@@ -142,3 +148,7 @@ def name_of(clade, number, paths=NAME_PATHS):
         if found:
             return found
     return None
+
+
+def text_of(element):
+    return " ".join((element.text or "").split())

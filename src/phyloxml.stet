@@ -2,7 +2,8 @@
 import ./tree { Span }
 
 // A tree as its file has it. The tips' names are in the file's order, and a tip may have none.
-pub data Phylogeny { tips: List<Text?>, clades: List<Span> }
+// `title` is the name of the tree itself.
+pub data Phylogeny { tips: List<Text?>, clades: List<Span>, title: Text? = none }
   where every clade in clades { clade.end <= tips.size }
 
 pub data InvalidDocument { reason: Text }

@@ -39,6 +39,29 @@ expect_exit 2 "$PROGRAM" /dev/stdin --out saved.xml < saved.xml
 expect_text err 'would overwrite /dev/stdin'
 cmp saved.xml before.xml
 
+# A link is judged by the file that it leads to.
+cp "$examples"/aflp.xml mine.xml
+ln -s mine.xml to-mine.xml
+expect_exit 2 "$PROGRAM" saved.xml --out to-mine.xml
+expect_text err "to-mine.xml, which isn't an earlier consensus"
+cmp mine.xml "$examples"/aflp.xml
+expect_exit 0 "$PROGRAM" mine.xml --out link.xml
+expect_text saved.xml 'consensus of 1 tree'
+
+# Writing to a device, a pipe or a standard stream replaces nothing.
+expect_exit 0 "$PROGRAM" mine.xml --out /dev/null
+mkfifo pipe
+timeout 60 cat pipe > piped &
+expect_exit 0 timeout 60 "$PROGRAM" mine.xml --out pipe
+wait
+cmp piped saved.xml
+for stream in /dev/stdout /dev/stderr /dev/fd/1 /dev/fd/2; do
+  echo 'my notes' > log
+  "$PROGRAM" mine.xml --out $stream >> log 2>&1
+  expect_text log 'my notes'
+  expect_text log '</phyloxml>'
+done
+
 echo '(a,b,c);' > newick
 expect_exit 1 "$PROGRAM" newick
 expect_text err "newick: it can't be read as XML"
