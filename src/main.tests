@@ -4,7 +4,7 @@ import server/scenarios {
   CommandResult, check_all_or_nothing, run_command, start_command, write_file,
 }
 import sim
-import ./samples { Study, document_of }
+import ./samples { Study, clades_of, document_of }
 
 fn with_tool(scene: fn()) {
   scenarios.run(main, autostart: false, () => {
@@ -82,6 +82,43 @@ test "a tree that's rooted at a tip gives the same report" with scenarios {
       document_of(["(a(b(c(de))))"]).replace("<clade><name>a</name></clade>", "<name>a</name>"),
     )
     expect run_command("tip.xml two.xml") == run_command("fork.xml two.xml")
+  })
+}
+
+// Puts each tree under a new root, which begins with these fields.
+fn with_roots(trees: [(Text, Text)]) -> Text {
+  phylogenies = trees.map(((fields, tree)) => {
+    "<phylogeny><clade>{fields}{clades_of(tree)}</clade></phylogeny>"
+  })
+
+  "<phyloxml>{phylogenies.join("")}</phyloxml>"
+}
+
+fn doubtful_root(name: Str) -> CommandResult {
+  refusal(
+    1,
+    "every tree has a root named {name} with one branch, so say which that is, with"
+      + " --named-root label or --named-root variety",
+  )
+}
+
+test "a name on every root is a label or a variety, as I say" with scenarios {
+  with_tool(() => {
+    write_file("roots.xml", with_roots([
+      ("<name>root</name>", "((gp)(ms))"),
+      ("<name>Root</name>", "(g(p(ms)))"),
+      ("<name>root</name>", "(s(m(gp)))"),
+    ]))
+
+    expect run_command("roots.xml") == doubtful_root("root")
+
+    as_label = run_command("roots.xml --named-root label").stdout
+    expect as_label.starts_with("3 trees, 4 shared varieties\n\n")
+    expect as_label.contains("Disputed divisions: 0 of the trees' 3\nChanging places: (none)\n")
+
+    as_variety = run_command("roots.xml --named-root variety").stdout
+    expect as_variety.starts_with("3 trees, 5 shared varieties\n")
+    expect as_variety.contains("Disputed divisions: 2 of the trees' 6\nChanging places: Root\n")
   })
 }
 

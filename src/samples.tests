@@ -97,18 +97,19 @@ pub fn Study.texts(self, layout: Int = 0) -> List<Text> {
 // Writes trees such as "((ab)cd)" as one phyloXML file, with a tip for each letter.
 pub fn document_of(trees: [Text]) -> Text {
   var document = `<phyloxml xmlns="http://www.phyloxml.org">`
-  for tree in trees {
-    document.add("<phylogeny>")
-    for symbol in tree.chars {
-      document.add(match symbol {
-        '(' => "<clade>"
-        ')' => "</clade>"
-        else => "<clade><name>{symbol}</name></clade>"
-      })
-    }
+  for tree in trees { document.add("<phylogeny>{clades_of(tree)}</phylogeny>") }
+  document + "</phyloxml>"
+}
 
-    document.add("</phylogeny>")
+pub fn clades_of(tree: Str) -> Text {
+  var clades = ""
+  for symbol in tree.chars {
+    clades.add(match symbol {
+      '(' => "<clade>"
+      ')' => "</clade>"
+      else => "<clade><name>{symbol}</name></clade>"
+    })
   }
 
-  document + "</phyloxml>"
+  clades
 }
