@@ -4,7 +4,7 @@ import server/scenarios {
   CommandResult, check_all_or_nothing, run_command, start_command, write_file,
 }
 import sim
-import ./samples { Study, clades_of, document_of }
+import ./samples { Study, TipCount, clades_of, document_of }
 
 fn with_tool(scene: fn()) {
   scenarios.run(main, autostart: false, () => {
@@ -119,6 +119,68 @@ test "a name on every root is a label or a variety, as I say" with scenarios {
     as_variety = run_command("roots.xml --named-root variety").stdout
     expect as_variety.starts_with("3 trees, 5 shared varieties\n")
     expect as_variety.contains("Disputed divisions: 2 of the trees' 6\nChanging places: Root\n")
+  })
+}
+
+// `meaning` is the name of a root with one branch, after synonyms. It's "?" if a tip couldn't have
+// it.
+table Root  | fields: Str                       | meaning: Str {
+  plain     | "<name>root</name>"               | "root"
+  respelt   | "<name>ROOT_</name>"              | "root"
+  synonym   | "<name>stem</name>"               | "root"
+  species   | "<taxonomy><scientific_name>root</scientific_name></taxonomy>" | "root"
+  with_code | "<name>root</name><taxonomy><code>x</code></taxonomy>" | "root"
+  other     | "<name>x</name>"                  | "x"
+  also_tip  | "<name>a</name>"                  | "a"
+  markup    | "<name>F<sub>1</sub></name>"      | "?"
+  two_names | "<name>root</name><name>x</name>" | "?"
+  unnamed   | ""                                | ""
+  blank     | "<name>_</name>"                  | ""
+  forked    | "<name>root</name><clade><name>root</name></clade>" | ""
+}
+
+type Roots = List<Root> where 1 <= it.size <= 3
+data Rooted { roots: Roots, tips: TipCount, seed: Int }
+
+// Gives each tree a file of its own. `rewrite` changes the fields of each named root with one
+// branch.
+fn Rooted.run(self, options: Str, rewrite: fn(Str) -> Text) -> (CommandResult, Text?) {
+  trees = Study { tips: @tips, trees: @roots.size, seed: @seed }.texts()
+  var command = "-s names.csv -o saved.xml {options}"
+  for at, root in @roots {
+    fields: Text = if root.meaning == "" { root.fields } else { rewrite(root.fields) }
+    write_file("{at}.xml", with_roots([(fields, trees[at])]))
+    command.add(" {at}.xml")
+  }
+
+  write_file("names.csv", "root,stem\n")
+  write_file("saved.xml", "")
+  (run_command(command), scenarios.read_file("saved.xml"))
+}
+
+test "--named-root label is the same as deleting those names" (study: Rooted) with scenarios {
+  with_tool(() => {
+    expect study.run("--named-root label", fields => fields) == study.run("", _ => "")
+  })
+}
+
+test "--named-root variety is the same as writing them as tips" (study: Rooted) with scenarios {
+  with_tool(() => {
+    expect study.run("--named-root variety", fields => fields)
+      == study.run("", fields => "<clade>{fields}</clade>")
+  })
+}
+
+test "--named-root is asked for exactly when the roots all match" (study: Rooted) with scenarios {
+  with_tool(() => {
+    (result, saved) = study.run("", fields => fields)
+    first = study.roots[0].meaning
+    if first is not "" | "?" and study.roots.all(root => root.meaning == first) {
+      expect result.exit_code == 1 and result.stdout == "" and saved == ""
+      expect result.stderr.contains("--named-root")
+    } else {
+      expect (result, saved) == study.run("--named-root variety", fields => fields)
+    }
   })
 }
 
