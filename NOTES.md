@@ -1,7 +1,6 @@
 # Notes
 
 ## Open questions
-- **Is a named root with a single branch a variety?** Yes, since that's how a tree that's rooted at a tip is written. But a stem that's labeled "root", or with the species, in every tree then becomes a variety with no warning, and changes the groupings and scores. The alternative is an option that says which is meant.
 - **Should names match more loosely?** An invisible character, such as a soft hyphen or the byte-order mark where two CSV files were joined, makes a different name. The report lists both names as left out. Ignoring those differences could merge distinct names.
 - **Should a doubtful synonyms file be refused?** Valid CSV is taken as written, even if two stray quotes join several lines into one name, or it uses semicolons and one name has a comma. The names that it failed to join are listed as left out. The alternative is to refuse line breaks and semicolons in names.
 
@@ -14,10 +13,12 @@
 6. If a name is ambiguous or a file is damaged, I'm told, and I get no result that rests on a guess.
 7. My input files are never overwritten.
 8. `--out` never replaces a file that holds anything but an earlier consensus.
+9. With `--named-root label`, the result is just what I'd get by deleting those roots' names from the files.
 
 ## Other rules that a user would notice
 - A tip's name is its `<name>`, or else its taxonomy's scientific name, common name or code, in that order. A name of only spaces and underscores is blank. A tip with none is left out, and the report counts those.
-- Names on inner clades are ignored, except on a root with one branch.
+- Names on inner clades are ignored, except on a root with one branch. That's named as a tip is, so its taxonomy counts too. With `--named-root label` its name isn't read at all, and can't cause a refusal.
+- A run with a single tree needs `--named-root` too, if that tree has a named root with one branch. The message spells the name as the first tree does.
 - A file is refused if a tip's name has markup inside it, or if the field that would name a tip is there twice with different text.
 - A tree is refused if two of its tips would be named by the same scientific name, but have different common names, or failing those, codes.
 - Accents, punctuation and word breaks matter in a name, so "IR64" and "IR 64" need a row of synonyms. So do names that differ in Turkish case, such as Işık and IŞIK.
@@ -30,7 +31,7 @@
 - A file with no tree, or a tree without exactly one root clade, is refused. The phyloXML namespace is optional.
 - A file is refused if a tree, a branch or a tip in it would be skipped: a `<phylogeny>` or a `<clade>` that's out of place, an unknown element with a name where a clade could be, a variant of phyloXML's namespace, or an XInclude. Other unknown elements, and those in other programs' namespaces, are ignored.
 - A file that's named twice votes twice.
-- `--synonyms` and `--out` may each be given only once.
+- `--synonyms`, `--out` and `--named-root` may each be given only once.
 - Agreement is measured by disputes, which README.md defines.
 - Varieties with equal scores share a rank, and are listed alphabetically. An accented letter sorts with its plain one, but letters such as ø and ł come after z.
 - `--out` is saved whole or not at all, before the report is printed.

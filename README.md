@@ -47,6 +47,7 @@ Rank  Variety             Disputes settled  Disputes left
 ```
 
 - **Trees.** Every `<phylogeny>` in every file has one vote. The trees are trimmed to the varieties that they all have. Roots, branch lengths and the trees' own support values are ignored.
+- **Named roots.** A file can't say whether the name on a root with one branch is a label or a variety. `--named-root label` ignores the name of every such root, and `--named-root variety` reads each as a tip. If every tree has such a root and their names all match, synonyms included, the run is refused until you give one. That's the only case that's caught: if the names differ, or only some trees have such a root, they're read as tips unless you say otherwise.
 - **Names** match whatever their case (except for Turkish ı and İ) and extra spaces, and an underscore is a space. In the `--synonyms` file, which is CSV in UTF-8, each row has a preferred name and then its other names.
 - **The consensus.** Cutting a branch divides the varieties into two groups. The consensus has the divisions that more than half of the trees contain, each drawn as its smaller group, so its top level isn't an ancestor. `--out` saves it as phyloXML, with each count in a `<confidence type="count">`.
 - **Saving.** `--out` replaces a file only if it's empty or an earlier consensus: phyloXML with just one tree, whose name begins "Majority-rule consensus of". Any other file there, one that can't be read, or an input of the run is left untouched, and the run exits with 2. There's no option to force it.
@@ -62,6 +63,7 @@ The proofs start from the trees as Python returns them, and from which names mea
 **Proved**
 - Every tree that's read has one vote, and no result is given if any tree file can't be read.
 - The synonyms that are used are those that were read from `--synonyms`, and no result is given if that file is refused.
+- Without `--named-root`, no result is given if the names that were read from the roots of all the trees match.
 - A variety is kept exactly when every tree has it. Each one that's kept is in the consensus once, and no other is.
 - Trimming leaves a tree with just the divisions that its branches make of the shared varieties.
 - Trees that were read are refused exactly when they share no variety, or when one has a shared variety in two places.
@@ -75,6 +77,7 @@ The proofs start from the trees as Python returns them, and from which names mea
 
 **Only tested**
 - Reading the command line, the XML and the synonyms, including that no tree or tip in a file is skipped.
+- Finding a named root, that `--named-root label` is the same as deleting those names, and that no other run is asked for that option.
 - Deciding which names match, and their alphabetical order.
 - Which tree and variety a refusal names.
 - Writing the report and the saved tree, including the names that are shown, the rank numbers, the "Changing places" line and the notes on what was left out or counted once.

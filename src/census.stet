@@ -87,6 +87,23 @@ pub fn Census.of(phylogenies: [Phylogeny], synonyms: Synonyms) -> Census {
 
 pub fn Census.variety_at(self, tip: Text?) -> Variety? { @varieties.get(try tip) }
 
+pub spec fn have_same_root(phylogenies: [Phylogeny], synonyms: Synonyms) -> Bool {
+  phylogenies.size > 0 and every first in phylogenies {
+    first.root_name is not none and every second in phylogenies {
+      key_of(first.root_name, synonyms) == key_of(second.root_name, synonyms)
+    }
+  }
+}
+
+// Returns the name that's on every tree's root, as the first tree spells it.
+pub fn common_root(phylogenies: [Phylogeny], synonyms: Synonyms) -> Text? {
+  claim (result is not none) == have_same_root(phylogenies, synonyms)
+
+  name = try phylogenies.first()?.root_name
+  key = key_of(name, synonyms)
+  if phylogenies.all(tree => key_of(tree.root_name, synonyms) == key) { name } else { none }
+}
+
 // Maps each spelling to its key, which is slow to work out.
 fn find_keys(phylogenies: [Phylogeny], synonyms: Synonyms) -> Map<Text, Text> {
   claim every phylogeny in phylogenies { knows_keys(result, phylogeny.tips, synonyms) }

@@ -17,7 +17,7 @@ test "a variety is shared if every tree has it by any name, and is otherwise lef
   trees: Trees,
 ) {
   texts = trees.map(tips => "({tips.map(tip => tip.text).join("")})")
-  census = Census.of(PhyloXml.read(document_of(texts)), Synonyms.parse("b,c"))
+  census = Census.of(PhyloXml.read(document_of(texts), :variety), Synonyms.parse("b,c"))
   counts = ["a", "b", "d"].map(variety => {
     ("{variety}", Size(trees.count(tips => tips.any(tip => tip.variety == variety))))
   })
@@ -42,7 +42,7 @@ fn varieties_for(names: [Text]) -> List<Text>? {
   [name, code, preferred, synonym] = names else panic("there are four names")
   synonyms = Synonyms.parse("y,z\n{preferred},{synonym}") catch _ { return none }
   fields = "<name>{name}</name><taxonomy><code>{code}</code></taxonomy>"
-  trees = PhyloXml.read(document_of(["(x)"]).replace("<name>x</name>", fields))
+  trees = PhyloXml.read(document_of(["(x)"]).replace("<name>x</name>", fields), :variety)
   Census.of(trees, synonyms).shared.map(sighting => sighting.key)
 }
 

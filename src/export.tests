@@ -6,7 +6,7 @@ import ./tally { Tally }
 import ./trimming
 
 fn export(input: Str) -> Text {
-  trimmed = trimming.trim(PhyloXml.read(input), Synonyms.new())
+  trimmed = trimming.trim(PhyloXml.read(input, :variety), Synonyms.new())
   document(Consensus.of(Tally.of(trimmed.trees, trimmed.shared.size)), trimmed)
 }
 
@@ -34,12 +34,12 @@ test "each grouping has its count" {
 
 test "markup in a name is escaped" {
   input = document_of(["(X)"]).replace("X", `B&amp;W &lt;2]]&gt; "é"`)
-  expect PhyloXml.read(export(input))[0].tips == [`B&W <2]]> "é"`]
+  expect PhyloXml.read(export(input), :variety)[0].tips == [`B&W <2]]> "é"`]
 }
 
 test "Python reads back the model's varieties and groupings" (study: Study) {
   trees = study.texts()
-  [written] = PhyloXml.read(export(document_of(trees))) else panic("one tree is written")
+  [written] = PhyloXml.read(export(document_of(trees)), :variety) else panic("one tree is written")
   all = model.varieties(trees[0])
   tips = written.tips.map(name => name else panic("every tip is named"))
   expect tips.sorted().join("") == all

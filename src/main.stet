@@ -3,22 +3,27 @@ import cli
 import io
 import system
 import ./analysis { Analysis }
+import ./census { common_root, have_same_root }
 import ./export
 import ./names { Synonyms }
-import ./phyloxml { PhyloXml, Phylogeny }
+import ./phyloxml { NamedRoot, PhyloXml, Phylogeny }
 import ./report
 
 type Files = List<cli.File> where it.size > 0
 
 // Combines phyloXML trees of plant varieties into the groupings that most of them support.
 data Options {
-  files: Files,         // phyloXML files, each with one tree or more
-  synonyms: cli.File?,  // CSV rows of a preferred name and then its synonyms
-  out: cli.File?,       // also save the consensus tree here, as phyloXML
+  files: Files,            // phyloXML files, each with one tree or more
+  synonyms: cli.File?,     // CSV rows of a preferred name and then its synonyms
+  out: cli.File?,          // also save the consensus tree here, as phyloXML
+  named_root: NamedRoot?,  // what the name on a root with one branch is
 }
 
 Options is cli.Cli {
-  files as "FILE", synonyms as "-s --synonyms FILE", out as "-o --out FILE"
+  files as "FILE",
+  synonyms as "-s --synonyms FILE",
+  out as "-o --out FILE",
+  named_root as "--named-root"
 }
 
 table Cause     | exit_code: u8 {
@@ -66,7 +71,8 @@ fn protect_contents(out: cli.File) {
       or (last io.stat(out.path()) returned found and found?.kind != :file)
       or (last read_file(out) returned held
         and (held.is_empty()
-          or (last PhyloXml.read(held) returned found_trees and export.is_consensus(found_trees))))
+          or (last PhyloXml.read(held, _) returned found_trees
+            and export.is_consensus(found_trees))))
   }
 
   if is_output_stream(out) { return }
@@ -75,7 +81,7 @@ fn protect_contents(out: cli.File) {
 
   contents = read_file(out)
   if contents.is_empty() { return }
-  is_consensus = export.is_consensus(PhyloXml.read(contents)) catch _ { false }
+  is_consensus = export.is_consensus(PhyloXml.read(contents, :variety)) catch _ { false }
   if not is_consensus {
     message = "--out would overwrite {out.text()}, which isn't an earlier consensus"
     fail Failure { cause: :bad_argument, message }
@@ -97,17 +103,18 @@ fn read_synonyms(file: cli.File) -> Synonyms {
 // `origins` says where each tree came from.
 data Input { phylogenies: List<Phylogeny>, origins: List<Text> }
 
-fn read_trees(files: [cli.File]) -> Input {
+fn read_trees(files: [cli.File], named_root: NamedRoot) -> Input {
   // Each file is read once, in order, and each tree that's found is kept once.
   claim if succeeds {
     PhyloXml.read.calls.size == files.size and result.phylogenies == trees_found()
   }
 
   claim before read_file(file) { files.get(PhyloXml.read.calls.size) == file }
-  claim before PhyloXml.read(document) {
+  claim before PhyloXml.read(document, roots_as) {
     read_file.calls.size == PhyloXml.read.calls.size + 1
       and last read_file returned contents
       and document == contents
+      and roots_as == named_root
   }
 
   // No result rests on just some of the files.
@@ -116,7 +123,10 @@ fn read_trees(files: [cli.File]) -> Input {
   var phylogenies = List<Phylogeny>(), origins = List<Text>()
   for file in files {
     document = read_file(file)
-    found = PhyloXml.read(document) catch e { fail invalid_input("{file.text()}: {e.reason}") }
+    found = PhyloXml.read(document, named_root) catch e {
+      fail invalid_input("{file.text()}: {e.reason}")
+    }
+
     for index in 0..found.size { origins.push("{file.text()}: tree {index + 1}") }
     phylogenies.append(found)
   }
@@ -149,7 +159,7 @@ fn run(options: Options) {
   }
 
   // The analysis is of all the trees in the files that were named.
-  claim before read_trees(files) { files == options.files }
+  claim before read_trees(files, _) { files == options.files }
   claim before Analysis.of(phylogenies, _) {
     last read_trees returned input and phylogenies == input.phylogenies
   }
@@ -162,6 +172,12 @@ fn run(options: Options) {
     } else {
       last read_synonyms returned listed and used == listed
     }
+  }
+
+  // Roots are read as --named-root says. Without it, a name that's on them all gives no result.
+  claim before read_trees(_, named_root) { named_root == (options.named_root else :variety) }
+  claim before Analysis.of(phylogenies, used) {
+    if have_same_root(phylogenies, used) { options.named_root is not none }
   }
 
   // With --out, a run succeeds only if a file was saved there.
@@ -193,7 +209,15 @@ fn run(options: Options) {
   }
 
   synonyms = if options.synonyms is some(file) { read_synonyms(file) } else { Synonyms.new() }
-  Analysis { trimmed, consensus, ranking } = analyze(read_trees(options.files), synonyms)
+  trees = read_trees(options.files, options.named_root else :variety)
+  if options.named_root is none and common_root(trees.phylogenies, synonyms) is some(name) {
+    fail invalid_input(
+      "every tree has a root named {name} with one branch, so say which that is, with"
+        + " --named-root label or --named-root variety"
+    )
+  }
+
+  Analysis { trimmed, consensus, ranking } = analyze(trees, synonyms)
 
   if options.out is some(out) {
     document = export.document(consensus, trimmed)

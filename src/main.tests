@@ -184,6 +184,14 @@ test "--named-root is asked for exactly when the roots all match" (study: Rooted
   })
 }
 
+test "--named-root takes one of its two values, once" with scenarios {
+  with_tool(() => {
+    rest = each("", "tip", "Label", "lab", "label --named-root label", "label --named-root variety")
+    result = run_command("one.xml --named-root {rest}")
+    expect result.exit_code == 2 and result.stdout == "" and result.stderr.contains("--named-root")
+  })
+}
+
 test "a variety at neighboring tips is mentioned" with scenarios {
   with_tool(() => {
     write_file("pair.xml", document_of(["((aa)bc)"]))

@@ -3,7 +3,7 @@ import io
 import xml.etree.ElementTree as ElementTree
 from collections import defaultdict
 
-from stet import InvalidDocument, Phylogeny, Span
+from stet import InvalidDocument, NamedRoot, Phylogeny, Span
 
 NAMESPACE = "{http://www.phyloxml.org}"
 INCLUDE = "{http://www.w3.org/2001/XInclude}include"
@@ -18,11 +18,11 @@ VARIETY_PATHS = ["taxonomy/common_name", "taxonomy/code"]
 NAME_PATHS = OWN_PATHS + SPECIES_PATHS + VARIETY_PATHS
 
 
-def read(document: bytes) -> list[Phylogeny]:
+def read(document: bytes, named_root: NamedRoot) -> list[Phylogeny]:
     phylogenies = []
     for element in top_level_elements(document):
         if element.tag == "phylogeny":
-            phylogenies.append(flatten(element, len(phylogenies) + 1))
+            phylogenies.append(flatten(element, len(phylogenies) + 1, named_root))
         # A file may hold thousands of trees, so only one is kept as XML at a time.
         element.clear()
 
@@ -72,7 +72,7 @@ def is_misplaced(tag, ancestors):
     return False
 
 
-def flatten(phylogeny, number):
+def flatten(phylogeny, number, named_root):
     """Walks the clades with a stack, since a ladder-like tree is deeper than Python can recurse."""
     roots = phylogeny.findall("clade")
     if len(roots) != 1:
@@ -82,7 +82,9 @@ def flatten(phylogeny, number):
     root = roots[0]
 
     # This is how a tree is written when it's rooted at one of its tips.
-    if len(root.findall("clade")) == 1 and name_of(root, number):
+    may_be_tip = named_root == NamedRoot.variety and len(root.findall("clade")) == 1
+    root_name = name_of(root, number) if may_be_tip else None
+    if root_name:
         tips.append(root)
 
     # Each entry is a clade to enter, or the start of one whose children have all been visited.
@@ -98,7 +100,7 @@ def flatten(phylogeny, number):
             tips.append(entry)
 
     check_species(tips, number)
-    return Phylogeny([name_of(tip, number) for tip in tips], clades, title_of(phylogeny))
+    return Phylogeny([name_of(tip, number) for tip in tips], clades, title_of(phylogeny), root_name)
 
 
 def title_of(phylogeny):

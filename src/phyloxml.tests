@@ -3,15 +3,15 @@ import ./samples { Study, document_of, letters, tree_of }
 
 fn wrap(clades: Str) -> Text { "<phyloxml><phylogeny>{clades}</phylogeny></phyloxml>" }
 
-fn tips_of(clades: Str) -> List<Text?> { PhyloXml.read(wrap(clades))[0].tips }
+fn tips_of(clades: Str) -> List<Text?> { PhyloXml.read(wrap(clades), :variety)[0].tips }
 
 fn refusal(document: [u8]) -> Text {
-  _ = PhyloXml.read(document) catch e { return e.reason }
+  _ = PhyloXml.read(document, :variety) catch e { return e.reason }
   "accepted"
 }
 
 test "every tree in a file is read" {
-  expect PhyloXml.read(document_of(["(c(ab))", "z"])) == [
+  expect PhyloXml.read(document_of(["(c(ab))", "z"]), :variety) == [
     Phylogeny {
       tips: ["c", "a", "b"],
       clades: [Span { start: 1, end: 3 }, Span { start: 0, end: 3 }],
@@ -22,7 +22,7 @@ test "every tree in a file is read" {
 
 // Every proof starts from what Python returns.
 test "each tree is read with just its own tips and clades" (study: Study) {
-  expect PhyloXml.read(document_of(study.texts())) == study.texts().map(text => {
+  expect PhyloXml.read(document_of(study.texts()), :variety) == study.texts().map(text => {
     // An empty clade is a tip with no name. No study has a z.
     tree = tree_of(text.replace("()", "z"))
     names = tree.tips.map(tip => letters([tip]))
@@ -109,6 +109,13 @@ test "a named root with one branch is a tip" {
   expect tips_of("<clade>{below}</clade>") == ["b", "c"]
 }
 
+test "a root's label isn't compared with the tips' species" {
+  merlot = "<taxonomy><scientific_name>Vitis</scientific_name><code>Merlot</code></taxonomy>"
+  document = wrap("<clade>{merlot.replace("Merlot", "VITVI")}<clade>{merlot}</clade></clade>")
+  expect PhyloXml.read(document, :label)[0].tips == ["Vitis"]
+  expect refusal(document).contains("would read both VITVI and Merlot")
+}
+
 test "a file's own encoding is used" {
   document = concat([
     `<?xml version="1.0" encoding="ISO-8859-1"?><phyloxml><phylogeny><clade><name>M`,
@@ -116,12 +123,12 @@ test "a file's own encoding is used" {
     "ller</name></clade></phylogeny></phyloxml>",
   ])
 
-  expect PhyloXml.read(document)[0].tips == ["Müller"]
+  expect PhyloXml.read(document, :variety)[0].tips == ["Müller"]
 }
 
 test "a tree can be deeper than Python recurses" {
   ladder = "(a".repeat(5000) + "b" + ")".repeat(5000)
-  expect PhyloXml.read(document_of([ladder]))[0].clades.size == 5000
+  expect PhyloXml.read(document_of([ladder]), :variety)[0].clades.size == 5000
 }
 
 test "what isn't phyloXML is refused" {
@@ -185,7 +192,7 @@ fn with_slip(document: Str, slip: Slip, choice: u16) -> Text {
 
 test "a file that's accepted loses no tree and no tip" (study: Study, slip: Slip, choice: u16) {
   document = document_of(study.texts())
-  found = PhyloXml.read(with_slip(document, slip, choice)) catch _ { return }
+  found = PhyloXml.read(with_slip(document, slip, choice), :variety) catch _ { return }
   expect found.map(tree => tree.tips.map(name => name else "").sorted().join(""))
     == study.texts().map(text => model.varieties(text))
 }

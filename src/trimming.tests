@@ -2,7 +2,9 @@ import ./model
 import ./phyloxml { PhyloXml }
 import ./samples { Study, document_of, spell }
 
-fn trimmed(trees: [Text]) -> Trimmed { trim(PhyloXml.read(document_of(trees)), Synonyms.new()) }
+fn trimmed(trees: [Text]) -> Trimmed {
+  trim(PhyloXml.read(document_of(trees), :variety), Synonyms.new())
+}
 
 fn groups(trees: [Text]) -> List<Text> {
   trimmed(trees).trees.map(tree => spell(tree.divisions().keys()))
@@ -29,7 +31,7 @@ test "spellings are reconciled before trimming, whichever comes first" {
 }
 
 test "synonyms are reconciled before trimming, even if no tree has the preferred name" {
-  result = trim(PhyloXml.read(document_of(["(am)", "(mb)"])), Synonyms.parse("Zed,a,b"))
+  result = trim(PhyloXml.read(document_of(["(am)", "(mb)"]), :variety), Synonyms.parse("Zed,a,b"))
   expect result.shared.map(sighting => sighting.name) == ["m", "Zed"]
   expect result.trees.map(tree => tree.tips) == [[1, 0], [0, 1]]
 }
