@@ -217,6 +217,29 @@ test "a name of only underscores is blank" with scenarios {
   })
 }
 
+test "names that look the same match" with scenarios {
+  with_tool(() => {
+    first = document_of(["((GP)(MS))"]).replace("G", "Gamay\u{200b}").replace("M", "Mer\u{ad}lot")
+    second = document_of(["((GP)(MS))"]).replace("G", "Gamay").replace("M", "Merlot")
+    write_file("first.xml", first.replace("P", "Pinot Noir").replace("S", "Syrah"))
+    write_file("second.xml", second.replace("P", "Pinot Nero").replace("S", "Shiraz"))
+    write_file("names.csv", "\u{feff}Syrah,Shiraz\n\u{feff}Pinot Noir,Pinot Nero\n")
+    expect run_command("first.xml second.xml -s names.csv").stdout.starts_with("""
+      2 trees, 4 shared varieties
+      Read as Pinot Noir: Pinot Nero
+      Read as Syrah: Shiraz
+
+      Consensus, with the number of trees that support each grouping
+      ├─ Gamay
+      ├─ Pinot Noir
+      └─ 2/2
+         ├─ Merlot
+         └─ Syrah
+
+      """)
+  })
+}
+
 test "a name with an accent is listed alphabetically" with scenarios {
   with_tool(() => {
     write_file("accent.xml", document_of(["(ZÉA)"]))
