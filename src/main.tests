@@ -240,6 +240,76 @@ test "names that look the same match" with scenarios {
   })
 }
 
+table Invisible | text: Str {
+  soft_hyphen   | "\u{ad}"
+  zero_width    | "\u{200b}"
+  left_to_right | "\u{200e}"
+  right_to_left | "\u{200f}"
+  word_joiner   | "\u{2060}"
+  byte_order    | "\u{feff}"
+}
+
+// These meet the rules on blanks, spaces, case and accents.
+table Word | text: Str {
+  empty    | ""
+  blank    | "_ "
+  spaced   | " e\u{301}  b "
+  newick   | "É_B"
+  other    | "xy"
+}
+
+data Name { word: Word, mark: Invisible?, position: u8 }
+
+fn Name.marked(self) -> Text {
+  var letters = @word.text.char_list().map(letter => "{letter}")
+  if @mark is some(mark) {
+    letters.insert(Int(@position) % (letters.size + 1), mark.text)
+  }
+
+  letters.join("")
+}
+
+// Writes a name in each place that one can be, which is marked by its number.
+fn run_with_names(names: [Text]) -> (CommandResult, Text?) {
+  var synonyms = "y,z\n#0,\"#1\"\n"
+  var trees = """
+    <phyloxml><phylogeny><clade><name>#2</name><clade>
+      <clade><name>#3</name><taxonomy><scientific_name>#4</scientific_name>
+        <common_name>#5</common_name><code>#6</code></taxonomy></clade>
+      <clade><taxonomy><scientific_name>xy</scientific_name><code>xy</code></taxonomy></clade>
+    </clade></clade></phylogeny>
+    <phylogeny><clade><name>é b</name><clade><name>xy</name><name>#7</name></clade></clade>
+    </phylogeny></phyloxml>
+    """
+  for at, name in names {
+    synonyms = synonyms.replace("#{at}", name)
+    trees = trees.replace("#{at}", name)
+  }
+
+  write_file("names.csv", synonyms)
+  write_file("trees.xml", trees)
+  write_file("saved.xml", "")
+  (run_command("trees.xml -s names.csv -o saved.xml"), scenarios.read_file("saved.xml"))
+}
+
+test "an invisible character in a name never changes the result" (names: [Name; 8]) with scenarios {
+  with_tool(() => {
+    expect run_with_names(names.map(name => name.marked()))
+      == run_with_names(names.map(name => "{name.word.text}"))
+  })
+}
+
+test "trees and synonyms both lose each of the six, and keep the joiners" with scenarios {
+  with_tool(() => {
+    mark = each(Invisible.all).text
+    write_file("names.csv", "{mark}p\u{200c}q{mark}{mark},r\u{200d}s\n")
+    write_file("marked.xml", document_of(["(R{mark})"]).replace("R", "{mark}r\u{200d}{mark}s"))
+    expect run_command("marked.xml -s names.csv").stdout.starts_with(
+      "1 tree, 1 shared variety\nRead as p\u{200c}q: r\u{200d}s\nLeft out: 1 tip with no name\n\n"
+    )
+  })
+}
+
 test "a name with an accent is listed alphabetically" with scenarios {
   with_tool(() => {
     write_file("accent.xml", document_of(["(ZÉA)"]))

@@ -16,6 +16,11 @@ test "every name in a row means the first, however it's spelled" {
   expect synonyms.preferred_name("Merlot") is none
 }
 
+test "files that were joined are read, even if the second begins with a quote" {
+  synonyms = Synonyms.parse("\u{feff}a,b\n\u{feff}\"c, d\",e\n")
+  expect synonyms.preferred_name("e") == "c, d"
+}
+
 test "a name can't belong to two varieties" {
   expect refusal("a,x\nb,X") == "line 2: X is listed under both a and b"
   expect refusal("a,b\nb,c") == "line 2: b is listed under both a and b"
