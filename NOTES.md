@@ -1,7 +1,6 @@
 # Notes
 
 ## Open questions
-- **Should names match more loosely?** An invisible character, such as a soft hyphen or the byte-order mark where two CSV files were joined, makes a different name. The report lists both names as left out. Ignoring those differences could merge distinct names.
 - **Should a doubtful synonyms file be refused?** Valid CSV is taken as written, even if two stray quotes join several lines into one name, or it uses semicolons and one name has a comma. The names that it failed to join are listed as left out. The alternative is to refuse line breaks and semicolons in names.
 
 ## Rules that must always hold
@@ -14,6 +13,7 @@
 7. My input files are never overwritten.
 8. `--out` never replaces a file that holds anything but an earlier consensus.
 9. With `--named-root label`, the result is just what I'd get by deleting those roots' names from the files.
+10. Adding U+00AD, U+200B, U+200E, U+200F, U+2060 or U+FEFF anywhere in a name never changes the result.
 
 ## Other rules that a user would notice
 - A tip's name is its `<name>`, or else its taxonomy's scientific name, common name or code, in that order. A name of only spaces and underscores is blank. A tip with none is left out, and the report counts those.
@@ -24,6 +24,7 @@
 - Accents, punctuation and word breaks matter in a name, so "IR64" and "IR 64" need a row of synonyms. So do names that differ in Turkish case, such as Işık and IŞIK.
 - A variety is shown by its preferred name, or if it has none, by the spelling that sorts first by its bytes.
 - Synonyms come only from the CSV file. A tip's `<taxonomy><synonym>` isn't used, since it usually names the species, and would merge all of its varieties.
+- The six invisible characters are ignored outside a CSV name's quotes too, so files with byte-order marks can be joined. Any others, such as the zero-width joiner, make a different name.
 - A synonyms file is refused if it lists a name under two varieties, if no row has two names, or if a preferred name is missing or can't be written in XML. A variety may have several rows.
 - Two tips of one variety count once if they're side by side, and otherwise the run is refused. They're side by side unless some branch has that variety and another on each of its sides. This is judged after trimming.
 - A division with one variety on a side is in every tree, so it isn't counted or shown.

@@ -8,6 +8,18 @@ fn spelling_key(name: Str) -> Text { unicode.name_key(tidy(name.replace("_", " "
 
 fn tidy(name: Str) -> Text { unicode.words(name).join(" ") }
 
+// These are no part of a name. phyloxml.py removes the same ones from trees.
+fn without_invisibles(text: Str) -> Text {
+  var visible = ""
+  for c in text.chars {
+    if c is not '\u{ad}' | '\u{200b}' | '\u{200e}' | '\u{200f}' | '\u{2060}' | '\u{feff}' {
+      visible.push_char(c)
+    }
+  }
+
+  visible
+}
+
 // Maps the spelling key of each listed name to its variety's preferred name.
 pub type Synonyms { preferred: Map<Text, Text> = Map() }
 
@@ -18,7 +30,10 @@ pub fn Synonyms.new() -> Synonyms { Synonyms {} }
 // Reads CSV in which each row has a variety's preferred name, and then its other names.
 pub fn Synonyms.parse(contents: [u8]) -> Synonyms {
   text = contents.utf8() else fail InvalidSynonyms { reason: "it isn't UTF-8" }
-  var synonyms = Synonyms {}, reader = csv.reader(text, ','), has_synonyms = false
+
+  // This comes before the CSV is read, since one in front of a quote would make that invalid.
+  visible = without_invisibles(text)
+  var synonyms = Synonyms {}, reader = csv.reader(visible, ','), has_synonyms = false
   while (reader.next() catch e { fail InvalidSynonyms { reason: "{e}" } }) {
     row = reader.row.map(cell => if spelling_key(cell).is_empty() { "" } else { tidy(cell) })
     synonyms.add_row(row) catch e {

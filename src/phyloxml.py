@@ -1,5 +1,6 @@
 """The Python side of phyloxml.stet."""
 import io
+import re
 import xml.etree.ElementTree as ElementTree
 from collections import defaultdict
 
@@ -16,6 +17,9 @@ OWN_PATHS = ["name"]
 SPECIES_PATHS = ["taxonomy/scientific_name"]
 VARIETY_PATHS = ["taxonomy/common_name", "taxonomy/code"]
 NAME_PATHS = OWN_PATHS + SPECIES_PATHS + VARIETY_PATHS
+
+# These are no part of a name. names.stet removes the same ones from synonyms.
+INVISIBLE = re.compile("[\u00ad\u200b\u200e\u200f\u2060\ufeff]")
 
 
 def read(document: bytes, named_root: NamedRoot) -> list[Phylogeny]:
@@ -153,4 +157,4 @@ def name_of(clade, number, paths=NAME_PATHS):
 
 
 def text_of(element):
-    return " ".join((element.text or "").split())
+    return " ".join(INVISIBLE.sub("", element.text or "").split())
