@@ -375,6 +375,18 @@ test "--synonyms joins names, and its file is an input like any other" with scen
   })
 }
 
+test "a synonyms file whose names have run together is refused" with scenarios {
+  with_tool(() => {
+    write_file("semicolons.csv", "Syrah;Shiraz\nPinot Noir;Pinot Nero;Burgunder, Blauer\n")
+    expect run_command("one.xml -s semicolons.csv")
+      == refusal(1, "semicolons.csv: line 1: a name has a semicolon in it")
+
+    write_file("quotes.csv", "Syrah,\"Shiraz\nPinot Noir,Pinot Nero\"\n")
+    expect run_command("one.xml -s quotes.csv")
+      == refusal(1, "quotes.csv: line 1: a name has a line break in it")
+  })
+}
+
 test "--out saves a tree that can be read again" with scenarios {
   with_tool(() => {
     expect run_command("one.xml two.xml --out saved.xml") == run_command("one.xml two.xml")
