@@ -68,6 +68,44 @@ test "names are joined just as they're listed, or else refused" (listings: Listi
   }
 }
 
+// `inside` is what the piece is refused as, unless it's white space at an end of the name.
+table Piece  | text: Str  | is_white: Bool | inside: Str {
+  letter     | "x"        | false          | ""
+  underscore | "_"        | false          | ""
+  space      | " "        | true           | ""
+  no_break   | "\u{a0}"   | true           | ""
+  invisible  | "\u{200b}" | true           | ""
+  semicolon  | ";"        | false          | "a semicolon"
+  tab        | "\t"       | true           | "a tab"
+  line_feed  | "\n"       | true           | "a line break"
+  carriage   | "\r"       | true           | "a line break"
+  vertical   | "\u{b}"    | true           | "a line break"
+  form_feed  | "\u{c}"    | true           | "a line break"
+  next_line  | "\u{85}"   | true           | "a line break"
+  line       | "\u{2028}" | true           | "a line break"
+  paragraph  | "\u{2029}" | true           | "a line break"
+}
+
+type Pieces = List<Piece> where it.size <= 4
+
+fn check_name(pieces: [Piece], is_quoted: Bool) {
+  name = pieces.map(piece => piece.text).join("")
+  cell = if is_quoted or name.has('\n') or name.has('\r') { "\"{name}\"" } else { name }
+  start = pieces.find_where(piece => not piece.is_white) else 0
+  end = (pieces.find_last_where(piece => not piece.is_white) else -1) + 1
+  if pieces[start..end].first_where(piece => piece.inside != "") is some(piece) {
+    expect refusal(each("a,b\n\n{cell},c\n", "a,b\n\nc,d,{cell}\n", "a,b\n\n{cell}"))
+      == "line 3: a name has {piece.inside} in it"
+  } else {
+    expect refusal("a,b\n\nc,d,{cell}\n") == "accepted"
+  }
+}
+
+test "a name is refused exactly when a separator is inside it" (pieces: Pieces, is_quoted: Bool) {
+  check_name(pieces, is_quoted)
+  check_name([Piece.letter] + pieces + [Piece.letter], is_quoted)
+}
+
 table Glyph | text: Str  | base: Str | lower: Str {
   space     | " d"       | " d"      | " d"
   d         | "d"        | "d"       | "d"
