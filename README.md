@@ -49,6 +49,7 @@ Rank  Variety             Disputes settled  Disputes left
 - **Trees.** Every `<phylogeny>` in every file has one vote. The trees are trimmed to the varieties that they all have. Roots, branch lengths and the trees' own support values are ignored.
 - **Named roots.** A file can't say whether the name on a root with one branch is a label or a variety. `--named-root label` ignores the name of every such root, and `--named-root variety` reads each as a tip. If every tree has such a root and their names all match, synonyms included, the run is refused until you give one. That's the only case that's caught: if the names differ, or only some trees have such a root, they're read as tips unless you say otherwise.
 - **Names** match whatever their case (except for Turkish ı and İ) and extra spaces, and an underscore is a space. Six invisible characters are removed from every name first: U+00AD, U+200B, U+200E, U+200F, U+2060 and U+FEFF. In the `--synonyms` file, which is CSV in UTF-8, each row has a preferred name and then its other names.
+- **A synonyms file is refused** if a name in it has a semicolon, a tab or a line break, quoted or not, apart from white space at its ends. That catches most wrong separators and stray quotes, but not a pair of quotes that joins names on one line. Names in trees may have all three, but one with a semicolon can't be given a synonym.
 - **The consensus.** Cutting a branch divides the varieties into two groups. The consensus has the divisions that more than half of the trees contain, each drawn as its smaller group, so its top level isn't an ancestor. `--out` saves it as phyloXML, with each count in a `<confidence type="count">`.
 - **Saving.** `--out` replaces a file only if it's empty or an earlier consensus: phyloXML with just one tree, whose name begins "Majority-rule consensus of". Any other file there, one that can't be read, or an input of the run is left untouched, and the run exits with 2. There's no option to force it.
 - **The ranking.** Each time that a tree has a division which the consensus lacks is one *dispute*. A variety's score is how many fewer there would be if it alone were removed from every tree. It's named as *changing places* if that's more than half the number of trees. Varieties that move together as a block can hide each other.

@@ -387,6 +387,13 @@ test "a synonyms file whose names have run together is refused" with scenarios {
   })
 }
 
+test "a name in a tree may have a semicolon, a tab or a line break" with scenarios {
+  with_tool(() => {
+    write_file("odd.xml", document_of(["(X)"]).replace("X", "a;b\tc\nd"))
+    expect run_command("odd.xml").stdout.contains("└─ a;b c d\n")
+  })
+}
+
 test "--out saves a tree that can be read again" with scenarios {
   with_tool(() => {
     expect run_command("one.xml two.xml --out saved.xml") == run_command("one.xml two.xml")

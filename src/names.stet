@@ -35,6 +35,12 @@ pub fn Synonyms.parse(contents: [u8]) -> Synonyms {
   visible = without_invisibles(text)
   var synonyms = Synonyms {}, reader = csv.reader(visible, ','), has_synonyms = false
   while (reader.next() catch e { fail InvalidSynonyms { reason: "{e}" } }) {
+    for cell in reader.row {
+      if separator_in(cell) is some(separator) {
+        fail InvalidSynonyms { reason: "line {reader.line}: a name has {separator} in it" }
+      }
+    }
+
     row = reader.row.map(cell => if spelling_key(cell).is_empty() { "" } else { tidy(cell) })
     synonyms.add_row(row) catch e {
       fail InvalidSynonyms { reason: "line {reader.line}: {e.reason}" }
@@ -43,12 +49,26 @@ pub fn Synonyms.parse(contents: [u8]) -> Synonyms {
     if row.count(name => not name.is_empty()) > 1 { has_synonyms = true }
   }
 
-  // A spreadsheet that was saved with semicolons or tabs would otherwise silently do nothing.
+  // A file that was saved with some other separator would otherwise silently do nothing.
   if not has_synonyms {
     fail InvalidSynonyms { reason: "no line has two names with a comma between" }
   }
 
   synonyms
+}
+
+// One of these inside a name is a sign that several names have run together.
+fn separator_in(name: Str) -> Text? {
+  for c in unicode.trim(name).chars {
+    match c {
+      ';' => return "a semicolon"
+      '\t' => return "a tab"
+      '\n' | '\r' | '\u{b}' | '\u{c}' | '\u{85}' | '\u{2028}' | '\u{2029}' => return "a line break"
+      else => {}
+    }
+  }
+
+  none
 }
 
 fn Synonyms.add_row(edit self, row: [Text]) {

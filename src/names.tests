@@ -31,7 +31,9 @@ test "a file that can't be what was meant is refused" {
   expect refusal([0xff]) == "it isn't UTF-8"
   expect refusal("a,b\n,c") == "line 2: the preferred name is missing"
   expect refusal("a\u{1},b") == "line 1: the preferred name has a character that XML can't hold"
-  expect refusal(each("", "a;b\nc;d")) == "no line has two names with a comma between"
+  expect refusal(each("", "a|b\nc|d")) == "no line has two names with a comma between"
+  expect refusal("a;b\nc;d") == "line 1: a name has a semicolon in it"
+  expect refusal(each("a,b\nc\rd,e", "a,b\n\"c\";\"d\"")).contains("line 2")
   expect refusal("a,b\n\"c,d").contains("line 2")
 }
 
