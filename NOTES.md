@@ -38,4 +38,4 @@ None.
 - Varieties with equal scores share a rank, and are listed alphabetically. An accented letter sorts with its plain one, but letters such as ø and ł come after z.
 - `--out` is saved whole or not at all, before the report is printed.
 - What's at `--out` is checked before the inputs are read, and again just before the save. A link is judged by the file that it leads to. A consensus that's damaged, so that it can't be read as phyloXML, isn't replaced.
-- Pipes and devices are written without that check. So are /dev/stdout, /dev/stderr, /dev/fd/1 and /dev/fd/2, even if the shell appends them to a file.
+- Pipes and devices are written without that check. So are /dev/stdout, /dev/stderr, /dev/fd/1 and /dev/fd/2, even if the shell appends them to a file. By any other name, such a stream is judged as that file.

@@ -54,9 +54,9 @@ Rank  Variety             Disputes settled  Disputes left
 - **Saving.** `--out` replaces a file only if it's empty or an earlier consensus: phyloXML with just one tree, whose name begins "Majority-rule consensus of". Any other file there, one that can't be read, or an input of the run is left untouched, and the run exits with 2. There's no option to force it.
 - **The ranking.** Each time that a tree has a division which the consensus lacks is one *dispute*. A variety's score is how many fewer there would be if it alone were removed from every tree. It's named as *changing places* if that's more than half the number of trees. Varieties that move together as a block can hide each other.
 
-The exit code is 1 for input that can't be used, 2 for a wrong argument or a file that can't be read, and 3 if output couldn't be written. A closed pipe, as after `| head`, ends it quietly with 141.
+The exit code is 1 for input that can't be used, 2 for a wrong argument or a file that can't be read or mustn't be replaced, and 3 if output couldn't be written. A closed pipe, as after `| head`, ends it quietly with 141.
 
-1,000 similar trees of 2,000 varieties (160 MB) took 36 seconds, nearly all of it to read the XML. Long, ladder-like trees that disagree are the slowest to rank: 50 of 3,000 varieties took 15 seconds. Memory grows with the square of the number of varieties, and a ladder's time faster still: one of 20,000 took a minute and 1.3 GB.
+1,000 similar trees of 2,000 varieties (160 MB) took 36 seconds, nearly all of it to read the XML. Long, ladder-like trees that disagree are the slowest to rank: 50 of 3,000 varieties took 15 seconds. Memory grows with the square of the number of varieties, and a ladder's time faster still: one of 20,000 took a minute and 1.3 GB. Its saved consensus is 800 MB, and checking that before replacing it took 15 seconds more.
 
 ## How sure it is
 The proofs start from the trees as Python returns them, and from which names mean the same variety. They end at the consensus's rows and the ranking's scores, before those are turned into text. They cover the runs that finish, and don't show that a run can't crash. The main claims are in src/analysis.stet, src/rerooting.stet and src/main.stet.
@@ -67,9 +67,9 @@ The proofs start from the trees as Python returns them, and from which names mea
 - Without `--named-root`, no result is given if the names that were read from the roots of all the trees match.
 - A variety is kept exactly when every tree has it. Each one that's kept is in the consensus once, and no other is.
 - Trimming leaves a tree with just the divisions that its branches make of the shared varieties.
-- Trees that were read are refused exactly when they share no variety, or when one has a shared variety in two places.
+- Unless they need `--named-root`, trees that were read are refused exactly when they share no variety, or when one has a shared variety in two places.
 - A grouping is in the consensus, once, exactly when more than half of the trees contain it. The count beside it is the number of those trees. Any two groupings stand together in some tree.
-- Two sets of trees whose branches have the same names on their two sides give the same varieties, counts and groupings, and it can't be that just one is refused. So neither roots nor the order of branches matter. That a rerooted or reordered file is read as such a tree is only tested.
+- Two sets of trees whose branches have the same names on their two sides give the same varieties, counts and groupings, and it can't be that just one is refused. So neither roots nor the order of branches matter, except that trees which are all rooted at the same tip need `--named-root variety`. That a rerooted or reordered file is read as such a tree is only tested.
 - A variety's score is what removing it from every tree's divisions and counting again gives. Each variety has one score, and the highest come first.
 - At most one file is saved, and only after the system has said that it's none of the inputs. A file that's moved during the run isn't covered. With `--out`, a run succeeds only if a file was saved there.
 - An ordinary file at `--out` is replaced only after it has been read, and found to be empty or an earlier consensus. One that another program writes during the last check or the save isn't covered.
