@@ -1,12 +1,12 @@
 # Notes
 
 ## Open questions
-None.
+- A named root has two branches, and all of one is set aside. Is its name still ignored? Deleting that branch by hand would leave a named root with one branch, which is read as a variety or needs `--named-root`. For now, roots are judged as the files have them, so setting a variety aside never turns a label into a variety (rule 6 before rule 11).
 
 ## Rules that must always hold
 1. A grouping appears in the consensus exactly when more than half of the trees contain it. A tie isn't enough.
 2. A grouping's support is the number of trees that contain it, and no tree is counted twice.
-3. Each variety that all the trees share appears once in the result, and no other does.
+3. Each variety that all the trees share is either in the consensus once or set aside once, never both. No other is in either.
 4. Reordering branches, or rooting an input tree elsewhere, never changes the counts.
 5. A variety's score is just what I'd get by removing it from every tree and counting again.
 6. If a name is ambiguous or a file is damaged, I'm told, and I get no result that rests on a guess.
@@ -14,6 +14,9 @@ None.
 8. `--out` never replaces a file that holds anything but an earlier consensus.
 9. With `--named-root label`, the result is just what I'd get by deleting those roots' names from the files.
 10. Adding U+00AD, U+200B, U+200E, U+200F, U+2060 or U+FEFF anywhere in a name never changes the result.
+11. Apart from the "Set aside" section and description, a result is just what I'd get by deleting the set-aside varieties from my files, along with any branches that they leave empty.
+12. Each round of `--prune` raises the total support by just the gain shown, and no candidate would have raised it more.
+13. Neither rooting nor the order of branches or trees changes what's set aside, or its places.
 
 ## Other rules that a user would notice
 - A tip's name is its `<name>`, or else its taxonomy's scientific name, common name or code, in that order. A name of only spaces and underscores is blank. A tip with none is left out, and the report counts those.
@@ -27,13 +30,17 @@ None.
 - The six invisible characters are ignored outside a CSV name's quotes too, so files with byte-order marks can be joined. Any others, such as the zero-width joiner, make a different name.
 - A synonyms file is refused if it lists a name under two varieties, if no row has two names, or if a preferred name is missing or can't be written in XML. A variety may have several rows.
 - In a synonym, a line break is any of Unicode's: LF, CR, VT, FF, U+0085, U+2028 or U+2029. A refusal for a name gives the line on which its row starts.
-- Two tips of one variety count once if they're side by side, and otherwise the run is refused. They're side by side unless some branch has that variety and another on each of its sides. This is judged after trimming.
+- Two tips of one variety count once if they're side by side, and otherwise the run is refused. They're side by side unless some branch has that variety and another on each of its sides. This is judged after trimming and `--without`, but before `--prune`.
 - A division with one variety on a side is in every tree, so it isn't counted or shown.
 - Trees with no variety in common are refused. One tree, or one shared variety, is enough.
 - A file with no tree, or a tree without exactly one root clade, is refused. The phyloXML namespace is optional.
 - A file is refused if a tree, a branch or a tip in it would be skipped: a `<phylogeny>` or a `<clade>` that's out of place, an unknown element with a name where a clade could be, a variant of phyloXML's namespace, or an XInclude. Other unknown elements, and those in other programs' namespaces, are ignored.
 - A file that's named twice votes twice.
 - `--synonyms`, `--out` and `--named-root` may each be given only once.
+- A `--without` name that no tree has is reported once the files are read and their roots are settled, and before any other refusal. Only the first is named. No tree has a blank name, or a root's name under `--named-root label`.
+- `--without` can't rescue a file that's refused as it's read.
+- The branch to a single tip counts for a place too. So in a tree with no groupings, a variety stands beside all the remaining ones but the last alphabetically.
+- A set-aside variety with several tips in a tree has one place there, the smallest for any of them. A remaining variety is on each side that has one of its tips.
 - Agreement is measured by disputes, which README.md defines.
 - Varieties with equal scores share a rank, and are listed alphabetically. An accented letter sorts with its plain one, but letters such as ø and ł come after z.
 - `--out` is saved whole or not at all, before the report is printed.
