@@ -9,16 +9,18 @@ import ./trimming { Trimmed, is_trimming, is_unusable, trim }
 
 pub data Analysis { trimmed: Trimmed, consensus: Consensus, ranking: Ranking }
 
-pub fn Analysis.of(phylogenies: [Phylogeny], synonyms: Synonyms) -> Analysis {
-  // Each input tree has one vote, for just the divisions that it makes of the shared varieties.
-  // Trees are refused exactly when they share nothing, or one has a shared variety in two places.
+// `asked` has the keys of the varieties that the user wants set aside.
+pub fn Analysis.of(phylogenies: [Phylogeny], synonyms: Synonyms, asked: [Text]) -> Analysis {
+  // Each input tree has one vote, for just the divisions that it makes of the remaining varieties.
+  // Trees are refused exactly when they share nothing, one has a remaining variety in two places,
+  // or so many were asked for that fewer than two remain.
   claim if succeeds {
-    is_trimming(result.trimmed, phylogenies, synonyms)
+    is_trimming(result.trimmed, phylogenies, synonyms, asked)
   } else {
-    is_unusable(phylogenies, synonyms)
+    is_unusable(phylogenies, synonyms, asked)
   }
 
-  // Each variety that all the trees share appears once, and no other does.
+  // Each remaining variety appears once, and no other does.
   claim if succeeds {
     shows_each_once(result.consensus.rows, result.trimmed.shared.size)
   }
@@ -36,7 +38,7 @@ pub fn Analysis.of(phylogenies: [Phylogeny], synonyms: Synonyms) -> Analysis {
     }
   }
 
-  trimmed = trim(phylogenies, synonyms)
+  trimmed = trim(phylogenies, synonyms, asked)
   tally = Tally.of(trimmed.trees, trimmed.shared.size)
   Analysis { trimmed, consensus: Consensus.of(tally), ranking: Ranking.of(tally) }
 }

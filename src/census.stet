@@ -8,9 +8,11 @@ import ./phyloxml { Phylogeny }
 pub data Sighting { key: Text, name: Text, spellings: List<Text>, trees: Size }
 
 // The lists are in alphabetical order, and a Variety is a position in `shared`. Neither their order
-// nor their names depend on the order of the input.
+// nor their names depend on the order of the input. A variety that every tree has is in either
+// `shared` or `set_aside`.
 pub type Census {
   pub readonly shared: List<Sighting>,
+  pub readonly set_aside: List<Sighting>,
   pub readonly left_out: List<Sighting>,
   varieties: Map<Text, Variety>,  // Has each spelling of each shared variety.
 }
@@ -26,15 +28,23 @@ pub spec fn is_shared(key: Text, phylogenies: [Phylogeny], synonyms: Synonyms) -
   phylogenies.size > 0 and every phylogeny in phylogenies { has_variety(phylogeny, key, synonyms) }
 }
 
-// The list has just the varieties that every tree has, each once and in order.
-pub spec fn lists_shared(shared: [Sighting], phylogenies: [Phylogeny], synonyms: Synonyms) -> Bool {
+// The list has just the varieties that every tree has, each once and in order, apart from those
+// whose keys are in `aside`.
+pub spec fn lists_shared(
+  shared: [Sighting],
+  phylogenies: [Phylogeny],
+  synonyms: Synonyms,
+  aside: [Text],
+) -> Bool {
   opaque
   (every j in 0..shared.size {
     every i in 0..j { shared[i].key < shared[j].key }
   })
-    and (every sighting in shared { is_shared(sighting.key, phylogenies, synonyms) })
+    and (every sighting in shared {
+      is_shared(sighting.key, phylogenies, synonyms) and not aside.has(sighting.key)
+    })
     and every key: Text {
-      if is_shared(key, phylogenies, synonyms) {
+      if is_shared(key, phylogenies, synonyms) and not aside.has(key) {
         any sighting in shared { sighting.key == key }
       }
     }
@@ -45,8 +55,8 @@ pub spec fn variety_of(tip: Text?, shared: [Sighting], synonyms: Synonyms) -> In
   shared.find_where(sighting => key_of(tip, synonyms) == sighting.key)
 }
 
-pub fn Census.of(phylogenies: [Phylogeny], synonyms: Synonyms) -> Census {
-  claim lists_shared(result.shared, phylogenies, synonyms)
+pub fn Census.of(phylogenies: [Phylogeny], synonyms: Synonyms, aside: [Text] = []) -> Census {
+  claim lists_shared(result.shared, phylogenies, synonyms, aside)
   claim every phylogeny in phylogenies {
     every tip in phylogeny.tips {
       result.variety_at(tip) == variety_of(tip, result.shared, synonyms)
@@ -55,7 +65,9 @@ pub fn Census.of(phylogenies: [Phylogeny], synonyms: Synonyms) -> Census {
 
   keys = find_keys(phylogenies, synonyms)
   sightings = list_sightings(count_trees(phylogenies, keys), keys, synonyms)
-  shared = sightings.filter(sighting => sighting.trees == phylogenies.size)
+  in_all = sightings.filter(sighting => sighting.trees == phylogenies.size)
+  shared = in_all.filter(sighting => not aside.has(sighting.key))
+  set_aside = in_all.filter(sighting => aside.has(sighting.key))
   left_out = sightings.filter(sighting => sighting.trees < phylogenies.size)
   prove every key: Text {
     phylogenies.count(phylogeny => has_key(phylogeny, key, keys))
@@ -73,16 +85,19 @@ pub fn Census.of(phylogenies: [Phylogeny], synonyms: Synonyms) -> Census {
           == phylogenies.size)
   }
 
-  prove every sighting in shared { is_shared(sighting.key, phylogenies, synonyms) }
+  prove every sighting in shared {
+    is_shared(sighting.key, phylogenies, synonyms) and not aside.has(sighting.key)
+  }
+
   prove every key: Text {
-    if is_shared(key, phylogenies, synonyms) {
+    if is_shared(key, phylogenies, synonyms) and not aside.has(key) {
       any sighting in shared { sighting.key == key }
     }
   } by {
     prove any sighting in sightings { sighting.key == key and sighting.trees == phylogenies.size }
   }
 
-  Census { shared, left_out, varieties: number_spellings(keys, shared) }
+  Census { shared, set_aside, left_out, varieties: number_spellings(keys, shared) }
 }
 
 pub fn Census.variety_at(self, tip: Text?) -> Variety? { @varieties.get(try tip) }
@@ -102,6 +117,13 @@ pub fn common_root(phylogenies: [Phylogeny], synonyms: Synonyms) -> Text? {
   name = try phylogenies.first()?.root_name
   key = key_of(name, synonyms)
   if phylogenies.all(tree => key_of(tree.root_name, synonyms) == key) { name } else { none }
+}
+
+// Returns the first of these names whose variety is in no tree.
+pub fn first_unknown(names: [Text], phylogenies: [Phylogeny], synonyms: Synonyms) -> Text? {
+  if names.is_empty() { return none }
+  counts = count_trees(phylogenies, find_keys(phylogenies, synonyms))
+  names.first_where(name => not counts.has(synonyms.key(name)))
 }
 
 // Maps each spelling to its key, which is slow to work out.

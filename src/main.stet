@@ -3,9 +3,9 @@ import cli
 import io
 import system
 import ./analysis { Analysis }
-import ./census { common_root, have_same_root }
+import ./census { common_root, first_unknown, have_same_root }
 import ./export
-import ./names { Synonyms }
+import ./names { Synonyms, without_invisibles }
 import ./phyloxml { NamedRoot, PhyloXml, Phylogeny }
 import ./report
 
@@ -17,13 +17,15 @@ data Options {
   synonyms: cli.File?,     // CSV rows of a preferred name and then its synonyms
   out: cli.File?,          // also save the consensus tree here, as phyloXML
   named_root: NamedRoot?,  // what the name on a root with one branch is
+  without: List<Text>,     // set this variety aside
 }
 
 Options is cli.Cli {
   files as "FILE",
   synonyms as "-s --synonyms FILE",
   out as "-o --out FILE",
-  named_root as "--named-root"
+  named_root as "--named-root",
+  without as "--without NAME"
 }
 
 table Cause     | exit_code: u8 {
@@ -136,10 +138,17 @@ fn read_trees(files: [cli.File], named_root: NamedRoot) -> Input {
 
 spec fn trees_found() -> [Phylogeny] { PhyloXml.read.calls.flat_map(call => call.result else []) }
 
-fn analyze(input: Input, synonyms: Synonyms) -> Analysis {
-  Analysis.of(input.phylogenies, synonyms) catch problem {
+fn analyze(input: Input, synonyms: Synonyms, options: Options) -> Analysis {
+  without = options.without.map(name => without_invisibles(name))
+  if first_unknown(without, input.phylogenies, synonyms) is some(name) {
+    fail Failure { cause: :bad_argument, message: "--without: no tree has \"{name}\"" }
+  }
+
+  asked = without.map(name => synonyms.key(name))
+  Analysis.of(input.phylogenies, synonyms, asked) catch problem {
     fail invalid_input(match problem {
       :nothing_shared => "no variety is in every tree"
+      :too_few_remain => "--without leaves fewer than two varieties"
       :repeated(tree, name) => "{input.origins[tree]} has {name} in more than one place"
     })
   }
@@ -160,13 +169,13 @@ fn run(options: Options) {
 
   // The analysis is of all the trees in the files that were named.
   claim before read_trees(files, _) { files == options.files }
-  claim before Analysis.of(phylogenies, _) {
+  claim before Analysis.of(phylogenies, _, _) {
     last read_trees returned input and phylogenies == input.phylogenies
   }
 
   // Its synonyms are those in the file that was named, and with no file there are none.
   claim before read_synonyms(file) { options.synonyms == file }
-  claim before Analysis.of(_, used) {
+  claim before Analysis.of(_, used, _) {
     if options.synonyms is none {
       used == Synonyms.new()
     } else {
@@ -176,7 +185,7 @@ fn run(options: Options) {
 
   // Roots are read as --named-root says. Without it, a name that's on them all gives no result.
   claim before read_trees(_, named_root) { named_root == (options.named_root else :variety) }
-  claim before Analysis.of(phylogenies, used) {
+  claim before Analysis.of(phylogenies, used, _) {
     if have_same_root(phylogenies, used) { options.named_root is not none }
   }
 
@@ -217,7 +226,7 @@ fn run(options: Options) {
     )
   }
 
-  Analysis { trimmed, consensus, ranking } = analyze(trees, synonyms)
+  Analysis { trimmed, consensus, ranking } = analyze(trees, synonyms, options)
 
   if options.out is some(out) {
     document = export.document(consensus, trimmed)

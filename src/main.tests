@@ -4,7 +4,8 @@ import server/scenarios {
   CommandResult, check_all_or_nothing, run_command, start_command, write_file,
 }
 import sim
-import ./samples { Study, TipCount, clades_of, document_of }
+import ./model
+import ./samples { Study, TipCount, clades_of, document_of, letters }
 
 fn with_tool(scene: fn()) {
   scenarios.run(main, autostart: false, () => {
@@ -555,5 +556,106 @@ test "a reader that goes away ends the tool with 141" with scenarios {
     process = start_command("one.xml")
     process.close_output()
     expect process.wait_for_exit(1m) == 141
+  })
+}
+
+fn run_on(trees: [Text], options: Str) -> (CommandResult, Text) {
+  write_file("trees.xml", document_of(trees))
+  write_file("saved.xml", "")
+  result = run_command("trees.xml --out saved.xml {options}")
+  (result, scenarios.read_file("saved.xml") else panic("nothing removes it"))
+}
+
+// A study, and a mask of the varieties to ask for. With `has_copy`, b is a second tip of a in the
+// first tree, so that b isn't shared.
+data Request { study: Study, mask: u16, has_copy: Bool }
+
+fn Request.trees(self, layout: Int = 0) -> List<Text> {
+  var trees = @study.texts(layout).map(tree => model.deleting(tree, ""))
+  if @has_copy { trees[0] = trees[0].replace("b", "a") }
+  trees
+}
+
+fn Request.asked(self) -> Text {
+  shared = model.varieties(@trees()[0]).bytes.map(letter => Size(letter - 'a'))
+  letters(shared.filter(variety => (@mask >> variety) & 1 == 1))
+}
+
+fn Request.options(self) -> Text {
+  @asked().char_list().map(name => " --without {name}").join("")
+}
+
+test "--without is the same as deleting those varieties" (request: Request) with scenarios {
+  with_tool(() => {
+    deleted = request.trees().map(tree => model.deleting(tree, request.asked()))
+    found = run_on(request.trees(), request.options())
+    if request.asked() != "" and model.varieties(deleted[0]).size < 2 {
+      expect found == (refusal(1, "--without leaves fewer than two varieties"), "")
+    } else {
+      expect found == run_on(deleted, "")
+    }
+  })
+}
+
+test "--without matches like any other name, and counts a variety once" with scenarios {
+  with_tool(() => {
+    write_file("names.csv", "Regent,x,Gf 67\n")
+    mark = each(Invisible.all).text
+    name = each("X", "REGENT", "' gf__67 '", "{mark}Reg{mark}ent", "x --without regent")
+    result = run_command("one.xml two.xml -s names.csv --without {name}")
+    expect result.stdout.starts_with("3 trees, 5 shared varieties\nRead as A: a\nLeft out: z")
+    expect result == run_command("one.xml two.xml -s names.csv --without x")
+  })
+}
+
+test "--without refuses a name that no tree has, even if it has synonyms" with scenarios {
+  with_tool(() => {
+    write_file("names.csv", "Regent,x\n")
+    name = each("Regnet", "Regent", "_", "")
+    expect run_on(["(ab())", each("(ab)", "(cd)")], "-s names.csv --without a --without '{name}'")
+      == (refusal(2, "--without: no tree has \"{name}\""), "")
+  })
+}
+
+test "--without changes nothing if only some trees have the variety" with scenarios {
+  with_tool(() => {
+    trees: List<Text> = ["(abcz)", each("(abc)", "(a)", "(d)")]
+    expect run_on(trees, "--without z") == run_on(trees, "")
+  })
+}
+
+test "--without has to leave two varieties" with scenarios {
+  with_tool(() => {
+    expect run_on(["(ABC)", "(CBA)"], "--without A").0.exit_code == 0
+    expect run_on(["(ABC)", "(CBA)"], "--without A --without B {each("", "--without C")}")
+      == (refusal(1, "--without leaves fewer than two varieties"), "")
+  })
+}
+
+test "--without applies before repeated tips are judged" with scenarios {
+  with_tool(() => {
+    expect run_on(["((ax)b(cx))"], "--without x").0.stdout
+      .starts_with("1 tree, 3 shared varieties\n\n")
+    expect run_on(["(((ax)a)bc)"], "--without x").0.stdout.contains("Counted once: a ")
+    expect run_on(["((ax)b(cx))"], "--without b")
+      == (refusal(1, "trees.xml: tree 1 has x in more than one place"), "")
+  })
+}
+
+test "--without doesn't stand in for --named-root" with scenarios {
+  with_tool(() => {
+    write_file("roots.xml", with_roots([("<name>root</name>", "((ab)(cd))")]))
+    expect run_command("roots.xml --without root") == doubtful_root("root")
+    expect run_command("roots.xml --without root --named-root label")
+      == refusal(2, "--without: no tree has \"root\"")
+    expect run_command("roots.xml --without root --named-root variety").stdout
+      .starts_with("1 tree, 4 shared varieties\n")
+  })
+}
+
+test "a root's label stays one when its other branch is set aside" with scenarios {
+  with_tool(() => {
+    write_file("roots.xml", with_roots([("<name>root</name>", "x((ab)(cd))")]))
+    expect run_command("roots.xml --without x").stdout.starts_with("1 tree, 4 shared varieties\n\n")
   })
 }

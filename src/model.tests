@@ -3,7 +3,7 @@
 pub fn varieties(tree: Str) -> Text { sorted_letters(tree, letter => letter.is_letter()) }
 
 fn sorted_letters(text: Str, keep: fn(u8) -> Bool) -> Text {
-  text.bytes.filter(keep).sorted().into_text() else panic("letters are ASCII")
+  Set.of(text.bytes.filter(keep)).keys().sorted().into_text() else panic("letters are ASCII")
 }
 
 // Lists a tree's divisions into two groups of two or more, each as in "ab|cde".
@@ -42,4 +42,12 @@ pub fn disputes(trees: [Text]) -> Int {
 // Removes the variety from every tree, and counts again.
 pub fn settled_without(trees: [Text], variety: Str) -> Int {
   disputes(trees) - disputes(trees.map(tree => tree.replace(variety, "")))
+}
+
+// Deletes these varieties, and any branches that have no tips.
+pub fn deleting(tree: Str, group: Str) -> Text {
+  var left: Text = tree
+  for variety in group.chars { left = left.replace("{variety}", "") }
+  while left.contains("()") { left = left.replace("()", "") }
+  left
 }

@@ -9,7 +9,7 @@ fn spelling_key(name: Str) -> Text { unicode.name_key(tidy(name.replace("_", " "
 fn tidy(name: Str) -> Text { unicode.words(name).join(" ") }
 
 // These are no part of a name. phyloxml.py removes the same ones from trees.
-fn without_invisibles(text: Str) -> Text {
+pub fn without_invisibles(text: Str) -> Text {
   var visible = ""
   for c in text.chars {
     if c is not '\u{ad}' | '\u{200b}' | '\u{200e}' | '\u{200f}' | '\u{2060}' | '\u{feff}' {

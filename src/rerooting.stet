@@ -8,8 +8,8 @@ import ./names { Synonyms }
 import ./phyloxml { Phylogeny }
 import ./tree { Span, Tree }
 import ./trimming {
-  Trimmed, divides, is_ambiguous, is_trimming, is_unusable, must_refuse, side_has, side_has_another,
-  side_is, splits, varieties_in,
+  Trimmed, divides, is_ambiguous, is_trimming, is_unusable, leaves_too_few, must_refuse, side_has,
+  side_has_another, side_is, splits, varieties_in,
 }
 
 part proofs/rerooting
@@ -70,24 +70,31 @@ spec fn has_two_names(phylogeny: Phylogeny, clade: Span, inside: Bool) -> Bool {
   }
 }
 
-pub proof fn counts_are_unchanged(first: [Phylogeny], second: [Phylogeny], synonyms: Synonyms) {
+pub proof fn counts_are_unchanged(
+  first: [Phylogeny],
+  second: [Phylogeny],
+  synonyms: Synonyms,
+  asked: [Text],
+) {
   require are_same_trees(first, second)
 
   // If one is accepted, the other isn't refused.
-  claim not (Analysis.of(first, synonyms) succeeds and Analysis.of(second, synonyms) fails _)
+  claim not (Analysis.of(first, synonyms, asked) succeeds
+    and Analysis.of(second, synonyms, asked) fails _)
 
   // They have the same varieties, every division has the same count, and the consensus has the
   // same groupings.
-  claim if Analysis.of(first, synonyms) returns one and Analysis.of(second, synonyms) returns two {
+  claim if Analysis.of(first, synonyms, asked) returns one
+      and Analysis.of(second, synonyms, asked) returns two {
     have_same_keys(one.trimmed.shared, two.trimmed.shared)
       and have_same_counts(one.trimmed.trees, two.trimmed.trees)
       and have_same_groupings(one.consensus.rows, two.consensus.rows)
   }
 
-  if Analysis.of(first, synonyms) returns one {
-    stays_usable(first, second, one.trimmed.shared, synonyms)
-    if Analysis.of(second, synonyms) returns two {
-      same_counts(first, second, one.trimmed, two.trimmed, synonyms)
+  if Analysis.of(first, synonyms, asked) returns one {
+    stays_usable(first, second, one.trimmed.shared, synonyms, asked)
+    if Analysis.of(second, synonyms, asked) returns two {
+      same_counts(first, second, one.trimmed, two.trimmed, synonyms, asked)
     }
   }
 }

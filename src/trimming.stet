@@ -1,5 +1,5 @@
-// Trims the trees to the varieties that they all share.
-import ./census { Census, Sighting, has_variety, key_of, lists_shared, variety_of }
+// Trims the trees to the varieties that they all share, less any that are set aside.
+import ./census { Census, Sighting, has_variety, is_shared, key_of, lists_shared, variety_of }
 import ./division { Division, has_another_on_each_side }
 import ./group { Group, Variety }
 import ./names { Synonyms }
@@ -11,6 +11,7 @@ part proofs/trimming
 // The lists of varieties are in alphabetical order, and a Variety is a position in `shared`.
 pub data Trimmed {
   shared: List<Sighting>,
+  set_aside: List<Sighting>,  // Every tree has these too, but they aren't in `shared`.
   left_out: List<Sighting>,
   merged: List<Variety>,  // These were at several tips of some tree, side by side.
   unnamed_tips: Int,
@@ -18,17 +19,19 @@ pub data Trimmed {
 }
 
 // `tree` is a position in the list of phylogenies.
-pub type Problem = nothing_shared | repeated(tree: Size, name: Text)
+pub type Problem = nothing_shared | too_few_remain | repeated(tree: Size, name: Text)
 
-pub fn trim(phylogenies: [Phylogeny], synonyms: Synonyms) -> Trimmed {
+// `aside` has the keys of the varieties to set aside.
+pub fn trim(phylogenies: [Phylogeny], synonyms: Synonyms, aside: [Text] = []) -> Trimmed {
   claim if succeeds {
-    is_trimming(result, phylogenies, synonyms)
+    is_trimming(result, phylogenies, synonyms, aside)
   } else {
-    is_unusable(phylogenies, synonyms)
+    is_unusable(phylogenies, synonyms, aside)
   }
 
-  census = Census.of(phylogenies, synonyms)
+  census = Census.of(phylogenies, synonyms, aside)
   spec shared = census.shared
+  if census.shared.size < 2 and not census.set_aside.is_empty() { fail Problem.too_few_remain }
   if census.shared.is_empty() { fail Problem.nothing_shared }
 
   var trees = List<Tree>(), merged = Set<Variety>()
@@ -55,6 +58,7 @@ pub fn trim(phylogenies: [Phylogeny], synonyms: Synonyms) -> Trimmed {
   unnamed_tips = phylogenies.sum(phylogeny => phylogeny.tips.count(name => name is none))
   Trimmed {
     shared: census.shared,
+    set_aside: census.set_aside,
     left_out: census.left_out,
     merged: merged.keys().sorted(),
     unnamed_tips,
@@ -64,9 +68,15 @@ pub fn trim(phylogenies: [Phylogeny], synonyms: Synonyms) -> Trimmed {
 
 // No tree is lost. Each has every shared variety once and no other, and contains just the divisions
 // that its input makes of them.
-pub spec fn is_trimming(trimmed: Trimmed, phylogenies: [Phylogeny], synonyms: Synonyms) -> Bool {
-  lists_shared(trimmed.shared, phylogenies, synonyms)
+pub spec fn is_trimming(
+  trimmed: Trimmed,
+  phylogenies: [Phylogeny],
+  synonyms: Synonyms,
+  aside: [Text],
+) -> Bool {
+  lists_shared(trimmed.shared, phylogenies, synonyms, aside)
     and not must_refuse(phylogenies, trimmed.shared, synonyms)
+    and not leaves_too_few(trimmed.shared, phylogenies, synonyms, aside)
     and trimmed.trees.size == phylogenies.size
     and every number, tree in trimmed.trees {
       has_each_once(tree.tips, trimmed.shared.size)
@@ -78,10 +88,22 @@ pub spec fn is_trimming(trimmed: Trimmed, phylogenies: [Phylogeny], synonyms: Sy
     }
 }
 
-pub spec fn is_unusable(phylogenies: [Phylogeny], synonyms: Synonyms) -> Bool {
+pub spec fn is_unusable(phylogenies: [Phylogeny], synonyms: Synonyms, aside: [Text]) -> Bool {
   any shared: List<Sighting> {
-    lists_shared(shared, phylogenies, synonyms) and must_refuse(phylogenies, shared, synonyms)
+    lists_shared(shared, phylogenies, synonyms, aside)
+      and (must_refuse(phylogenies, shared, synonyms)
+        or leaves_too_few(shared, phylogenies, synonyms, aside))
   }
+}
+
+// Some variety was set aside, and fewer than two remain.
+pub spec fn leaves_too_few(
+  shared: [Sighting],
+  phylogenies: [Phylogeny],
+  synonyms: Synonyms,
+  aside: [Text],
+) -> Bool {
+  shared.size < 2 and any key in aside { is_shared(key, phylogenies, synonyms) }
 }
 
 // The trees share nothing, or one of them has a shared variety in two places.

@@ -6,17 +6,22 @@ proof fn stays_usable(
   second: [Phylogeny],
   shared: [Sighting],
   synonyms: Synonyms,
+  aside: [Text],
 ) {
   require are_same_trees(first, second),
-    lists_shared(shared, first, synonyms),
-    not must_refuse(first, shared, synonyms)
+    lists_shared(shared, first, synonyms, aside),
+    not must_refuse(first, shared, synonyms),
+    not leaves_too_few(shared, first, synonyms, aside)
   claim every other: List<Sighting> {
-    not (lists_shared(other, second, synonyms) and must_refuse(second, other, synonyms))
+    not (lists_shared(other, second, synonyms, aside)
+      and (must_refuse(second, other, synonyms) or leaves_too_few(other, second, synonyms, aside)))
   } by {
-    if lists_shared(other, second, synonyms) { all_alike(first, second, shared, other, synonyms) }
+    if lists_shared(other, second, synonyms, aside) {
+      all_alike(first, second, shared, other, synonyms, aside)
+    }
   }
 
-  claim not is_unusable(second, synonyms)
+  claim not is_unusable(second, synonyms, aside)
 }
 
 proof fn same_counts(
@@ -25,13 +30,14 @@ proof fn same_counts(
   one: Trimmed,
   two: Trimmed,
   synonyms: Synonyms,
+  aside: [Text],
 ) {
   require are_same_trees(first, second),
-    is_trimming(one, first, synonyms),
-    is_trimming(two, second, synonyms)
+    is_trimming(one, first, synonyms, aside),
+    is_trimming(two, second, synonyms, aside)
   claim have_same_keys(one.shared, two.shared) and have_same_counts(one.trees, two.trees)
 
-  all_alike(first, second, one.shared, two.shared, synonyms)
+  all_alike(first, second, one.shared, two.shared, synonyms, aside)
   prove every number in 0..first.size {
     every division: Division {
       one.trees[number].contains(division) == two.trees[number].contains(division)
@@ -45,9 +51,11 @@ proof fn all_alike(
   shared: [Sighting],
   other_shared: [Sighting],
   synonyms: Synonyms,
+  aside: [Text],
 ) {
   require are_same_trees(first, second)
-  require lists_shared(shared, first, synonyms), lists_shared(other_shared, second, synonyms)
+  require lists_shared(shared, first, synonyms, aside),
+    lists_shared(other_shared, second, synonyms, aside)
   claim have_same_keys(shared, other_shared)
   claim every number in 0..first.size {
     are_alike(first[number], shared, second[number], other_shared, synonyms)
@@ -55,7 +63,7 @@ proof fn all_alike(
 
   claim must_refuse(first, shared, synonyms) == must_refuse(second, other_shared, synonyms)
 
-  same_varieties(first, second, shared, other_shared, synonyms)
+  same_varieties(first, second, shared, other_shared, synonyms, aside)
   prove every number in 0..first.size {
     are_alike(first[number], shared, second[number], other_shared, synonyms)
   } by {
@@ -70,9 +78,11 @@ proof fn same_varieties(
   shared: [Sighting],
   other_shared: [Sighting],
   synonyms: Synonyms,
+  aside: [Text],
 ) {
   require are_same_trees(first, second)
-  require lists_shared(shared, first, synonyms), lists_shared(other_shared, second, synonyms)
+  require lists_shared(shared, first, synonyms, aside),
+    lists_shared(other_shared, second, synonyms, aside)
   claim have_same_keys(shared, other_shared)
 
   same_members_sorted(
