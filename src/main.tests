@@ -5,7 +5,7 @@ import server/scenarios {
 }
 import sim
 import ./model
-import ./samples { Study, TipCount, clades_of, document_of, letters }
+import ./samples { Study, TipCount, chosen, clades_of, document_of }
 
 fn with_tool(scene: fn()) {
   scenarios.run(main, autostart: false, () => {
@@ -576,10 +576,7 @@ fn Request.trees(self, layout: Int = 0) -> List<Text> {
   trees
 }
 
-fn Request.asked(self) -> Text {
-  shared = model.varieties(@trees()[0]).bytes.map(letter => Size(letter - 'a'))
-  letters(shared.filter(variety => (@mask >> variety) & 1 == 1))
-}
+fn Request.asked(self) -> Text { chosen(model.varieties(@trees()[0]), @mask) }
 
 fn Request.options(self) -> Text {
   @asked().char_list().map(name => " --without {name}").join("")

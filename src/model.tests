@@ -51,3 +51,36 @@ pub fn deleting(tree: Str, group: Str) -> Text {
   while left.contains("()") { left = left.replace("()", "") }
   left
 }
+
+// Lists the text on each side of each branch.
+fn sides(tree: Str) -> List<Text> {
+  var found = List<Text>(), starts = List<Size>()
+  for at, symbol in tree.bytes {
+    if symbol == '(' {
+      starts.push(at)
+      continue
+    }
+
+    start = if symbol == ')' { starts.pop() else panic("unbalanced") } else { at }
+    found.push(tree[start..at + 1])
+    found.push(tree[..start] + tree[at + 1..])
+  }
+
+  found
+}
+
+fn place(tree: Str, variety: Str, aside: Str) -> Text {
+  groups = sides(tree)
+    .filter(side => side.contains(variety))
+    .map(side => varieties(deleting(side, aside)))
+    .filter(group => group != "")
+  groups.min_by(group => (group.size, group[..])) else panic("some variety remains")
+}
+
+// Lists a set-aside variety's places, each with its number of trees, with the commonest first.
+pub fn places(trees: [Text], variety: Str, aside: Str) -> List<(Text, Int)> {
+  all = trees.map(tree => place(tree, variety, aside))
+  Set.of(all)
+    .map(group => (group, Int(all.count(other => other == group))))
+    .sorted_by(entry => (-entry.1, entry.0.size, entry.0[..]))
+}

@@ -34,6 +34,12 @@ pub fn letters(varieties: [Variety]) -> Text {
   varieties.map(variety => "{Char(u8(variety) + 'a')}").join("")
 }
 
+// Keeps the letters that the mask has a bit for, where a is bit 0.
+pub fn chosen(varieties: Str, mask: u16) -> Text {
+  numbers = varieties.bytes.map(letter => Size(letter - 'a'))
+  letters(numbers.filter(variety => (mask >> variety) & 1 == 1))
+}
+
 // Spells each division's smaller group, in alphabetical order.
 pub fn spell(divisions: [Division]) -> Text {
   divisions.map(division => letters(division.group.members())).sorted().join(" ")
