@@ -1,4 +1,5 @@
 // Everything that's worked out from the trees, and the rules that it keeps from end to end.
+import ./aside { SetAside, list_set_aside }
 import ./consensus { Consensus, is_outline, shows_each_once, shows_majority }
 import ./division { Division }
 import ./names { Synonyms }
@@ -7,7 +8,12 @@ import ./ranking { Ranking, is_ranking }
 import ./tally { Tally }
 import ./trimming { Trimmed, is_trimming, is_unusable, trim }
 
-pub data Analysis { trimmed: Trimmed, consensus: Consensus, ranking: Ranking }
+pub data Analysis {
+  trimmed: Trimmed,
+  consensus: Consensus,
+  ranking: Ranking,
+  set_aside: List<SetAside>,
+}
 
 // `asked` has the keys of the varieties that the user wants set aside.
 pub fn Analysis.of(phylogenies: [Phylogeny], synonyms: Synonyms, asked: [Text]) -> Analysis {
@@ -40,5 +46,10 @@ pub fn Analysis.of(phylogenies: [Phylogeny], synonyms: Synonyms, asked: [Text]) 
 
   trimmed = trim(phylogenies, synonyms, asked)
   tally = Tally.of(trimmed.trees, trimmed.shared.size)
-  Analysis { trimmed, consensus: Consensus.of(tally), ranking: Ranking.of(tally) }
+  Analysis {
+    trimmed,
+    consensus: Consensus.of(tally),
+    ranking: Ranking.of(tally),
+    set_aside: list_set_aside(phylogenies, trimmed),
+  }
 }

@@ -1,5 +1,6 @@
 // Writes the consensus as phyloXML. ElementTree's writer recurses, so it can't write a deep tree.
 import codec
+import ./aside { SetAside }
 import ./consensus { Consensus }
 import ./phyloxml { Phylogeny }
 import ./trimming { Trimmed }
@@ -14,15 +15,20 @@ pub fn is_consensus(trees: [Phylogeny]) -> Bool {
   trees is [tree] and tree.title is some(title) and title.starts_with(title_start)
 }
 
-pub fn document(consensus: Consensus, trimmed: Trimmed) -> Text {
+pub fn document(consensus: Consensus, trimmed: Trimmed, set_aside: [SetAside]) -> Text {
   var text = """
     <?xml version="1.0" encoding="UTF-8"?>
     <phyloxml xmlns="http://www.phyloxml.org">
       <phylogeny rooted="false">
         <name>{title_start} {trimmed.trees.size.with_noun("tree", "trees")}</name>
-        <clade>
 
     """
+  if not set_aside.is_empty() {
+    names = codec.escape_markup(set_aside.map(entry => entry.variety.name).join(", "), markup)
+    text.add("    <description>Set aside: {names}</description>\n")
+  }
+
+  text.add("    <clade>\n")
   var open_clades = 0
   for row in consensus.rows {
     close_clades(edit text, open_clades, row.depth)

@@ -193,9 +193,16 @@ fn run(options: Options) {
   claim if succeeds and options.out is some(out) { io.save_or_print(out.path(), _) returned _ }
 
   // What's printed and saved is that analysis.
-  claim before export.document(consensus, trimmed) {
+  claim before export.document(consensus, trimmed, set_aside) {
     last Analysis.of returned analysis
       and consensus == analysis.consensus
+      and trimmed == analysis.trimmed
+      and set_aside == analysis.set_aside
+  }
+
+  claim before report.places(set_aside, trimmed) {
+    last Analysis.of returned analysis
+      and set_aside == analysis.set_aside
       and trimmed == analysis.trimmed
   }
 
@@ -226,10 +233,10 @@ fn run(options: Options) {
     )
   }
 
-  Analysis { trimmed, consensus, ranking } = analyze(trees, synonyms, options)
+  Analysis { trimmed, consensus, ranking, set_aside } = analyze(trees, synonyms, options)
 
   if options.out is some(out) {
-    document = export.document(consensus, trimmed)
+    document = export.document(consensus, trimmed, set_aside)
 
     // A large study takes long enough for a file to have been put there meanwhile.
     protect_contents(out)
@@ -238,11 +245,10 @@ fn run(options: Options) {
     }
   }
 
-  sections: List<Text> = [
-    report.summary(trimmed),
-    report.drawing(consensus, trimmed),
-    report.agreement(ranking, trimmed),
-  ]
+  var sections: List<Text> = [report.summary(trimmed)]
+  if not set_aside.is_empty() { sections.push(report.places(set_aside, trimmed)) }
+  sections.push(report.drawing(consensus, trimmed))
+  sections.push(report.agreement(ranking, trimmed))
   io.with_stdout(add => add(sections.join("\n"))) catch e {
     fail Failure { cause: :output_lost, message: "the report is incomplete: {e.unquoted()}" }
   }

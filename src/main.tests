@@ -5,7 +5,7 @@ import server/scenarios {
 }
 import sim
 import ./model
-import ./samples { Study, TipCount, chosen, clades_of, document_of }
+import ./samples { Study, TipCount, chosen, clades_of, document_of, document_of_newick }
 
 fn with_tool(scene: fn()) {
   scenarios.run(main, autostart: false, () => {
@@ -582,6 +582,18 @@ fn Request.options(self) -> Text {
   @asked().char_list().map(name => " --without {name}").join("")
 }
 
+// Removes the first stretch from `start` through `end`, if there's one.
+fn without_stretch(text: Str, start: Str, end: Str) -> Text {
+  (before, some(rest)) = text.cut_text(start) else return text
+  before + (rest.cut_text(end).1 else panic("it has an end"))
+}
+
+// Removes the section and the description on what was set aside.
+fn without_additions(run: (CommandResult, Text)) -> (CommandResult, Text) {
+  stdout = without_stretch(run.0.stdout, "Set aside, with", "\n\n")
+  (CommandResult { ..run.0, stdout }, without_stretch(run.1, "    <description>", "\n"))
+}
+
 test "--without is the same as deleting those varieties" (request: Request) with scenarios {
   with_tool(() => {
     deleted = request.trees().map(tree => model.deleting(tree, request.asked()))
@@ -589,7 +601,9 @@ test "--without is the same as deleting those varieties" (request: Request) with
     if request.asked() != "" and model.varieties(deleted[0]).size < 2 {
       expect found == (refusal(1, "--without leaves fewer than two varieties"), "")
     } else {
-      expect found == run_on(deleted, "")
+      expect without_additions(found) == run_on(deleted, "")
+      expect (found == without_additions(found))
+        == (request.asked() == "" or found.0.exit_code != 0)
     }
   })
 }
@@ -654,5 +668,93 @@ test "a root's label stays one when its other branch is set aside" with scenario
   with_tool(() => {
     write_file("roots.xml", with_roots([("<name>root</name>", "x((ab)(cd))")]))
     expect run_command("roots.xml --without x").stdout.starts_with("1 tree, 4 shared varieties\n\n")
+  })
+}
+
+test "the report says where a set-aside variety stands" with scenarios {
+  with_tool(() => {
+    write_file("trees.xml", document_of_newick([
+      "((Merlot,(Malbec,Regent)),(Syrah,Durif),((Gamay,Pinot Noir),Riesling))",
+      "((Merlot,Malbec),((Shiraz,Gf 67-198-3),Durif),(Gamay,Pinot_Noir))",
+      "((Merlot,Malbec),(Syrah,Durif),((Gamay,Pinot Noir),REGENT))",
+    ]))
+    write_file("synonyms.csv", "Syrah,Shiraz\nRegent,Gf 67-198-3\n")
+    expect run_command(
+      "trees.xml --synonyms synonyms.csv --without gf_67-198-3 --without Riesling --without regent"
+    )
+      == CommandResult {
+        stdout: """
+          3 trees, 6 shared varieties
+          Read as Pinot Noir: Pinot_Noir
+          Read as Syrah: Shiraz
+          Left out: Riesling (in 1 of 3 trees)
+
+          Set aside, with the varieties that each stands beside
+          Regent (as asked)
+            1/3 Malbec
+            1/3 Syrah
+            1/3 Gamay, Pinot Noir
+
+          Consensus, with the number of trees that support each grouping
+          ├─ 3/3
+          │  ├─ Durif
+          │  └─ Syrah
+          ├─ 3/3
+          │  ├─ Gamay
+          │  └─ Pinot Noir
+          └─ 3/3
+             ├─ Malbec
+             └─ Merlot
+
+          Disputed divisions: 0 of the trees' 9
+          Changing places: (none)
+
+          Varieties, by how much removing each one improves agreement
+          Rank  Variety     Disputes settled  Disputes left
+             1  Durif                      0              0
+             1  Gamay                      0              0
+             1  Malbec                     0              0
+             1  Merlot                     0              0
+             1  Pinot Noir                 0              0
+             1  Syrah                      0              0
+
+          """,
+      }
+  })
+}
+
+test "three places are shown, with four names each" with scenarios {
+  with_tool(() => {
+    trees: List<Text> = ["(abcdefgx)", "(abcdefgx)", "(a(bc)defgx)", "(ab(cde)fgx)", "((ab)cdefgx)"]
+    expect run_on(trees, "--without x").0.stdout.contains("""
+      x (as asked)
+        2/5 a, b, c, d and 2 more
+        1/5 a, b, f, g
+        1/5 a, d, e, f and 1 more
+
+      Consensus
+      """)
+  })
+}
+
+test "the saved tree names what was set aside, and can be replaced" with scenarios {
+  with_tool(() => {
+    write_file("trees.xml", document_of_newick(["(a,b,Z,r&amp;&lt;2&gt;)"]))
+    expect run_command("trees.xml --without z --without 'R&<2>' -o saved.xml").exit_code == 0
+    expect scenarios.read_file("saved.xml")?.contains("""
+          <name>Majority-rule consensus of 1 tree</name>
+          <description>Set aside: r&amp;&lt;2&gt;, Z</description>
+          <clade>
+      """)
+      == true
+    expect run_command("one.xml -o saved.xml").exit_code == 0
+  })
+}
+
+test "neither a set-aside name nor its place can control the terminal" with scenarios {
+  with_tool(() => {
+    expect run_on(["((\u{9b}\u{202e})ab)"], "--without \u{9b}").0.stdout
+      .contains("\n\u{fffd} (as asked)\n  1/1 \u{fffd}\n")
+    expect not run_command("one.xml --without \u{1b}c").stderr.contains("\u{1b}")
   })
 }

@@ -1,9 +1,13 @@
 // The report that people read.
 import printf
 import unicode
+import ./aside { SetAside }
 import ./consensus { Consensus }
 import ./ranking { Ranking }
 import ./trimming { Trimmed }
+
+const places_shown = 3
+const names_shown = 4
 
 pub fn summary(trimmed: Trimmed) -> Text {
   trees = trimmed.trees.size.with_noun("tree", "trees")
@@ -25,6 +29,21 @@ pub fn summary(trimmed: Trimmed) -> Text {
 
   if trimmed.unnamed_tips > 0 {
     text.add("Left out: {trimmed.unnamed_tips.with_noun("tip", "tips")} with no name\n")
+  }
+
+  text
+}
+
+pub fn places(set_aside: [SetAside], trimmed: Trimmed) -> Text {
+  var text = "Set aside, with the varieties that each stands beside\n"
+  for entry in set_aside {
+    text.add(line("{entry.variety.name} (as asked)"))
+    for place in entry.places.first_items(places_shown) {
+      names = place.varieties.first_items(names_shown).map(variety => trimmed.shared[variety].name)
+      others = place.varieties.size - names.size
+      more: Text = if others > 0 { " and {others} more" } else { "" }
+      text.add(line("  {place.trees}/{trimmed.trees.size} {names.join(", ")}{more}"))
+    }
   }
 
   text

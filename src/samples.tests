@@ -107,6 +107,20 @@ pub fn document_of(trees: [Text]) -> Text {
   document + "</phyloxml>"
 }
 
+// Does the same for trees with longer names, such as "((Syrah,Durif),Pinot Noir)".
+pub fn document_of_newick(trees: [Text]) -> Text {
+  phylogenies = trees.map(tree => {
+    clades = "<clade><name>{tree}</name></clade>"
+      .replace(",", "</name></clade><clade><name>")
+      .replace("(", "</name><clade><name>")
+      .replace(")", "</name></clade><name>")
+      .replace("<name></name>", "")
+    "<phylogeny>{clades}</phylogeny>"
+  })
+
+  "<phyloxml>{phylogenies.join("")}</phyloxml>"
+}
+
 pub fn clades_of(tree: Str) -> Text {
   var clades = ""
   for symbol in tree.chars {
