@@ -84,3 +84,5 @@ pub fn places(trees: [Text], variety: Str, aside: Str) -> List<(Text, Int)> {
     .map(group => (group, Int(all.count(other => other == group))))
     .sorted_by(entry => (-entry.1, entry.0.size, entry.0[..]))
 }
+
+pub fn total_support(trees: [Text]) -> Int { majority(trees).values().sum() }
