@@ -86,3 +86,18 @@ pub fn places(trees: [Text], variety: Str, aside: Str) -> List<(Text, Int)> {
 }
 
 pub fn total_support(trees: [Text]) -> Int { majority(trees).values().sum() }
+
+pub fn candidates(trees: [Text]) -> List<Text> {
+  groups = majority(trees).keys().flat_map(division => division.split('|').map(side => "{side}"))
+  varieties(trees[0]).char_list().map(variety => "{variety}")
+    + groups.filter(group => 2 <= group.size <= 5)
+}
+
+// Returns the group that the next round sets aside, and its gain.
+pub fn next_round(trees: [Text]) -> (Text, Int)? {
+  before = total_support(trees)
+  gains = candidates(trees)
+    .map(group => (group, total_support(trees.map(tree => deleting(tree, group))) - before))
+  best = try gains.min_by(entry => (-entry.1, entry.0.size, entry.0[..]))
+  if best.1 > 0 { best } else { none }
+}

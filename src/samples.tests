@@ -100,6 +100,21 @@ pub fn Study.texts(self, layout: Int = 0) -> List<Text> {
   List.filled_by(@trees, _ => Unrooted.grow(@tips, @seed, edit noise).text(edit rng))
 }
 
+// Adds wanderers that few trees put in the same place: o, and the sisters p, q and r, who are now
+// and then parted.
+pub fn Study.texts_with_wanderers(self, layout: Int = 0) -> List<Text> {
+  var rng = random.stream(@seed, 3), trees = @texts(layout)
+  for edit tree in trees {
+    lots: List<Text> = if rng.chance(0.8) { ["o", "((pq)r)"] } else { ["o", "p", "(qr)"] }
+    for lot in lots {
+      host = letters([rng.below(@tips)])
+      tree = tree.replace(host, "({host}{lot})")
+    }
+  }
+
+  trees
+}
+
 // Writes trees such as "((ab)cd)" as one phyloXML file, with a tip for each letter.
 pub fn document_of(trees: [Text]) -> Text {
   var document = `<phyloxml xmlns="http://www.phyloxml.org">`

@@ -90,3 +90,6 @@ pub fn Tally.majority(self) -> List<Division> {
 
   @holders.keys().filter(division => @is_majority(@support(division)))
 }
+
+// Returns the sum of the consensus's support counts.
+pub fn Tally.total_support(self) -> Int { @majority().sum(division => Int(@support(division))) }
