@@ -4,9 +4,9 @@ import ./consensus { Consensus, is_outline, shows_each_once, shows_majority }
 import ./division { Division }
 import ./names { Synonyms }
 import ./phyloxml { Phylogeny }
+import ./pruning { Pruned }
 import ./ranking { Ranking, is_ranking }
-import ./tally { Tally }
-import ./trimming { Trimmed, is_trimming, is_unusable, trim }
+import ./trimming { Trimmed, is_trimming, is_unusable }
 
 pub data Analysis {
   trimmed: Trimmed,
@@ -15,13 +15,20 @@ pub data Analysis {
   set_aside: List<SetAside>,
 }
 
+pub spec fn Analysis.keys_aside(self) -> [Text] { @set_aside.map(entry => entry.variety.key) }
+
 // `asked` has the keys of the varieties that the user wants set aside.
-pub fn Analysis.of(phylogenies: [Phylogeny], synonyms: Synonyms, asked: [Text]) -> Analysis {
+pub fn Analysis.of(
+  phylogenies: [Phylogeny],
+  synonyms: Synonyms,
+  asked: [Text],
+  should_prune: Bool,
+) -> Analysis {
   // Each input tree has one vote, for just the divisions that it makes of the remaining varieties.
   // Trees are refused exactly when they share nothing, one has a remaining variety in two places,
   // or so many were asked for that fewer than two remain.
   claim if succeeds {
-    is_trimming(result.trimmed, phylogenies, synonyms, asked)
+    is_trimming(result.trimmed, phylogenies, synonyms, result.keys_aside())
   } else {
     is_unusable(phylogenies, synonyms, asked)
   }
@@ -44,12 +51,11 @@ pub fn Analysis.of(phylogenies: [Phylogeny], synonyms: Synonyms, asked: [Text]) 
     }
   }
 
-  trimmed = trim(phylogenies, synonyms, asked)
-  tally = Tally.of(trimmed.trees, trimmed.shared.size)
+  Pruned { rounds, trimmed, tally } = Pruned.of(phylogenies, synonyms, asked, should_prune)
   Analysis {
     trimmed,
     consensus: Consensus.of(tally),
     ranking: Ranking.of(tally),
-    set_aside: list_set_aside(phylogenies, trimmed),
+    set_aside: list_set_aside(phylogenies, trimmed, rounds),
   }
 }

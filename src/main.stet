@@ -18,6 +18,7 @@ data Options {
   out: cli.File?,          // also save the consensus tree here, as phyloXML
   named_root: NamedRoot?,  // what the name on a root with one branch is
   without: List<Text>,     // set this variety aside
+  prune: Bool,             // then set more aside, while that raises the total support
 }
 
 Options is cli.Cli {
@@ -145,7 +146,7 @@ fn analyze(input: Input, synonyms: Synonyms, options: Options) -> Analysis {
   }
 
   asked = without.map(name => synonyms.key(name))
-  Analysis.of(input.phylogenies, synonyms, asked) catch problem {
+  Analysis.of(input.phylogenies, synonyms, asked, options.prune) catch problem {
     fail invalid_input(match problem {
       :nothing_shared => "no variety is in every tree"
       :too_few_remain => "--without leaves fewer than two varieties"
@@ -169,13 +170,13 @@ fn run(options: Options) {
 
   // The analysis is of all the trees in the files that were named.
   claim before read_trees(files, _) { files == options.files }
-  claim before Analysis.of(phylogenies, _, _) {
+  claim before Analysis.of(phylogenies, _, _, _) {
     last read_trees returned input and phylogenies == input.phylogenies
   }
 
   // Its synonyms are those in the file that was named, and with no file there are none.
   claim before read_synonyms(file) { options.synonyms == file }
-  claim before Analysis.of(_, used, _) {
+  claim before Analysis.of(_, used, _, _) {
     if options.synonyms is none {
       used == Synonyms.new()
     } else {
@@ -185,7 +186,7 @@ fn run(options: Options) {
 
   // Roots are read as --named-root says. Without it, a name that's on them all gives no result.
   claim before read_trees(_, named_root) { named_root == (options.named_root else :variety) }
-  claim before Analysis.of(phylogenies, used, _) {
+  claim before Analysis.of(phylogenies, used, _, _) {
     if have_same_root(phylogenies, used) { options.named_root is not none }
   }
 

@@ -37,7 +37,12 @@ pub fn summary(trimmed: Trimmed) -> Text {
 pub fn places(set_aside: [SetAside], trimmed: Trimmed) -> Text {
   var text = "Set aside, with the varieties that each stands beside\n"
   for entry in set_aside {
-    text.add(line("{entry.variety.name} (as asked)"))
+    reason: Text = match entry.reason {
+      :asked => "as asked"
+      :pruned(round, gain) => "round {round}, gain {gain}"
+    }
+
+    text.add(line("{entry.variety.name} ({reason})"))
     for place in entry.places.first_items(places_shown) {
       names = place.varieties.first_items(names_shown).map(variety => trimmed.shared[variety].name)
       others = place.varieties.size - names.size

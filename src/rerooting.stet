@@ -79,21 +79,21 @@ pub proof fn counts_are_unchanged(
   require are_same_trees(first, second)
 
   // If one is accepted, the other isn't refused.
-  claim not (Analysis.of(first, synonyms, asked) succeeds
-    and Analysis.of(second, synonyms, asked) fails _)
+  claim not (Analysis.of(first, synonyms, asked, false) succeeds
+    and Analysis.of(second, synonyms, asked, false) fails _)
 
   // They have the same varieties, every division has the same count, and the consensus has the
   // same groupings.
-  claim if Analysis.of(first, synonyms, asked) returns one
-      and Analysis.of(second, synonyms, asked) returns two {
+  claim if Analysis.of(first, synonyms, asked, false) returns one
+      and Analysis.of(second, synonyms, asked, false) returns two {
     have_same_keys(one.trimmed.shared, two.trimmed.shared)
       and have_same_counts(one.trimmed.trees, two.trimmed.trees)
       and have_same_groupings(one.consensus.rows, two.consensus.rows)
   }
 
-  if Analysis.of(first, synonyms, asked) returns one {
+  if Analysis.of(first, synonyms, asked, false) returns one {
     stays_usable(first, second, one.trimmed.shared, synonyms, asked)
-    if Analysis.of(second, synonyms, asked) returns two {
+    if Analysis.of(second, synonyms, asked, false) returns two {
       same_counts(first, second, one.trimmed, two.trimmed, synonyms, asked)
     }
   }
