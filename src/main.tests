@@ -986,3 +986,29 @@ test "--prune doesn't excuse a variety in two places" with scenarios {
       == (refusal(1, "trees.xml: tree 1 has x in more than one place"), "")
   })
 }
+
+// The model is given other roots, and another order of branches and trees.
+test "--prune sets aside what the model does, and is the same as deleting those" (
+  study: Study,
+  layout: Int,
+  mask: u16,
+) with scenarios {
+  with_tool(() => {
+    trees = study.texts_with_wanderers().map(tree => model.deleting(tree, ""))
+    moved = study.texts_with_wanderers(layout).reversed().map(tree => model.deleting(tree, ""))
+
+    // About a quarter are asked for, which leaves enough to prune.
+    request = Request { study, mask: mask & (mask >> 1), has_copy: false }
+    (entries, aside) = model.pruning(trees, request.asked())
+
+    found = run_on(moved, "--prune {request.options()}")
+    expect without_additions(found) == run_on(trees.map(tree => model.deleting(tree, aside)), "")
+    if aside == "" {
+      expect found == without_additions(found)
+    } else {
+      names = aside.char_list().map(name => "{name}").join(", ")
+      expect found.0.stdout.contains("each stands beside\n{entries}\nConsensus")
+      expect found.1.contains("<description>Set aside: {names}</description>")
+    }
+  })
+}

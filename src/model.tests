@@ -101,3 +101,27 @@ pub fn next_round(trees: [Text]) -> (Text, Int)? {
   best = try gains.min_by(entry => (-entry.1, entry.0.size, entry.0[..]))
   if best.1 > 0 { best } else { none }
 }
+
+// Writes the entries of the report's section on what --without and then --prune set aside. Returns
+// those varieties too, in the same order.
+pub fn pruning(trees: [Text], asked: Str) -> (Text, Text) {
+  var aside: Text = asked, reasons = List<Text>(), round = 0
+  reasons.grow_to(aside.size, "as asked")
+  while next_round(trees.map(tree => deleting(tree, aside))) is some((group, gain)) {
+    round += 1
+    aside += group
+    reasons.grow_to(aside.size, "round {round}, gain {gain}")
+  }
+
+  var entries = ""
+  for at, variety in aside.char_list() {
+    entries.add("{variety} ({reasons[at]})\n")
+    for (group, count) in places(trees, "{variety}", aside).first_items(3) {
+      names = group.first_bytes(4).char_list().map(name => "{name}").join(", ")
+      entries.add("  {count}/{trees.size} {names}")
+      entries.add(if group.size > 4 { " and {group.size - 4} more\n" } else { "\n" })
+    }
+  }
+
+  (entries, aside)
+}
