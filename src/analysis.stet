@@ -1,10 +1,10 @@
 // Everything that's worked out from the trees, and the rules that it keeps from end to end.
-import ./aside { SetAside, list_set_aside }
+import ./aside { SetAside, accounts_for_each, list_set_aside, none_is_lost }
 import ./consensus { Consensus, is_outline, shows_each_once, shows_majority }
 import ./division { Division }
 import ./names { Synonyms }
 import ./phyloxml { Phylogeny }
-import ./pruning { Pruned }
+import ./pruning { Pruned, Round, keys_aside }
 import ./ranking { Ranking, is_ranking }
 import ./trimming { Trimmed, is_trimming, is_unusable }
 
@@ -12,10 +12,9 @@ pub data Analysis {
   trimmed: Trimmed,
   consensus: Consensus,
   ranking: Ranking,
+  rounds: List<Round>,
   set_aside: List<SetAside>,
 }
-
-pub spec fn Analysis.keys_aside(self) -> [Text] { @set_aside.map(entry => entry.variety.key) }
 
 // `asked` has the keys of the varieties that the user wants set aside.
 pub fn Analysis.of(
@@ -28,10 +27,24 @@ pub fn Analysis.of(
   // Trees are refused exactly when they share nothing, one has a remaining variety in two places,
   // or so many were asked for that fewer than two remain.
   claim if succeeds {
-    is_trimming(result.trimmed, phylogenies, synonyms, result.keys_aside())
+    is_trimming(result.trimmed, phylogenies, synonyms, keys_aside(asked, result.rounds))
   } else {
     is_unusable(phylogenies, synonyms, asked)
   }
+
+  // That's judged before pruning.
+  claim if succeeds {
+    any unpruned: Trimmed { is_trimming(unpruned, phylogenies, synonyms, asked) }
+  }
+
+  // Each variety that all the trees share either remains or is set aside, once. No other does
+  // either.
+  claim if succeeds {
+    accounts_for_each(result.trimmed.shared, result.set_aside, phylogenies, synonyms)
+  }
+
+  // Without pruning, only what was asked for is set aside.
+  claim if succeeds and not should_prune { result.rounds.is_empty() }
 
   // Each remaining variety appears once, and no other does.
   claim if succeeds {
@@ -52,10 +65,13 @@ pub fn Analysis.of(
   }
 
   Pruned { rounds, trimmed, tally } = Pruned.of(phylogenies, synonyms, asked, should_prune)
+  set_aside = list_set_aside(phylogenies, trimmed, rounds)
+  proof none_is_lost(trimmed, set_aside, phylogenies, synonyms, keys_aside(asked, rounds))
   Analysis {
     trimmed,
     consensus: Consensus.of(tally),
     ranking: Ranking.of(tally),
-    set_aside: list_set_aside(phylogenies, trimmed, rounds),
+    rounds,
+    set_aside,
   }
 }

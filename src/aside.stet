@@ -1,9 +1,12 @@
 // The varieties that were set aside, why, and where they stand.
-import ./census { Sighting }
+import ./census { Sighting, is_shared, lists_set_aside, lists_shared }
+import ./names { Synonyms }
 import ./phyloxml { Phylogeny }
 import ./places { Place, find_places }
 import ./pruning { Round }
 import ./trimming { Trimmed }
+
+part proofs/aside
 
 // Rounds are numbered from 1.
 pub type Reason = asked | pruned(round: Int, gain: Int)
@@ -16,6 +19,8 @@ pub fn list_set_aside(
   trimmed: Trimmed,
   rounds: [Round],
 ) -> List<SetAside> {
+  claim has_entry_for_each(result, trimmed.set_aside)
+
   places = find_places(phylogenies, trimmed)
   var entries = List.filled_by(trimmed.set_aside.size, at => {
     variety = trimmed.set_aside[at]
@@ -24,6 +29,28 @@ pub fn list_set_aside(
 
   entries.sort_by(entry => if entry.reason is :pruned(round, _) { round } else { 0 })
   entries
+}
+
+pub spec fn has_entry_for_each(entries: [SetAside], varieties: [Sighting]) -> Bool {
+  every key: Text {
+    entries.count(entry => entry.variety.key == key)
+      == varieties.count(variety => variety.key == key)
+  }
+}
+
+// Each variety that all the trees share is in just one of the lists, once. No other is in either.
+pub spec fn accounts_for_each(
+  remaining: [Sighting],
+  entries: [SetAside],
+  phylogenies: [Phylogeny],
+  synonyms: Synonyms,
+) -> Bool {
+  opaque
+  every key: Text {
+    remaining.count(variety => variety.key == key)
+        + entries.count(entry => entry.variety.key == key)
+      == Int(is_shared(key, phylogenies, synonyms))
+  }
 }
 
 fn reason_for(key: Text, rounds: [Round]) -> Reason {

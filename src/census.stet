@@ -50,6 +50,25 @@ pub spec fn lists_shared(
     }
 }
 
+// The list has the rest of the varieties that every tree has, each once.
+pub spec fn lists_set_aside(
+  set_aside: [Sighting],
+  phylogenies: [Phylogeny],
+  synonyms: Synonyms,
+  aside: [Text],
+) -> Bool {
+  opaque
+  set_aside.all_distinct(sighting => sighting.key)
+    and (every sighting in set_aside {
+      is_shared(sighting.key, phylogenies, synonyms) and aside.has(sighting.key)
+    })
+    and every key in aside {
+      if is_shared(key, phylogenies, synonyms) {
+        any sighting in set_aside { sighting.key == key }
+      }
+    }
+}
+
 // Which of the shared varieties a tip is, if it's any of them.
 pub spec fn variety_of(tip: Text?, shared: [Sighting], synonyms: Synonyms) -> Int? {
   shared.find_where(sighting => key_of(tip, synonyms) == sighting.key)
@@ -57,6 +76,7 @@ pub spec fn variety_of(tip: Text?, shared: [Sighting], synonyms: Synonyms) -> In
 
 pub fn Census.of(phylogenies: [Phylogeny], synonyms: Synonyms, aside: [Text] = []) -> Census {
   claim lists_shared(result.shared, phylogenies, synonyms, aside)
+  claim lists_set_aside(result.set_aside, phylogenies, synonyms, aside)
   claim every phylogeny in phylogenies {
     every tip in phylogeny.tips {
       result.variety_at(tip) == variety_of(tip, result.shared, synonyms)
@@ -65,9 +85,10 @@ pub fn Census.of(phylogenies: [Phylogeny], synonyms: Synonyms, aside: [Text] = [
 
   keys = find_keys(phylogenies, synonyms)
   sightings = list_sightings(count_trees(phylogenies, keys), keys, synonyms)
-  in_all = sightings.filter(sighting => sighting.trees == phylogenies.size)
-  shared = in_all.filter(sighting => not aside.has(sighting.key))
-  set_aside = in_all.filter(sighting => aside.has(sighting.key))
+  shared =
+    sightings.filter(sighting => sighting.trees == phylogenies.size and not aside.has(sighting.key))
+  set_aside =
+    sightings.filter(sighting => sighting.trees == phylogenies.size and aside.has(sighting.key))
   left_out = sightings.filter(sighting => sighting.trees < phylogenies.size)
   prove every key: Text {
     phylogenies.count(phylogeny => has_key(phylogeny, key, keys))
@@ -92,6 +113,15 @@ pub fn Census.of(phylogenies: [Phylogeny], synonyms: Synonyms, aside: [Text] = [
   prove every key: Text {
     if is_shared(key, phylogenies, synonyms) and not aside.has(key) {
       any sighting in shared { sighting.key == key }
+    }
+  } by {
+    prove any sighting in sightings { sighting.key == key and sighting.trees == phylogenies.size }
+  }
+
+  prove every sighting in set_aside { is_shared(sighting.key, phylogenies, synonyms) }
+  prove every key in aside {
+    if is_shared(key, phylogenies, synonyms) {
+      any sighting in set_aside { sighting.key == key }
     }
   } by {
     prove any sighting in sightings { sighting.key == key and sighting.trees == phylogenies.size }

@@ -190,6 +190,11 @@ fn run(options: Options) {
     if have_same_root(phylogenies, used) { options.named_root is not none }
   }
 
+  // It prunes only with --prune, and asks for nothing without --without.
+  claim before Analysis.of(_, _, asked, should_prune) {
+    should_prune == options.prune and asked.size == options.without.size
+  }
+
   // With --out, a run succeeds only if a file was saved there.
   claim if succeeds and options.out is some(out) { io.save_or_print(out.path(), _) returned _ }
 
@@ -234,7 +239,7 @@ fn run(options: Options) {
     )
   }
 
-  Analysis { trimmed, consensus, ranking, set_aside } = analyze(trees, synonyms, options)
+  Analysis { trimmed, consensus, ranking, rounds: _, set_aside } = analyze(trees, synonyms, options)
 
   if options.out is some(out) {
     document = export.document(consensus, trimmed, set_aside)

@@ -1,5 +1,7 @@
 // Trims the trees to the varieties that they all share, less any that are set aside.
-import ./census { Census, Sighting, has_variety, is_shared, key_of, lists_shared, variety_of }
+import ./census {
+  Census, Sighting, has_variety, is_shared, key_of, lists_set_aside, lists_shared, variety_of,
+}
 import ./division { Division, has_another_on_each_side }
 import ./group { Group, Variety }
 import ./names { Synonyms }
@@ -75,6 +77,7 @@ pub spec fn is_trimming(
   aside: [Text],
 ) -> Bool {
   lists_shared(trimmed.shared, phylogenies, synonyms, aside)
+    and lists_set_aside(trimmed.set_aside, phylogenies, synonyms, aside)
     and not must_refuse(phylogenies, trimmed.shared, synonyms)
     and not leaves_too_few(trimmed.shared, phylogenies, synonyms, aside)
     and trimmed.trees.size == phylogenies.size
@@ -103,6 +106,7 @@ pub spec fn leaves_too_few(
   synonyms: Synonyms,
   aside: [Text],
 ) -> Bool {
+  opaque
   shared.size < 2 and any key in aside { is_shared(key, phylogenies, synonyms) }
 }
 
