@@ -1,5 +1,7 @@
 // Sets varieties aside in rounds, for as long as that raises the consensus's total support.
-import ./candidates { best_candidate }
+import ./candidates { Candidate, best_candidate, is_best, none_gains_more }
+import ./census { Sighting }
+import ./group { Group }
 import ./names { Synonyms }
 import ./phyloxml { Phylogeny }
 import ./tally { Tally }
@@ -35,6 +37,17 @@ pub fn Pruned.of(
     any unpruned: Trimmed { is_trimming(unpruned, phylogenies, synonyms, asked) }
   }
 
+  // No candidate would have gained more than a round's did, and after the last none gains anything.
+  claim if succeeds {
+    every at, round in result.rounds {
+      is_best_round(round, phylogenies, synonyms, keys_aside(asked, result.rounds[..at]))
+    }
+  }
+
+  claim if succeeds and should_prune {
+    none_gains_more(0, result.trimmed.trees, result.trimmed.shared.size)
+  }
+
   var aside = copy asked, rounds = List<Round>()
   var trimmed = trim(phylogenies, synonyms, aside)
   var tally = Tally.of(trimmed.trees, trimmed.shared.size)
@@ -42,10 +55,15 @@ pub fn Pruned.of(
     invariant aside == keys_aside(asked, rounds) and (should_prune or rounds.is_empty())
     invariant is_trimming(trimmed, phylogenies, synonyms, aside)
     invariant tally.trees == trimmed.trees and tally.variety_count == trimmed.shared.size
+    invariant every at, earlier in rounds {
+      is_best_round(earlier, phylogenies, synonyms, keys_aside(asked, rounds[..at]))
+    }
 
-    keys = best.group.members().map(variety => trimmed.shared[variety].key)
-    aside.extend(keys)
-    rounds.push(Round { keys, gain: best.gain })
+    round = Round { keys: keys_of(best.group, trimmed.shared), gain: best.gain }
+    prove is_round_for(round, best, trimmed)
+    prove is_best_round(round, phylogenies, synonyms, aside)
+    aside.extend(round.keys)
+    rounds.push(round)
 
     expected = tally.total_support() + best.gain
     trimmed = trim(phylogenies, synonyms, aside) catch _ {
@@ -57,4 +75,43 @@ pub fn Pruned.of(
   }
 
   Pruned { rounds, trimmed, tally }
+}
+
+fn keys_of(group: Group, shared: [Sighting]) -> List<Text> {
+  claim are_keys_of(result, group, shared)
+
+  members = group.members()
+  prove every variety in 0..shared.size { members.has(variety) == group.holds(variety) }
+  members.map(variety => shared[variety].key)
+}
+
+// The round takes a best candidate among the varieties that remain without those in `aside`.
+spec fn is_best_round(
+  round: Round,
+  phylogenies: [Phylogeny],
+  synonyms: Synonyms,
+  aside: [Text],
+) -> Bool {
+  opaque
+  any trimmed: Trimmed {
+    is_trimming(trimmed, phylogenies, synonyms, aside)
+      and any best: Candidate { is_round_for(round, best, trimmed) }
+  }
+}
+
+spec fn is_round_for(round: Round, best: Candidate, trimmed: Trimmed) -> Bool {
+  opaque
+  is_best(best, trimmed.trees, trimmed.shared.size)
+    and round.gain == best.gain
+    and are_keys_of(round.keys, best.group, trimmed.shared)
+}
+
+spec fn are_keys_of(keys: [Text], group: Group, shared: [Sighting]) -> Bool {
+  opaque
+  (every key in keys {
+    any variety, sighting in shared { group.holds(variety) and sighting.key == key }
+  })
+    and every variety, sighting in shared {
+      if group.holds(variety) { keys.has(sighting.key) }
+    }
 }

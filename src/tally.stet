@@ -92,4 +92,19 @@ pub fn Tally.majority(self) -> List<Division> {
 }
 
 // Returns the sum of the consensus's support counts.
-pub fn Tally.total_support(self) -> Int { @majority().sum(division => Int(@support(division))) }
+pub fn Tally.total_support(self) -> Int {
+  claim is_total_support(result, @trees)
+
+  @majority().sum(division => Int(@support(division)))
+}
+
+pub spec fn is_total_support(total: Int, trees: [Tree]) -> Bool {
+  opaque
+  any majority: List<Division> {
+    majority.all_distinct(division => division)
+      and (every division: Division {
+        majority.has(division) == (2 * trees.count(tree => tree.contains(division)) > trees.size)
+      })
+      and total == majority.sum(division => trees.count(tree => tree.contains(division)))
+  }
+}

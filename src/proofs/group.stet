@@ -41,3 +41,15 @@ pub proof fn has_another(group: Group, variety: Int) {
     }
   }
 }
+
+pub proof fn has_one_member(group: Group) {
+  require group.size == 1
+  claim any variety in 0..group.variety_count {
+    every other in 0..group.variety_count { group.has(other) == (other == variety) }
+  }
+
+  prove any variety in 0..group.variety_count { holds(group.words, variety) }
+  prove every j in 0..group.variety_count {
+    every i in 0..j { not (holds(group.words, i) and holds(group.words, j)) }
+  }
+}
