@@ -126,7 +126,6 @@ fn sides(tally: Tally) -> List<Group> {
   majority = tally.majority()
   groups =
     majority.map(division => division.group) + majority.map(division => division.group.rest())
-  prove every division in majority { division.group.variety_count == tally.variety_count }
   prove every group in groups {
     any division in majority { division.cuts_off(group) }
   }

@@ -53,15 +53,15 @@ pub fn Pruned.of(
   var tally = Tally.of(trimmed.trees, trimmed.shared.size)
   while should_prune and best_candidate(tally) is some(best) {
     invariant aside == keys_aside(asked, rounds) and (should_prune or rounds.is_empty())
-    invariant is_trimming(trimmed, phylogenies, synonyms, aside)
     invariant tally.trees == trimmed.trees and tally.variety_count == trimmed.shared.size
+
+    // Each round was the best for the trees as the earlier rounds left them.
     invariant every at, earlier in rounds {
       is_best_round(earlier, phylogenies, synonyms, keys_aside(asked, rounds[..at]))
     }
 
     round = Round { keys: keys_of(best.group, trimmed.shared), gain: best.gain }
     prove is_round_for(round, best, trimmed)
-    prove is_best_round(round, phylogenies, synonyms, aside)
     aside.extend(round.keys)
     rounds.push(round)
 

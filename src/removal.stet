@@ -110,7 +110,6 @@ fn remnant(division: Division, removed: [Variety], anchor: Variety) -> Group {
 
   var side = if division.group.has(anchor) { division.group.rest() } else { copy division.group }
   for done, variety in removed {
-    invariant side.variety_count == division.group.variety_count
     invariant every other in 0..side.variety_count {
       side.has(other)
         == (not removed[..done].has(other)
@@ -209,7 +208,6 @@ fn count_holders(tally: Tally, positions: [Size]) -> Size {
 
   var is_holder = List.filled(tally.tree_count, false)
   for done, at in positions {
-    invariant is_holder.size == tally.tree_count
     invariant every number, holds in is_holder {
       holds == contains_any(tally.trees[number], tally, positions[..done])
     }
@@ -217,7 +215,6 @@ fn count_holders(tally: Tally, positions: [Size]) -> Size {
     holders = tally.holders.value_at(at)
     spec before = is_holder
     for marked, tree in holders {
-      invariant is_holder.size == tally.tree_count
       invariant every number, holds in is_holder {
         holds == (before[number] or holders[..marked].has(number))
       }

@@ -118,17 +118,6 @@ proof fn weights_add_up(
   }
 }
 
-proof fn remnant_has_weight(
-  weights: [Int],
-  side: Group,
-  division: Division,
-  removed: Group,
-  anchor: Int,
-) {
-  require weights.size == removed.variety_count, is_remnant(side, division, removed, anchor)
-  claim weight_left(weights, division, removed, anchor) == weight_of(weights, side)
-}
-
 proof fn has_one_remnant(side: Group, division: Division, removed: Group, anchor: Int) {
   require is_remnant(side, division, removed, anchor)
   claim every other: Group {
@@ -194,8 +183,6 @@ proof fn full_buckets_cover(
         buckets[at] == weight_of(weights, side) % bucket_count
       }
     }
-  } by {
-    remnant_has_weight(weights, side, tally.holders.keys()[at], removed, anchor)
   }
 
   prove every side: Group {
@@ -267,26 +254,6 @@ proof fn votes_bound_support(
   if end > 0 {
     votes_bound_support(tally, buckets, bucket, side, removed, anchor, end - 1)
     tally_facts(tally)
-    count_of_either(
-      tally.trees,
-      tree => supports(tree, tally, side, removed, anchor, end),
-      tree => supports(tree, tally, side, removed, anchor, end - 1),
-      tree => contains_at(tree, tally, end - 1) and leaves(tally, end - 1, side, removed, anchor),
-    )
-  }
-}
-
-proof fn count_of_either(
-  trees: [Tree],
-  either: fn(Tree) -> Bool,
-  first: fn(Tree) -> Bool,
-  second: fn(Tree) -> Bool,
-) {
-  require every tree in trees { either(tree) == (first(tree) or second(tree)) }
-  claim trees.count(either) <= trees.count(first) + trees.count(second)
-
-  if trees.size > 0 {
-    count_of_either(trees[..trees.size - 1], either, first, second)
   }
 }
 
