@@ -53,37 +53,58 @@ Rank  Variety             Disputes settled  Disputes left
 - **The consensus.** Cutting a branch divides the varieties into two groups. The consensus has the divisions that more than half of the trees contain, each drawn as its smaller group, so its top level isn't an ancestor. `--out` saves it as phyloXML, with each count in a `<confidence type="count">`.
 - **Saving.** `--out` replaces a file only if it's empty or an earlier consensus: phyloXML with just one tree, whose name begins "Majority-rule consensus of". Any other file there, one that can't be read, or an input of the run is left untouched, and the run exits with 2. There's no option to force it.
 - **The ranking.** Each time that a tree has a division which the consensus lacks is one *dispute*. A variety's score is how many fewer there would be if it alone were removed from every tree. It's named as *changing places* if that's more than half the number of trees. Varieties that move together as a block can hide each other.
+- **`--without NAME`** sets a variety aside, and may be repeated. NAME matches like any other name. It applies before repeated tips are judged, and doesn't stand in for `--named-root`. A variety that only some trees have is just left out. The run exits with 2 if no tree has it, and with 1 if so many are set aside that fewer than two remain.
+- **`--prune`** then sets more aside, in rounds. The candidates are each remaining variety, and each side, with two to five varieties, of a grouping in their consensus. A candidate's *gain* is how much the sum of the consensus's support counts rises without it. Each round takes the highest, until none is above 0. A tie goes to the group with fewer varieties, and then to the first alphabetically. Pruning can miss wanderers that only help when removed together. If the trees disagree all over, it can set many ordinary varieties aside.
+- **What's set aside** is listed before the consensus, and in the saved tree's description. All the rest is about the remaining varieties alone. A variety's *place* in a tree is the smallest nonempty group of remaining varieties that cutting one branch leaves on its side, with ties settled as above. Its three commonest places are shown, each with the number of trees that have it. With `--without Gamay --prune`, the example has:
+
+```text
+Set aside, with the varieties that each stands beside
+Gamay (as asked)
+  2/3 Chardonnay, Pinot Noir
+  1/3 Pinot Noir
+Regent (round 1, gain 3)
+  1/3 Cabernet Franc
+  1/3 Syrah
+  1/3 Chardonnay, Pinot Noir
+```
 
 The exit code is 1 for input that can't be used, 2 for a wrong argument or a file that can't be read or mustn't be replaced, and 3 if output couldn't be written. A closed pipe, as after `| head`, ends it quietly with 141.
 
 1,000 similar trees of 2,000 varieties (160 MB) took 36 seconds, nearly all of it to read the XML. Long, ladder-like trees that disagree are the slowest to rank: 50 of 3,000 varieties took 15 seconds. Memory grows with the square of the number of varieties, and a ladder's time faster still: one of 20,000 took a minute and 1.3 GB. Its saved consensus is 800 MB, and checking that before replacing it took 15 seconds more.
 
+With `--prune`, on four cores, 100 trees of 500 varieties with ten wanderers took under 2 seconds, or 9 when they disagreed so much that 167 varieties were set aside. 1,000 trees of 2,000 took 50 seconds.
+
 ## How sure it is
-The proofs start from the trees as Python returns them, and from which names mean the same variety. They end at the consensus's rows and the ranking's scores, before those are turned into text. They cover the runs that finish, and don't show that a run can't crash. The main claims are in src/analysis.stet, src/rerooting.stet and src/main.stet.
+The proofs start from the trees as Python returns them, and from which names mean the same variety. They end at the consensus's rows, the ranking's scores and the rounds of pruning, before those are turned into text. They cover the runs that finish, and don't show that a run can't crash. The main claims are in src/analysis.stet, src/pruning.stet, src/rerooting.stet and src/main.stet.
 
 **Proved**
 - Every tree that's read has one vote, and no result is given if any tree file can't be read.
 - The synonyms that are used are those that were read from `--synonyms`, and no result is given if that file is refused.
 - Without `--named-root`, no result is given if the names that were read from the roots of all the trees match.
-- A variety is kept exactly when every tree has it. Each one that's kept is in the consensus once, and no other is.
-- Trimming leaves a tree with just the divisions that its branches make of the shared varieties.
-- Unless they need `--named-root`, trees that were read are refused exactly when they share no variety, or when one has a shared variety in two places.
+- Each variety that every tree has is either in the consensus once or set aside once, and no other is in either. It's set aside exactly when it was asked for or a round took it. With neither option, none is.
+- Trimming leaves a tree with just the divisions that its branches make of the remaining varieties.
+- Unless they need `--named-root` or a `--without` name is unknown, trees that were read are refused exactly when they share no variety, when `--without` sets some aside and leaves fewer than two, or when one has a variety that it leaves in two places.
 - A grouping is in the consensus, once, exactly when more than half of the trees contain it. The count beside it is the number of those trees. Any two groupings stand together in some tree.
-- Two sets of trees whose branches have the same names on their two sides give the same varieties, counts and groupings, and it can't be that just one is refused. So neither roots nor the order of branches matter, except that trees which are all rooted at the same tip need `--named-root variety`. That a rerooted or reordered file is read as such a tree is only tested.
+- Without `--prune`, two sets of trees whose branches have the same names on their two sides give the same varieties, counts and groupings, and it can't be that just one is refused. So neither roots nor the order of branches matter, except that trees which are all rooted at the same tip need `--named-root variety`. That a rerooted or reordered file is read as such a tree is only tested.
 - A variety's score is what removing it from every tree's divisions and counting again gives. Each variety has one score, and the highest come first.
+- Each round of pruning takes a candidate whose gain is above 0, and no candidate's is higher. After the last round, none is above 0. A gain is what removing those varieties from every tree's divisions and counting again gives.
 - At most one file is saved, and only after the system has said that it's none of the inputs. A file that's moved during the run isn't covered. With `--out`, a run succeeds only if a file was saved there.
 - An ordinary file at `--out` is replaced only after it has been read, and found to be empty or an earlier consensus. One that another program writes during the last check or the save isn't covered.
 
-**Checked on every run:** that the chosen groupings fit into one tree. Given that check, it's proved that each grouping has just its own varieties below it. If it failed, the command would crash and give no result.
+**Checked on every run:** that the chosen groupings fit into one tree. Given that check, it's proved that each grouping has just its own varieties below it. After each round of pruning, it's checked that the trees are still usable, and that trimming and counting them again raises the total support by just the gain. If a check failed, the command would crash and give no result.
 
 **Only tested**
 - Reading the command line, the XML and the synonyms, including that no tree or tip in a file is skipped.
 - Finding a named root, that `--named-root label` is the same as deleting those names, and that no other run is asked for that option.
 - Removing invisible characters, deciding which names match, and their alphabetical order.
+- Matching the names given to `--without`, and refusing one that no tree has.
+- That the report and the saved tree are otherwise those of files with the set-aside varieties deleted.
+- Which of two candidates with equal gains is taken, and the round and gain that are shown beside each variety.
+- Finding places, and that neither roots nor the order of branches or trees changes them or what's pruned.
 - Which tree and variety a refusal names.
 - Writing the report and the saved tree, including the names that are shown, the rank numbers, the "Changing places" line and the notes on what was left out or counted once.
 - That roots and branch order change neither the scores nor the order of the drawing.
 - Telling an earlier consensus or a standard stream from any other file, and that `--out` is checked again just before the save.
 - That `--out` is saved whole or not at all.
 
-Generated studies of up to 14 varieties are compared with a slow model. A separate count in Python checks every grouping and score that the built program gives on studies of up to 193 varieties, and every grouping and a few scores on studies of up to 2,001.
+Generated studies of up to 14 varieties, or 18 for pruning, are compared with a slow model. A separate count in Python checks every grouping and score that the built program gives on studies of up to 193 varieties, and every grouping and a few scores on studies of up to 2,001. For `--prune`, it checks every round's choice on studies of up to 131 varieties, and every gain and place that's shown on studies of 500.
