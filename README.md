@@ -72,7 +72,7 @@ The exit code is 1 for input that can't be used, 2 for a wrong argument or a fil
 
 1,000 similar trees of 2,000 varieties (160 MB) took 36 seconds, nearly all of it to read the XML. Long, ladder-like trees that disagree are the slowest to rank: 50 of 3,000 varieties took 15 seconds. Memory grows with the square of the number of varieties, and a ladder's time faster still: one of 20,000 took a minute and 1.3 GB. Its saved consensus is 800 MB, and checking that before replacing it took 15 seconds more.
 
-With `--prune`, on four cores, 100 trees of 500 varieties with ten wanderers took under 2 seconds, or 9 when they disagreed so much that 167 varieties were set aside. 1,000 trees of 2,000 took 50 seconds.
+With `--prune`, on four cores, 100 trees of 500 varieties with ten wanderers took under 2 seconds, or 9 when they disagreed so much that 167 varieties were set aside. 1,000 trees of 2,000 took half as long again as without it.
 
 ## How sure it is
 The proofs start from the trees as Python returns them, and from which names mean the same variety. They end at the consensus's rows, the ranking's scores and the rounds of pruning, before those are turned into text. They cover the runs that finish, and don't show that a run can't crash. The main claims are in src/analysis.stet, src/pruning.stet, src/rerooting.stet and src/main.stet.
