@@ -1,7 +1,7 @@
 # Notes
 
 ## Open questions
-- A named root has two branches, and all of one is set aside. Is its name still ignored? Deleting that branch by hand would leave a named root with one branch, which is read as a variety or needs `--named-root`. For now, roots are judged as the files have them, so setting a variety aside never turns a label into a variety (rule 6 before rule 11).
+- Should the saved ranking guard more names than those that start with `=`, `+`, `-` or `@`? A spreadsheet may turn a line called 3-4 or 007 into a date or a number, and one that's set to split at semicolons would find a formula in `a;=b`. For now, names are marked and quoted just as the ticket says.
 
 ## Rules that must always hold
 1. A grouping appears in the consensus exactly when more than half of the trees contain it. A tie isn't enough.
@@ -10,13 +10,16 @@
 4. Reordering branches, or rooting an input tree elsewhere, never changes the counts.
 5. A variety's score is just what I'd get by removing it from every tree and counting again.
 6. If a name is ambiguous or a file is damaged, I'm told, and I get no result that rests on a guess.
-7. My input files are never overwritten.
+7. My input files are never overwritten, even by `--ranking`, which replaces any other file.
 8. `--out` never replaces a file that holds anything but an earlier consensus.
 9. With `--named-root label`, the result is just what I'd get by deleting those roots' names from the files.
 10. Adding U+00AD, U+200B, U+200E, U+200F, U+2060 or U+FEFF anywhere in a name never changes the result.
-11. Apart from the "Set aside" section and description, a result is just what I'd get by deleting the set-aside varieties from my files, along with any branches that they leave empty.
+11. Apart from the "Set aside" section and description, a result is just what I'd get by deleting the set-aside varieties from my files, along with any branches that they leave empty. The exception is named roots, which are judged as the files have them, whatever is set aside.
 12. Each round of `--prune` raises the total support by just the gain shown, and no candidate would have raised it more.
 13. Neither rooting nor the order of branches or trees changes what's set aside, or its places.
+14. The saved ranking has just the report's varieties, ranks and numbers, in the same order.
+15. When a run succeeds, each file that I asked for holds what I asked for. So the ranking never replaces the run's saved tree.
+16. A refused run saves nothing.
 
 ## Other rules that a user would notice
 - A tip's name is its `<name>`, or else its taxonomy's scientific name, common name or code, in that order. A name of only spaces and underscores is blank. A tip with none is left out, and the report counts those.
@@ -36,7 +39,7 @@
 - A file with no tree, or a tree without exactly one root clade, is refused. The phyloXML namespace is optional.
 - A file is refused if a tree, a branch or a tip in it would be skipped: a `<phylogeny>` or a `<clade>` that's out of place, an unknown element with a name where a clade could be, a variant of phyloXML's namespace, or an XInclude. Other unknown elements, and those in other programs' namespaces, are ignored.
 - A file that's named twice votes twice.
-- `--synonyms`, `--out` and `--named-root` may each be given only once.
+- `--synonyms`, `--out`, `--ranking` and `--named-root` may each be given only once.
 - A `--without` name that no tree has is reported once the files are read and their roots are settled, and before any other refusal. Only the first is named. No tree has a blank name, or a root's name under `--named-root label`.
 - `--without` can't rescue a file that's refused as it's read.
 - The branch to a single tip counts for a place too. So in a tree with no groupings, a variety stands beside all the remaining ones but the last alphabetically.
@@ -46,3 +49,7 @@
 - `--out` is saved whole or not at all, before the report is printed.
 - What's at `--out` is checked before the inputs are read, and again just before the save. A link is judged by the file that it leads to. A consensus that's damaged, so that it can't be read as phyloXML, isn't replaced.
 - Pipes and devices are written without that check. So are /dev/stdout, /dev/stderr, /dev/fd/1 and /dev/fd/2, even if the shell appends them to a file. By any other name, such a stream is judged as that file.
+- A `--ranking` that's an input of the run, or the same file as `--out`, is refused with exit 2 before the inputs are read. That's checked again just before the ranking is saved. A clash that only shows then, as with a link to a tree that wasn't there yet, or a disk that ignores case, gives exit 3, and the tree stays.
+- A `--ranking` that can't be looked up or replaced whole, such as a folder or a pipe, gives exit 3. A link is followed, and stays a link.
+- The saved ranking spells names as the saved tree does. So it keeps the control characters that the report hides from a terminal.
+- If the shell sends the report to the file that `--ranking` names, that file ends up with just the ranking.
