@@ -73,6 +73,14 @@ pub fn drawing(consensus: Consensus, trimmed: Trimmed) -> Text {
 
 pub fn agreement(ranking: Ranking, trimmed: Trimmed) -> Text {
   wanderers = ranking.wanderers().map(variety => trimmed.shared[variety].name)
+  "Disputed divisions: {ranking.disputes} of the trees' {ranking.divisions}\n"
+    + line("Changing places: {if wanderers.is_empty() { "(none)" } else { wanderers.join(", ") }}")
+    + "\nVarieties, by how much removing each one improves agreement\n"
+    + unicode.format_table(ranking_table(ranking, trimmed), [:right, :left, :right, :right])
+}
+
+// Returns the heading, and then a row for each variety. It's both printed and saved.
+pub fn ranking_table(ranking: Ranking, trimmed: Trimmed) -> List<List<Text>> {
   var rows: List<List<Text>> = [["Rank", "Variety", "Disputes settled", "Disputes left"]]
   var rank = 1
   for at, score in ranking.scores {
@@ -81,10 +89,7 @@ pub fn agreement(ranking: Ranking, trimmed: Trimmed) -> Text {
     rows.push(["{rank}", name, "{score.settled}", "{ranking.disputes - score.settled}"])
   }
 
-  "Disputed divisions: {ranking.disputes} of the trees' {ranking.divisions}\n"
-    + line("Changing places: {if wanderers.is_empty() { "(none)" } else { wanderers.join(", ") }}")
-    + "\nVarieties, by how much removing each one improves agreement\n"
-    + unicode.format_table(rows, [:right, :left, :right, :right])
+  rows
 }
 
 // Names come from other people's files, so they mustn't be able to control a terminal.
