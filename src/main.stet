@@ -8,14 +8,19 @@ import ./export
 import ./names { Synonyms, without_invisibles }
 import ./phyloxml { NamedRoot, PhyloXml, Phylogeny }
 import ./report
+import ./spreadsheet
 
 type Files = List<cli.File> where it.size > 0
+
+type CsvFile = cli.File
+  where it.text().lower_ascii().ends_with(".csv"), "the name has to end in .csv"
 
 // Combines phyloXML trees of plant varieties into the groupings that most of them support.
 data Options {
   files: Files,            // phyloXML files, each with one tree or more
   synonyms: cli.File?,     // CSV rows of a preferred name and then its synonyms
   out: cli.File?,          // also save the consensus tree here, as phyloXML
+  ranking: CsvFile?,       // also save the ranking here, as CSV
   named_root: NamedRoot?,  // what the name on a root with one branch is
   without: List<Text>,     // set this variety aside
   prune: Bool,             // then set more aside, while that raises the total support
@@ -25,6 +30,7 @@ Options is cli.Cli {
   files as "FILE",
   synonyms as "-s --synonyms FILE",
   out as "-o --out FILE",
+  ranking as "--ranking FILE",
   named_root as "--named-root",
   without as "--without NAME"
 }
@@ -43,9 +49,14 @@ fn unreadable(error: io.Error) -> Failure {
   Failure { cause: :bad_argument, message: "{error.unquoted()}" }
 }
 
-// The only way that a file is changed is the one save in `run`.
-claim never uses files except [files.read, io.save_or_print]
-claim before io.save_or_print(_, _) inside run { not io.save_or_print called }
+// The only ways that a file is changed are one save of the tree, and then one of the ranking.
+claim never uses files except [files.read, io.save_or_print, io.save]
+
+claim before io.save_or_print(_, _) inside run {
+  not io.save_or_print called and not io.save called
+}
+
+claim before io.save(_, _, _) inside run { not io.save called }
 
 // The system said that these are two different files, or that one is missing.
 spec fn found_apart(out: Path, input: cli.File) -> Bool {
@@ -89,6 +100,29 @@ fn protect_contents(out: cli.File) {
     message = "--out would overwrite {out.text()}, which isn't an earlier consensus"
     fail Failure { cause: :bad_argument, message }
   }
+}
+
+// Names the input that saving the ranking at `destination` would replace, if there's one.
+fn find_clash(destination: cli.File, options: Options) -> Text? {
+  for file in options.files {
+    if io.is_same_file(destination.path(), file.path()) { return file.text() }
+  }
+
+  if options.synonyms is some(file) and io.is_same_file(destination.path(), file.path()) {
+    return file.text()
+  }
+
+  none
+}
+
+fn ranking_lost(reason: Str) -> Failure {
+  Failure { cause: :output_lost, message: "the ranking wasn't saved: {reason}" }
+}
+
+fn save_ranking(destination: cli.File, document: Str, options: Options) {
+  clash = find_clash(destination, options) catch e { fail ranking_lost(e.unquoted()) }
+  if clash is some(name) { fail ranking_lost("it would overwrite {name}") }
+  io.save(destination.path(), document) catch e { fail ranking_lost(e.unquoted()) }
 }
 
 fn read_file(file: cli.File) -> List<u8> {
@@ -230,6 +264,14 @@ fn run(options: Options) {
     protect_contents(out)
   }
 
+  if options.ranking is some(destination) {
+    // A file that can't be looked up is reported when it's read or saved.
+    clash = find_clash(destination, options) catch _ { none }
+    if clash is some(name) {
+      fail Failure { cause: :bad_argument, message: "--ranking would overwrite {name}" }
+    }
+  }
+
   synonyms = if options.synonyms is some(file) { read_synonyms(file) } else { Synonyms.new() }
   trees = read_trees(options.files, options.named_root else :variety)
   if options.named_root is none and common_root(trees.phylogenies, synonyms) is some(name) {
@@ -249,6 +291,10 @@ fn run(options: Options) {
     io.save_or_print(out.path(), add => add(document)) catch e {
       fail Failure { cause: :output_lost, message: "the tree wasn't saved: {e.unquoted()}" }
     }
+  }
+
+  if options.ranking is some(destination) {
+    save_ranking(destination, spreadsheet.document(report.ranking_table(ranking, trimmed)), options)
   }
 
   var sections: List<Text> = [report.summary(trimmed)]
