@@ -102,7 +102,7 @@ fn protect_contents(out: cli.File) {
   }
 }
 
-// Names the input that saving the ranking at `destination` would replace, if there's one.
+// Names the input or tree that saving the ranking at `destination` would replace, if there's one.
 fn find_clash(destination: cli.File, options: Options) -> Text? {
   for file in options.files {
     if io.is_same_file(destination.path(), file.path()) { return file.text() }
@@ -112,7 +112,29 @@ fn find_clash(destination: cli.File, options: Options) -> Text? {
     return file.text()
   }
 
+  if options.out is some(out) and io.is_same_file(destination.path(), out.path()) {
+    return "the tree in {out.text()}"
+  }
+
   none
+}
+
+// Unlike `io.is_same_file`, this can tell before the file exists.
+fn is_same_place(first: cli.File, second: cli.File) -> Bool {
+  io.is_within(first.path(), second.path()) and io.is_within(second.path(), first.path())
+}
+
+// Refuses a clash before anything is saved. A file that can't be looked up isn't reported until
+// it's read or saved.
+fn refuse_clash(destination: cli.File, options: Options) {
+  var clash = find_clash(destination, options) catch _ { none }
+  if options.out is some(out) and (is_same_place(destination, out) catch _ { false }) {
+    clash = "the tree in {out.text()}"
+  }
+
+  if clash is some(name) {
+    fail Failure { cause: :bad_argument, message: "--ranking would overwrite {name}" }
+  }
 }
 
 fn ranking_lost(reason: Str) -> Failure {
@@ -120,6 +142,7 @@ fn ranking_lost(reason: Str) -> Failure {
 }
 
 fn save_ranking(destination: cli.File, document: Str, options: Options) {
+  // Some clashes only show once the tree is saved, as on a disk that ignores case.
   clash = find_clash(destination, options) catch e { fail ranking_lost(e.unquoted()) }
   if clash is some(name) { fail ranking_lost("it would overwrite {name}") }
   io.save(destination.path(), document) catch e { fail ranking_lost(e.unquoted()) }
@@ -264,13 +287,7 @@ fn run(options: Options) {
     protect_contents(out)
   }
 
-  if options.ranking is some(destination) {
-    // A file that can't be looked up is reported when it's read or saved.
-    clash = find_clash(destination, options) catch _ { none }
-    if clash is some(name) {
-      fail Failure { cause: :bad_argument, message: "--ranking would overwrite {name}" }
-    }
-  }
+  if options.ranking is some(destination) { refuse_clash(destination, options) }
 
   synonyms = if options.synonyms is some(file) { read_synonyms(file) } else { Synonyms.new() }
   trees = read_trees(options.files, options.named_root else :variety)

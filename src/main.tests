@@ -1182,6 +1182,34 @@ test "--ranking never replaces an input" with scenarios {
   })
 }
 
+test "--ranking and --out can't be one file, whether or not it's there yet" with scenarios {
+  with_tool(() => {
+    earlier: Text? = each(none, "", document_with([:consensus]))
+    if earlier is some(contents) { write_file("both.csv", contents) }
+    write_file("folder/notes", "")
+    make_link(".", "here")
+    destination = each("both.csv", "./both.csv", "folder/../both.csv", "here/both.csv")
+    expect run_command("one.xml --out both.csv --ranking {destination}")
+      == refusal(2, "--ranking would overwrite the tree in both.csv")
+    expect scenarios.read_file("both.csv") == earlier
+  })
+}
+
+test "--ranking leaves a tree that turns out to be the same file" with scenarios {
+  with_tool(() => {
+    scenarios.main_host().edit_disk(disk => { disk.ignores_case = true })
+    make_link("tree.csv", "link.csv")
+    (out, destination) =
+      each(("tree.csv", "TREE.CSV"), ("tree.csv", "link.csv"), ("link.csv", "tree.csv"))
+    command = "one.xml --out {out} --ranking {destination}"
+    expect run_command(command)
+      == refusal(3, "the ranking wasn't saved: it would overwrite the tree in {out}")
+    expect run_command(command) == refusal(2, "--ranking would overwrite the tree in {out}")
+    expect run_command("one.xml --out free.xml").exit_code == 0
+    expect scenarios.read_file("tree.csv") == scenarios.read_file("free.xml")
+  })
+}
+
 test "a ranking that can't be saved is reported, and the tree stays" with scenarios {
   with_tool(() => {
     write_file("folder.csv/notes", "")
