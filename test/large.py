@@ -3,6 +3,7 @@
 
 usage: large.py [VARIETIES TREES]
 """
+import csv
 import os
 import random
 import subprocess
@@ -91,7 +92,7 @@ def check(shape, variety_count, tree_count):
         out.write("</phyloxml>")
 
     started = time.monotonic()
-    command = [os.environ["PROGRAM"], "trees.xml", "--out", "consensus.xml"]
+    command = [os.environ["PROGRAM"], "trees.xml", "--out", "consensus.xml", "--ranking", "ranking.csv"]
     report = subprocess.run(command, check=True, stdout=subprocess.PIPE, encoding="utf-8").stdout
     print(f"{tree_count} {shape.__name__} trees of {variety_count}: {time.monotonic() - started:.1f} s")
 
@@ -106,6 +107,9 @@ def check(shape, variety_count, tree_count):
     assert ranking[0][1] == "V0", ranking[0]
     for _, name, _, left in [ranking[0], ranking[1], ranking[-1]]:
         assert int(left) == disputes(trees, everyone - (1 << int(name[1:]))), name
+
+    with open("ranking.csv", encoding="utf-8-sig", newline="") as saved:
+        assert list(csv.reader(saved)) == [["Rank", "Variety", "Disputes settled", "Disputes left"]] + ranking
 
 
 if len(sys.argv) == 3:

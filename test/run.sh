@@ -62,6 +62,35 @@ for stream in /dev/stdout /dev/stderr /dev/fd/1 /dev/fd/2; do
   expect_text log '</phyloxml>'
 done
 
+# The ranking replaces neither an input nor the tree, by any of their names.
+cp "$examples"/synonyms.csv names.csv
+ln -s names.csv soft.csv
+ln names.csv hard.csv
+for name in names.csv "$PWD/names.csv" soft.csv hard.csv; do
+  expect_exit 2 "$PROGRAM" mine.xml --synonyms names.csv --ranking "$name"
+  expect_text err '--ranking would overwrite names.csv'
+done
+expect_exit 2 "$PROGRAM" mine.xml --synonyms /dev/stdin --ranking names.csv < names.csv
+cmp names.csv "$examples"/synonyms.csv
+
+expect_exit 2 "$PROGRAM" mine.xml --out both.csv --ranking "$PWD/both.csv"
+test ! -e both.csv
+ln -s later.xml later.csv
+expect_exit 3 "$PROGRAM" mine.xml --out later.xml --ranking later.csv
+expect_text err "the ranking wasn't saved: it would overwrite the tree"
+cmp later.xml saved.xml
+
+# It's saved through a link, and beside trees that come from a pipe and go to one.
+ln -s ranking.csv to-ranking.csv
+cat mine.xml | "$PROGRAM" /dev/stdin --out /dev/stdout --ranking to-ranking.csv | cat > log
+expect_text log 'Disputes settled'
+expect_text ranking.csv 'Rank,Variety,Disputes settled,Disputes left'
+
+# A pipe can't be saved whole.
+mkfifo pipe.csv
+expect_exit 3 timeout 60 "$PROGRAM" mine.xml --ranking pipe.csv
+expect_text err "the ranking wasn't saved"
+
 echo '(a,b,c);' > newick
 expect_exit 1 "$PROGRAM" newick
 expect_text err "newick: it can't be read as XML"
