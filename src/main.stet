@@ -225,6 +225,24 @@ fn run(options: Options) {
     last protect_contents(checked) returned _ and destination == checked.path()
   }
 
+  // The ranking replaces no input either. It's saved after the tree, and not over it.
+  claim before io.save(path, _, _) {
+    (every file in options.files { found_apart(path, file) })
+      and if options.synonyms is some(file) { found_apart(path, file) }
+  }
+
+  claim before io.save(path, _, _) {
+    if options.out is some(out) {
+      io.save_or_print(out.path(), _) returned _
+        and after io.save_or_print(_, _) returned _ { found_apart(path, out) }
+    }
+  }
+
+  // A refused run saves nothing.
+  claim if fails Failure { cause: :invalid_input | :bad_argument, .. } {
+    io.save_or_print never called and io.save never called
+  }
+
   // The analysis is of all the trees in the files that were named.
   claim before read_trees(files, _) { files == options.files }
   claim before Analysis.of(phylogenies, _, _, _) {
@@ -255,7 +273,22 @@ fn run(options: Options) {
   // With --out, a run succeeds only if a file was saved there.
   claim if succeeds and options.out is some(out) { io.save_or_print(out.path(), _) returned _ }
 
+  // With --ranking, a run begins its report, or succeeds, only once the ranking was saved there.
+  claim before report.summary(_) {
+    if options.ranking is some(file) { io.save(file.path(), _, _) returned _ }
+  }
+
+  claim if succeeds and options.ranking is some(file) { io.save(file.path(), _, _) returned _ }
+
   // What's printed and saved is that analysis.
+  claim before io.save(path, saved, _) {
+    options.ranking is some(file)
+      and path == file.path()
+      and last Analysis.of returned analysis
+      and saved
+        == spreadsheet.document(report.ranking_table(analysis.ranking, analysis.trimmed)).bytes
+  }
+
   claim before export.document(consensus, trimmed, set_aside) {
     last Analysis.of returned analysis
       and consensus == analysis.consensus

@@ -72,6 +72,8 @@ pub fn drawing(consensus: Consensus, trimmed: Trimmed) -> Text {
 }
 
 pub fn agreement(ranking: Ranking, trimmed: Trimmed) -> Text {
+  claim before unicode.format_table(rows, _) { rows == ranking_table(ranking, trimmed) }
+
   wanderers = ranking.wanderers().map(variety => trimmed.shared[variety].name)
   "Disputed divisions: {ranking.disputes} of the trees' {ranking.divisions}\n"
     + line("Changing places: {if wanderers.is_empty() { "(none)" } else { wanderers.join(", ") }}")
@@ -81,6 +83,14 @@ pub fn agreement(ranking: Ranking, trimmed: Trimmed) -> Text {
 
 // Returns the heading, and then a row for each variety. It's both printed and saved.
 pub fn ranking_table(ranking: Ranking, trimmed: Trimmed) -> List<List<Text>> {
+  claim result.size == ranking.scores.size + 1
+  claim every at, score in ranking.scores {
+    result[at + 1] is [_, name, settled, left]
+      and name == trimmed.shared[score.variety].name
+      and settled == "{score.settled}"
+      and left == "{ranking.disputes - score.settled}"
+  }
+
   var rows: List<List<Text>> = [["Rank", "Variety", "Disputes settled", "Disputes left"]]
   var rank = 1
   for at, score in ranking.scores {

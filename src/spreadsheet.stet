@@ -6,6 +6,9 @@ const byte_order_mark = "\u{feff}"
 
 // No cell is taken for a formula, so a negative number would become text. The ranking has none.
 pub fn document(rows: [List<Text>]) -> Text {
+  // Each row has one line, in order.
+  claim result.bytes == byte_order_mark.bytes + rows.flat_map(row => line_of(row))
+
   var text: Text = byte_order_mark
   for row in rows {
     csv.add_exact_row(edit text, row.map(cell => escape_formula(cell)), ',', :lf)
@@ -14,6 +17,14 @@ pub fn document(rows: [List<Text>]) -> Text {
   text
 }
 
+spec fn line_of(row: [Text]) -> List<u8> {
+  csv.format_row(row.map(cell => escape_formula(cell)), row.size, ',') + "\n".bytes
+}
+
 fn escape_formula(cell: Str) -> Text {
+  // Nothing of the cell is lost, and a spreadsheet won't run it.
+  claim result == cell or result == "'{cell}"
+  claim ["=", "+", "-", "@"].all(sign => not result.starts_with(sign))
+
   if cell.get(0) is some('=' | '+' | '-' | '@') { "'{cell}" } else { cell }
 }
