@@ -2,7 +2,7 @@
 Combines phyloXML trees of plant varieties into the groupings that most analyses support, and names the varieties that keep changing places.
 
     stet build
-    tmp/main examples/*.xml --synonyms examples/synonyms.csv --out tmp/consensus.xml
+    tmp/main examples/*.xml --synonyms examples/synonyms.csv --out tmp/consensus.xml --ranking tmp/ranking.csv
 
 Building needs Python 3.11 or later and a C compiler. The files are read by Python's `xml.etree.ElementTree`, in a sandbox, so keep the folder `main.foreign` beside the program. The example's trees are made up, and it prints:
 
@@ -47,12 +47,13 @@ Rank  Variety             Disputes settled  Disputes left
 ```
 
 - **Trees.** Every `<phylogeny>` in every file has one vote. The trees are trimmed to the varieties that they all have. Roots, branch lengths and the trees' own support values are ignored.
-- **Named roots.** A file can't say whether the name on a root with one branch is a label or a variety. `--named-root label` ignores the name of every such root, and `--named-root variety` reads each as a tip. If every tree has such a root and their names all match, synonyms included, the run is refused until you give one. That's the only case that's caught: if the names differ, or only some trees have such a root, they're read as tips unless you say otherwise.
+- **Named roots.** A file can't say whether the name on a root with one branch is a label or a variety. `--named-root label` ignores the name of every such root, and `--named-root variety` reads each as a tip. If every tree has such a root and their names all match, synonyms included, the run is refused until you give one. That's the only case that's caught: if the names differ, or only some trees have such a root, they're read as tips unless you say otherwise. Roots are judged as the files have them, whatever is set aside, which is the one way that setting a variety aside differs from deleting it.
 - **Names** match whatever their case (except for Turkish ı and İ) and extra spaces, and an underscore is a space. Six invisible characters are removed from every name first: U+00AD, U+200B, U+200E, U+200F, U+2060 and U+FEFF. In the `--synonyms` file, which is CSV in UTF-8, each row has a preferred name and then its other names.
 - **A synonyms file is refused** if a name in it has a semicolon, a tab or a line break, quoted or not, apart from white space at its ends. That catches most wrong separators and stray quotes, but not a pair of quotes that joins names on one line. Names in trees may have all three, but one with a semicolon can't be given a synonym.
 - **The consensus.** Cutting a branch divides the varieties into two groups. The consensus has the divisions that more than half of the trees contain, each drawn as its smaller group, so its top level isn't an ancestor. `--out` saves it as phyloXML, with each count in a `<confidence type="count">`.
 - **Saving.** `--out` replaces a file only if it's empty or an earlier consensus: phyloXML with just one tree, whose name begins "Majority-rule consensus of". Any other file there, one that can't be read, or an input of the run is left untouched, and the run exits with 2. There's no option to force it.
 - **The ranking.** Each time that a tree has a division which the consensus lacks is one *dispute*. A variety's score is how many fewer there would be if it alone were removed from every tree. It's named as *changing places* if that's more than half the number of trees. Varieties that move together as a block can hide each other.
+- **`--ranking FILE`** also saves the ranking's table as CSV, in UTF-8 with a byte-order mark and LF line ends. FILE must end in `.csv`, in any case. A name that starts with `=`, `+`, `-` or `@` gets an apostrophe in front, and then one with a comma or a double quote is quoted. Whatever is in FILE is replaced, but if it's an input of the run or the file for `--out`, the run saves nothing and exits with 2. It's saved whole or not at all, after any tree and before the report. If it can't be, or only then turns out to be the tree's file, the tree stays, there's no report, and the exit code is 3.
 - **`--without NAME`** sets a variety aside, and may be repeated. NAME matches like any other name. It applies before repeated tips are judged, and doesn't stand in for `--named-root`. A variety that only some trees have is just left out. The run exits with 2 if no tree has it, and with 1 if so many are set aside that fewer than two remain.
 - **`--prune`** then sets more aside, in rounds. The candidates are each remaining variety, and each side, with two to five varieties, of a grouping in their consensus. A candidate's *gain* is how much the sum of the consensus's support counts rises without it. Each round takes the highest, until none is above 0. A tie goes to the group with fewer varieties, and then to the first alphabetically. Pruning can miss wanderers that only help when removed together. If the trees disagree all over, it can set many ordinary varieties aside.
 - **What's set aside** is listed before the consensus, and in the saved tree's description. All the rest is about the remaining varieties alone. A variety's *place* in a tree is the smallest nonempty group of remaining varieties that cutting one branch leaves on its side, with ties settled as above. Its three commonest places are shown, each with the number of trees that have it. With `--without Gamay --prune`, the example has:
@@ -75,7 +76,7 @@ The exit code is 1 for input that can't be used, 2 for a wrong argument or a fil
 With `--prune`, on four cores, 100 trees of 500 varieties with ten wanderers took under 2 seconds, or 9 when they disagreed so much that 167 varieties were set aside. 1,000 trees of 2,000 took half as long again as without it.
 
 ## How sure it is
-The proofs start from the trees as Python returns them, and from which names mean the same variety. They end at the consensus's rows, the ranking's scores and the rounds of pruning, before those are turned into text. They cover the runs that finish, and don't show that a run can't crash. The main claims are in src/analysis.stet, src/pruning.stet, src/rerooting.stet and src/main.stet.
+The proofs start from the trees as Python returns them, and from which names mean the same variety. They end at the consensus's rows, the ranking's scores and the rounds of pruning, before those are turned into text, apart from the saved ranking. They cover the runs that finish, and don't show that a run can't crash. The main claims are in src/analysis.stet, src/pruning.stet, src/rerooting.stet and src/main.stet.
 
 **Proved**
 - Every tree that's read has one vote, and no result is given if any tree file can't be read.
@@ -88,7 +89,9 @@ The proofs start from the trees as Python returns them, and from which names mea
 - Without `--prune`, two sets of trees whose branches have the same names on their two sides give the same varieties, counts and groupings, and it can't be that just one is refused. So neither roots nor the order of branches matter, except that trees which are all rooted at the same tip need `--named-root variety`. That a rerooted or reordered file is read as such a tree is only tested.
 - A variety's score is what removing it from every tree's divisions and counting again gives. Each variety has one score, and the highest come first.
 - Each round of pruning takes a candidate whose gain is above 0, and no candidate's is higher. After the last round, none is above 0. A gain is what removing those varieties from every tree's divisions and counting again gives.
-- At most one file is saved, and only after the system has said that it's none of the inputs. A file that's moved during the run isn't covered. With `--out`, a run succeeds only if a file was saved there.
+- At most two files are saved, the tree and then the ranking, each only after the system has said that it's none of the inputs. The ranking also waits until the system has said that it isn't the tree that was just saved. A file that's moved during the run isn't covered.
+- With `--out` or `--ranking`, a run succeeds only if a file was saved there, and there's no report until the ranking is saved. A run that's refused for its input or its arguments saves nothing.
+- The saved ranking is written from the same table as the report's, with a line for each row, in order. That table has a row for each score, in order, with its variety's name and its disputes settled and left. A saved cell is the table's, with at most an apostrophe added, and never starts with `=`, `+`, `-` or `@`.
 - An ordinary file at `--out` is replaced only after it has been read, and found to be empty or an earlier consensus. One that another program writes during the last check or the save isn't covered.
 
 **Checked on every run:** that the chosen groupings fit into one tree. Given that check, it's proved that each grouping has just its own varieties below it. After each round of pruning, it's checked that the trees are still usable, and that trimming and counting them again raises the total support by just the gain. If a check failed, the command would crash and give no result.
@@ -105,6 +108,8 @@ The proofs start from the trees as Python returns them, and from which names mea
 - Writing the report and the saved tree, including the names that are shown, the rank numbers, the "Changing places" line and the notes on what was left out or counted once.
 - That roots and branch order change neither the scores nor the order of the drawing.
 - Telling an earlier consensus or a standard stream from any other file, and that `--out` is checked again just before the save.
-- That `--out` is saved whole or not at all.
+- That `--out` and `--ranking` are each saved whole or not at all.
+- The saved ranking's heading, that no other name gets an apostrophe, and that it reads back as CSV.
+- That `--ranking` replaces any other file, changes neither the report nor the tree, and is refused before anything is saved if it names an input or the file for `--out`.
 
-Generated studies of up to 14 varieties, or 18 for pruning, are compared with a slow model. A separate count in Python checks every grouping and score that the built program gives on studies of up to 193 varieties, and every grouping and a few scores on studies of up to 2,001. For `--prune`, it checks every round's choice on studies of up to 131 varieties, and every gain and place that's shown on studies of 500.
+Generated studies of up to 14 varieties, or 18 for pruning, are compared with a slow model. A separate count in Python checks every grouping and score that the built program gives on studies of up to 193 varieties, and every grouping and a few scores on studies of up to 2,001, where it also reads the saved ranking back and compares it with the report. For `--prune`, it checks every round's choice on studies of up to 131 varieties, and every gain and place that's shown on studies of 500.
