@@ -76,28 +76,32 @@ The exit code is 1 for input that can't be used, 2 for a wrong argument or a fil
 With `--prune`, on four cores, 100 trees of 500 varieties with ten wanderers took under 2 seconds, or 9 when they disagreed so much that 167 varieties were set aside. 1,000 trees of 2,000 took half as long again as without it.
 
 ## How sure it is
-The proofs start from the trees as Python returns them, and from which names mean the same variety. They end at the consensus's rows, the ranking's scores and the rounds of pruning, before those are turned into text, apart from the saved ranking. They cover the runs that finish, and don't show that a run can't crash. The main claims are in src/analysis.stet, src/pruning.stet, src/rerooting.stet and src/main.stet.
+The proofs start from the trees as Python returns them, and from which names mean the same variety. They end at the groupings, the scores and the rounds of pruning, and at the lines of the saved ranking. That the report and the saved tree show those results is only tested. The proofs cover the runs that finish, and don't show that a run can't crash. The main claims are in src/analysis.stet, src/pruning.stet, src/rerooting.stet and src/main.stet.
 
-**Proved**
-- Every tree that's read has one vote, and no result is given if any tree file can't be read.
-- The synonyms that are used are those that were read from `--synonyms`, and no result is given if that file is refused.
-- Without `--named-root`, no result is given if the names that were read from the roots of all the trees match.
-- Each variety that every tree has is either in the consensus once or set aside once, and no other is in either. It's set aside exactly when it was asked for or a round took it. With neither option, none is.
+**Proved about the result**
+- Every tree that's read has one vote. There's no result if any tree file can't be read.
+- The synonyms come from the `--synonyms` file alone. There's no result if that file is refused.
+- Without `--named-root`, there's no result if the same name was read from every tree's root.
+- Each variety that every tree has is either in the consensus once or set aside once, and no other is in either. It's set aside exactly when you asked for it or a round of pruning took it, so never without `--without` or `--prune`.
 - Trimming leaves a tree with just the divisions that its branches make of the remaining varieties.
-- Unless they need `--named-root` or a `--without` name is unknown, trees that were read are refused exactly when they share no variety, when `--without` sets some aside and leaves fewer than two, or when one has a variety that it leaves in two places.
-- A grouping is in the consensus, once, exactly when more than half of the trees contain it. The count beside it is the number of those trees. Any two groupings stand together in some tree.
-- Without `--prune`, two sets of trees whose branches have the same names on their two sides give the same varieties, counts and groupings, and it can't be that just one is refused. So neither roots nor the order of branches matter, except that trees which are all rooted at the same tip need `--named-root variety`. That a rerooted or reordered file is read as such a tree is only tested.
+- Once the roots and the `--without` names are settled, the trees are refused in just three cases: they share no variety, `--without` sets some aside and leaves fewer than two, or one tree has a remaining variety in two places.
+- A grouping is in the consensus, once, exactly when more than half of the trees contain it. Its count is the number of those trees. Any two groupings stand together in some tree.
+- Without `--prune`, rerooting a tree or reordering its branches changes no variety, count or grouping, nor whether the trees are refused. The exception is that trees which are all rooted at the same tip need `--named-root variety`. That a rerooted or reordered file is read with the same names on each side of each branch is only tested.
 - A variety's score is what removing it from every tree's divisions and counting again gives. Each variety has one score, and the highest come first.
 - Each round of pruning takes a candidate whose gain is above 0, and no candidate's is higher. After the last round, none is above 0. A gain is what removing those varieties from every tree's divisions and counting again gives.
-- At most two files are saved, the tree and then the ranking, each only after the system has said that it's none of the inputs. The ranking also waits until the system has said that it isn't the tree that was just saved. A file that's moved during the run isn't covered.
-- With `--out` or `--ranking`, a run succeeds only if a file was saved there, and there's no report until the ranking is saved. A run that's refused for its input or its arguments saves nothing.
-- The saved ranking is written from the same table as the report's, with a line for each row, in order. That table has a row for each score, in order, with its variety's name and its disputes settled and left. A saved cell is the table's, with at most an apostrophe added, and never starts with `=`, `+`, `-` or `@`.
-- An ordinary file at `--out` is replaced only after it has been read, and found to be empty or an earlier consensus. One that another program writes during the last check or the save isn't covered.
+
+**Proved about your files**, if no other program moves or writes them during the run
+- At most two files are saved: the tree, and then the ranking. Neither replaces an input, and the ranking doesn't replace that tree.
+- `--out` replaces an ordinary file only after reading it, and finding it empty or an earlier consensus.
+- With `--out` or `--ranking`, a run succeeds only if a file was saved there. The report's summary isn't begun until the ranking is saved.
+- A run that exits with 1 or 2 saves nothing. That every refusal gets one of those codes isn't proved: a clash with `--ranking` that only shows after the tree is saved exits with 3, and the tree stays.
+- After its heading, the saved ranking has a line for each score, in order, with that variety's disputes settled and left. The report's table is made from the same rows, but printing it is only tested.
+- Saving adds at most an apostrophe and CSV's quotes to a name, and no cell starts with `=`, `+`, `-` or `@`. A spreadsheet may still take a name such as 3-4 for a date, or find a formula in `a;=b` if it splits at semicolons.
 
 **Checked on every run:** that the chosen groupings fit into one tree. Given that check, it's proved that each grouping has just its own varieties below it. After each round of pruning, it's checked that the trees are still usable, and that trimming and counting them again raises the total support by just the gain. If a check failed, the command would crash and give no result.
 
 **Only tested**
-- Reading the command line, the XML and the synonyms, including that no tree or tip in a file is skipped.
+- Reading the command line, the files, the XML and the synonyms, including that no tree or tip in a file is skipped. REVIEWS.md has a case in which one is.
 - Finding a named root, that `--named-root label` is the same as deleting those names, and that no other run is asked for that option.
 - Removing invisible characters, deciding which names match, and their alphabetical order.
 - Matching the names given to `--without`, and refusing one that no tree has.
@@ -105,11 +109,12 @@ The proofs start from the trees as Python returns them, and from which names mea
 - Which of two candidates with equal gains is taken, and the round and gain that are shown beside each variety.
 - Finding places, and that neither roots nor the order of branches or trees changes them or what's pruned.
 - Which tree and variety a refusal names.
-- Writing the report and the saved tree, including the names that are shown, the rank numbers, the "Changing places" line and the notes on what was left out or counted once.
+- The name that each variety is shown by, and the rank numbers, in the saved ranking as in the report.
+- Writing the report and the saved tree, including the "Changing places" line and the notes on what was left out or counted once.
 - That roots and branch order change neither the scores nor the order of the drawing.
 - Telling an earlier consensus or a standard stream from any other file, and that `--out` is checked again just before the save.
 - That `--out` and `--ranking` are each saved whole or not at all.
-- The saved ranking's heading, that no other name gets an apostrophe, and that it reads back as CSV.
+- The saved ranking's heading, that only names which start like a formula get an apostrophe, and that it reads back as CSV.
 - That `--ranking` replaces any other file, changes neither the report nor the tree, and is refused before anything is saved if it names an input or the file for `--out`.
 
 Generated studies of up to 14 varieties, or 18 for pruning, are compared with a slow model. A separate count in Python checks every grouping and score that the built program gives on studies of up to 193 varieties, and every grouping and a few scores on studies of up to 2,001, where it also reads the saved ranking back and compares it with the report. For `--prune`, it checks every round's choice on studies of up to 131 varieties, and every gain and place that's shown on studies of 500.
