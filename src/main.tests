@@ -342,6 +342,43 @@ test "input that can't be used is refused, with where the trouble is" with scena
   })
 }
 
+test "a tree or a branch that would be skipped gets its file refused" with scenarios {
+  with_tool(() => {
+    first = "<phylogeny>{clades_of("((AB)(CD))")}</phylogeny>"
+    second = "<phylogeny>{clades_of("((AC)(BD))")}</phylogeny>"
+    nodes = "<node><node><name>E</name></node><node><name>F</name></node></node>"
+    (trees, reason) = each(
+      (
+        first + second.replace("<phylogeny>", `<phylogeny xmlns="http://www.phyloXML.org">`),
+        "it has <\{http://www.phyloXML.org}phylogeny>, but phyloXML's namespace is"
+          + " \{http://www.phyloxml.org}",
+      ),
+      (
+        first + second.replace("phy", "Phy").replace("clade", "Clade").replace("name", "Name"),
+        "it has <Phylogeny>, which phyloXML doesn't define",
+      ),
+      (
+        first.replace("</clade></phylogeny>", "{nodes}</clade></phylogeny>"),
+        "it has <name> inside <node>, which phyloXML doesn't define",
+      ),
+    )
+    write_file("trees.xml", `<phyloxml xmlns="http://www.phyloxml.org">` + trees + "</phyloxml>")
+    expect run_command("trees.xml") == refusal(1, "trees.xml: {reason}")
+  })
+}
+
+test "other unknown elements, and other programs' own, change nothing" with scenarios {
+  with_tool(() => {
+    plain = document_of(["((AB)(CD))"])
+    extras = "<chart><content>3</content></chart><sequence><name>rbcL</name></sequence>"
+      + `<x:breeder xmlns:x="urn:other"><name>Husfeld</name></x:breeder>`
+    write_file("plain.xml", plain)
+    write_file("trees.xml", plain.replace("</clade></phylogeny>", "{extras}</clade></phylogeny>"))
+    result = run_command("trees.xml")
+    expect result.exit_code == 0 and result == run_command("plain.xml")
+  })
+}
+
 test "a file that's named twice votes twice" with scenarios {
   with_tool(() => {
     write_file("for.xml", document_of(["(ab(cd))"]))
