@@ -197,6 +197,67 @@ test "a file that's accepted loses no tree and no tip" (study: Study, slip: Slip
     == study.texts().map(text => model.varieties(text))
 }
 
+// Makes a capital of each letter that the mask has a bit for.
+fn with_capitals(text: Str, mask: u32) -> Text {
+  var written = ""
+  for at, byte in text.bytes {
+    written.push_char(Char(if (mask >> at) & 1 == 1 { byte.upper_ascii() } else { byte }))
+  }
+
+  written
+}
+
+// Puts the element directly inside <phyloxml>, a tree or a clade.
+fn beside_a_tree(element: Str) -> Text {
+  end = each("</phyloxml>", "</phylogeny>", "</clade></phylogeny>")
+  document_of(["(ab)"]).replace(end, element + end)
+}
+
+test "no capitals hide a variant of phyloXML's namespace" (mask: u32) {
+  ours = "http://www.phyloxml.org"
+  namespace = with_capitals(each(ours, "https://phyloxml.org/1.10"), mask)
+  answer = refusal(beside_a_tree("<chart xmlns=\"{namespace}\"/>"))
+  expect if namespace == ours { answer == "accepted" } else { answer.contains(namespace) }
+}
+
+// The first four make up a tree.
+type Word = phylogeny | clade | name | taxonomy | node | names | sequence | property
+data Tag { word: Word, capitals: u32, is_foreign: Bool }
+type Tags = List<Tag> where 1 <= it.size <= 5
+
+fn Tag.text(self) -> Text {
+  (if @is_foreign { "x:" } else { "" }) + with_capitals(@word.name, @capitals)
+}
+
+fn Tag.is_tree_part(self) -> Bool {
+  not @is_foreign and @word is :phylogeny | :clade | :name | :taxonomy
+}
+
+// Each tag is inside the one before, after an element that says nothing.
+fn nested(tags: [Tag]) -> Text {
+  tag = tags.first() else return ""
+  "<{tag.text()} xmlns:x=\"urn:other\"><note/>{nested(tags[1..])}</{tag.text()}>"
+}
+
+test "an unknown element is refused exactly when part of a tree would go with it" (tags: Tags) {
+  is_defined = tags[0].text() == tags[0].word.name and tags[0].word is not :node | :names
+  node = Tag { word: :node, capitals: 0, is_foreign: false }
+  unknown = if is_defined or tags[0].is_foreign { [node] + tags } else { copy tags[..] }
+  document = beside_a_tree(nested(unknown))
+  if tags.any(tag => tag.is_tree_part()) {
+    expect refusal(document).starts_with("it has <")
+  } else {
+    expect PhyloXml.read(document, :variety) == PhyloXml.read(document_of(["(ab)"]), :variety)
+  }
+}
+
+test "what's inside an annotation, or another program's element, is its own affair" {
+  outer = each("sequence", "distribution", "property", "clade_relation", "x:breeder")
+  inner = "<Clade><node><name>c</name></node></Clade>"
+  expect PhyloXml.read(beside_a_tree("<{outer} xmlns:x=\"urn:other\">{inner}</{outer}>"), :variety)
+    == PhyloXml.read(document_of(["(ab)"]), :variety)
+}
+
 test "annotations and other programs' elements are passed over" {
   expect tips_of("""
     <name>a study</name><render><charts/></render>
