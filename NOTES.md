@@ -1,7 +1,7 @@
 # Notes
 
 ## Open questions
-- Should the saved ranking guard more names than those that start with `=`, `+`, `-` or `@`? A spreadsheet may turn a line called 3-4 or 007 into a date or a number, and one that's set to split at semicolons would find a formula in `a;=b`. For now, names are marked and quoted just as the ticket says.
+None.
 
 ## Rules that must always hold
 1. A grouping appears in the consensus exactly when more than half of the trees contain it. A tie isn't enough.
@@ -20,6 +20,7 @@
 14. The saved ranking has just the report's varieties, ranks and numbers, in the same order.
 15. When a run succeeds, each file that I asked for holds what I asked for. So the ranking never replaces the run's saved tree.
 16. A refused run saves nothing.
+17. A file that's accepted loses no tree or tip to wrong capitals or an unknown wrapper, within the limit that README.md gives.
 
 ## Other rules that a user would notice
 - A tip's name is its `<name>`, or else its taxonomy's scientific name, common name or code, in that order. A name of only spaces and underscores is blank. A tip with none is left out, and the report counts those.
@@ -37,7 +38,8 @@
 - A division with one variety on a side is in every tree, so it isn't counted or shown.
 - Trees with no variety in common are refused. One tree, or one shared variety, is enough.
 - A file with no tree, or a tree without exactly one root clade, is refused. The phyloXML namespace is optional.
-- A file is refused if a tree, a branch or a tip in it would be skipped: a `<phylogeny>` or a `<clade>` that's out of place, an unknown element with a name where a clade could be, a variant of phyloXML's namespace, or an XInclude. Other unknown elements, and those in other programs' namespaces, are ignored.
+- A file is also refused if it has a `<phylogeny>` or a `<clade>` that's out of place, or an XInclude. So is one with a `<name>` or a `<taxonomy>` directly in an element that stands where a clade could, unless that's a `<sequence>`, a `<taxonomy>` or another program's.
+- An element counts as defined if phyloXML 1.10 or 1.20 has it anywhere, so a `<name>` directly inside `<phyloxml>` is ignored.
 - A file that's named twice votes twice.
 - `--synonyms`, `--out`, `--ranking` and `--named-root` may each be given only once.
 - A `--without` name that no tree has is reported once the files are read and their roots are settled, and before any other refusal. Only the first is named. No tree has a blank name, or a root's name under `--named-root label`.

@@ -47,6 +47,7 @@ Rank  Variety             Disputes settled  Disputes left
 ```
 
 - **Trees.** Every `<phylogeny>` in every file has one vote. The trees are trimmed to the varieties that they all have. Roots, branch lengths and the trees' own support values are ignored.
+- **Unknown elements.** A file is refused if it has a variant of phyloXML's namespace, in any capitals. So is one with an element that phyloXML doesn't define, directly inside `<phyloxml>`, a tree or a clade, if that is or holds a `phylogeny`, `clade`, `name` or `taxonomy`, at any depth and in any capitals. That's the limit of what's caught. Other unknown elements, and those in other programs' namespaces, are ignored, so a tip written `<leaf label="A"/>`, or `<Clade><Name>` inside a `<property>`, is skipped without a word.
 - **Named roots.** A file can't say whether the name on a root with one branch is a label or a variety. `--named-root label` ignores the name of every such root, and `--named-root variety` reads each as a tip. If every tree has such a root and their names all match, synonyms included, the run is refused until you give one. That's the only case that's caught: if the names differ, or only some trees have such a root, they're read as tips unless you say otherwise. Roots are judged as the files have them, whatever is set aside, which is the one way that setting a variety aside differs from deleting it.
 - **Names** match whatever their case (except for Turkish ı and İ) and extra spaces, and an underscore is a space. Six invisible characters are removed from every name first: U+00AD, U+200B, U+200E, U+200F, U+2060 and U+FEFF. In the `--synonyms` file, which is CSV in UTF-8, each row has a preferred name and then its other names.
 - **A synonyms file is refused** if a name in it has a semicolon, a tab or a line break, quoted or not, apart from white space at its ends. That catches most wrong separators and stray quotes, but not a pair of quotes that joins names on one line. Names in trees may have all three, but one with a semicolon can't be given a synonym.
@@ -101,7 +102,7 @@ The proofs start from the trees as Python returns them, and from which names mea
 **Checked on every run:** that the chosen groupings fit into one tree. Given that check, it's proved that each grouping has just its own varieties below it. After each round of pruning, it's checked that the trees are still usable, and that trimming and counting them again raises the total support by just the gain. If a check failed, the command would crash and give no result.
 
 **Only tested**
-- Reading the command line, the files, the XML and the synonyms, including that no tree or tip in a file is skipped. REVIEWS.md has a case in which one is.
+- Reading the command line, the files, the XML and the synonyms, including that no tree or tip in a file is skipped, within the limit given under "Unknown elements".
 - Finding a named root, that `--named-root label` is the same as deleting those names, and that no other run is asked for that option.
 - Removing invisible characters, deciding which names match, and their alphabetical order.
 - Matching the names given to `--without`, and refusing one that no tree has.

@@ -12,6 +12,18 @@ INCLUDE = "{http://www.w3.org/2001/XInclude}include"
 # The elements that make up the trees, and what each may be directly inside.
 PARENTS = {"phyloxml": [], "phylogeny": ["phyloxml"], "clade": ["clade", "phylogeny"]}
 
+# A tree, a branch or a tip would be lost with any of these.
+TREE_PARTS = {"phylogeny", "clade", "name", "taxonomy"}
+
+# Every element of phyloXML 1.10 and 1.20.
+DEFINED = set("""
+    absent accession alpha alt annotation authority bc binary_characters blue branch_length clade clade_relation code
+    color common_name confidence cross_references date desc description distribution domain domain_architecture
+    duplications events gained gene_name green id lat location long losses lost maximum minimum mol_seq name node_id
+    phylogeny phyloxml point polygon present property rank red reference scientific_name sequence sequence_relation
+    speciations symbol synonym taxonomy type uri value width
+""".split())
+
 # Where a tip's name may be, best first.
 OWN_PATHS = ["name"]
 SPECIES_PATHS = ["taxonomy/scientific_name"]
@@ -45,7 +57,8 @@ def top_level_elements(document):
                 check_place(element.tag, open_tags)
                 open_tags.append(element.tag)
             else:
-                open_tags.pop()
+                if open_tags.pop() not in DEFINED and open_tags[-1] in PARENTS:
+                    check_unknown(element)
                 if len(open_tags) == 1:
                     yield element
     # The last two are how the parser refuses an encoding.
@@ -62,7 +75,7 @@ def check_place(tag, ancestors):
         raise InvalidDocument(f"it has <{tag}> inside <{ancestors[-1]}>")
     elif tag == INCLUDE:
         raise InvalidDocument("it includes another file, which can't be read from here")
-    elif "phyloxml.org" in tag:
+    elif "phyloxml.org" in tag.lower():
         raise InvalidDocument(f"it has <{tag}>, but phyloXML's namespace is {NAMESPACE}")
 
 
@@ -74,6 +87,16 @@ def is_misplaced(tag, ancestors):
     if tag in ("name", "taxonomy") and parent not in ("clade", "sequence", "taxonomy"):
         return len(ancestors) > 1 and ancestors[-2] in PARENTS["clade"] and not parent.startswith("{")
     return False
+
+
+def check_unknown(element):
+    """Refuses an element that phyloXML doesn't define, if it is or holds part of a tree and isn't another program's."""
+    if element.tag.startswith("{"):
+        return
+    for part in element.iter():
+        if part.tag.lower() in TREE_PARTS:
+            found = f"<{part.tag}>" if part is element else f"<{part.tag}> inside <{element.tag}>"
+            raise InvalidDocument(f"it has {found}, which phyloXML doesn't define")
 
 
 def flatten(phylogeny, number, named_root):
