@@ -528,6 +528,44 @@ test "--out knows a consensus as one tree, by that tree's own name" with scenari
   })
 }
 
+test "an earlier consensus still votes, and the report says so" with scenarios {
+  with_tool(() => {
+    title = "<phylogeny><name>Majority-rule consensus of 1 tree</name>"
+    earlier = document_of_newick(["((Gamay,Merlot),Pinot Noir,Syrah)"])
+    write_file("old.xml", earlier.replace("<phylogeny>", title))
+    write_file("trees.xml", document_of_newick([
+      "((Gamay,Pinot Noir),(Merlot,Syrah))",
+      "((Gamay,Pinot Noir),(Merlot,Syrah))",
+      "((Gamay,Merlot),(Pinot Noir,Shiraz))",
+    ]))
+    write_file("synonyms.csv", "Syrah,Shiraz\n")
+    expect run_command("old.xml trees.xml --synonyms synonyms.csv") == CommandResult {
+      stdout: """
+        4 trees, 4 shared varieties
+        Earlier consensus, with one vote: old.xml
+        Read as Syrah: Shiraz
+
+        Consensus, with the number of trees that support each grouping
+        ├─ Gamay
+        ├─ Merlot
+        ├─ Pinot Noir
+        └─ Syrah
+
+        Disputed divisions: 4 of the trees' 4
+        Changing places: Gamay, Merlot, Pinot Noir, Syrah
+
+        Varieties, by how much removing each one improves agreement
+        Rank  Variety     Disputes settled  Disputes left
+           1  Gamay                      4              0
+           1  Merlot                     4              0
+           1  Pinot Noir                 4              0
+           1  Syrah                      4              0
+
+        """,
+    }
+  })
+}
+
 test "--out leaves a file that can't be read" with scenarios {
   with_tool(() => {
     write_file("locked.xml", each("", document_with([:consensus])))
