@@ -566,6 +566,58 @@ test "an earlier consensus still votes, and the report says so" with scenarios {
   })
 }
 
+// Ways to name the file whose number is #.
+table Spelling | given: Str       | shown: Str {
+  plain        | "#.xml"          | "#.xml"
+  roundabout   | "./#.xml"        | "./#.xml"
+  spaced       | "my  #_É.xml"    | "my  #_É.xml"
+  controlling  | "\u{1b}c\n#.xml" | "\u{fffd}c\u{fffd}#.xml"
+}
+
+// A file that's named once or twice. Its first tree is a consensus unless it has another heading.
+data Argument { heading: Heading?, second: Heading?, spelling: Spelling, is_repeated: Bool }
+type Arguments = List<Argument> where 1 <= it.size <= 3
+
+fn Argument.headings(self) -> List<Heading> {
+  [some(@heading else Heading.consensus), @second].filter_map(heading => heading)
+}
+
+fn Argument.times(self) -> Size { 1 + Int(@is_repeated) }
+
+// Returns the report and the two saved files, with `title` in place of "Majority-rule".
+fn results_with_title(arguments: [Argument], title: Str) -> (Text, Text?, Text?) {
+  var command = "--out saved.xml --ranking saved.csv"
+  for at, argument in arguments {
+    name = argument.spelling.given.replace("#", "{at}")
+    trees = document_with(argument.headings()).replace("<clade/><clade/>", clades_of("(ab)(cd)"))
+    write_file(name, trees.replace("Majority-rule", title))
+    command.add(" '{name}'".repeat(argument.times()))
+  }
+
+  result = run_command(command)
+  expect result.exit_code == 0
+  (result.stdout, scenarios.read_file("saved.xml"), scenarios.read_file("saved.csv"))
+}
+
+test "each consensus that votes beside another tree is named, and nothing else changes" (
+  arguments: Arguments,
+) with scenarios {
+  with_tool(() => {
+    tree_count = arguments.sum(argument => argument.times() * argument.headings().size)
+    var lines = ""
+    for at, argument in arguments {
+      if tree_count > 1 and argument.headings() is [:consensus] {
+        shown = argument.spelling.shown.replace("#", "{at}")
+        lines.add("Earlier consensus, with one vote: {shown}\n".repeat(argument.times()))
+      }
+    }
+
+    (report, tree, ranking) = results_with_title(arguments, "Strict")
+    expect results_with_title(arguments, "Majority-rule")
+      == (report.replace(" shared varieties\n", " shared varieties\n{lines}"), tree, ranking)
+  })
+}
+
 test "--out leaves a file that can't be read" with scenarios {
   with_tool(() => {
     write_file("locked.xml", each("", document_with([:consensus])))
