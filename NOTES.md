@@ -21,6 +21,7 @@ None.
 15. When a run succeeds, each file that I asked for holds what I asked for. So the ranking never replaces the run's saved tree.
 16. A refused run saves nothing.
 17. A file that's accepted loses no tree or tip to wrong capitals or an unknown wrapper, within the limit that README.md gives.
+18. An earlier consensus never votes beside another tree without the report naming it.
 
 ## Other rules that a user would notice
 - A tip's name is its `<name>`, or else its taxonomy's scientific name, common name or code, in that order. A name of only spaces and underscores is blank. A tip with none is left out, and the report counts those.
@@ -40,7 +41,7 @@ None.
 - A file with no tree, or a tree without exactly one root clade, is refused. The phyloXML namespace is optional.
 - A file is also refused if it has a `<phylogeny>` or a `<clade>` that's out of place, or an XInclude. So is one with a `<name>` or a `<taxonomy>` directly in an element that stands where a clade could, unless that's a `<sequence>`, a `<taxonomy>` or another program's.
 - An element counts as defined if phyloXML 1.10 or 1.20 has it anywhere, so a `<name>` directly inside `<phyloxml>` is ignored.
-- A file that's named twice votes twice.
+- A file that's named twice votes twice, and if it's an earlier consensus, the report names it twice.
 - `--synonyms`, `--out`, `--ranking` and `--named-root` may each be given only once.
 - A `--without` name that no tree has is reported once the files are read and their roots are settled, and before any other refusal. Only the first is named. No tree has a blank name, or a root's name under `--named-root label`.
 - `--without` can't rescue a file that's refused as it's read.

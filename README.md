@@ -53,6 +53,7 @@ Rank  Variety             Disputes settled  Disputes left
 - **A synonyms file is refused** if a name in it has a semicolon, a tab or a line break, quoted or not, apart from white space at its ends. That catches most wrong separators and stray quotes, but not a pair of quotes that joins names on one line. Names in trees may have all three, but one with a semicolon can't be given a synonym.
 - **The consensus.** Cutting a branch divides the varieties into two groups. The consensus has the divisions that more than half of the trees contain, each drawn as its smaller group, so its top level isn't an ancestor. `--out` saves it as phyloXML, with each count in a `<confidence type="count">`.
 - **Saving.** `--out` replaces a file only if it's empty or an earlier consensus: phyloXML with just one tree, whose name begins "Majority-rule consensus of". Any other file there, one that can't be read, or an input of the run is left untouched, and the run exits with 2. There's no option to force it.
+- **An earlier consensus** that's an input has one vote, like any tree. In a run with more than one tree, the report's first line is followed by one such as `Earlier consensus, with one vote: old.xml` for each argument that is one, in order. It's known by the same test as for `--out`, so one that's been retitled, or pasted into a file with other trees, isn't named.
 - **The ranking.** Each time that a tree has a division which the consensus lacks is one *dispute*. A variety's score is how many fewer there would be if it alone were removed from every tree. It's named as *changing places* if that's more than half the number of trees. Varieties that move together as a block can hide each other.
 - **`--ranking FILE`** also saves the ranking's table as CSV, in UTF-8 with a byte-order mark and LF line ends. FILE must end in `.csv`, in any case. A name that starts with `=`, `+`, `-` or `@` gets an apostrophe in front, and then one with a comma or a double quote is quoted. Whatever is in FILE is replaced, but if it's an input of the run or the file for `--out`, the run saves nothing and exits with 2. It's saved whole or not at all, after any tree and before the report. If it can't be, or only then turns out to be the tree's file, the tree stays, there's no report, and the exit code is 3.
 - **`--without NAME`** sets a variety aside, and may be repeated. NAME matches like any other name. It applies before repeated tips are judged, and doesn't stand in for `--named-root`. A variety that only some trees have is just left out. The run exits with 2 if no tree has it, and with 1 if so many are set aside that fewer than two remain.
@@ -111,7 +112,7 @@ The proofs start from the trees as Python returns them, and from which names mea
 - Finding places, and that neither roots nor the order of branches or trees changes them or what's pruned.
 - Which tree and variety a refusal names.
 - The name that each variety is shown by, and the rank numbers, in the saved ranking as in the report.
-- Writing the report and the saved tree, including the "Changing places" line and the notes on what was left out or counted once.
+- Writing the report and the saved tree, including the "Changing places" line and the notes on an earlier consensus's vote and on what was left out or counted once.
 - That roots and branch order change neither the scores nor the order of the drawing.
 - Telling an earlier consensus or a standard stream from any other file, and that `--out` is checked again just before the save.
 - That `--out` and `--ranking` are each saved whole or not at all.

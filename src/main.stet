@@ -160,8 +160,8 @@ fn read_synonyms(file: cli.File) -> Synonyms {
   Synonyms.parse(contents) catch e { fail invalid_input("{file.text()}: {e.reason}") }
 }
 
-// `origins` says where each tree came from.
-data Input { phylogenies: List<Phylogeny>, origins: List<Text> }
+// `origins` says where each tree came from, and `earlier` names each file that's a consensus.
+data Input { phylogenies: List<Phylogeny>, origins: List<Text>, earlier: List<Text> }
 
 fn read_trees(files: [cli.File], named_root: NamedRoot) -> Input {
   // Each file is read once, in order, and each tree that's found is kept once.
@@ -180,18 +180,19 @@ fn read_trees(files: [cli.File], named_root: NamedRoot) -> Input {
   // No result rests on just some of the files.
   claim if succeeds { read_file never failed and PhyloXml.read never failed }
 
-  var phylogenies = List<Phylogeny>(), origins = List<Text>()
+  var phylogenies = List<Phylogeny>(), origins = List<Text>(), earlier = List<Text>()
   for file in files {
     document = read_file(file)
     found = PhyloXml.read(document, named_root) catch e {
       fail invalid_input("{file.text()}: {e.reason}")
     }
 
+    if export.is_consensus(found) { earlier.push(file.text()) }
     for index in 0..found.size { origins.push("{file.text()}: tree {index + 1}") }
     phylogenies.append(found)
   }
 
-  Input { phylogenies, origins }
+  Input { phylogenies, origins, earlier }
 }
 
 spec fn trees_found() -> [Phylogeny] { PhyloXml.read.calls.flat_map(call => call.result else []) }
@@ -274,7 +275,7 @@ fn run(options: Options) {
   claim if succeeds and options.out is some(out) { io.save_or_print(out.path(), _) returned _ }
 
   // With --ranking, a run begins its report, or succeeds, only once the ranking was saved there.
-  claim before report.summary(_) {
+  claim before report.summary(_, _) {
     if options.ranking is some(file) { io.save(file.path(), _, _) returned _ }
   }
 
@@ -347,7 +348,7 @@ fn run(options: Options) {
     save_ranking(destination, spreadsheet.document(report.ranking_table(ranking, trimmed)), options)
   }
 
-  var sections: List<Text> = [report.summary(trimmed)]
+  var sections: List<Text> = [report.summary(trimmed, trees.earlier)]
   if not set_aside.is_empty() { sections.push(report.places(set_aside, trimmed)) }
   sections.push(report.drawing(consensus, trimmed))
   sections.push(report.agreement(ranking, trimmed))

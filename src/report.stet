@@ -9,9 +9,14 @@ import ./trimming { Trimmed }
 const places_shown = 3
 const names_shown = 4
 
-pub fn summary(trimmed: Trimmed) -> Text {
+// `earlier` names the inputs that are each an earlier consensus.
+pub fn summary(trimmed: Trimmed, earlier: [Text]) -> Text {
   trees = trimmed.trees.size.with_noun("tree", "trees")
   var text = "{trees}, {trimmed.shared.size.with_noun("shared variety", "shared varieties")}\n"
+  if trimmed.trees.size > 1 {
+    for file in earlier { text.add(line("Earlier consensus, with one vote: {file}")) }
+  }
+
   for variety in trimmed.shared {
     others = variety.spellings.filter(spelling => spelling != variety.name)
     if not others.is_empty() {
