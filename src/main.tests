@@ -425,6 +425,14 @@ test "a synonyms file whose names have run together is refused" with scenarios {
   })
 }
 
+test "a synonyms file whose end has turned to zero bytes is refused" with scenarios {
+  with_tool(() => {
+    write_file("synonyms.csv", "Pinot Noir,Pinot Nero\nSyrah,Shi\u{0}\u{0}\u{0}\u{0}")
+    expect run_command("one.xml --synonyms synonyms.csv")
+      == refusal(1, "synonyms.csv: line 2: a synonym has a character that XML can't hold")
+  })
+}
+
 test "a name in a tree may have a semicolon, a tab or a line break" with scenarios {
   with_tool(() => {
     write_file("odd.xml", document_of(["(X)"]).replace("X", "a;b\tc\nd"))
