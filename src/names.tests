@@ -108,6 +108,34 @@ test "a name is refused exactly when a separator is inside it" (pieces: Pieces, 
   check_name([Piece.letter] + pieces + [Piece.letter], is_quoted)
 }
 
+// White space is left out, since a name is tidied of it or refused for it on other grounds.
+fn check_character(c: Char) {
+  if c.is_space() or c is ',' | '"' | ';' { return }
+  name = each("x{c}", "{c}x", "x{c}y")
+  (row, role) = each(
+    ("{name},c", "the preferred name"),
+    ("c,{name}", "a synonym"),
+    ("c,,d,\"{name}\",e", "a synonym"),
+  )
+
+  // This is XML 1.0's rule for a character.
+  is_held = c is ' '..='\u{d7ff}' | '\u{e000}'..='\u{fffd}' | '\u{10000}'..='\u{10ffff}'
+  expect refusal("one,two\n\n{row}\n")
+    == if is_held { "accepted" } else { "line 3: {role} has a character that XML can't hold" }
+}
+
+test "any name is refused exactly when XML can't hold it" (c: Char) { check_character(c) }
+
+test "so is one with any control character, or at the ends of XML's ranges" {
+  check_character(each(Char(u8(each(0..0xa0))), '\u{fffd}', '\u{fffe}', '\u{ffff}', '\u{10000}'))
+}
+
+test "a file is refused wherever its end turns to zero bytes" {
+  var contents = copy "Syrah,Shiraz\r\n\n\"Pinot, Noir\",Spätburgunder,\"Nero\"\n".bytes
+  contents[each(0..contents.size)..].fill(0)
+  expect refusal(contents) != "accepted"
+}
+
 table Glyph | text: Str  | base: Str | lower: Str {
   space     | " d"       | " d"      | " d"
   d         | "d"        | "d"       | "d"
