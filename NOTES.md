@@ -33,7 +33,7 @@ None.
 - A variety is shown by its preferred name, or if it has none, by the spelling that sorts first by its bytes.
 - Synonyms come only from the CSV file. A tip's `<taxonomy><synonym>` isn't used, since it usually names the species, and would merge all of its varieties.
 - The six invisible characters are ignored outside a CSV name's quotes too, so files with byte-order marks can be joined. Any others, such as the zero-width joiner, make a different name.
-- A synonyms file is refused if it lists a name under two varieties, if no row has two names, or if a preferred name is missing or can't be written in XML. A variety may have several rows.
+- A synonyms file is refused if it lists a name under two varieties, if no row has two names, or if a preferred name is missing. A variety may have several rows.
 - In a synonym, a line break is any of Unicode's: LF, CR, VT, FF, U+0085, U+2028 or U+2029. A refusal for a name gives the line on which its row starts.
 - Two tips of one variety count once if they're side by side, and otherwise the run is refused. They're side by side unless some branch has that variety and another on each of its sides. This is judged after trimming and `--without`, but before `--prune`.
 - A division with one variety on a side is in every tree, so it isn't counted or shown.

@@ -50,7 +50,7 @@ Rank  Variety             Disputes settled  Disputes left
 - **Unknown elements.** A file is refused if it has a variant of phyloXML's namespace, in any capitals. So is one with an element that phyloXML doesn't define, directly inside `<phyloxml>`, a tree or a clade, if that is or holds a `phylogeny`, `clade`, `name` or `taxonomy`, at any depth and in any capitals. That's the limit of what's caught. Other unknown elements, and those in other programs' namespaces, are ignored, so a tip written `<leaf label="A"/>`, or `<Clade><Name>` inside a `<property>`, is skipped without a word.
 - **Named roots.** A file can't say whether the name on a root with one branch is a label or a variety. `--named-root label` ignores the name of every such root, and `--named-root variety` reads each as a tip. If every tree has such a root and their names all match, synonyms included, the run is refused until you give one. That's the only case that's caught: if the names differ, or only some trees have such a root, they're read as tips unless you say otherwise. Roots are judged as the files have them, whatever is set aside, which is the one way that setting a variety aside differs from deleting it.
 - **Names** match whatever their case (except for Turkish ı and İ) and extra spaces, and an underscore is a space. Six invisible characters are removed from every name first: U+00AD, U+200B, U+200E, U+200F, U+2060 and U+FEFF. In the `--synonyms` file, which is CSV in UTF-8, each row has a preferred name and then its other names.
-- **A synonyms file is refused** if a name in it has a semicolon, a tab or a line break, quoted or not, apart from white space at its ends. That catches most wrong separators and stray quotes, but not a pair of quotes that joins names on one line. Names in trees may have all three, but one with a semicolon can't be given a synonym.
+- **A synonyms file is refused** if a name in it has a semicolon, a tab or a line break, quoted or not, apart from white space at its ends. That catches most wrong separators and stray quotes, but not a pair of quotes that joins names on one line. Names in trees may have all three, but one with a semicolon can't be given a synonym. It's also refused if any name in it has a character that XML can't hold, such as the zero bytes of a damaged file.
 - **The consensus.** Cutting a branch divides the varieties into two groups. The consensus has the divisions that more than half of the trees contain, each drawn as its smaller group, so its top level isn't an ancestor. `--out` saves it as phyloXML, with each count in a `<confidence type="count">`.
 - **Saving.** `--out` replaces a file only if it's empty or an earlier consensus: phyloXML with just one tree, whose name begins "Majority-rule consensus of". Any other file there, one that can't be read, or an input of the run is left untouched, and the run exits with 2. There's no option to force it.
 - **An earlier consensus** that's an input has one vote, like any tree. In a run with more than one tree, the report's first line is followed by one such as `Earlier consensus, with one vote: old.xml` for each argument that is one, in order. It's known by the same test as for `--out`, so one that's been retitled, or pasted into a file with other trees, isn't named.

@@ -77,8 +77,12 @@ fn Synonyms.add_row(edit self, row: [Text]) {
     fail InvalidSynonyms { reason: "the preferred name is missing" }
   }
 
-  if row[0].chars.any(c => c < ' ' or c is '\u{fffe}' | '\u{ffff}') {
-    fail InvalidSynonyms { reason: "the preferred name has a character that XML can't hold" }
+  // Such a name can't be saved or be in any tree, so it's a sign of damage.
+  for column, name in row {
+    if name.chars.any(c => c < ' ' or c is '\u{fffe}' | '\u{ffff}') {
+      role = if column == 0 { "the preferred name" } else { "a synonym" }
+      fail InvalidSynonyms { reason: "{role} has a character that XML can't hold" }
+    }
   }
 
   // A variety may have several rows, and the first decides how its name is spelled.
