@@ -202,6 +202,62 @@ test "a variety at neighboring tips is mentioned" with scenarios {
   })
 }
 
+// Runs on a tree with two more varieties, in which tips with these fields are neighbors.
+fn run_with_neighbors(tips: [Text]) -> CommandResult {
+  neighbors = tips.map(fields => "<clade>{fields}</clade>").join("")
+  write_file("trees.xml", document_of(["((N)(CD))"]).replace(clades_of("N"), neighbors))
+  run_command("trees.xml --synonyms synonyms.csv")
+}
+
+fn taxonomy(species: Str, cultivar: Str) -> Text {
+  "<taxonomy><scientific_name>{species}</scientific_name>"
+    + "<common_name>{cultivar}</common_name></taxonomy>"
+}
+
+test "two cultivars are refused, though their species is spelled in two ways" with scenarios {
+  with_tool(() => {
+    write_file("synonyms.csv", "Solanum lycopersicum,Lycopersicon esculentum\n")
+    (first, second) =
+      each(("Solanum lycopersicum", "Lycopersicon esculentum"), ("Isoëtes", "Isoe\u{308}tes"))
+    expect run_with_neighbors([taxonomy(first, "Moneymaker"), taxonomy(second, "Heinz 1706")])
+      == refusal(
+        1,
+        "trees.xml: tree 1 would read both Moneymaker and Heinz 1706 as {first},"
+          + " so each needs a <name>",
+      )
+  })
+}
+
+test "one cultivar counts once, though its species is spelled in two ways" with scenarios {
+  with_tool(() => {
+    write_file("synonyms.csv", "Solanum lycopersicum,Lycopersicon esculentum\n")
+    tips = ["Solanum lycopersicum", "Lycopersicon esculentum"]
+    expect run_with_neighbors(tips.map(species => taxonomy(species, "Moneymaker")))
+      == CommandResult {
+        stdout: """
+          1 tree, 3 shared varieties
+          Read as Solanum lycopersicum: Lycopersicon esculentum
+          Counted once: Solanum lycopersicum (at neighboring tips of one tree)
+
+          Consensus, with the number of trees that support each grouping
+          ├─ C
+          ├─ D
+          └─ Solanum lycopersicum
+
+          Disputed divisions: 0 of the trees' 0
+          Changing places: (none)
+
+          Varieties, by how much removing each one improves agreement
+          Rank  Variety               Disputes settled  Disputes left
+             1  C                                    0              0
+             1  D                                    0              0
+             1  Solanum lycopersicum                 0              0
+
+          """,
+      }
+  })
+}
+
 test "tips with no name are mentioned" with scenarios {
   with_tool(() => {
     write_file("nameless.xml", document_of(["(a()b())"]))
