@@ -258,6 +258,59 @@ test "one cultivar counts once, though its species is spelled in two ways" with 
   })
 }
 
+// `meaning` is the plain spelling of a name, given the synonyms below.
+table Species | text: Str    | meaning: Str {
+  plain       | "ë x"        | "ë x"
+  newick      | "Ë__X"       | "ë x"
+  combining   | "e\u{308} x" | "ë x"
+  synonym     | "old"        | "ë x"
+  other       | "e x"        | "e x"
+}
+
+// `meaning` is "?" if the cultivar would have to be guessed.
+table Cultivar | text: Str                       | meaning: Str {
+  blank        | ""                              | ""
+  plain        | "ü"                             | "ü"
+  combining    | "U\u{308}"                      | "ü"
+  synonym      | "ue"                            | "ü"
+  other        | "u"                             | "u"
+  markup       | "F<sub>1</sub>"                 | "?"
+  two_names    | "ü</common_name><common_name>u" | "?"
+}
+
+// `again` is the species in a second <taxonomy>.
+data Specimen { species: Species, again: Species?, cultivar: Cultivar }
+type Specimens = List<Specimen> where 1 <= it.size <= 3
+
+fn exit_code_for(tips: [Specimen], spell: fn(Species) -> Text) -> Int {
+  write_file("synonyms.csv", "ë x,old\nü,ue\n")
+  run_with_neighbors(tips.map(tip => {
+    second = tip.again.map(species => taxonomy(spell(species), ""))
+    taxonomy(spell(tip.species), tip.cultivar.text) + (second else "")
+  })).exit_code
+}
+
+fn Specimen.clashes_with(self, other: Specimen) -> Bool {
+  (mine, theirs) = (@cultivar.meaning, other.cultivar.meaning)
+  @species.meaning == other.species.meaning
+    and (mine == "?" or (mine != "" and theirs != "" and mine != theirs))
+}
+
+test "however a species is spelled, just the doubtful tips are refused" (tips: Specimens)
+    with scenarios {
+  with_tool(() => {
+    var is_doubtful = false
+    for at, tip in tips {
+      if tip.again is some(again) and again.meaning != tip.species.meaning { is_doubtful = true }
+      if (tips[..at] + tips[at + 1..]).any(other => tip.clashes_with(other)) { is_doubtful = true }
+    }
+
+    expect exit_code_for(tips, species => species.text)
+      == exit_code_for(tips, species => species.meaning)
+    expect exit_code_for(tips, species => species.text) == Int(is_doubtful)
+  })
+}
+
 test "tips with no name are mentioned" with scenarios {
   with_tool(() => {
     write_file("nameless.xml", document_of(["(a()b())"]))
@@ -679,6 +732,14 @@ test "each consensus that votes beside another tree is named, and nothing else c
     (report, tree, ranking) = results_with_title(arguments, "Strict")
     expect results_with_title(arguments, "Majority-rule")
       == (report.replace(" shared varieties\n", " shared varieties\n{lines}"), tree, ranking)
+  })
+}
+
+test "--out leaves a consensus whose tips can't be told apart" with scenarios {
+  with_tool(() => {
+    tips = ["Merlot", "Syrah"].map(cultivar => "<clade>{taxonomy("Vitis", cultivar)}</clade>")
+    document = document_with([:consensus]).replace("<clade/><clade/>", tips.join(""))
+    check_saving_over(:other(document.into_bytes()))
   })
 }
 
