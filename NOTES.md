@@ -1,7 +1,7 @@
 # Notes
 
 ## Open questions
-None.
+- Should the cultivars of two tips with one species match as all names do, synonyms included? The ticket says so only of the species. For now they do, so Syrah and Shiraz under one species count once if a row joins them.
 
 ## Rules that must always hold
 1. A grouping appears in the consensus exactly when more than half of the trees contain it. A tie isn't enough.
@@ -22,13 +22,14 @@ None.
 16. A refused run saves nothing.
 17. A file that's accepted loses no tree or tip to wrong capitals or an unknown wrapper, within the limit that README.md gives.
 18. An earlier consensus never votes beside another tree without the report naming it.
+19. Respelling a species' name in a way that still matches never changes whether a tree is refused.
 
 ## Other rules that a user would notice
 - A tip's name is its `<name>`, or else its taxonomy's scientific name, common name or code, in that order. A name of only spaces and underscores is blank. A tip with none is left out, and the report counts those.
 - Names on inner clades are ignored, except on a root with one branch. That's named as a tip is, so its taxonomy counts too. With `--named-root label` its name isn't read at all, and can't cause a refusal.
 - A run with a single tree needs `--named-root` too, if that tree has a named root with one branch. The message spells the name as the first tree does.
-- A file is refused if a tip's name has markup inside it, or if the field that would name a tip is there twice with different text.
-- A tree is refused if two of its tips would be named by the same scientific name, but have different common names, or failing those, codes.
+- A file is refused if a tip's name has markup inside it, or if the field that would name a tip is there twice with different text. A scientific name may be there twice if the two match, and the first is used.
+- A tree is refused if two of its tips would be named by scientific names that match, synonyms included, but have common names, or failing those codes, that don't. So is one in which such a tip has two of those, or one with markup.
 - Accents, punctuation and word breaks matter in a name, so "IR64" and "IR 64" need a row of synonyms. So do names that differ in Turkish case, such as Işık and IŞIK.
 - A variety is shown by its preferred name, or if it has none, by the spelling that sorts first by its bytes.
 - Synonyms come only from the CSV file. A tip's `<taxonomy><synonym>` isn't used, since it usually names the species, and would merge all of its varieties.

@@ -8,6 +8,7 @@ import ./export
 import ./names { Synonyms, without_invisibles }
 import ./phyloxml { NamedRoot, PhyloXml, Phylogeny }
 import ./report
+import ./species { check_species }
 import ./spreadsheet
 
 type Files = List<cli.File> where it.size > 0
@@ -95,7 +96,7 @@ fn protect_contents(out: cli.File) {
 
   contents = read_file(out)
   if contents.is_empty() { return }
-  is_consensus = export.is_consensus(PhyloXml.read(contents, :variety)) catch _ { false }
+  is_consensus = export.is_consensus(trees_in(contents, :variety, Synonyms.new())) catch _ { false }
   if not is_consensus {
     message = "--out would overwrite {out.text()}, which isn't an earlier consensus"
     fail Failure { cause: :bad_argument, message }
@@ -163,7 +164,13 @@ fn read_synonyms(file: cli.File) -> Synonyms {
 // `origins` says where each tree came from, and `earlier` names each file that's a consensus.
 data Input { phylogenies: List<Phylogeny>, origins: List<Text>, earlier: List<Text> }
 
-fn read_trees(files: [cli.File], named_root: NamedRoot) -> Input {
+fn trees_in(document: [u8], named_root: NamedRoot, synonyms: Synonyms) -> List<Phylogeny> {
+  phylogenies = PhyloXml.read(document, named_root)
+  check_species(phylogenies, synonyms)
+  phylogenies
+}
+
+fn read_trees(files: [cli.File], named_root: NamedRoot, synonyms: Synonyms) -> Input {
   // Each file is read once, in order, and each tree that's found is kept once.
   claim if succeeds {
     PhyloXml.read.calls.size == files.size and result.phylogenies == trees_found()
@@ -178,12 +185,14 @@ fn read_trees(files: [cli.File], named_root: NamedRoot) -> Input {
   }
 
   // No result rests on just some of the files.
-  claim if succeeds { read_file never failed and PhyloXml.read never failed }
+  claim if succeeds {
+    read_file never failed and PhyloXml.read never failed and check_species never failed
+  }
 
   var phylogenies = List<Phylogeny>(), origins = List<Text>(), earlier = List<Text>()
   for file in files {
     document = read_file(file)
-    found = PhyloXml.read(document, named_root) catch e {
+    found = trees_in(document, named_root, synonyms) catch e {
       fail invalid_input("{file.text()}: {e.reason}")
     }
 
@@ -245,7 +254,7 @@ fn run(options: Options) {
   }
 
   // The analysis is of all the trees in the files that were named.
-  claim before read_trees(files, _) { files == options.files }
+  claim before read_trees(files, _, _) { files == options.files }
   claim before Analysis.of(phylogenies, _, _, _) {
     last read_trees returned input and phylogenies == input.phylogenies
   }
@@ -261,7 +270,7 @@ fn run(options: Options) {
   }
 
   // Roots are read as --named-root says. Without it, a name that's on them all gives no result.
-  claim before read_trees(_, named_root) { named_root == (options.named_root else :variety) }
+  claim before read_trees(_, named_root, _) { named_root == (options.named_root else :variety) }
   claim before Analysis.of(phylogenies, used, _, _) {
     if have_same_root(phylogenies, used) { options.named_root is not none }
   }
@@ -324,7 +333,7 @@ fn run(options: Options) {
   if options.ranking is some(destination) { refuse_clash(destination, options) }
 
   synonyms = if options.synonyms is some(file) { read_synonyms(file) } else { Synonyms.new() }
-  trees = read_trees(options.files, options.named_root else :variety)
+  trees = read_trees(options.files, options.named_root else :variety, synonyms)
   if options.named_root is none and common_root(trees.phylogenies, synonyms) is some(name) {
     fail invalid_input(
       "every tree has a root named {name} with one branch, so say which that is, with"

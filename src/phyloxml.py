@@ -2,9 +2,8 @@
 import io
 import re
 import xml.etree.ElementTree as ElementTree
-from collections import defaultdict
 
-from stet import InvalidDocument, NamedRoot, Phylogeny, Span
+from stet import Cultivar, InvalidDocument, NamedRoot, Phylogeny, Span, SpeciesTip
 
 NAMESPACE = "{http://www.phyloxml.org}"
 INCLUDE = "{http://www.w3.org/2001/XInclude}include"
@@ -23,12 +22,6 @@ DEFINED = set("""
     phylogeny phyloxml point polygon present property rank red reference scientific_name sequence sequence_relation
     speciations symbol synonym taxonomy type uri value width
 """.split())
-
-# Where a tip's name may be, best first.
-OWN_PATHS = ["name"]
-SPECIES_PATHS = ["taxonomy/scientific_name"]
-VARIETY_PATHS = ["taxonomy/common_name", "taxonomy/code"]
-NAME_PATHS = OWN_PATHS + SPECIES_PATHS + VARIETY_PATHS
 
 # These are no part of a name. names.stet removes the same ones from synonyms.
 INVISIBLE = re.compile("[\u00ad\u200b\u200e\u200f\u2060\ufeff]")
@@ -105,14 +98,14 @@ def flatten(phylogeny, number, named_root):
     if len(roots) != 1:
         raise InvalidDocument(f"tree {number} has {len(roots)} root clades, and needs one")
 
-    tips, clades = [], []
+    tips, clades, species_tips = [], [], []
     root = roots[0]
 
     # This is how a tree is written when it's rooted at one of its tips.
     may_be_tip = named_root == NamedRoot.variety and len(root.findall("clade")) == 1
-    root_name = name_of(root, number) if may_be_tip else None
+    root_name = name_of(root, number, species_tips) if may_be_tip else None
     if root_name:
-        tips.append(root)
+        tips.append(root_name)
 
     # Each entry is a clade to enter, or the start of one whose children have all been visited.
     pending = [root]
@@ -124,10 +117,9 @@ def flatten(phylogeny, number, named_root):
             pending.append(len(tips))
             pending.extend(reversed(children))
         else:
-            tips.append(entry)
+            tips.append(name_of(entry, number, species_tips))
 
-    check_species(tips, number)
-    return Phylogeny([name_of(tip, number) for tip in tips], clades, title_of(phylogeny), root_name)
+    return Phylogeny(tips, clades, title_of(phylogeny), root_name, species_tips)
 
 
 def title_of(phylogeny):
@@ -136,47 +128,49 @@ def title_of(phylogeny):
     return text_of(names[0]) if len(names) == 1 and not len(names[0]) else None
 
 
-def check_species(tips, number):
-    """Refuses tips that would share their species' name, though the file says that they're different varieties."""
-    by_species = defaultdict(list)
-    for tip in tips:
-        if tip.find("taxonomy") is None or name_of(tip, number, OWN_PATHS):
-            continue
-        if species := name_of(tip, number, SPECIES_PATHS):
-            by_species[words(species)].append(tip)
-
-    for namesakes in by_species.values():
-        if len(namesakes) == 1:
-            continue
-        varieties = [name for tip in namesakes if (name := name_of(tip, number, VARIETY_PATHS))]
-        for other in varieties[1:]:
-            if words(other) != words(varieties[0]):
-                species = name_of(namesakes[0], number)
-                raise InvalidDocument(
-                    f"tree {number} would read both {varieties[0]} and {other} as {species}, so each needs a <name>"
-                )
+def name_of(clade, number, species_tips):
+    """Returns the clade's name as a tip. If that's its species' name, the tip is added to `species_tips`."""
+    if name := only_name([clade], "name", number):
+        return name
+    taxonomies = clade.findall("taxonomy")
+    if species := names_in(taxonomies, "scientific_name", number):
+        species_tips.append(SpeciesTip(species[0], species[1:], cultivar_in(taxonomies, number)))
+        return species[0]
+    return variety_in(taxonomies, number)
 
 
-def words(name):
-    return tuple(name.replace("_", " ").casefold().split())
+def variety_in(taxonomies, number):
+    return only_name(taxonomies, "common_name", number) or only_name(taxonomies, "code", number)
 
 
-def name_of(clade, number, paths=NAME_PATHS):
-    for path in paths:
-        found = None
-        for element in clade.findall(path):
+def cultivar_in(taxonomies, number):
+    """One that would have to be guessed only matters if another tip has the same species."""
+    try:
+        name = variety_in(taxonomies, number)
+    except InvalidDocument as refusal:
+        return Cultivar.unclear(refusal.reason)
+    return Cultivar.named(name) if name else Cultivar.missing
+
+
+def only_name(parents, tag, number):
+    names = names_in(parents, tag, number)
+    if len(names) > 1:
+        raise InvalidDocument(f"tree {number} has a tip with two names, {names[0]} and {names[1]}")
+    return names[0] if names else None
+
+
+def names_in(parents, tag, number):
+    """Leaves out blanks and repeats."""
+    names = []
+    for parent in parents:
+        for element in parent.findall(tag):
             # Reading up to the markup would make IR<sub>8</sub> and IR<sub>64</sub> one variety.
             if len(element):
                 raise InvalidDocument(f"tree {number} has <{element[0].tag}> inside a tip's name")
             name = text_of(element)
-            if not name.strip("_ "):
-                continue
-            if found and name != found:
-                raise InvalidDocument(f"tree {number} has a tip with two names, {found} and {name}")
-            found = name
-        if found:
-            return found
-    return None
+            if name.strip("_ ") and name not in names:
+                names.append(name)
+    return names
 
 
 def text_of(element):

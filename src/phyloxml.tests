@@ -1,12 +1,14 @@
 import ./model
+import ./names { Synonyms }
 import ./samples { Study, document_of, letters, tree_of }
+import ./species { check_species }
 
 fn wrap(clades: Str) -> Text { "<phyloxml><phylogeny>{clades}</phylogeny></phyloxml>" }
 
 fn tips_of(clades: Str) -> List<Text?> { PhyloXml.read(wrap(clades), :variety)[0].tips }
 
 fn refusal(document: [u8]) -> Text {
-  _ = PhyloXml.read(document, :variety) catch e { return e.reason }
+  check_species(PhyloXml.read(document, :variety), Synonyms.new()) catch e { return e.reason }
   "accepted"
 }
 
