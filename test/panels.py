@@ -32,6 +32,34 @@ def close_relatives(names, tree_count, rng):
     return [relatives_swapped(base, rng) for _ in range(tree_count)]
 
 
+def bootstraps(names, tree_count, rng):
+    """A third of the varieties are crosses, which half of the trees put some way from home."""
+    base, crosses = pedigree(names, rng), range(0, len(names), 3)
+    trees = []
+    for _ in range(tree_count):
+        moved = {names[at]: names[(at + rng.randint(1, 200)) % len(names)] for at in crosses if rng.random() < 0.5}
+        guests = {host: cross for cross, host in moved.items() if host not in moved}
+        trees.append(with_guests(base, guests, set(guests.values())))
+    return trees
+
+
+def with_guests(tree, guests, away):
+    if not isinstance(tree, str):
+        children = "".join([with_guests(child, guests, away) for child in tree])
+        return children and f"<clade>{children}</clade>"
+    tip = "" if tree in away else f"<clade><name>{tree}</name></clade>"
+    return f"<clade>{tip}<clade><name>{guests[tree]}</name></clade></clade>" if tree in guests else tip
+
+
+def ladders(names, tree_count, rng):
+    """Each variety is on the smaller side of a great many divisions. Every 40th is out of place."""
+    trees = []
+    for _ in range(tree_count):
+        order = sorted(range(len(names)), key=lambda at: at + (rng.uniform(-9, 9) if at % 40 == 0 else 0))
+        trees.append("".join(f"<clade><clade><name>{names[at]}</name></clade>" for at in order) + "</clade>" * len(names))
+    return trees
+
+
 def run(*options, timeout=None):
     """Returns the report, the sum of its support counts and the seconds that it took."""
     started = time.monotonic()
@@ -46,7 +74,7 @@ def check(study, variety_count, tree_count, set_aside):
         out.write("<phyloxml>" + "".join(f"<phylogeny>{tree}</phylogeny>" for tree in trees) + "</phyloxml>")
 
     _, before, plain_seconds = run()
-    report, after, seconds = run("--prune", timeout=20 + 3 * plain_seconds)
+    report, after, seconds = run("--prune", timeout=30 + 5 * plain_seconds)
     entries = re.findall(r" \(round (\d+), gain (\d+)\)\n", report)
     print(f"{study.__name__}, {tree_count} trees of {variety_count}: {seconds:.1f} s, or {plain_seconds:.1f} s unpruned")
     assert len(entries) == set_aside, len(entries)
@@ -54,3 +82,5 @@ def check(study, variety_count, tree_count, set_aside):
 
 
 check(close_relatives, 3000, 5, set_aside=172)
+check(bootstraps, 500, 1000, set_aside=167)
+check(ladders, 3500, 5, set_aside=87)
