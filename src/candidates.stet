@@ -1,9 +1,8 @@
 // Chooses what one round of pruning sets aside.
-import parallel
 import ./division { Division }
 import ./group { Group, has_one_member, same_members_are_equal }
 import ./remnants { is_total_without }
-import ./removal { Weights, total_without }
+import ./removal { totals_without }
 import ./tally { Tally, is_total_support }
 import ./tree { Tree }
 
@@ -78,13 +77,10 @@ fn list_candidates(tally: Tally) -> List<Candidate> {
     }
   }
 
-  weights = Weights.of(tally)
   before = tally.total_support()
   groups = candidate_groups(tally)
-  parallel.map(groups, group => Candidate {
-    group,
-    gain: total_without(tally, weights, group) - before,
-  })
+  totals = totals_without(tally, groups)
+  List.filled_by(groups.size, at => Candidate { group: groups[at], gain: totals[at] - before })
 }
 
 fn candidate_groups(tally: Tally) -> List<Group> {

@@ -1,5 +1,6 @@
 // A group of the shared varieties, with one bit for each. Proofs know neither the size nor the
 // words of the library's BitSet, and a division's form rests on both.
+import splitmix
 
 part proofs/group
 
@@ -103,6 +104,28 @@ pub fn Group.without(self, part: Group) -> Group {
   }
 
   Group { words, variety_count: @variety_count, size: @size - part.size }
+}
+
+// Returns the same number for any two groups that part the same varieties of `kept` from `anchor`,
+// and nearly always different numbers for any others.
+pub fn Group.fingerprint(self, kept: Group, anchor: Variety) -> u64 {
+  flip = if @has(anchor) { ~u64(0) } else { u64(0) }
+  var print = u64(0)
+  for at, word in @words { print +%= word_print((word ^ flip) & kept.words[at], at) }
+  print
+}
+
+// Most words are empty.
+fn word_print(word: u64, at: Size) -> u64 {
+  if word == 0 { 0 } else { splitmix.mix(word +% u64(at) *% splitmix.increment) }
+}
+
+pub fn Group.first(self) -> Variety? {
+  for variety in 0..@variety_count {
+    if @has(variety) { return variety }
+  }
+
+  none
 }
 
 // Lists the group's varieties in order.

@@ -1,10 +1,10 @@
 // Works out the consensus's total support with a few varieties removed, without trimming again.
 //
-// What's left of a division is its remnant, and divisions with the same remnant become one. Making
-// every remnant would be slow, so they're first put in buckets by their weights, which are quick to
-// find. Only a bucket that has a majority's worth of trees can hold a grouping, so the rest are
-// passed over. The weights affect only the speed.
-import random
+// What's left of a division is its remnant, and divisions with the same remnant become one. Nearly
+// every division is settled: it adds just what it did to the total, so it needn't be counted again.
+// One that's settled when many groups are removed together is settled for each of them alone. So
+// the groups are halved again and again, and each half keeps just the divisions that it unsettles.
+import parallel
 import ./division { Division }
 import ./group { Group, Variety, same_members_are_equal }
 import ./remnants {
@@ -15,55 +15,97 @@ import ./tree { Tree }
 
 part proofs/removal
 
-// A group's weight is the sum of its varieties'. `divisions` is in the tally's order.
-pub type Weights { varieties: List<Int>, total: Int, divisions: List<Int> }
+// With fewer, a batch would remove so many varieties that it settled little.
+const batch_count = 16
 
-pub fn Weights.of(tally: Tally) -> Weights {
-  claim result.are_for(tally)
+// Returns the sum of the consensus's support counts, once each group alone is removed from every
+// tree.
+pub fn totals_without(tally: Tally, groups: [Group]) -> List<Int> {
+  proved require every group in groups { group.variety_count == tally.variety_count }
+  claim are_totals(result, tally, groups)
 
-  proof tally_facts(tally)
-  var rng = random.new(0)
-  varieties = List.filled_by(tally.variety_count, _ => rng.below(1 << 30))
-  divisions = tally.holders.keys().map(division => weigh(varieties, division.group))
-  Weights { varieties, total: varieties.sum(), divisions }
+  before = tally.total_support()
+  all = List.filled_by(tally.holders.size, at => Size(at))
+  batches = groups.chunks(groups.size / batch_count + 1).list()
+  parallel.map(batches, batch => totals_by_halves(tally, before, all, batch)).join([])
 }
 
-fn weigh(weights: [Int], group: Group) -> Int {
-  proved require weights.size == group.variety_count
-  claim result == weight_of(weights, group)
+// `positions` has each division in the tally that any of the groups unsettles.
+fn totals_by_halves(tally: Tally, before: Int, positions: [Size], groups: [Group]) -> List<Int> {
+  fewer = unsettled(tally, positions, left_by_all(groups, tally.variety_count))
+  if groups.size <= 1 {
+    return groups.map(group => total_without(tally, before, fewer, group))
+  }
 
-  members = group.members()
-  proof weight_of_members(weights, group, members)
-  members.sum(variety => weights[variety])
+  half = groups.size / 2
+  totals_by_halves(tally, before, fewer, groups[..half])
+    + totals_by_halves(tally, before, fewer, groups[half..])
 }
 
-// Returns the sum of the consensus's support counts, once these are removed from every tree.
-pub fn total_without(tally: Tally, weights: Weights, removed: Group) -> Int {
-  proved require weights.are_for(tally) and removed.variety_count == tally.variety_count
-  claim is_total_without(result, tally.trees, removed)
-
-  anchor = removed.rest().members().first() else return 0
-  merged = merge(tally, hopefuls(tally, weights, removed, anchor), removed, anchor)
-  var total = 0
-  spec var sides: [Group] = []
-  for side, positions in merged {
-    invariant total == sides.sum(other => support_left(other, tally.trees, removed, anchor))
-    invariant sides.all_distinct(other => other)
-    invariant every other: Group {
-      sides.has(other)
-        == (is_grouping_left(other, tally.trees, removed, anchor) and not _rest.has(other))
-    }
-
-    if side.size < 2 or tally.variety_count - removed.size - side.size < 2 { continue }
-    support = count_holders(tally, positions)
-    if tally.is_majority(support) {
-      total += support
-      spec sides = sides + [side]
+fn left_by_all(groups: [Group], variety_count: Size) -> Group {
+  var kept = Group.empty(variety_count).rest()
+  for group in groups {
+    for variety in group.members() {
+      if kept.has(variety) { kept.toggle(variety) }
     }
   }
 
-  prove lists_groupings(sides, tally.trees, removed, anchor)
+  kept
+}
+
+// Drops the divisions that are settled so long as the varieties in `kept` stay. Making every
+// remnant would be slow, so they're told apart by their fingerprints. Two that match by chance only
+// cost time.
+fn unsettled(tally: Tally, positions: [Size], kept: Group) -> List<Size> {
+  anchor = kept.first() else return positions
+  prints = positions.map(at => tally.holders.key_at(at).group.fingerprint(kept, anchor))
+  votes = votes_by_print(tally, positions, prints)
+  var fewer = List<Size>()
+  for place, at in positions {
+    pooled = votes[prints[place]]
+    if not tally.is_majority(pooled) { continue }
+    has_company = pooled > tally.holders.value_at(at).size
+    if has_company or may_vanish(tally.holders.key_at(at), kept) { fewer.push(at) }
+  }
+
+  fewer
+}
+
+// A tree that has two divisions with one fingerprint is counted twice.
+fn votes_by_print(tally: Tally, positions: [Size], prints: [u64]) -> Map<u64, Size> {
+  var votes = Map<u64, Size>()
+  votes.reserve(positions.size)
+  for place, at in positions {
+    votes.get_or_insert(prints[place], 0) += tally.holders.value_at(at).size
+  }
+
+  votes
+}
+
+fn may_vanish(division: Division, kept: Group) -> Bool {
+  if division.group.size >= kept.variety_count - kept.size + 2 { return false }
+  inside = division.group.members().count(variety => kept.has(variety))
+  inside < 2 or kept.size - inside < 2
+}
+
+// Counts the divisions at these positions again, and takes the rest from the total `before`.
+fn total_without(tally: Tally, before: Int, positions: [Size], removed: Group) -> Int {
+  anchor = removed.rest().first() else return 0
+  merged = merge(tally, positions, removed, anchor)
+  var total = before - positions.sum(at => support_shown(tally, at))
+  for side, merging in merged {
+    if side.size < 2 or tally.variety_count - removed.size - side.size < 2 { continue }
+    support = count_holders(tally, merging)
+    if tally.is_majority(support) { total += support }
+  }
+
   total
+}
+
+// Returns what the division at this position adds to the total while nothing is removed.
+fn support_shown(tally: Tally, at: Size) -> Int {
+  count = tally.holders.value_at(at).size
+  if tally.is_majority(count) { count } else { 0 }
 }
 
 // Groups the divisions at these positions in the tally by their remnants.
@@ -120,83 +162,6 @@ fn remnant(division: Division, removed: [Variety], anchor: Variety) -> Group {
   }
 
   side
-}
-
-// Returns the positions in the tally of the divisions whose remnants may have a majority.
-fn hopefuls(tally: Tally, weights: Weights, removed: Group, anchor: Variety) -> List<Size> {
-  proved require weights.are_for(tally) and removed.variety_count == tally.variety_count
-  claim covers_majorities(result, tally, removed, anchor)
-
-  members = removed.members()
-  group: ProofOnly<Group> = proof_only(removed)
-  bucket_count = 2 * tally.holders.size
-  buckets = List.filled_by(tally.holders.size, at => {
-    remnant_weight(tally, weights, at, members, anchor, group) % bucket_count
-  })
-
-  positions = in_full_buckets(tally, buckets, bucket_count)
-  proof full_buckets_cover(
-    tally, weights.varieties, buckets, bucket_count, positions, removed, anchor,
-  )
-  positions
-}
-
-// Returns the positions of the divisions whose bucket has a majority's worth of trees.
-fn in_full_buckets(tally: Tally, buckets: [Int], bucket_count: Size) -> List<Size> {
-  proved require buckets.size == tally.holders.size
-  claim every at in result { at < buckets.size }
-  claim every at, bucket in buckets {
-    if 2 * votes_for(tally, buckets, bucket, buckets.size) > tally.tree_count { result.has(at) }
-  }
-
-  var votes = List.filled(bucket_count, Size(0))
-  for at, bucket in buckets {
-    invariant votes.size == bucket_count
-      and every earlier in buckets[..at] { 0 <= earlier < bucket_count }
-    invariant every other, count in votes { count == votes_for(tally, buckets, other, at) }
-
-    votes[bucket] += tally.holders.value_at(at).size
-  }
-
-  var positions = List<Size>()
-  for at, bucket in buckets {
-    invariant every earlier in 0..at {
-      if 2 * votes_for(tally, buckets, buckets[earlier], buckets.size) > tally.tree_count {
-        positions.has(earlier)
-      }
-    }
-
-    if tally.is_majority(votes[bucket]) { positions.push(at) }
-  }
-
-  positions
-}
-
-fn remnant_weight(
-  tally: Tally,
-  weights: Weights,
-  at: Size,
-  members: [Variety],
-  anchor: Variety,
-  removed: ProofOnly<Group>,
-) -> Int {
-  proved require weights.are_for(tally) and at < tally.holders.size
-  proved require removed.variety_count == tally.variety_count and lists_members(members, removed)
-  claim result == weight_left(weights.varieties, tally.holders.keys()[at], removed, anchor)
-
-  division = tally.holders.key_at(at)
-  is_flipped = division.group.has(anchor)
-  whole = if is_flipped { weights.total - weights.divisions[at] } else { weights.divisions[at] }
-  var lost = 0
-  for done, variety in members {
-    invariant lost
-      == members[..done].sum(earlier => weight_across(weights.varieties, division, anchor, earlier))
-
-    if division.group.has(variety) != is_flipped { lost += weights.varieties[variety] }
-  }
-
-  proof weight_left_is_rest(weights.varieties, division, removed, members, anchor)
-  whole - lost
 }
 
 // Returns how many trees contain any of the divisions at these positions.

@@ -1,5 +1,5 @@
 import ./model
-import ./samples { Study, chosen, group_of, tally_of }
+import ./samples { Study, chosen, group_of, spell, tally_of }
 
 fn removed(group: Str, tally: Tally) -> Group {
   group_of(group.bytes.map(letter => Size(letter - 'a')), tally.variety_count)
@@ -7,7 +7,7 @@ fn removed(group: Str, tally: Tally) -> Group {
 
 fn total_for(trees: [Text], group: Str) -> Int {
   tally = tally_of(trees)
-  total_without(tally, Weights.of(tally), removed(group, tally))
+  totals_without(tally, [removed(group, tally)])[0]
 }
 
 test "divisions that become the same pool their trees" {
@@ -33,13 +33,25 @@ test "the total is what deleting any group and counting again gives" (study: Stu
   expected = model.total_support(trees.map(tree => model.deleting(tree, group)))
   expect total_for(trees, group) == expected
 
-  // It's the same if every division falls in one bucket.
+  // It's the same if no division is found to be settled, as when all the fingerprints match.
   tally = tally_of(trees)
-  zeros = Weights {
-    varieties: List.filled(tally.variety_count, 0),
-    total: 0,
-    divisions: List.filled(tally.holders.size, 0),
-  }
+  all = List.filled_by(tally.holders.size, at => Size(at))
+  expect total_without(tally, tally.total_support(), all, removed(group, tally)) == expected
+}
 
-  expect total_without(tally, zeros, removed(group, tally)) == expected
+type Masks = List<(u16, u16)> where it.size <= 40
+
+test "a group's total doesn't depend on the others in its batch" (study: Study, masks: Masks) {
+  trees = study.texts()
+  tally = tally_of(trees)
+  groups = masks.map(((first, second)) => chosen(model.varieties(trees[0]), first & second))
+  expect totals_without(tally, groups.map(group => removed(group, tally)))
+    == groups.map(group => model.total_support(trees.map(tree => model.deleting(tree, group))))
+}
+
+test "only divisions that merge into a majority, or vanish from one, are counted again" {
+  tally = tally_of(["((abh)(cde)(fg))", "((ab)(cdh)e(fg))", "((ab)(ce)d(fg)h)"])
+  all = List.filled_by(tally.holders.size, at => Size(at))
+  positions = unsettled(tally, all, removed("h", tally).rest())
+  expect spell(positions.map(at => tally.holders.key_at(at))) == "ab abh"
 }

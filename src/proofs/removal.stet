@@ -1,121 +1,9 @@
-// Why passing over the light buckets loses no grouping.
-//
-// Divisions with one remnant have one weight left, so they share a bucket. Its votes are then at
-// least the number of trees that have any of them.
+// Why a settled division needn't be counted again.
 part of removal
 
-pub spec fn Weights.are_for(self, tally: Tally) -> Bool {
-  opaque
-  @varieties.size == tally.variety_count
-    and @total == @varieties.sum()
-    and @divisions.size == tally.holders.size
-    and every at, division in tally.holders.keys() {
-      @divisions[at] == weight_of(@varieties, division.group)
-    }
-}
-
-spec fn weight_if(weights: [Int], variety: Int, counts: Bool) -> Int {
-  if counts { weights.get(variety) else 0 } else { 0 }
-}
-
-spec fn weight_of(weights: [Int], group: Group) -> Int {
-  opaque
-  range_list(0, weights.size).sum(variety => weight_if(weights, variety, group.holds(variety)))
-}
-
-spec fn weight_left(weights: [Int], division: Division, removed: Group, anchor: Int) -> Int {
-  opaque
-  range_list(0, weights.size)
-    .sum(variety => weight_if(weights, variety, is_in_remnant(variety, division, removed, anchor)))
-}
-
-// The variety's weight, if the division parts it from the anchor.
-spec fn weight_across(weights: [Int], division: Division, anchor: Int, variety: Int) -> Int {
-  weight_if(weights, variety, division.group.holds(variety) != division.group.holds(anchor))
-}
-
-spec fn lists_members(members: [Variety], group: Group) -> Bool {
-  members.all_distinct(variety => variety)
-    and every variety: Variety { members.has(variety) == group.holds(variety) }
-}
-
-proof fn sum_of_members(members: [Variety], end: Size, value: fn(Int) -> Int) {
-  require members.all_distinct(variety => variety), every variety in members { variety < end }
-  claim members.sum(variety => value(variety))
-    == range_list(0, end)
-      .sum(variety => if is_among(members, variety) { value(variety) } else { 0 })
-
-  if members.last() is some(last) {
-    earlier = members[..members.size - 1]
-    sum_of_members(earlier, end, value)
-    sum_differs_at(
-      range_list(0, end),
-      last,
-      variety => if is_among(members, variety) { value(variety) } else { 0 },
-      variety => if is_among(earlier, variety) { value(variety) } else { 0 },
-    )
-  }
-}
-
-spec fn is_among(members: [Variety], variety: Int) -> Bool {
-  any member in members { member == variety }
-}
-
-proof fn weight_of_members(weights: [Int], group: Group, members: [Variety]) {
-  require weights.size == group.variety_count, lists_members(members, group)
-  claim weight_of(weights, group) == members.sum(variety => weight_if(weights, variety, true))
-
-  sum_of_members(members, group.variety_count, variety => weight_if(weights, variety, true))
-}
-
-proof fn weight_left_is_rest(
-  weights: [Int],
-  division: Division,
-  removed: Group,
-  members: [Variety],
-  anchor: Int,
-) {
-  require weights.size == removed.variety_count, lists_members(members, removed)
-
-  spec own = weight_of(weights, division.group)
-  claim weight_left(weights, division, removed, anchor)
-      + members.sum(variety => weight_across(weights, division, anchor, variety))
-    == if division.group.holds(anchor) { weights.sum() - own } else { own }
-
-  sum_of_members(
-    members,
-    removed.variety_count,
-    variety => weight_across(weights, division, anchor, variety),
-  )
-  weights_add_up(weights, division, removed, members, anchor, weights.size)
-}
-
-proof fn weights_add_up(
-  weights: [Int],
-  division: Division,
-  removed: Group,
-  members: [Variety],
-  anchor: Int,
-  end: Int,
-) {
-  require 0 <= end <= weights.size,
-    every variety in 0..weights.size { is_among(members, variety) == removed.holds(variety) }
-
-  spec own =
-    range_list(0, end).sum(variety => weight_if(weights, variety, division.group.holds(variety)))
-  claim range_list(0, end).sum(
-    variety => weight_if(weights, variety, is_in_remnant(variety, division, removed, anchor))
-  )
-      + range_list(0, end).sum(variety => if is_among(members, variety) {
-        weight_across(weights, division, anchor, variety)
-      } else {
-        0
-      })
-    == if division.group.holds(anchor) { weights[..end].sum() - own } else { own }
-
-  if end > 0 {
-    weights_add_up(weights, division, removed, members, anchor, end - 1)
-  }
+pub spec fn are_totals(totals: [Int], tally: Tally, groups: [Group]) -> Bool {
+  totals.size == groups.size
+    and every at, group in groups { is_total_without(totals[at], tally.trees, group) }
 }
 
 proof fn has_one_remnant(side: Group, division: Division, removed: Group, anchor: Int) {
@@ -139,62 +27,6 @@ spec fn covers_majorities(positions: [Size], tally: Tally, removed: Group, ancho
         if leaves(tally, at, side, removed, anchor) { positions.has(at) }
       }
     }
-  }
-}
-
-// The bucket's votes from the first `end` divisions.
-spec fn votes_for(tally: Tally, buckets: [Int], bucket: Int, end: Int) -> Int {
-  if end <= 0 { return 0 }
-  votes = if buckets.get(end - 1) == bucket {
-    tally.holders.values().get(end - 1)?.size else 0
-  } else {
-    0
-  }
-
-  votes_for(tally, buckets, bucket, end - 1) + votes
-}
-
-proof fn full_buckets_cover(
-  tally: Tally,
-  weights: [Int],
-  buckets: [Int],
-  bucket_count: Int,
-  positions: [Size],
-  removed: Group,
-  anchor: Int,
-) {
-  require weights.size == removed.variety_count,
-    buckets.size == tally.holders.size,
-    bucket_count >= buckets.size
-  require every at, division in tally.holders.keys() {
-    buckets[at] == weight_left(weights, division, removed, anchor) % bucket_count
-  }
-
-  require every at in positions { at < buckets.size }
-  require every at, bucket in buckets {
-    if 2 * votes_for(tally, buckets, bucket, buckets.size) > tally.tree_count { positions.has(at) }
-  }
-
-  claim covers_majorities(positions, tally, removed, anchor)
-
-  prove every side: Group {
-    every at in 0..buckets.size {
-      if leaves(tally, at, side, removed, anchor) {
-        buckets[at] == weight_of(weights, side) % bucket_count
-      }
-    }
-  }
-
-  prove every side: Group {
-    every at in 0..buckets.size {
-      if leaves(tally, at, side, removed, anchor) {
-        support_left(side, tally.trees, removed, anchor)
-          <= votes_for(tally, buckets, buckets[at], buckets.size)
-      }
-    }
-  } by {
-    votes_bound_support(tally, buckets, buckets[at], side, removed, anchor, buckets.size)
-    support_is_in_tally(tally, side, removed, anchor)
   }
 }
 
@@ -231,29 +63,6 @@ proof fn support_is_in_tally(tally: Tally, side: Group, removed: Group, anchor: 
     supports(tree, tally, side, removed, anchor, tally.holders.size) == any division: Division {
       tree.contains(division) and is_remnant(side, division, removed, anchor)
     }
-  }
-}
-
-proof fn votes_bound_support(
-  tally: Tally,
-  buckets: [Int],
-  bucket: Int,
-  side: Group,
-  removed: Group,
-  anchor: Int,
-  end: Int,
-) {
-  require 0 <= end <= buckets.size, buckets.size == tally.holders.size
-  require every at in 0..buckets.size {
-    if leaves(tally, at, side, removed, anchor) { buckets[at] == bucket }
-  }
-
-  claim tally.trees.count(tree => supports(tree, tally, side, removed, anchor, end))
-    <= votes_for(tally, buckets, bucket, end)
-
-  if end > 0 {
-    votes_bound_support(tally, buckets, bucket, side, removed, anchor, end - 1)
-    tally_facts(tally)
   }
 }
 
