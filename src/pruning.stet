@@ -4,6 +4,7 @@ import ./census { Sighting }
 import ./group { Group }
 import ./names { Synonyms }
 import ./phyloxml { Phylogeny }
+import ./renumbering { Renumbering }
 import ./tally { Tally }
 import ./trimming { Trimmed, is_trimming, is_unusable, trim }
 
@@ -48,11 +49,12 @@ pub fn Pruned.of(
     none_gains_more(0, result.trimmed.trees, result.trimmed.shared.size)
   }
 
-  var aside = copy asked, rounds = List<Round>()
-  var trimmed = trim(phylogenies, synonyms, aside)
+  var rounds = List<Round>()
+  var trimmed = trim(phylogenies, synonyms, asked)
   var tally = Tally.of(trimmed.trees, trimmed.shared.size)
   while should_prune and best_candidate(tally) is some(best) {
-    invariant aside == keys_aside(asked, rounds) and (should_prune or rounds.is_empty())
+    invariant is_trimming(trimmed, phylogenies, synonyms, keys_aside(asked, rounds))
+    invariant should_prune or rounds.is_empty()
     invariant tally.trees == trimmed.trees and tally.variety_count == trimmed.shared.size
 
     // Each round was the best for the trees as the earlier rounds left them.
@@ -62,15 +64,13 @@ pub fn Pruned.of(
 
     round = Round { keys: keys_of(best.group, trimmed.shared), gain: best.gain }
     prove is_round_for(round, best, trimmed)
-    aside.extend(round.keys)
     rounds.push(round)
 
     expected = tally.total_support() + best.gain
-    trimmed = trim(phylogenies, synonyms, aside) catch _ {
-      panic("pruning leaves usable trees usable")
-    }
-
-    tally = Tally.of(trimmed.trees, trimmed.shared.size)
+    renumbering = Renumbering.without(best.group)
+    if renumbering.kept.size < 2 { panic("pruning leaves usable trees usable") }
+    trimmed = trimmed.narrowed(renumbering)
+    tally = tally.narrowed(renumbering, proof_only(trimmed.trees))
     if tally.total_support() != expected { panic("a round raises the total support by its gain") }
   }
 

@@ -1,5 +1,7 @@
 // Counts how many trees contain each division.
+import parallel
 import ./division { Division }
+import ./renumbering { Renumbering }
 import ./tree { Tree }
 
 pub type Tally {
@@ -65,6 +67,30 @@ pub fn Tally.of(trees: [Tree], variety_count: Size) -> Tally {
   Tally { variety_count, tree_count: trees.size, holders, trees: proof_only(trees) }
 }
 
+// Returns the tally of `trees`, which are this one's trees with just the varieties that stay. It
+// goes through the divisions, which are far fewer than the trees' branches.
+pub fn Tally.narrowed(self, renumbering: Renumbering, trees: ProofOnly<List<Tree>>) -> Tally {
+  left = parallel.filled_by(@holders.size, at => renumbering.narrow(@holders.key_at(at)))
+  var holders = Map<Division, List<Size>>()
+  holders.reserve(left.size)
+  for at, remnant in take left {
+    if take remnant is some(division) {
+      pool(edit holders.get_or_insert(division, []), @holders.value_at(at))
+    }
+  }
+
+  Tally { variety_count: renumbering.kept.size, tree_count: @tree_count, holders, trees }
+}
+
+// Both lists are in order, and a tree that's in both is kept once.
+fn pool(edit numbers: List<Size>, more: [Size]) {
+  was_empty = numbers.is_empty()
+  numbers.extend(more)
+  if was_empty { return }
+  numbers.sort()
+  numbers.dedup()
+}
+
 // Returns how many trees contain the division.
 pub fn Tally.support(self, division: Division) -> Size {
   claim result == @trees.count(tree => tree.contains(division))
@@ -88,7 +114,11 @@ pub fn Tally.majority(self) -> List<Division> {
     }
   }
 
-  @holders.keys().filter(division => @is_majority(@support(division)))
+  @holders.filter_map((division, numbers) => if @is_majority(numbers.size) {
+    division
+  } else {
+    none
+  })
 }
 
 // Returns the sum of the consensus's support counts.

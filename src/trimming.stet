@@ -6,6 +6,7 @@ import ./division { Division, has_another_on_each_side }
 import ./group { Group, Variety }
 import ./names { Synonyms }
 import ./phyloxml { Phylogeny }
+import ./renumbering { Renumbering }
 import ./tree { Span, Tree, has_each_once, makes }
 
 part proofs/trimming
@@ -66,6 +67,33 @@ pub fn trim(phylogenies: [Phylogeny], synonyms: Synonyms, aside: [Text] = []) ->
     unnamed_tips,
     trees,
   }
+}
+
+// Sets more varieties aside. That's quicker than trimming the files' trees again, since no name has
+// to be looked up.
+pub fn Trimmed.narrowed(self, renumbering: Renumbering) -> Trimmed {
+  numbers = renumbering.numbers
+  var set_aside = copy @set_aside
+  for variety, sighting in @shared {
+    if numbers[variety] is none { set_aside.push(sighting) }
+  }
+
+  Trimmed {
+    shared: renumbering.kept.map(variety => @shared[variety]),
+    set_aside: set_aside.sorted_by(sighting => sighting.key[..]),
+    left_out: copy @left_out,
+    merged: @merged.filter_map(variety => numbers[variety]),
+    unnamed_tips: @unnamed_tips,
+    trees: @trees.map(tree => narrow_tree(tree, renumbering)),
+  }
+}
+
+fn narrow_tree(tree: Tree, renumbering: Renumbering) -> Tree {
+  keep_first_tips(
+    tree.tips.map(tip => renumbering.numbers[tip]),
+    tree.clades,
+    renumbering.kept.size,
+  )
 }
 
 // No tree is lost. Each has every shared variety once and no other, and contains just the divisions
