@@ -134,20 +134,28 @@ pub fn Group.members(self) -> List<Variety> {
   claim every variety: Variety { result.has(variety) == @has(variety) }
 
   var members = List<Variety>()
+  members.reserve(@size)
   for at, word in @words {
     invariant lists_below(members, @words, 64 * at)
 
-    prove if word == 0 {
-      every bit in 0..=64 { lists_below(members, @words, 64 * at + bit) }
+    var unlisted = word
+    spec var next = 0
+    while unlisted != 0 {
+      invariant 0 <= next <= 64 and lists_below(members, @words, 64 * at + next)
+      invariant every bit in 0..64 {
+        has_bit(unlisted, bit) == (bit >= next and has_bit(word, bit))
+      }
+
+      lowest = unlisted.trailing_zeros()
+      proof lowest_bit(unlisted)
+      proof nothing_between(members, @words, at, next, lowest)
+      prove holds(@words, 64 * at + lowest)
+      members.push(64 * at + lowest)
+      unlisted &= unlisted - 1
+      spec next = lowest + 1
     }
 
-    if word == 0 { continue }
-    for bit in 0..64 {
-      invariant lists_below(members, @words, 64 * at + bit)
-
-      prove holds(@words, 64 * at + bit) == ((word >> bit) & 1 == 1)
-      if (word >> bit) & 1 == 1 { members.push(64 * at + bit) }
-    }
+    proof nothing_between(members, @words, at, next, 64)
   }
 
   prove every end in @variety_count..=64 * @words.size { count_below(@words, end) == @size }

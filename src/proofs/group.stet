@@ -9,6 +9,31 @@ spec fn lists_below(members: [Variety], words: [u64], end: Int) -> Bool {
     }
 }
 
+proof fn nothing_between(members: [Variety], words: [u64], at: Int, from: Int, to: Int) {
+  require 0 <= at < words.size, 0 <= from <= to <= 64, lists_below(members, words, 64 * at + from)
+  require every bit in from..to { not has_bit(words[at], bit) }
+  claim lists_below(members, words, 64 * at + to)
+
+  if from < to {
+    nothing_between(members, words, at, from, to - 1)
+    prove not holds(words, 64 * at + to - 1)
+  }
+}
+
+proof fn lowest_bit(word: u64) {
+  require word != 0
+
+  spec lowest = word.trailing_zeros()
+  claim lowest < 64 and has_bit(word, lowest)
+  claim every bit in 0..64 {
+    if bit < lowest { not has_bit(word, bit) }
+  }
+
+  claim every bit in 0..64 {
+    has_bit(word & (word - 1), bit) == (bit != lowest and has_bit(word, bit))
+  }
+}
+
 // A group has one form, so `==` and a Map's keys go by its varieties alone.
 pub proof fn same_members_are_equal(first: Group, second: Group) {
   require first.variety_count == second.variety_count
