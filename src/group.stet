@@ -109,9 +109,17 @@ pub fn Group.without(self, part: Group) -> Group {
 // Returns the same number for any two groups that part the same varieties of `kept` from `anchor`,
 // and nearly always different numbers for any others.
 pub fn Group.fingerprint(self, kept: Group, anchor: Variety) -> u64 {
+  proved require kept.variety_count == @variety_count
+  claim result == @print(kept, anchor)
+
   flip = if @has(anchor) { ~u64(0) } else { u64(0) }
   var print = u64(0)
-  for at, word in @words { print +%= word_print((word ^ flip) & kept.words[at], at) }
+  for at, word in @words {
+    invariant print == print_below(@words, kept.words, flip, at)
+
+    print +%= word_print((word ^ flip) & kept.words[at], at)
+  }
+
   print
 }
 
@@ -121,7 +129,15 @@ fn word_print(word: u64, at: Size) -> u64 {
 }
 
 pub fn Group.first(self) -> Variety? {
+  claim if result is some(variety) {
+    variety < @variety_count and @has(variety)
+  } else {
+    @size == 0
+  }
+
   for variety in 0..@variety_count {
+    invariant every earlier in 0..variety { not holds(@words, earlier) }
+
     if @has(variety) { return variety }
   }
 

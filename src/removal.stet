@@ -6,14 +6,14 @@
 // the groups are halved again and again, and each half keeps just the divisions that it unsettles.
 import parallel
 import ./division { Division }
-import ./group { Group, Variety, same_members_are_equal }
+import ./group { Group, Variety, group_exists, prints_match, same_members_are_equal, size_is_count }
 import ./remnants {
   is_grouping_left, is_in_remnant, is_remnant, is_total_without, lists_groupings, support_left,
 }
 import ./tally { Tally, containing }
 import ./tree { Tree }
 
-part proofs/removal
+part proofs/removal, proofs/settling
 
 // With fewer, a batch would remove so many varieties that it settled little.
 const batch_count = 16
@@ -24,14 +24,28 @@ pub fn totals_without(tally: Tally, groups: [Group]) -> List<Int> {
   proved require every group in groups { group.variety_count == tally.variety_count }
   claim are_totals(result, tally, groups)
 
-  before = tally.total_support()
   all = List.filled_by(tally.holders.size, at => Size(at))
+  before = all.sum(at => support_shown(tally, at))
+  proof sum_of_members(all, tally.holders.size, at => shown_at(tally, at))
+  prove before == total_shown(tally)
+  prove every group: Group { covers(all, tally, group) }
   batches = groups.chunks(groups.size / batch_count + 1).list()
-  parallel.map(batches, batch => totals_by_halves(tally, before, all, batch)).join([])
+  totals = parallel.map(batches, batch => totals_by_halves(tally, before, all, batch))
+  prove every at, batch in batches { are_totals(totals[at], tally, batch) }
+  proof batches_join(tally, batches, totals)
+  prove batches.flat_map(batch => batch) == groups
+  totals.flat_map(batch => batch)
 }
 
 // `positions` has each division in the tally that any of the groups unsettles.
 fn totals_by_halves(tally: Tally, before: Int, positions: [Size], groups: [Group]) -> List<Int> {
+  proved require before == total_shown(tally) and are_positions(positions, tally)
+  proved require every group in groups {
+    group.variety_count == tally.variety_count and covers(positions, tally, group)
+  }
+
+  claim are_totals(result, tally, groups)
+
   fewer = unsettled(tally, positions, left_by_all(groups, tally.variety_count))
   if groups.size <= 1 {
     return groups.map(group => total_without(tally, before, fewer, group))
@@ -43,9 +57,20 @@ fn totals_by_halves(tally: Tally, before: Int, positions: [Size], groups: [Group
 }
 
 fn left_by_all(groups: [Group], variety_count: Size) -> Group {
+  claim result.variety_count == variety_count
+  claim every group in groups { are_apart(group, result) }
+
   var kept = Group.empty(variety_count).rest()
-  for group in groups {
-    for variety in group.members() {
+  for done, group in groups {
+    invariant kept.variety_count == variety_count
+    invariant every earlier in groups[..done] { are_apart(earlier, kept) }
+
+    members = group.members()
+    for at, variety in members {
+      invariant kept.variety_count == variety_count
+      invariant every earlier in groups[..done] { are_apart(earlier, kept) }
+      invariant every earlier in members[..at] { not kept.holds(earlier) }
+
       if kept.has(variety) { kept.toggle(variety) }
     }
   }
@@ -57,15 +82,43 @@ fn left_by_all(groups: [Group], variety_count: Size) -> Group {
 // remnant would be slow, so they're told apart by their fingerprints. Two that match by chance only
 // cost time.
 fn unsettled(tally: Tally, positions: [Size], kept: Group) -> List<Size> {
+  proved require are_positions(positions, tally) and kept.variety_count == tally.variety_count
+  claim are_positions(result, tally)
+  claim every removed: Group {
+    if removed.variety_count == tally.variety_count
+        and are_apart(removed, kept)
+        and covers(positions, tally, removed) {
+      covers(result, tally, removed)
+    }
+  }
+
+  proof tally_facts(tally)
   anchor = kept.first() else return positions
   prints = positions.map(at => tally.holders.key_at(at).group.fingerprint(kept, anchor))
   votes = votes_by_print(tally, positions, prints)
   var fewer = List<Size>()
   for place, at in positions {
+    invariant fewer.all_distinct(kept_at => kept_at)
+      and every kept_at in fewer { positions[..place].has(kept_at) }
+    invariant every earlier in 0..place {
+      fewer.has(positions[earlier]) or may_drop(tally, positions, prints, kept, earlier)
+    }
+
     pooled = votes[prints[place]]
     if not tally.is_majority(pooled) { continue }
     has_company = pooled > tally.holders.value_at(at).size
     if has_company or may_vanish(tally.holders.key_at(at), kept) { fewer.push(at) }
+  }
+
+  prove are_prints(prints, tally, positions, kept, anchor)
+  prove every removed: Group {
+    if removed.variety_count == tally.variety_count
+        and are_apart(removed, kept)
+        and covers(positions, tally, removed) {
+      covers(fewer, tally, removed)
+    }
+  } by {
+    still_covers(tally, positions, prints, kept, anchor, fewer, removed)
   }
 
   fewer
@@ -73,9 +126,18 @@ fn unsettled(tally: Tally, positions: [Size], kept: Group) -> List<Size> {
 
 // A tree that has two divisions with one fingerprint is counted twice.
 fn votes_by_print(tally: Tally, positions: [Size], prints: [u64]) -> Map<u64, Size> {
+  proved require prints.size == positions.size
+  claim every print: u64 {
+    (result.get(print) else 0) == votes_for(tally, positions, prints, print, positions.size)
+  }
+
   var votes = Map<u64, Size>()
   votes.reserve(positions.size)
   for place, at in positions {
+    invariant every print: u64 {
+      (votes.get(print) else 0) == votes_for(tally, positions, prints, print, place)
+    }
+
     votes.get_or_insert(prints[place], 0) += tally.holders.value_at(at).size
   }
 
@@ -83,27 +145,55 @@ fn votes_by_print(tally: Tally, positions: [Size], prints: [u64]) -> Map<u64, Si
 }
 
 fn may_vanish(division: Division, kept: Group) -> Bool {
+  proved require division.group.variety_count == kept.variety_count
+  claim result or keeps_two_each(division, kept)
+
+  proof kept_counts(division.group, kept)
   if division.group.size >= kept.variety_count - kept.size + 2 { return false }
-  inside = division.group.members().count(variety => kept.has(variety))
+  members = division.group.members()
+  proof count_of_members(members, division.group, kept)
+  inside = members.count(variety => kept.has(variety))
   inside < 2 or kept.size - inside < 2
 }
 
 // Counts the divisions at these positions again, and takes the rest from the total `before`.
 fn total_without(tally: Tally, before: Int, positions: [Size], removed: Group) -> Int {
+  proved require before == total_shown(tally) and removed.variety_count == tally.variety_count
+  proved require are_positions(positions, tally) and covers(positions, tally, removed)
+  claim is_total_without(result, tally.trees, removed)
+
   anchor = removed.rest().first() else return 0
   merged = merge(tally, positions, removed, anchor)
   var total = before - positions.sum(at => support_shown(tally, at))
+  spec settled = total
+  spec var sides: [Group] = []
   for side, merging in merged {
+    invariant total
+      == settled + sides.sum(other => support_left(other, tally.trees, removed, anchor))
+    invariant sides.all_distinct(other => other) and sides.size + _rest.size() <= merged.size
+    invariant every other: Group {
+      sides.has(other)
+        == (is_grouping_left(other, tally.trees, removed, anchor)
+          and merged.has(other)
+          and not _rest.has(other))
+    }
+
     if side.size < 2 or tally.variety_count - removed.size - side.size < 2 { continue }
     support = count_holders(tally, merging)
-    if tally.is_majority(support) { total += support }
+    if tally.is_majority(support) {
+      total += support
+      spec sides = sides + [side]
+    }
   }
 
+  proof adds_up(tally, positions, removed, anchor, sides, total)
   total
 }
 
 // Returns what the division at this position adds to the total while nothing is removed.
 fn support_shown(tally: Tally, at: Size) -> Int {
+  claim result == shown_at(tally, at)
+
   count = tally.holders.value_at(at).size
   if tally.is_majority(count) { count } else { 0 }
 }
@@ -116,8 +206,11 @@ fn merge(
   anchor: Variety,
 ) -> Map<Group, List<Size>> {
   proved require anchor < removed.variety_count and removed.variety_count == tally.variety_count
-  proved require covers_majorities(positions, tally, removed, anchor)
+  proved require are_positions(positions, tally) and covers_for(positions, tally, removed, anchor)
   claim every side: Group { is_counted(side, result, tally, removed, anchor) }
+  claim every side: Group {
+    result.has(side) == any at in positions { leaves(tally, at, side, removed, anchor) }
+  }
 
   proof tally_facts(tally)
   members = removed.members()
@@ -130,12 +223,15 @@ fn merge(
       }
     }
 
+    invariant every _, merging in merged { merging.size > 0 }
+
     side = remnant(tally.holders.key_at(at), members, anchor)
     proof has_one_remnant(side, tally.holders.key_at(at), removed, anchor)
     merged.get_or_insert(side, []).push(at)
   }
 
   prove every side: Group { is_counted(side, merged, tally, removed, anchor) } by {
+    class_is_whole(tally, positions, side, removed, anchor)
     holders_give_support(tally, positions_for(merged, side), side, removed, anchor)
   }
 

@@ -78,3 +78,80 @@ pub proof fn has_one_member(group: Group) {
     every i in 0..j { not (holds(group.words, i) and holds(group.words, j)) }
   }
 }
+
+pub proof fn size_is_count(group: Group) {
+  claim group.size == range_list(0, group.variety_count).count(variety => group.holds(variety))
+}
+
+pub spec fn Group.print(self, kept: Group, anchor: Int) -> u64 {
+  opaque
+  print_below(@words, kept.words, if @holds(anchor) { ~u64(0) } else { u64(0) }, @words.size)
+}
+
+spec fn print_below(words: [u64], kept: [u64], flip: u64, end: Int) -> u64 {
+  if end <= 0 or end > words.size or end > kept.size or end > 1 << 48 { return 0 }
+  print_below(words, kept, flip, end - 1)
+    +% word_print((words[end - 1] ^ flip) & kept[end - 1], end - 1)
+}
+
+pub proof fn prints_match(first: Group, second: Group, kept: Group, anchor: Int) {
+  require first.variety_count == kept.variety_count, second.variety_count == kept.variety_count
+  require every variety in 0..kept.variety_count {
+    if kept.holds(variety) {
+      (first.holds(variety) == first.holds(anchor))
+        == (second.holds(variety) == second.holds(anchor))
+    }
+  }
+
+  claim first.print(kept, anchor) == second.print(kept, anchor)
+
+  first_flip = if first.holds(anchor) { ~u64(0) } else { u64(0) }
+  second_flip = if second.holds(anchor) { ~u64(0) } else { u64(0) }
+  prove every at in 0..kept.words.size {
+    (first.words[at] ^ first_flip) & kept.words[at]
+      == (second.words[at] ^ second_flip) & kept.words[at]
+  } by {
+    prove every bit in 0..64 {
+      has_bit((first.words[at] ^ first_flip) & kept.words[at], bit)
+        == has_bit((second.words[at] ^ second_flip) & kept.words[at], bit)
+    } by {
+      prove holds(kept.words, 64 * at + bit) == has_bit(kept.words[at], bit)
+      prove holds(first.words, 64 * at + bit) == has_bit(first.words[at], bit)
+      prove holds(second.words, 64 * at + bit) == has_bit(second.words[at], bit)
+    }
+
+    same_bits(
+      (first.words[at] ^ first_flip) & kept.words[at],
+      (second.words[at] ^ second_flip) & kept.words[at],
+    )
+  }
+
+  prove every end in 0..=kept.words.size {
+    print_below(first.words, kept.words, first_flip, end)
+      == print_below(second.words, kept.words, second_flip, end)
+  }
+}
+
+// Some group of the same varieties has just those that are wanted, of the first `end`.
+pub proof fn group_exists(like: Group, is_wanted: fn(Int) -> Bool, end: Size) {
+  require end <= like.variety_count
+  claim any group: Group {
+    group.variety_count == like.variety_count
+      and every variety in 0..end { group.holds(variety) == is_wanted(variety) }
+  }
+
+  if end > 0 {
+    group_exists(like, is_wanted, end - 1)
+    prove every group: Group {
+      if group.variety_count == like.variety_count {
+        any other: Group {
+          other.variety_count == like.variety_count and every variety in 0..end {
+            other.holds(variety) == (group.holds(variety) != (variety == end - 1))
+          }
+        }
+      }
+    } by {
+      prove group.toggled(end - 1).variety_count == like.variety_count
+    }
+  }
+}

@@ -20,13 +20,240 @@ spec fn leaves(tally: Tally, at: Int, side: Group, removed: Group, anchor: Int) 
   tally.holders.keys().get(at) is some(division) and is_remnant(side, division, removed, anchor)
 }
 
-spec fn covers_majorities(positions: [Size], tally: Tally, removed: Group, anchor: Int) -> Bool {
-  (every at in positions { at < tally.holders.size }) and every side: Group {
-    if 2 * support_left(side, tally.trees, removed, anchor) > tally.tree_count {
-      every at in 0..tally.holders.size {
-        if leaves(tally, at, side, removed, anchor) { positions.has(at) }
-      }
+// Unless its remnant lacks a majority, the division neither vanishes nor merges with another.
+spec fn is_settled(tally: Tally, at: Int, removed: Group, anchor: Int) -> Bool {
+  opaque
+  every side: Group {
+    if leaves(tally, at, side, removed, anchor)
+        and 2 * support_left(side, tally.trees, removed, anchor) > tally.tree_count {
+      stands_alone(tally, at, side, removed, anchor)
     }
+  }
+}
+
+spec fn stands_alone(tally: Tally, at: Int, side: Group, removed: Group, anchor: Int) -> Bool {
+  2 <= side.size <= removed.variety_count - removed.size - 2
+    and every other in 0..tally.holders.size {
+      other == at or not leaves(tally, other, side, removed, anchor)
+    }
+}
+
+spec fn are_positions(positions: [Size], tally: Tally) -> Bool {
+  positions.all_distinct(at => at) and every at in positions { at < tally.holders.size }
+}
+
+// Each division that the removal unsettles is at one of these positions.
+spec fn covers(positions: [Size], tally: Tally, removed: Group) -> Bool {
+  opaque
+  every anchor in 0..removed.variety_count {
+    removed.holds(anchor) or covers_for(positions, tally, removed, anchor)
+  }
+}
+
+spec fn covers_for(positions: [Size], tally: Tally, removed: Group, anchor: Int) -> Bool {
+  every at in 0..tally.holders.size {
+    is_among(positions, at) or is_settled(tally, at, removed, anchor)
+  }
+}
+
+spec fn is_among(members: [Size], number: Int) -> Bool {
+  any member in members { member == number }
+}
+
+// Of the divisions that make up a majority, all are at these positions or none is.
+proof fn class_is_whole(tally: Tally, positions: [Size], side: Group, removed: Group, anchor: Int) {
+  require covers_for(positions, tally, removed, anchor), are_positions(positions, tally)
+  claim if 2 * support_left(side, tally.trees, removed, anchor) > tally.tree_count
+      and any at in positions { leaves(tally, at, side, removed, anchor) } {
+    every at in 0..tally.holders.size {
+      if leaves(tally, at, side, removed, anchor) { is_among(positions, at) }
+    }
+  }
+}
+
+spec fn shown_at(tally: Tally, at: Int) -> Int {
+  count = tally.holders.values().get(at)?.size else 0
+  if 2 * count > tally.tree_count { count } else { 0 }
+}
+
+spec fn total_shown(tally: Tally) -> Int {
+  opaque
+  range_list(0, tally.holders.size).sum(at => shown_at(tally, at))
+}
+
+proof fn sum_of_members(members: [Size], end: Size, value: fn(Int) -> Int) {
+  require members.all_distinct(member => member), every member in members { member < end }
+  claim members.sum(member => value(member))
+    == range_list(0, end).sum(number => if is_among(members, number) { value(number) } else { 0 })
+
+  if members.last() is some(last) {
+    earlier = members[..members.size - 1]
+    sum_of_members(earlier, end, value)
+    sum_differs_at(
+      range_list(0, end),
+      last,
+      number => if is_among(members, number) { value(number) } else { 0 },
+      number => if is_among(earlier, number) { value(number) } else { 0 },
+    )
+  }
+}
+
+// `sides` has the groupings that are left of the first `end` divisions, apart from those at these
+// positions, and they have the support that those divisions had.
+spec fn lists_settled(
+  sides: [Group],
+  tally: Tally,
+  positions: [Size],
+  removed: Group,
+  anchor: Int,
+  end: Int,
+) -> Bool {
+  opaque
+  sides.size <= end
+    and sides.all_distinct(side => side)
+    and (every side: Group {
+      sides.has(side)
+        == (is_grouping_left(side, tally.trees, removed, anchor) and any at in 0..end {
+          not is_among(positions, at) and leaves(tally, at, side, removed, anchor)
+        })
+    })
+    and sides.sum(side => support_left(side, tally.trees, removed, anchor))
+      == range_list(0, end).sum(at => shown_at(tally, at))
+        - range_list(0, end)
+          .sum(at => if is_among(positions, at) { shown_at(tally, at) } else { 0 })
+}
+
+proof fn settled_add_up(tally: Tally, positions: [Size], removed: Group, anchor: Int, end: Int) {
+  require covers_for(positions, tally, removed, anchor), 0 <= end <= tally.holders.size
+  claim any sides: List<Group> { lists_settled(sides, tally, positions, removed, anchor, end) }
+
+  if end == 0 {
+    settled_exist([], tally, positions, removed, anchor, end)
+  } else {
+    settled_add_up(tally, positions, removed, anchor, end - 1)
+    division = tally.holders.keys()[end - 1]
+    group_exists(
+      removed,
+      variety => is_in_remnant(variety, division, removed, anchor),
+      removed.variety_count,
+    )
+    prove any side: Group { is_remnant(side, division, removed, anchor) }
+    prove every sides: List<Group> {
+      every side: Group {
+        if lists_settled(sides, tally, positions, removed, anchor, end - 1)
+            and is_remnant(side, division, removed, anchor) {
+          any more: List<Group> { lists_settled(more, tally, positions, removed, anchor, end) }
+        }
+      }
+    } by {
+      one_more_settled(sides, side, tally, positions, removed, anchor, end)
+    }
+  }
+}
+
+proof fn one_more_settled(
+  sides: [Group],
+  side: Group,
+  tally: Tally,
+  positions: [Size],
+  removed: Group,
+  anchor: Int,
+  end: Int,
+) {
+  require covers_for(positions, tally, removed, anchor), 0 < end <= tally.holders.size
+  require lists_settled(sides, tally, positions, removed, anchor, end - 1),
+    leaves(tally, end - 1, side, removed, anchor)
+  claim any more: List<Group> { lists_settled(more, tally, positions, removed, anchor, end) }
+
+  has_one_remnant(side, tally.holders.keys()[end - 1], removed, anchor)
+  if is_among(positions, end - 1) {
+    settled_exist(sides, tally, positions, removed, anchor, end)
+  } else {
+    settled_keeps_support(tally, end - 1, side, removed, anchor)
+    if is_grouping_left(side, tally.trees, removed, anchor) {
+      prove stands_alone(tally, end - 1, side, removed, anchor)
+      prove not sides.has(side)
+      settled_exist(sides + [side], tally, positions, removed, anchor, end)
+    } else {
+      settled_exist(sides, tally, positions, removed, anchor, end)
+    }
+  }
+}
+
+proof fn settled_exist(
+  sides: [Group],
+  tally: Tally,
+  positions: [Size],
+  removed: Group,
+  anchor: Int,
+  end: Int,
+) {
+  require lists_settled(sides, tally, positions, removed, anchor, end), end <= tally.holders.size
+  claim any more: List<Group> { lists_settled(more, tally, positions, removed, anchor, end) }
+}
+
+proof fn settled_keeps_support(tally: Tally, at: Size, side: Group, removed: Group, anchor: Int) {
+  require is_settled(tally, at, removed, anchor), leaves(tally, at, side, removed, anchor)
+  claim shown_at(tally, at)
+    == if is_grouping_left(side, tally.trees, removed, anchor) {
+      support_left(side, tally.trees, removed, anchor)
+    } else {
+      0
+    }
+
+  tally_facts(tally)
+  holders_give_support(tally, [at], side, removed, anchor)
+  prove holder_count(tally, [at]) == tally.trees.count(tree => contains_at(tree, tally, at))
+}
+
+// `sides` has the groupings that are left of the divisions at these positions.
+proof fn adds_up(
+  tally: Tally,
+  positions: [Size],
+  removed: Group,
+  anchor: Int,
+  sides: [Group],
+  total: Int,
+) {
+  require are_positions(positions, tally), covers_for(positions, tally, removed, anchor)
+  require 0 <= anchor < removed.variety_count, not removed.holds(anchor)
+  require sides.all_distinct(side => side),
+    sides.size <= 1 << 32,
+    every side: Group {
+      sides.has(side)
+        == (is_grouping_left(side, tally.trees, removed, anchor)
+          and any at in positions { leaves(tally, at, side, removed, anchor) })
+    }
+
+  require total
+    == total_shown(tally)
+      - positions.sum(at => shown_at(tally, at))
+      + sides.sum(side => support_left(side, tally.trees, removed, anchor))
+  claim is_total_without(total, tally.trees, removed)
+
+  size_is_count(removed)
+  prove removed.size < removed.variety_count
+  settled_add_up(tally, positions, removed, anchor, tally.holders.size)
+  sum_of_members(positions, tally.holders.size, at => shown_at(tally, at))
+  prove every side: Group {
+    if is_grouping_left(side, tally.trees, removed, anchor) {
+      any at in 0..tally.holders.size { leaves(tally, at, side, removed, anchor) }
+    }
+  } by {
+    support_is_in_tally(tally, side, removed, anchor)
+  }
+
+  prove every rest: List<Group> {
+    if lists_settled(rest, tally, positions, removed, anchor, tally.holders.size) {
+      is_total_without(total, tally.trees, removed)
+    }
+  } by {
+    prove every side in rest { not sides.has(side) } by {
+      class_is_whole(tally, positions, side, removed, anchor)
+    }
+
+    prove lists_groupings(sides + rest, tally.trees, removed, anchor)
+    prove total == (sides + rest).sum(side => support_left(side, tally.trees, removed, anchor))
   }
 }
 
@@ -79,7 +306,7 @@ spec fn positions_for(merged: Map<Group, List<Size>>, side: Group) -> [Size] {
   if merged.get(side) is some(positions) { positions } else { [] }
 }
 
-// A remnant with a majority is there with all of its trees, and no other has too many.
+// A remnant with a majority has all of its trees if it's there, and no other has too many.
 spec fn is_counted(
   side: Group,
   merged: Map<Group, List<Size>>,
@@ -89,7 +316,7 @@ spec fn is_counted(
 ) -> Bool {
   support = support_left(side, tally.trees, removed, anchor)
   count = holder_count(tally, positions_for(merged, side))
-  count <= support and if 2 * support > tally.tree_count { merged.has(side) and count == support }
+  count <= support and if 2 * support > tally.tree_count and merged.has(side) { count == support }
 }
 
 proof fn holders_give_support(
