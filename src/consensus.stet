@@ -150,6 +150,7 @@ fn place_nodes(tally: Tally, majority: [Division], tips: [Variety]) -> List<Plac
   }
 
   positions = positions_of(tips)
+  prove every at, tip in tips { positions.get(tip) == at }
   leaves = List.filled_by(tips.size, at => Placed {
     node: :tip(tips[at]),
     span: Span { start: at, end: at + 1 },

@@ -6,7 +6,7 @@ import ./names { Synonyms }
 import ./phyloxml { Phylogeny }
 import ./renumbering { Renumbering }
 import ./tally { Tally }
-import ./trimming { Trimmed, is_trimming, is_unusable, trim }
+import ./trimming { Trimmed, adds_removed, is_trimming, is_unusable, stays_trimming, trim }
 
 // `keys` are those of the varieties that the round set aside.
 pub data Round { keys: List<Text>, gain: Int }
@@ -64,14 +64,26 @@ pub fn Pruned.of(
 
     round = Round { keys: keys_of(best.group, trimmed.shared), gain: best.gain }
     prove is_round_for(round, best, trimmed)
-    rounds.push(round)
 
     expected = tally.total_support() + best.gain
     renumbering = Renumbering.without(best.group)
     if renumbering.kept.size < 2 { panic("pruning leaves usable trees usable") }
+    spec before = trimmed
     trimmed = trimmed.narrowed(renumbering)
+    spec aside = keys_aside(asked, rounds)
+    proof keys_are_removed(aside, round.keys, best.group, before.shared, renumbering)
+    proof stays_trimming(
+      trimmed,
+      before,
+      renumbering,
+      phylogenies,
+      synonyms,
+      aside,
+      aside + round.keys,
+    )
     tally = tally.narrowed(renumbering, proof_only(trimmed.trees))
     if tally.total_support() != expected { panic("a round raises the total support by its gain") }
+    rounds.push(round)
   }
 
   Pruned { rounds, trimmed, tally }
@@ -114,4 +126,18 @@ spec fn are_keys_of(keys: [Text], group: Group, shared: [Sighting]) -> Bool {
     and every variety, sighting in shared {
       if group.holds(variety) { keys.has(sighting.key) }
     }
+}
+
+proof fn keys_are_removed(
+  aside: [Text],
+  keys: [Text],
+  group: Group,
+  shared: [Sighting],
+  renumbering: Renumbering,
+) {
+  require are_keys_of(keys, group, shared), renumbering.numbers.size == shared.size
+  require every variety, number in renumbering.numbers { (number is none) == group.holds(variety) }
+  claim adds_removed(aside + keys, aside, shared, renumbering)
+
+  prove every variety in 0..shared.size { renumbering.removed.has(variety) == group.holds(variety) }
 }

@@ -10,7 +10,7 @@ import ./group { Group, Variety, group_exists, prints_match, same_members_are_eq
 import ./remnants {
   is_grouping_left, is_in_remnant, is_remnant, is_total_without, lists_groupings, support_left,
 }
-import ./tally { Tally, containing }
+import ./tally { Tally, containing, lists_holders }
 import ./tree { Tree }
 
 part proofs/removal, proofs/settling

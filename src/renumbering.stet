@@ -1,13 +1,42 @@
 // Numbers the varieties that stay once some are removed, in the order that they had.
 import ./division { Division }
 import ./group { Group, Variety }
+import ./tree { Tree }
 
-// `kept` has the old number of each variety that stays, and `numbers` is the other way round.
-pub type Renumbering { pub readonly kept: List<Variety>, pub readonly numbers: List<Variety?> }
+pub type Renumbering {
+  pub readonly numbers: List<Variety?>,  // The new number for each old one.
+  pub readonly kept: List<Variety>,      // The old number for each new one.
+  pub readonly removed: List<Variety>,
+}
+  claim every number, variety in @kept { variety < @numbers.size and @numbers[variety] == number }
+  claim every variety, found in @numbers {
+    if found is some(number) { number < @kept.size and @kept[number] == variety }
+  }
+  claim every j in 0..@kept.size {
+    every i in 0..j { @kept[i] < @kept[j] }
+  }
+  claim @removed.all_distinct(variety => variety)
+  claim every variety: Variety {
+    @removed.has(variety) == (variety < @numbers.size and @numbers[variety] is none)
+  }
 
 pub fn Renumbering.without(removed: Group) -> Renumbering {
+  claim result.numbers.size == removed.variety_count
+  claim every variety, number in result.numbers { (number is none) == removed.holds(variety) }
+
   var kept = List<Variety>(), numbers = List<Variety?>()
   for variety in 0..removed.variety_count {
+    invariant numbers.size == variety
+    invariant every number, earlier in kept { earlier < variety and numbers[earlier] == number }
+    invariant every earlier, found in numbers {
+      (found is none) == removed.holds(earlier)
+        and if found is some(number) { number < kept.size and kept[number] == earlier }
+    }
+
+    invariant every j in 0..kept.size {
+      every i in 0..j { kept[i] < kept[j] }
+    }
+
     if removed.has(variety) {
       numbers.push(none)
     } else {
@@ -16,15 +45,50 @@ pub fn Renumbering.without(removed: Group) -> Renumbering {
     }
   }
 
-  Renumbering { kept, numbers }
+  Renumbering { numbers, kept, removed: removed.members() }
 }
 
 // Returns what's left of the division, or none if it vanishes.
 pub fn Renumbering.narrow(self, division: Division) -> Division? {
+  proved require division.group.variety_count == @numbers.size
+  claim every left: Division { (result == left) == @leaves(division, left) }
+
+  members = division.group.members()
   var group = Group.empty(@kept.size)
-  for variety in division.group.members() {
+  for done, variety in members {
+    invariant group.variety_count == @kept.size
+    invariant every number, stayer in @kept { group.holds(number) == members[..done].has(stayer) }
+
     if @numbers[variety] is some(number) { group.toggle(number) }
   }
 
+  prove every number, stayer in @kept { group.holds(number) == division.group.holds(stayer) }
   Division.of(group)
+}
+
+// `left` divides the varieties that stay as `division` does.
+pub spec fn Renumbering.leaves(self, division: Division, left: Division) -> Bool {
+  left.group.variety_count == @kept.size
+    and ((every number, variety in @kept {
+      left.group.holds(number) == division.group.holds(variety)
+    })
+      or every number, variety in @kept {
+        left.group.holds(number) != division.group.holds(variety)
+      })
+}
+
+// `narrowed` has just what's left of the tree's divisions.
+pub spec fn Renumbering.narrows(self, tree: Tree, narrowed: Tree) -> Bool {
+  narrowed.tips.size == @kept.size
+    and every left: Division { narrowed.contains(left) == @leaves_one(tree, left) }
+}
+
+pub spec fn Renumbering.leaves_one(self, tree: Tree, left: Division) -> Bool {
+  opaque
+  any division: Division { tree.contains(division) and @leaves(division, left) }
+}
+
+pub spec fn Renumbering.narrows_all(self, trees: [Tree], narrowed: [Tree]) -> Bool {
+  opaque
+  narrowed.size == trees.size and every number, tree in trees { @narrows(tree, narrowed[number]) }
 }

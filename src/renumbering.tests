@@ -7,6 +7,7 @@ import ./trimming { trim }
 
 test "the varieties that stay keep their order" {
   renumbering = Renumbering.without(group_of([0, 2], 5))
+  expect renumbering.removed == [0, 2]
   expect renumbering.kept == [1, 3, 4] and renumbering.numbers == [none, 0, none, 1, 2]
 }
 

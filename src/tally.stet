@@ -4,6 +4,8 @@ import ./division { Division }
 import ./renumbering { Renumbering }
 import ./tree { Tree }
 
+part proofs/tally
+
 pub type Tally {
   pub readonly variety_count: Size,
   pub readonly tree_count: Size,
@@ -70,20 +72,50 @@ pub fn Tally.of(trees: [Tree], variety_count: Size) -> Tally {
 // Returns the tally of `trees`, which are this one's trees with just the varieties that stay. It
 // goes through the divisions, which are far fewer than the trees' branches.
 pub fn Tally.narrowed(self, renumbering: Renumbering, trees: ProofOnly<List<Tree>>) -> Tally {
+  proved require renumbering.numbers.size == @variety_count
+    and renumbering.narrows_all(@trees, trees)
+  claim result.trees == trees and result.variety_count == renumbering.kept.size
+
+  proof lists_each_holder(self)
   left = parallel.filled_by(@holders.size, at => renumbering.narrow(@holders.key_at(at)))
+  spec remnants = left
+  prove are_left(remnants, self, renumbering)
   var holders = Map<Division, List<Size>>()
   holders.reserve(left.size)
   for at, remnant in take left {
+    invariant every _, numbers in holders { numbers.size > 0 }
+    invariant every division: Division {
+      is_pooled(holders_of(holders, division), self, remnants, division, at)
+    }
+
     if take remnant is some(division) {
       pool(edit holders.get_or_insert(division, []), @holders.value_at(at))
     }
   }
 
+  prove are_left(remnants, self, renumbering) and renumbering.narrows_all(@trees, trees)
+  prove every division: Division {
+    is_pooled(holders_of(holders, division), self, remnants, division, remnants.size)
+  }
+
+  prove every division: Division {
+    holders_of(holders, division) == containing(trees, division)
+  } by {
+    pool_is_complete(holders_of(holders, division), self, renumbering, remnants, trees, division)
+  }
+
   Tally { variety_count: renumbering.kept.size, tree_count: @tree_count, holders, trees }
 }
 
-// Both lists are in order, and a tree that's in both is kept once.
+// A tree that's in both lists is kept once.
 fn pool(edit numbers: List<Size>, more: [Size]) {
+  proved require is_rising(more)
+  claim every number in numbers { is_listed(old numbers, number) or is_listed(more, number) }
+  claim is_rising(numbers) and numbers.size >= min(more.size, 1)
+  claim every number: Int {
+    is_listed(numbers, number) == (is_listed(old numbers, number) or is_listed(more, number))
+  }
+
   was_empty = numbers.is_empty()
   numbers.extend(more)
   if was_empty { return }

@@ -3,13 +3,13 @@ import ./census {
   Census, Sighting, has_variety, is_shared, key_of, lists_set_aside, lists_shared, variety_of,
 }
 import ./division { Division, has_another_on_each_side }
-import ./group { Group, Variety }
+import ./group { Group, Variety, group_exists, has_two }
 import ./names { Synonyms }
 import ./phyloxml { Phylogeny }
 import ./renumbering { Renumbering }
 import ./tree { Span, Tree, has_each_once, makes }
 
-part proofs/trimming
+part proofs/narrowing, proofs/trimming
 
 // The lists of varieties are in alphabetical order, and a Variety is a position in `shared`.
 pub data Trimmed {
@@ -72,28 +72,31 @@ pub fn trim(phylogenies: [Phylogeny], synonyms: Synonyms, aside: [Text] = []) ->
 // Sets more varieties aside. That's quicker than trimming the files' trees again, since no name has
 // to be looked up.
 pub fn Trimmed.narrowed(self, renumbering: Renumbering) -> Trimmed {
-  numbers = renumbering.numbers
-  var set_aside = copy @set_aside
-  for variety, sighting in @shared {
-    if numbers[variety] is none { set_aside.push(sighting) }
-  }
+  proved require renumbering.numbers.size == @shared.size
+  proved require every tree in @trees { tree.tips.size == @shared.size }
+  claim is_narrowing(result, self, renumbering)
 
+  set_aside = (copy @set_aside) + renumbering.removed.map(variety => @shared[variety])
   Trimmed {
     shared: renumbering.kept.map(variety => @shared[variety]),
     set_aside: set_aside.sorted_by(sighting => sighting.key[..]),
     left_out: copy @left_out,
-    merged: @merged.filter_map(variety => numbers[variety]),
+    merged: @merged.filter_map(variety => renumbering.numbers[variety]),
     unnamed_tips: @unnamed_tips,
     trees: @trees.map(tree => narrow_tree(tree, renumbering)),
   }
 }
 
 fn narrow_tree(tree: Tree, renumbering: Renumbering) -> Tree {
-  keep_first_tips(
-    tree.tips.map(tip => renumbering.numbers[tip]),
-    tree.clades,
-    renumbering.kept.size,
-  )
+  proved require renumbering.numbers.size == tree.tips.size
+  claim renumbering.narrows(tree, result)
+
+  tips = tree.tips.map(tip => renumbering.numbers[tip])
+  spec own = tree.tips.map(tip => some(Int(tip)))
+  proof is_own_trimming(tree, own)
+  prove are_renumbered(tips, own, renumbering)
+  proof narrowing_keeps_tips(tips, own, tree.clades, tree, renumbering)
+  keep_first_tips(tips, tree.clades, renumbering.kept.size)
 }
 
 // No tree is lost. Each has every shared variety once and no other, and contains just the divisions

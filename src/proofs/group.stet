@@ -132,26 +132,48 @@ pub proof fn prints_match(first: Group, second: Group, kept: Group, anchor: Int)
   }
 }
 
-// Some group of the same varieties has just those that are wanted, of the first `end`.
-pub proof fn group_exists(like: Group, is_wanted: fn(Int) -> Bool, end: Size) {
-  require end <= like.variety_count
+// Some group has just those that are wanted, of the first `end`.
+pub proof fn group_exists(variety_count: Size, is_wanted: fn(Int) -> Bool, end: Size) {
+  require end <= variety_count <= 1 << 54
   claim any group: Group {
-    group.variety_count == like.variety_count
+    group.variety_count == variety_count
       and every variety in 0..end { group.holds(variety) == is_wanted(variety) }
   }
 
-  if end > 0 {
-    group_exists(like, is_wanted, end - 1)
+  if end == 0 {
+    prove Group.empty(variety_count).variety_count == variety_count
+  } else {
+    group_exists(variety_count, is_wanted, end - 1)
     prove every group: Group {
-      if group.variety_count == like.variety_count {
+      if group.variety_count == variety_count {
         any other: Group {
-          other.variety_count == like.variety_count and every variety in 0..end {
+          other.variety_count == variety_count and every variety in 0..end {
             other.holds(variety) == (group.holds(variety) != (variety == end - 1))
           }
         }
       }
     } by {
-      prove group.toggled(end - 1).variety_count == like.variety_count
+      prove group.toggled(end - 1).variety_count == variety_count
     }
   }
+}
+
+pub proof fn has_two(group: Group, first: Int, second: Int) {
+  require 0 <= first < group.variety_count, 0 <= second < group.variety_count, first != second
+  claim if group.holds(first) and group.holds(second) { group.size >= 2 }
+  claim if not group.holds(first) and not group.holds(second) {
+    group.size <= group.variety_count - 2
+  }
+
+  two_are_counted(group.words, first, second, group.variety_count)
+}
+
+proof fn two_are_counted(words: [u64], first: Size, second: Size, end: Size) {
+  require first != second
+  claim count_below(words, end)
+    >= Int(first < end and holds(words, first)) + Int(second < end and holds(words, second))
+  claim end - count_below(words, end)
+    >= Int(first < end and not holds(words, first)) + Int(second < end and not holds(words, second))
+
+  if end > 0 { two_are_counted(words, first, second, end - 1) }
 }

@@ -133,7 +133,7 @@ proof fn settled_add_up(tally: Tally, positions: [Size], removed: Group, anchor:
     settled_add_up(tally, positions, removed, anchor, end - 1)
     division = tally.holders.keys()[end - 1]
     group_exists(
-      removed,
+      removed.variety_count,
       variety => is_in_remnant(variety, division, removed, anchor),
       removed.variety_count,
     )
@@ -352,12 +352,4 @@ proof fn tally_facts(tally: Tally) {
     prove tally.holders.values()[at] == containing(tally.trees, division)
     lists_holders(tally.trees, division)
   }
-}
-
-proof fn lists_holders(trees: [Tree], division: Division) {
-  claim every number, tree in trees {
-    containing(trees, division).has(number) == tree.contains(division)
-  }
-
-  if trees.size > 0 { lists_holders(trees[..trees.size - 1], division) }
 }

@@ -1,0 +1,100 @@
+// Why pooling the divisions that become the same gives what counting the narrowed trees does.
+part of tally
+
+spec fn is_rising(numbers: [Int]) -> Bool {
+  every j in 0..numbers.size {
+    every i in 0..j { numbers[i] < numbers[j] }
+  }
+}
+
+spec fn is_listed(numbers: [Int], number: Int) -> Bool { numbers.has(number) }
+
+pub proof fn lists_holders(trees: [Tree], division: Division) {
+  claim is_rising(containing(trees, division))
+  claim every number, tree in trees {
+    containing(trees, division).has(number) == tree.contains(division)
+  }
+
+  if trees.size > 0 { lists_holders(trees[..trees.size - 1], division) }
+}
+
+proof fn lists_each_holder(tally: Tally) {
+  claim every at in 0..tally.holders.size {
+    tally.holders.keys()[at].group.variety_count == tally.variety_count
+      and tally.holders.values()[at].size > 0
+      and is_rising(tally.holders.values()[at])
+      and every number: Int {
+        is_listed(tally.holders.values()[at], number) == is_holder(tally, at, number)
+      }
+  } by {
+    division = tally.holders.keys()[at]
+    prove tally.holders.values()[at] == containing(tally.trees, division)
+    lists_holders(tally.trees, division)
+  }
+}
+
+// The tree with this number contains the division at this position.
+spec fn is_holder(tally: Tally, at: Int, number: Int) -> Bool {
+  tally.holders.keys().get(at) is some(division)
+    and tally.trees.get(number) is some(tree)
+    and tree.contains(division)
+}
+
+// `remnants` has what's left of each of the tally's divisions.
+spec fn are_left(remnants: [Division?], tally: Tally, renumbering: Renumbering) -> Bool {
+  opaque
+  remnants.size == tally.holders.size and every at, division in tally.holders.keys() {
+    every left: Division { (remnants[at] == left) == renumbering.leaves(division, left) }
+  }
+}
+
+// The list has the trees that contain any of the first `end` divisions whose remnant is `left`.
+spec fn is_pooled(
+  numbers: [Int],
+  tally: Tally,
+  remnants: [Division?],
+  left: Division,
+  end: Int,
+) -> Bool {
+  is_rising(numbers)
+    and (every number in numbers { 0 <= number < tally.tree_count })
+    and every number: Int {
+      is_listed(numbers, number) == any at in 0..end {
+        at < remnants.size and remnants[at] == left and is_holder(tally, at, number)
+      }
+    }
+}
+
+proof fn pool_is_complete(
+  numbers: [Int],
+  tally: Tally,
+  renumbering: Renumbering,
+  remnants: [Division?],
+  trees: [Tree],
+  left: Division,
+) {
+  require are_left(remnants, tally, renumbering), renumbering.narrows_all(tally.trees, trees)
+  require is_pooled(numbers, tally, remnants, left, remnants.size)
+  claim numbers == containing(trees, left)
+
+  lists_holders(trees, left)
+  prove every number, tree in tally.trees {
+    is_listed(numbers, number) == renumbering.leaves_one(tree, left)
+  } by {
+    prove every division: Division {
+      if tree.contains(division) { tally.holders.keys().has(division) }
+    }
+  }
+
+  prove every at in 0..numbers.size { is_listed(numbers, numbers[at]) }
+  prove every number: Int {
+    if is_listed(numbers, number) { 0 <= number < trees.size }
+  }
+
+  prove every number in numbers {
+    is_listed(numbers, number) and 0 <= number < trees.size and containing(trees, left).has(number)
+  }
+
+  prove every number in containing(trees, left) { is_listed(numbers, number) }
+  same_members_sorted(numbers, containing(trees, left), (first, second) => first < second)
+}
