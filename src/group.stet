@@ -114,12 +114,7 @@ pub fn Group.fingerprint(self, kept: Group, anchor: Variety) -> u64 {
 
   flip = if @has(anchor) { ~u64(0) } else { u64(0) }
   var print = u64(0)
-  for at, word in @words {
-    invariant print == print_below(@words, kept.words, flip, at)
-
-    print +%= word_print((word ^ flip) & kept.words[at], at)
-  }
-
+  for at, word in @words { print +%= word_print((word ^ flip) & kept.words[at], at) }
   print
 }
 
@@ -163,7 +158,6 @@ pub fn Group.members(self) -> List<Variety> {
       }
 
       lowest = unlisted.trailing_zeros()
-      proof lowest_bit(unlisted)
       proof nothing_between(members, @words, at, next, lowest)
       prove holds(@words, 64 * at + lowest)
       members.push(64 * at + lowest)

@@ -54,7 +54,6 @@ pub fn Pruned.of(
   var tally = Tally.of(trimmed.trees, trimmed.shared.size)
   while should_prune and best_candidate(tally) is some(best) {
     invariant is_trimming(trimmed, phylogenies, synonyms, keys_aside(asked, rounds))
-    invariant should_prune or rounds.is_empty()
     invariant tally.trees == trimmed.trees and tally.variety_count == trimmed.shared.size
 
     // Each round was the best for the trees as the earlier rounds left them.
@@ -138,6 +137,4 @@ proof fn keys_are_removed(
   require are_keys_of(keys, group, shared), renumbering.numbers.size == shared.size
   require every variety, number in renumbering.numbers { (number is none) == group.holds(variety) }
   claim adds_removed(aside + keys, aside, shared, renumbering)
-
-  prove every variety in 0..shared.size { renumbering.removed.has(variety) == group.holds(variety) }
 }

@@ -31,9 +31,7 @@ pub fn totals_without(tally: Tally, groups: [Group]) -> List<Int> {
   prove every group: Group { covers(all, tally, group) }
   batches = groups.chunks(groups.size / batch_count + 1).list()
   totals = parallel.map(batches, batch => totals_by_halves(tally, before, all, batch))
-  prove every at, batch in batches { are_totals(totals[at], tally, batch) }
   proof batches_join(tally, batches, totals)
-  prove batches.flat_map(batch => batch) == groups
   totals.flat_map(batch => batch)
 }
 
@@ -110,7 +108,6 @@ fn unsettled(tally: Tally, positions: [Size], kept: Group) -> List<Size> {
     if has_company or may_vanish(tally.holders.key_at(at), kept) { fewer.push(at) }
   }
 
-  prove are_prints(prints, tally, positions, kept, anchor)
   prove every removed: Group {
     if removed.variety_count == tally.variety_count
         and are_apart(removed, kept)

@@ -27,15 +27,6 @@ pub fn Renumbering.without(removed: Group) -> Renumbering {
   var kept = List<Variety>(), numbers = List<Variety?>()
   for variety in 0..removed.variety_count {
     invariant numbers.size == variety
-    invariant every number, earlier in kept { earlier < variety and numbers[earlier] == number }
-    invariant every earlier, found in numbers {
-      (found is none) == removed.holds(earlier)
-        and if found is some(number) { number < kept.size and kept[number] == earlier }
-    }
-
-    invariant every j in 0..kept.size {
-      every i in 0..j { kept[i] < kept[j] }
-    }
 
     if removed.has(variety) {
       numbers.push(none)
@@ -56,7 +47,6 @@ pub fn Renumbering.narrow(self, division: Division) -> Division? {
   members = division.group.members()
   var group = Group.empty(@kept.size)
   for done, variety in members {
-    invariant group.variety_count == @kept.size
     invariant every number, stayer in @kept { group.holds(number) == members[..done].has(stayer) }
 
     if @numbers[variety] is some(number) { group.toggle(number) }

@@ -94,7 +94,6 @@ fn narrow_tree(tree: Tree, renumbering: Renumbering) -> Tree {
   tips = tree.tips.map(tip => renumbering.numbers[tip])
   spec own = tree.tips.map(tip => some(Int(tip)))
   proof is_own_trimming(tree, own)
-  prove are_renumbered(tips, own, renumbering)
   proof narrowing_keeps_tips(tips, own, tree.clades, tree, renumbering)
   keep_first_tips(tips, tree.clades, renumbering.kept.size)
 }

@@ -14,24 +14,7 @@ proof fn nothing_between(members: [Variety], words: [u64], at: Int, from: Int, t
   require every bit in from..to { not has_bit(words[at], bit) }
   claim lists_below(members, words, 64 * at + to)
 
-  if from < to {
-    nothing_between(members, words, at, from, to - 1)
-    prove not holds(words, 64 * at + to - 1)
-  }
-}
-
-proof fn lowest_bit(word: u64) {
-  require word != 0
-
-  spec lowest = word.trailing_zeros()
-  claim lowest < 64 and has_bit(word, lowest)
-  claim every bit in 0..64 {
-    if bit < lowest { not has_bit(word, bit) }
-  }
-
-  claim every bit in 0..64 {
-    has_bit(word & (word - 1), bit) == (bit != lowest and has_bit(word, bit))
-  }
+  if from < to { nothing_between(members, words, at, from, to - 1) }
 }
 
 // A group has one form, so `==` and a Map's keys go by its varieties alone.
@@ -116,7 +99,6 @@ pub proof fn prints_match(first: Group, second: Group, kept: Group, anchor: Int)
         == has_bit((second.words[at] ^ second_flip) & kept.words[at], bit)
     } by {
       prove holds(kept.words, 64 * at + bit) == has_bit(kept.words[at], bit)
-      prove holds(first.words, 64 * at + bit) == has_bit(first.words[at], bit)
       prove holds(second.words, 64 * at + bit) == has_bit(second.words[at], bit)
     }
 

@@ -109,23 +109,6 @@ proof fn rest_are_shared(
   require is_selection(rest, shared, renumbering.kept),
     adds_removed(more, aside, shared, renumbering)
   claim lists_shared(rest, phylogenies, synonyms, more)
-
-  prove shared.all_distinct(sighting => sighting.key)
-  prove every variety, sighting in shared {
-    more.has(sighting.key) == (renumbering.numbers[variety] is none)
-  }
-
-  prove every j in 0..rest.size {
-    every i in 0..j { rest[i].key < rest[j].key }
-  }
-
-  prove every sighting in rest {
-    is_shared(sighting.key, phylogenies, synonyms) and not more.has(sighting.key)
-  }
-
-  prove every variety, sighting in shared {
-    if renumbering.numbers[variety] is some(number) { rest[number].key == sighting.key }
-  }
 }
 
 proof fn removed_are_aside(
@@ -197,33 +180,12 @@ proof fn tips_are_renumbered(
     varieties_in(phylogeny, shared, synonyms),
     renumbering,
   )
-
-  prove every tip in phylogeny.tips {
-    if variety_of(tip, rest, synonyms) is some(number) {
-      variety_of(tip, shared, synonyms) == renumbering.kept[number]
-    }
-  }
-
-  prove every tip in phylogeny.tips {
-    if variety_of(tip, shared, synonyms) is some(variety)
-        and renumbering.numbers[variety] is some(number) {
-      rest[number].key == shared[variety].key and variety_of(tip, rest, synonyms) is not none
-    }
-  }
 }
 
 proof fn is_own_trimming(tree: Tree, tips: [Int?]) {
   require tips.size == tree.tips.size, every at, tip in tree.tips { tips[at] == tip }
   claim has_all(tips, tree.tips.size) and not is_ambiguous(tips, tree.clades)
   claim is_trimmed_from(tree, tips, tree.clades)
-
-  prove every division: Division {
-    every clade in tree.clades {
-      makes(tree.tips, clade, division)
-        == (side_is(tips, clade, true, division.group)
-          or side_is(tips, clade, false, division.group))
-    }
-  }
 }
 
 // `tree` was trimmed from `tips`, and `left` has those of them that stay.
@@ -248,8 +210,6 @@ proof fn narrowing_keeps_tips(
         if tree.contains(whole) and renumbering.leaves(whole, division) {
           divides(left, clades, division)
         }
-      } by {
-        remnant_is_made(left, tips, clades, renumbering, whole, division)
       }
     } else if division.group.variety_count == renumbering.kept.size {
       prove every clade in clades {
@@ -271,53 +231,6 @@ proof fn narrowing_keeps_tips(
     any tip in left { tip == number }
   } by {
     prove any tip in tips { tip == variety }
-  }
-
-  prove every number, variety in renumbering.kept {
-    every clade in clades {
-      if splits(left, clade, number) { splits(tips, clade, variety) }
-    }
-  } by {
-    sides_were_there(left, tips, renumbering, clade, true, number)
-    sides_were_there(left, tips, renumbering, clade, false, number)
-  }
-}
-
-proof fn sides_were_there(
-  left: [Int?],
-  tips: [Int?],
-  renumbering: Renumbering,
-  clade: Span,
-  inside: Bool,
-  number: Size,
-) {
-  require are_renumbered(left, tips, renumbering), number < renumbering.kept.size
-  claim if side_has(left, clade, inside, number) {
-    side_has(tips, clade, inside, renumbering.kept[number])
-  }
-
-  claim if side_has_another(left, clade, inside, number) {
-    side_has_another(tips, clade, inside, renumbering.kept[number])
-  }
-}
-
-proof fn remnant_is_made(
-  left: [Int?],
-  tips: [Int?],
-  clades: [Span],
-  renumbering: Renumbering,
-  whole: Division,
-  division: Division,
-) {
-  require are_renumbered(left, tips, renumbering),
-    divides(tips, clades, whole),
-    renumbering.leaves(whole, division)
-  claim divides(left, clades, division)
-
-  prove every clade in clades {
-    if side_is(tips, clade, true, whole.group) or side_is(tips, clade, false, whole.group) {
-      side_is(left, clade, true, division.group) or side_is(left, clade, false, division.group)
-    }
   }
 }
 
@@ -345,8 +258,6 @@ proof fn is_a_remnant(
   prove every number, variety in renumbering.kept {
     side_has(tips, clade, division.group.holds(number) == inside, variety)
       and not side_has(tips, clade, division.group.holds(number) != inside, variety)
-  } by {
-    prove any tip in tips { tip == variety }
   }
 
   prove every variety in 0..tree.tips.size {
@@ -364,11 +275,6 @@ proof fn is_a_remnant(
       renumbering.leaves_one(tree, division)
     }
   } by {
-    prove side_is(tips, clade, inside, group)
-    prove every number, variety in renumbering.kept {
-      group.holds(variety) == division.group.holds(number)
-    }
-
     side_makes_division(tips, clades, clade, inside, tree, renumbering, division, group)
   }
 }
@@ -424,7 +330,6 @@ proof fn side_makes_division(
     has_another_on_each_side(division, number)
   }
 
-  prove 2 <= group.size <= group.variety_count - 2
   if Division.of(group) is some(whole) {
     prove whole.cuts_off(group)
     prove side_is(tips, clade, inside, whole.group) or side_is(tips, clade, not inside, whole.group)

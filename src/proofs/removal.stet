@@ -137,7 +137,6 @@ proof fn settled_add_up(tally: Tally, positions: [Size], removed: Group, anchor:
       variety => is_in_remnant(variety, division, removed, anchor),
       removed.variety_count,
     )
-    prove any side: Group { is_remnant(side, division, removed, anchor) }
     prove every sides: List<Group> {
       every side: Group {
         if lists_settled(sides, tally, positions, removed, anchor, end - 1)
@@ -167,6 +166,7 @@ proof fn one_more_settled(
 
   has_one_remnant(side, tally.holders.keys()[end - 1], removed, anchor)
   if is_among(positions, end - 1) {
+    // This one is counted again, so the list stays as it was.
     settled_exist(sides, tally, positions, removed, anchor, end)
   } else {
     settled_keeps_support(tally, end - 1, side, removed, anchor)
@@ -231,8 +231,8 @@ proof fn adds_up(
       + sides.sum(side => support_left(side, tally.trees, removed, anchor))
   claim is_total_without(total, tally.trees, removed)
 
-  size_is_count(removed)
   prove removed.size < removed.variety_count
+
   settled_add_up(tally, positions, removed, anchor, tally.holders.size)
   sum_of_members(positions, tally.holders.size, at => shown_at(tally, at))
   prove every side: Group {

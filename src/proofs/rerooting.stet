@@ -241,7 +241,6 @@ proof fn keeps_side(
     has_two_names(from, clade, division.group.has(variety) == inside)
   } by {
     has_another_on_each_side(division, variety)
-    prove side_has_another(tips, clade, division.group.has(variety) == inside, variety)
   }
 
   prove every other in to.clades {

@@ -27,7 +27,6 @@ proof fn kept_counts(group: Group, kept: Group) {
   claim group.size + kept.size - kept.variety_count <= inside <= group.size
 
   size_is_count(group)
-  size_is_count(kept)
   kept_counts_below(group, kept, kept.variety_count)
 }
 
@@ -261,14 +260,12 @@ proof fn dropped_stands_alone(
 
   votes = votes_for(tally, positions, prints, prints[place], positions.size)
   prove support_left(side, tally.trees, removed, anchor) <= votes
-  prove votes <= votes_at(tally, positions[place]) and keeps_two_each(division, kept)
   does_not_vanish(side, division, removed, anchor, kept)
   prove every other, at in positions {
     if other != place { not leaves(tally, at, side, removed, anchor) }
   } by {
     if leaves(tally, at, side, removed, anchor) {
       votes_hold_both(tally, positions, prints, place, other, positions.size)
-      prove votes_at(tally, at) > 0
     }
   }
 }
@@ -287,9 +284,6 @@ proof fn one_remnant_one_print(
   require first.group.variety_count == kept.variety_count,
     second.group.variety_count == kept.variety_count
   claim first.group.print(kept, pivot) == second.group.print(kept, pivot)
-
-  prove is_in_remnant(pivot, first, removed, anchor)
-    == is_in_remnant(pivot, second, removed, anchor)
 
   prints_match(first.group, second.group, kept, pivot)
 }

@@ -28,7 +28,6 @@ proof fn lists_each_holder(tally: Tally) {
       }
   } by {
     division = tally.holders.keys()[at]
-    prove tally.holders.values()[at] == containing(tally.trees, division)
     lists_holders(tally.trees, division)
   }
 }
@@ -89,10 +88,6 @@ proof fn pool_is_complete(
   prove every at in 0..numbers.size { is_listed(numbers, numbers[at]) }
   prove every number: Int {
     if is_listed(numbers, number) { 0 <= number < trees.size }
-  }
-
-  prove every number in numbers {
-    is_listed(numbers, number) and 0 <= number < trees.size and containing(trees, left).has(number)
   }
 
   prove every number in containing(trees, left) { is_listed(numbers, number) }
