@@ -29,7 +29,7 @@
 - Names on inner clades are ignored, except on a root with one branch. That's named as a tip is, so its taxonomy counts too. With `--named-root label` its name isn't read at all, and can't cause a refusal.
 - A run with a single tree needs `--named-root` too, if that tree has a named root with one branch. The message spells the name as the first tree does.
 - A file is refused if a tip's name has markup inside it, or if the field that would name a tip is there twice with different text. A scientific name may be there twice if the two match, and the first is used.
-- A tree is refused if two of its tips would be named by scientific names that match, synonyms included, but have common names, or failing those codes, that don't. So is one in which such a tip has two of those, or one with markup.
+- Where two tips of a tree would be named by one species, the tree is also refused if either's cultivar has markup inside it, or is there twice with different text.
 - Accents, punctuation and word breaks matter in a name, so "IR64" and "IR 64" need a row of synonyms. So do names that differ in Turkish case, such as Işık and IŞIK.
 - A variety is shown by its preferred name, or if it has none, by the spelling that sorts first by its bytes.
 - Synonyms come only from the CSV file. A tip's `<taxonomy><synonym>` isn't used, since it usually names the species, and would merge all of its varieties.
