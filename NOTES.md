@@ -1,8 +1,5 @@
 # Notes
 
-## Open questions
-- Should the cultivars of two tips with one species match as all names do, synonyms included? The ticket says so only of the species. For now they do, so Syrah and Shiraz under one species count once if a row joins them.
-
 ## Rules that must always hold
 1. A grouping appears in the consensus exactly when more than half of the trees contain it. A tie isn't enough.
 2. A grouping's support is the number of trees that contain it, and no tree is counted twice.
