@@ -19,6 +19,41 @@ fn refusal(exit_code: u8, message: Str) -> CommandResult {
   CommandResult { exit_code, stderr: "consensus: {message}\n" }
 }
 
+// What a run printed, and what it left in saved.xml and saved.csv, which both start empty.
+data Outcome { result: CommandResult, tree: Text = "", ranking: Text = "" }
+
+fn refused(exit_code: u8, message: Str) -> Outcome {
+  Outcome { result: refusal(exit_code, message) }
+}
+
+// Writes the files, each a name and its contents, and runs on them in order with --out saved.xml.
+// To see the ranking too, pass --ranking saved.csv.
+fn run_on_files(files: [(Text, Text)], options: Str = "", synonyms: Str? = none) -> Outcome {
+  var command = "--out saved.xml"
+  for (name, contents) in files {
+    write_file(name, contents)
+    command.add(" '{name}'")
+  }
+
+  if synonyms is some(rows) {
+    write_file("names.csv", rows)
+    command.add(" -s names.csv")
+  }
+
+  write_file("saved.xml", "")
+  write_file("saved.csv", "")
+  Outcome {
+    result: run_command("{command} {options}"),
+    tree: scenarios.read_file("saved.xml") else panic("nothing removes it"),
+    ranking: scenarios.read_file("saved.csv") else panic("nothing removes it"),
+  }
+}
+
+// Runs on trees such as "((ab)cd)", which are all in trees.xml.
+fn run_on(trees: [Text], options: Str = "") -> Outcome {
+  run_on_files([("trees.xml", document_of(trees))], options)
+}
+
 test "the report" with scenarios {
   with_tool(() => {
     expect run_command("one.xml two.xml") == CommandResult {
@@ -54,24 +89,23 @@ test "the report" with scenarios {
   })
 }
 
-// The first tree lacks c, so that the others are trimmed.
-fn results_for(trees: [Text]) -> (Text, Text?) {
-  write_file("first.xml", document_of([trees[0].replace("c", "x")]))
-  write_file("all.xml", document_of(trees))
-  result = run_command("first.xml all.xml --out saved.xml")
-  expect result.exit_code == 0
-
-  // A stem is the root in one layout and a nameless tip in another, which the report has to
-  // mention.
-  nameless = trees[0].count("()") + trees.sum(tree => tree.count("()"))
-  mention = "Left out: {nameless.with_noun("tip", "tips")} with no name\n"
-  expect result.stdout.contains(mention) == (nameless > 0)
-  (result.stdout.replace(mention, ""), scenarios.read_file("saved.xml"))
-}
-
 test "roots and branch order don't change the results" (study: Study, layout: Int) with scenarios {
   with_tool(() => {
-    expect results_for(study.texts()) == results_for(study.texts(layout))
+    results = [study.texts(), study.texts(layout)].map(trees => {
+      // The first tree lacks c, so that the others are trimmed.
+      first = document_of([trees[0].replace("c", "x")])
+      outcome = run_on_files([("first.xml", first), ("all.xml", document_of(trees))])
+      expect outcome.result.exit_code == 0
+
+      // A stem is the root in one layout and a nameless tip in another, which the report has to
+      // mention.
+      nameless = trees[0].count("()") + trees.sum(tree => tree.count("()"))
+      mention = "Left out: {nameless.with_noun("tip", "tips")} with no name\n"
+      expect outcome.result.stdout.contains(mention) == (nameless > 0)
+      (outcome.result.stdout.replace(mention, ""), outcome.tree)
+    })
+
+    expect results[0] == results[1]
   })
 }
 
@@ -145,42 +179,41 @@ data Rooted { roots: Roots, tips: TipCount, seed: Int }
 
 // Gives each tree a file of its own. `rewrite` changes the fields of each named root with one
 // branch.
-fn Rooted.run(self, options: Str, rewrite: fn(Str) -> Text) -> (CommandResult, Text?) {
+fn Rooted.files(self, rewrite: fn(Str) -> Text) -> List<(Text, Text)> {
   trees = Study { tips: @tips, trees: @roots.size, seed: @seed }.texts()
-  var command = "-s names.csv -o saved.xml {options}"
-  for at, root in @roots {
+  List.filled_by(@roots.size, at => {
+    root = @roots[at]
     fields: Text = if root.meaning == "" { root.fields } else { rewrite(root.fields) }
-    write_file("{at}.xml", with_roots([(fields, trees[at])]))
-    command.add(" {at}.xml")
-  }
-
-  write_file("names.csv", "root,stem\n")
-  write_file("saved.xml", "")
-  (run_command(command), scenarios.read_file("saved.xml"))
+    ("{at}.xml", with_roots([(fields, trees[at])]))
+  })
 }
+
+const root_synonyms = "root,stem\n"
 
 test "--named-root label is the same as deleting those names" (study: Rooted) with scenarios {
   with_tool(() => {
-    expect study.run("--named-root label", fields => fields) == study.run("", _ => "")
+    expect run_on_files(study.files(fields => fields), "--named-root label", root_synonyms)
+      == run_on_files(study.files(_ => ""), "", root_synonyms)
   })
 }
 
 test "--named-root variety is the same as writing them as tips" (study: Rooted) with scenarios {
   with_tool(() => {
-    expect study.run("--named-root variety", fields => fields)
-      == study.run("", fields => "<clade>{fields}</clade>")
+    expect run_on_files(study.files(fields => fields), "--named-root variety", root_synonyms)
+      == run_on_files(study.files(fields => "<clade>{fields}</clade>"), "", root_synonyms)
   })
 }
 
 test "--named-root is asked for exactly when the roots all match" (study: Rooted) with scenarios {
   with_tool(() => {
-    (result, saved) = study.run("", fields => fields)
+    files = study.files(fields => fields)
+    outcome = run_on_files(files, "", root_synonyms)
     first = study.roots[0].meaning
     if first is not "" | "?" and study.roots.all(root => root.meaning == first) {
-      expect result.exit_code == 1 and result.stdout == "" and saved == ""
-      expect result.stderr.contains("--named-root")
+      expect outcome.result.exit_code == 1 and outcome.result.stdout == "" and outcome.tree == ""
+      expect outcome.result.stderr.contains("--named-root")
     } else {
-      expect (result, saved) == study.run("--named-root variety", fields => fields)
+      expect outcome == run_on_files(files, "--named-root variety", root_synonyms)
     }
   })
 }
@@ -379,8 +412,9 @@ fn Name.marked(self) -> Text {
   letters.join("")
 }
 
-// Writes a name in each place that one can be, which is marked by its number.
-fn run_with_names(names: [Text]) -> (CommandResult, Text?) {
+// Returns trees and synonyms with a name in each place that one can be, which is marked by its
+// number.
+fn files_with_names(names: [Text]) -> (Text, Text) {
   var synonyms = "y,z\n#0,\"#1\"\n"
   var trees = """
     <phyloxml><phylogeny><clade><name>#2</name><clade>
@@ -396,16 +430,15 @@ fn run_with_names(names: [Text]) -> (CommandResult, Text?) {
     trees = trees.replace("#{at}", name)
   }
 
-  write_file("names.csv", synonyms)
-  write_file("trees.xml", trees)
-  write_file("saved.xml", "")
-  (run_command("trees.xml -s names.csv -o saved.xml"), scenarios.read_file("saved.xml"))
+  (trees, synonyms)
 }
 
 test "an invisible character in a name never changes the result" (names: [Name; 8]) with scenarios {
   with_tool(() => {
-    expect run_with_names(names.map(name => name.marked()))
-      == run_with_names(names.map(name => "{name.word.text}"))
+    (marked_trees, marked_synonyms) = files_with_names(names.map(name => name.marked()))
+    (trees, synonyms) = files_with_names(names.map(name => "{name.word.text}"))
+    expect run_on_files([("trees.xml", marked_trees)], "", marked_synonyms)
+      == run_on_files([("trees.xml", trees)], "", synonyms)
   })
 }
 
@@ -701,19 +734,16 @@ fn Argument.headings(self) -> List<Heading> {
 
 fn Argument.times(self) -> Size { 1 + Int(@is_repeated) }
 
-// Returns the report and the two saved files, with `title` in place of "Majority-rule".
-fn results_with_title(arguments: [Argument], title: Str) -> (Text, Text?, Text?) {
-  var command = "--out saved.xml --ranking saved.csv"
+// Returns the arguments' files, with `title` in place of "Majority-rule".
+fn files_with_title(arguments: [Argument], title: Str) -> List<(Text, Text)> {
+  var files = List<(Text, Text)>()
   for at, argument in arguments {
     name = argument.spelling.given.replace("#", "{at}")
     trees = document_with(argument.headings()).replace("<clade/><clade/>", clades_of("(ab)(cd)"))
-    write_file(name, trees.replace("Majority-rule", title))
-    command.add(" '{name}'".repeat(argument.times()))
+    files.grow_by(argument.times(), (name, trees.replace("Majority-rule", title)))
   }
 
-  result = run_command(command)
-  expect result.exit_code == 0
-  (result.stdout, scenarios.read_file("saved.xml"), scenarios.read_file("saved.csv"))
+  files
 }
 
 test "each consensus that votes beside another tree is named, and nothing else changes" (
@@ -729,9 +759,11 @@ test "each consensus that votes beside another tree is named, and nothing else c
       }
     }
 
-    (report, tree, ranking) = results_with_title(arguments, "Strict")
-    expect results_with_title(arguments, "Majority-rule")
-      == (report.replace(" shared varieties\n", " shared varieties\n{lines}"), tree, ranking)
+    other = run_on_files(files_with_title(arguments, "Strict"), "--ranking saved.csv")
+    expect other.result.exit_code == 0
+    stdout = other.result.stdout.replace(" shared varieties\n", " shared varieties\n{lines}")
+    expect run_on_files(files_with_title(arguments, "Majority-rule"), "--ranking saved.csv")
+      == Outcome { ..other, result: CommandResult { stdout } }
   })
 }
 
@@ -811,13 +843,6 @@ test "a reader that goes away ends the tool with 141" with scenarios {
   })
 }
 
-fn run_on(trees: [Text], options: Str) -> (CommandResult, Text) {
-  write_file("trees.xml", document_of(trees))
-  write_file("saved.xml", "")
-  result = run_command("trees.xml --out saved.xml {options}")
-  (result, scenarios.read_file("saved.xml") else panic("nothing removes it"))
-}
-
 // A study, and a mask of the varieties to ask for. With `has_copy`, b is a second tip of a in the
 // first tree, so that b isn't shared.
 data Request { study: Study, mask: u16, has_copy: Bool }
@@ -841,9 +866,10 @@ fn without_stretch(text: Str, start: Str, end: Str) -> Text {
 }
 
 // Removes the section and the description on what was set aside.
-fn without_additions(run: (CommandResult, Text)) -> (CommandResult, Text) {
-  stdout = without_stretch(run.0.stdout, "Set aside, with", "\n\n")
-  (CommandResult { ..run.0, stdout }, without_stretch(run.1, "    <description>", "\n"))
+fn without_additions(outcome: Outcome) -> Outcome {
+  stdout = without_stretch(outcome.result.stdout, "Set aside, with", "\n\n")
+  tree = without_stretch(outcome.tree, "    <description>", "\n")
+  Outcome { ..outcome, result: CommandResult { ..outcome.result, stdout }, tree }
 }
 
 test "--without is the same as deleting those varieties" (request: Request) with scenarios {
@@ -851,11 +877,11 @@ test "--without is the same as deleting those varieties" (request: Request) with
     deleted = request.trees().map(tree => model.deleting(tree, request.asked()))
     found = run_on(request.trees(), request.options())
     if request.asked() != "" and model.varieties(deleted[0]).size < 2 {
-      expect found == (refusal(1, "--without leaves fewer than two varieties"), "")
+      expect found == refused(1, "--without leaves fewer than two varieties")
     } else {
-      expect without_additions(found) == run_on(deleted, "")
+      expect without_additions(found) == run_on(deleted)
       expect (found == without_additions(found))
-        == (request.asked() == "" or found.0.exit_code != 0)
+        == (request.asked() == "" or found.result.exit_code != 0)
     }
   })
 }
@@ -876,32 +902,32 @@ test "--without refuses a name that no tree has, even if it has synonyms" with s
     write_file("names.csv", "Regent,x\n")
     name = each("Regnet", "Regent", "_", "")
     expect run_on(["(ab())", each("(ab)", "(cd)")], "-s names.csv --without a --without '{name}'")
-      == (refusal(2, "--without: no tree has \"{name}\""), "")
+      == refused(2, "--without: no tree has \"{name}\"")
   })
 }
 
 test "--without changes nothing if only some trees have the variety" with scenarios {
   with_tool(() => {
     trees: List<Text> = ["(abcz)", each("(abc)", "(a)", "(d)")]
-    expect run_on(trees, "--without z") == run_on(trees, "")
+    expect run_on(trees, "--without z") == run_on(trees)
   })
 }
 
 test "--without has to leave two varieties" with scenarios {
   with_tool(() => {
-    expect run_on(["(ABC)", "(CBA)"], "--without A").0.exit_code == 0
+    expect run_on(["(ABC)", "(CBA)"], "--without A").result.exit_code == 0
     expect run_on(["(ABC)", "(CBA)"], "--without A --without B {each("", "--without C")}")
-      == (refusal(1, "--without leaves fewer than two varieties"), "")
+      == refused(1, "--without leaves fewer than two varieties")
   })
 }
 
 test "--without applies before repeated tips are judged" with scenarios {
   with_tool(() => {
-    expect run_on(["((ax)b(cx))"], "--without x").0.stdout
+    expect run_on(["((ax)b(cx))"], "--without x").result.stdout
       .starts_with("1 tree, 3 shared varieties\n\n")
-    expect run_on(["(((ax)a)bc)"], "--without x").0.stdout.contains("Counted once: a ")
+    expect run_on(["(((ax)a)bc)"], "--without x").result.stdout.contains("Counted once: a ")
     expect run_on(["((ax)b(cx))"], "--without b")
-      == (refusal(1, "trees.xml: tree 1 has x in more than one place"), "")
+      == refused(1, "trees.xml: tree 1 has x in more than one place")
   })
 }
 
@@ -978,7 +1004,7 @@ test "the report says where a set-aside variety stands" with scenarios {
 test "three places are shown, with four names each" with scenarios {
   with_tool(() => {
     trees: List<Text> = ["(abcdefgx)", "(abcdefgx)", "(a(bc)defgx)", "(ab(cde)fgx)", "((ab)cdefgx)"]
-    expect run_on(trees, "--without x").0.stdout.contains("""
+    expect run_on(trees, "--without x").result.stdout.contains("""
       x (as asked)
         2/5 a, b, c, d and 2 more
         1/5 a, b, f, g
@@ -1005,7 +1031,7 @@ test "the saved tree names what was set aside, and can be replaced" with scenari
 
 test "neither a set-aside name nor its place can control the terminal" with scenarios {
   with_tool(() => {
-    expect run_on(["((\u{9b}\u{202e})ab)"], "--without \u{9b}").0.stdout
+    expect run_on(["((\u{9b}\u{202e})ab)"], "--without \u{9b}").result.stdout
       .contains("\n\u{fffd} (as asked)\n  1/1 \u{fffd}\n")
     expect not run_command("one.xml --without \u{1b}c").stderr.contains("\u{1b}")
   })
@@ -1179,8 +1205,8 @@ test "--prune changes nothing if no gain is above 0" with scenarios {
     }
 
     trees: List<Text> = ["((ab)c(de))", "((ab)c(de))", "((ac)b(de))"]
-    expect run_on(trees, "--prune") == run_on(trees, "")
-    expect run_on(["(a)"], "--prune") == run_on(["(a)"], "")
+    expect run_on(trees, "--prune") == run_on(trees)
+    expect run_on(["(a)"], "--prune") == run_on(["(a)"])
   })
 }
 
@@ -1235,7 +1261,7 @@ test "--prune follows --without" with scenarios {
 test "--prune doesn't excuse a variety in two places" with scenarios {
   with_tool(() => {
     expect run_on(["((ax)b(cx))"], "--prune")
-      == (refusal(1, "trees.xml: tree 1 has x in more than one place"), "")
+      == refused(1, "trees.xml: tree 1 has x in more than one place")
   })
 }
 
@@ -1254,13 +1280,13 @@ test "--prune sets aside what the model does, and is the same as deleting those"
     (entries, aside) = model.pruning(trees, request.asked())
 
     found = run_on(moved, "--prune {request.options()}")
-    expect without_additions(found) == run_on(trees.map(tree => model.deleting(tree, aside)), "")
+    expect without_additions(found) == run_on(trees.map(tree => model.deleting(tree, aside)))
     if aside == "" {
       expect found == without_additions(found)
     } else {
       names = aside.char_list().map(name => "{name}").join(", ")
-      expect found.0.stdout.contains("each stands beside\n{entries}\nConsensus")
-      expect found.1.contains("<description>Set aside: {names}</description>")
+      expect found.result.stdout.contains("each stands beside\n{entries}\nConsensus")
+      expect found.tree.contains("<description>Set aside: {names}</description>")
     }
   })
 }
@@ -1358,9 +1384,9 @@ test "--ranking replaces what's there, with names that a spreadsheet can read" w
 
 test "--ranking spells a name as the saved tree does" with scenarios {
   with_tool(() => {
-    (_, tree) = run_on(["(\u{9b})"], "--ranking ranking.csv")
-    expect tree.contains("<name>\u{9b}</name>")
-    expect scenarios.read_file("ranking.csv") == "{ranking_heading}1,\u{9b},0,0\n"
+    outcome = run_on(["(\u{9b})"], "--ranking saved.csv")
+    expect outcome.tree.contains("<name>\u{9b}</name>")
+    expect outcome.ranking == "{ranking_heading}1,\u{9b},0,0\n"
   })
 }
 
@@ -1371,15 +1397,15 @@ test "the saved ranking is the report's, and nothing else changes" (
   with_tool(() => {
     options = request.options() + if should_prune { " --prune" } else { "" }
     write_file("ranking.csv", "earlier")
-    (result, tree) = run_on(request.trees(), "{options} --ranking ranking.csv")
-    expect (result, tree) == run_on(request.trees(), options)
+    outcome = run_on(request.trees(), "{options} --ranking ranking.csv")
+    expect outcome == run_on(request.trees(), options)
 
     saved = scenarios.read_file("ranking.csv")
-    if result.stdout.cut_text("Disputes left\n").1 is some(printed) {
+    if outcome.result.stdout.cut_text("Disputes left\n").1 is some(printed) {
       rows = printed.lines().map(row => row.words().list().join(",") + "\n")
       expect saved == ranking_heading + rows.join("")
     } else {
-      expect result.exit_code == 1 and saved == "earlier"
+      expect outcome.result.exit_code == 1 and saved == "earlier"
     }
   })
 }
@@ -1388,9 +1414,9 @@ test "--ranking takes one name, which ends in .csv" with scenarios {
   with_tool(() => {
     name = each("ranking.txt", "csv", "rankingcsv", "a.csv.bak", "a.csv/")
     expect run_on(["(ab)"], "--ranking {name}")
-      == (refusal(2, "--ranking: the name has to end in .csv (see --help)"), "")
+      == refused(2, "--ranking: the name has to end in .csv (see --help)")
     expect run_on(["(ab)"], "--ranking a.csv --ranking b.csv")
-      == (refusal(2, "--ranking was given twice (see --help)"), "")
+      == refused(2, "--ranking was given twice (see --help)")
     expect [name, "a.csv", "b.csv"].all(file => scenarios.read_file("{file}") is none)
   })
 }
@@ -1429,7 +1455,7 @@ test "--ranking never replaces an input" with scenarios {
     )
     before = scenarios.read_file("{input}")
     expect run_on(["(ab)"], "one.xml trees.csv -s names.csv --ranking {destination}")
-      == (refusal(2, "--ranking would overwrite {input}"), "")
+      == refused(2, "--ranking would overwrite {input}")
     expect scenarios.read_file("{input}") == before
   })
 }
@@ -1472,8 +1498,10 @@ test "a ranking that can't be saved is reported, and the tree stays" with scenar
       ("folder.csv", "it's a folder"),
       ("loop.csv", "the path or the operation is invalid"),
     )
-    expect run_on(["(ab)"], "--ranking {destination}")
-      == (refusal(3, "the ranking wasn't saved: {destination}: {reason}"), run_on(["(ab)"], "").1)
+    expect run_on(["(ab)"], "--ranking {destination}") == Outcome {
+      result: refusal(3, "the ranking wasn't saved: {destination}: {reason}"),
+      tree: run_on(["(ab)"]).tree,
+    }
   })
 }
 
