@@ -1,13 +1,13 @@
 // These tests run the real main, and the real Python, on a simulated machine.
 import file_details
+import sim
 import server/scenarios {
   CommandResult, check_all_or_nothing, run_command, start_command, write_file,
 }
-import sim
 import ./model
-import ./samples { Study, TipCount, chosen, clades_of, document_of, document_of_newick }
+import ./samples { Study, TipCount, chosen, clades_of, document_of, document_of_newick, taxonomy }
 
-fn with_tool(scene: fn()) {
+pub fn with_tool(scene: fn()) {
   scenarios.run(main, autostart: false, () => {
     write_file("one.xml", document_of(["(((ab)x)(c(de))z)"]))
     write_file("two.xml", document_of(["((Ab)c((de)x))", "((ab)(d(e(cx))))"]))
@@ -15,20 +15,20 @@ fn with_tool(scene: fn()) {
   })
 }
 
-fn refusal(exit_code: u8, message: Str) -> CommandResult {
+pub fn refusal(exit_code: u8, message: Str) -> CommandResult {
   CommandResult { exit_code, stderr: "consensus: {message}\n" }
 }
 
 // What a run printed, and what it left in saved.xml and saved.csv, which both start empty.
-data Outcome { result: CommandResult, tree: Text = "", ranking: Text = "" }
+pub data Outcome { result: CommandResult, tree: Text = "", ranking: Text = "" }
 
-fn refused(exit_code: u8, message: Str) -> Outcome {
+pub fn refused(exit_code: u8, message: Str) -> Outcome {
   Outcome { result: refusal(exit_code, message) }
 }
 
 // Writes the files, each a name and its contents, and runs on them in order with --out saved.xml.
 // To see the ranking too, pass --ranking saved.csv.
-fn run_on_files(files: [(Text, Text)], options: Str = "", synonyms: Str? = none) -> Outcome {
+pub fn run_on_files(files: [(Text, Text)], options: Str = "", synonyms: Str? = none) -> Outcome {
   var command = "--out saved.xml"
   for (name, contents) in files {
     write_file(name, contents)
@@ -50,7 +50,7 @@ fn run_on_files(files: [(Text, Text)], options: Str = "", synonyms: Str? = none)
 }
 
 // Runs on trees such as "((ab)cd)", which are all in trees.xml.
-fn run_on(trees: [Text], options: Str = "") -> Outcome {
+pub fn run_on(trees: [Text], options: Str = "") -> Outcome {
   run_on_files([("trees.xml", document_of(trees))], options)
 }
 
@@ -232,115 +232,6 @@ test "a variety at neighboring tips is mentioned" with scenarios {
     expect run_command("pair.xml").stdout.starts_with(
       "1 tree, 3 shared varieties\nCounted once: a (at neighboring tips of one tree)\n"
     )
-  })
-}
-
-// Runs on a tree with two more varieties, in which tips with these fields are neighbors.
-fn run_with_neighbors(tips: [Text]) -> CommandResult {
-  neighbors = tips.map(fields => "<clade>{fields}</clade>").join("")
-  write_file("trees.xml", document_of(["((N)(CD))"]).replace(clades_of("N"), neighbors))
-  run_command("trees.xml --synonyms synonyms.csv")
-}
-
-fn taxonomy(species: Str, cultivar: Str) -> Text {
-  "<taxonomy><scientific_name>{species}</scientific_name>"
-    + "<common_name>{cultivar}</common_name></taxonomy>"
-}
-
-test "two cultivars are refused, though their species is spelled in two ways" with scenarios {
-  with_tool(() => {
-    write_file("synonyms.csv", "Solanum lycopersicum,Lycopersicon esculentum\n")
-    (first, second) =
-      each(("Solanum lycopersicum", "Lycopersicon esculentum"), ("Isoëtes", "Isoe\u{308}tes"))
-    expect run_with_neighbors([taxonomy(first, "Moneymaker"), taxonomy(second, "Heinz 1706")])
-      == refusal(
-        1,
-        "trees.xml: tree 1 would read both Moneymaker and Heinz 1706 as {first},"
-          + " so each needs a <name>",
-      )
-  })
-}
-
-test "one cultivar counts once, though its species is spelled in two ways" with scenarios {
-  with_tool(() => {
-    write_file("synonyms.csv", "Solanum lycopersicum,Lycopersicon esculentum\n")
-    tips = ["Solanum lycopersicum", "Lycopersicon esculentum"]
-    expect run_with_neighbors(tips.map(species => taxonomy(species, "Moneymaker")))
-      == CommandResult {
-        stdout: """
-          1 tree, 3 shared varieties
-          Read as Solanum lycopersicum: Lycopersicon esculentum
-          Counted once: Solanum lycopersicum (at neighboring tips of one tree)
-
-          Consensus, with the number of trees that support each grouping
-          ├─ C
-          ├─ D
-          └─ Solanum lycopersicum
-
-          Disputed divisions: 0 of the trees' 0
-          Changing places: (none)
-
-          Varieties, by how much removing each one improves agreement
-          Rank  Variety               Disputes settled  Disputes left
-             1  C                                    0              0
-             1  D                                    0              0
-             1  Solanum lycopersicum                 0              0
-
-          """,
-      }
-  })
-}
-
-// `meaning` is the plain spelling of a name, given the synonyms below.
-table Species | text: Str    | meaning: Str {
-  plain       | "ë x"        | "ë x"
-  newick      | "Ë__X"       | "ë x"
-  combining   | "e\u{308} x" | "ë x"
-  synonym     | "old"        | "ë x"
-  other       | "e x"        | "e x"
-}
-
-// `meaning` is "?" if the cultivar would have to be guessed.
-table Cultivar | text: Str                       | meaning: Str {
-  blank        | ""                              | ""
-  plain        | "ü"                             | "ü"
-  combining    | "U\u{308}"                      | "ü"
-  synonym      | "ue"                            | "ü"
-  other        | "u"                             | "u"
-  markup       | "F<sub>1</sub>"                 | "?"
-  two_names    | "ü</common_name><common_name>u" | "?"
-}
-
-// `again` is the species in a second <taxonomy>.
-data Specimen { species: Species, again: Species?, cultivar: Cultivar }
-type Specimens = List<Specimen> where 1 <= it.size <= 3
-
-fn exit_code_for(tips: [Specimen], spell: fn(Species) -> Text) -> Int {
-  write_file("synonyms.csv", "ë x,old\nü,ue\n")
-  run_with_neighbors(tips.map(tip => {
-    second = tip.again.map(species => taxonomy(spell(species), ""))
-    taxonomy(spell(tip.species), tip.cultivar.text) + (second else "")
-  })).exit_code
-}
-
-fn Specimen.clashes_with(self, other: Specimen) -> Bool {
-  (mine, theirs) = (@cultivar.meaning, other.cultivar.meaning)
-  @species.meaning == other.species.meaning
-    and (mine == "?" or (mine != "" and theirs != "" and mine != theirs))
-}
-
-test "however a species is spelled, just the doubtful tips are refused" (tips: Specimens)
-    with scenarios {
-  with_tool(() => {
-    var is_doubtful = false
-    for at, tip in tips {
-      if tip.again is some(again) and again.meaning != tip.species.meaning { is_doubtful = true }
-      if (tips[..at] + tips[at + 1..]).any(other => tip.clashes_with(other)) { is_doubtful = true }
-    }
-
-    expect exit_code_for(tips, species => species.text)
-      == exit_code_for(tips, species => species.meaning)
-    expect exit_code_for(tips, species => species.text) == Int(is_doubtful)
   })
 }
 

@@ -1,14 +1,12 @@
 import ./model
-import ./names { Synonyms }
 import ./samples { Study, document_of, letters, tree_of }
-import ./species { check_species }
 
-fn wrap(clades: Str) -> Text { "<phyloxml><phylogeny>{clades}</phylogeny></phyloxml>" }
+pub fn wrap(clades: Str) -> Text { "<phyloxml><phylogeny>{clades}</phylogeny></phyloxml>" }
 
-fn tips_of(clades: Str) -> List<Text?> { PhyloXml.read(wrap(clades), :variety)[0].tips }
+pub fn tips_of(clades: Str) -> List<Text?> { PhyloXml.read(wrap(clades), :variety)[0].tips }
 
 fn refusal(document: [u8]) -> Text {
-  check_species(PhyloXml.read(document, :variety), Synonyms.new()) catch e { return e.reason }
+  _ = PhyloXml.read(document, :variety) catch e { return e.reason }
   "accepted"
 }
 
@@ -59,44 +57,6 @@ test "a name that would have to be guessed is refused" {
   expect tips_of("<clade><name>hybrid</name>{parents}</clade>") == ["hybrid"]
 }
 
-test "a species' name doesn't make one variety of two" {
-  species = "<scientific_name>Vitis vinifera</scientific_name>"
-  merlot = "<clade><taxonomy>{species}<common_name>Merlot</common_name></taxonomy></clade>"
-  syrah = merlot.replace("Merlot", "Syrah")
-  expect refusal(wrap("<clade>{merlot}{syrah}</clade>"))
-    == "tree 1 would read both Merlot and Syrah as Vitis vinifera, so each needs a <name>"
-  expect tips_of("<clade>{merlot}{merlot}</clade>") == ["Vitis vinifera", "Vitis vinifera"]
-}
-
-// With so few names, tips often share one. Two of these are spellings of the same name.
-table Label | text: Str | meaning: Str {
-  blank     | ""        | ""
-  plain     | "a b"     | "a b"
-  newick    | "A_b"     | "a b"
-  other     | "c"       | "c"
-}
-
-data Taxonomy { species: Label, common: Label, code: Label }
-
-fn Taxonomy.tip(self) -> Text {
-  "<clade><taxonomy><code>{@code.text}</code><scientific_name>{@species.text}</scientific_name>"
-    + "<common_name>{@common.text}</common_name></taxonomy></clade>"
-}
-
-fn Taxonomy.variety(self) -> Str {
-  if @common is :blank { @code.meaning } else { @common.meaning }
-}
-
-test "tips are refused exactly when one species stands for two varieties" (tips: [Taxonomy; 3]) {
-  known = tips.filter(tip => tip.species is not :blank and tip.variety() != "")
-  is_ambiguous = known.any(first => known.any(second => {
-    first.species.meaning == second.species.meaning and first.variety() != second.variety()
-  }))
-
-  answer = refusal(wrap("<clade>{tips.map(tip => tip.tip()).join("")}</clade>"))
-  expect if is_ambiguous { answer.contains("would read both") } else { answer == "accepted" }
-}
-
 test "a name isn't lost to a comment, a blank one or a repeat" {
   expect tips_of("<clade><name/><name>IR<!-- x -->64</name><name>IR64</name></clade>") == ["IR64"]
 }
@@ -109,13 +69,6 @@ test "a named root with one branch is a tip" {
   below = "<clade><clade><name>b</name></clade><clade><name>c</name></clade></clade>"
   expect tips_of("<clade><name>a</name>{below}</clade>") == ["a", "b", "c"]
   expect tips_of("<clade>{below}</clade>") == ["b", "c"]
-}
-
-test "a root's label isn't compared with the tips' species" {
-  merlot = "<taxonomy><scientific_name>Vitis</scientific_name><code>Merlot</code></taxonomy>"
-  document = wrap("<clade>{merlot.replace("Merlot", "VITVI")}<clade>{merlot}</clade></clade>")
-  expect PhyloXml.read(document, :label)[0].tips == ["Vitis"]
-  expect refusal(document).contains("would read both VITVI and Merlot")
 }
 
 test "a file's own encoding is used" {

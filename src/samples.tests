@@ -148,3 +148,8 @@ pub fn clades_of(tree: Str) -> Text {
 
   clades
 }
+
+pub fn taxonomy(species: Str, cultivar: Str) -> Text {
+  "<taxonomy><scientific_name>{species}</scientific_name>"
+    + "<common_name>{cultivar}</common_name></taxonomy>"
+}
