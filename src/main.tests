@@ -4,6 +4,7 @@ import sim
 import server/scenarios { CommandResult, check_all_or_nothing, run_command, write_file }
 import ./model
 import ./samples { Study, chosen, clades_of, document_of, document_of_newick, taxonomy }
+import ./command/fixtures { Invisible }
 
 pub fn with_tool(scene: fn()) {
   scenarios.run(main, autostart: false, () => {
@@ -52,159 +53,6 @@ pub fn run_on(trees: [Text], options: Str = "") -> Outcome {
   run_on_files([("trees.xml", document_of(trees))], options)
 }
 
-test "a name of only underscores is blank" with scenarios {
-  with_tool(() => {
-    write_file("blank.xml", document_of(["((a_)bc)"]))
-    write_file("names.csv", "a,x,_\nb,y,_\n")
-    expect run_command(each("blank.xml", "blank.xml -s names.csv")).stdout
-      .starts_with("1 tree, 3 shared varieties\nLeft out: 1 tip with no name\n")
-  })
-}
-
-test "names that look the same match" with scenarios {
-  with_tool(() => {
-    first = document_of(["((GP)(MS))"]).replace("G", "Gamay\u{200b}").replace("M", "Mer\u{ad}lot")
-    second = document_of(["((GP)(MS))"]).replace("G", "Gamay").replace("M", "Merlot")
-    write_file("first.xml", first.replace("P", "Pinot Noir").replace("S", "Syrah"))
-    write_file("second.xml", second.replace("P", "Pinot Nero").replace("S", "Shiraz"))
-    write_file("names.csv", "\u{feff}Syrah,Shiraz\n\u{feff}Pinot Noir,Pinot Nero\n")
-    expect run_command("first.xml second.xml -s names.csv").stdout.starts_with("""
-      2 trees, 4 shared varieties
-      Read as Pinot Noir: Pinot Nero
-      Read as Syrah: Shiraz
-
-      Consensus, with the number of trees that support each grouping
-      ├─ Gamay
-      ├─ Pinot Noir
-      └─ 2/2
-         ├─ Merlot
-         └─ Syrah
-
-      """)
-  })
-}
-
-table Invisible | text: Str {
-  soft_hyphen   | "\u{ad}"
-  zero_width    | "\u{200b}"
-  left_to_right | "\u{200e}"
-  right_to_left | "\u{200f}"
-  word_joiner   | "\u{2060}"
-  byte_order    | "\u{feff}"
-}
-
-// These meet the rules on blanks, spaces, case and accents.
-table Word | text: Str {
-  empty    | ""
-  blank    | "_ "
-  spaced   | " e\u{301}  b "
-  newick   | "É_B"
-  other    | "xy"
-}
-
-data Name { word: Word, mark: Invisible?, position: u8 }
-
-fn Name.marked(self) -> Text {
-  var letters = @word.text.char_list().map(letter => "{letter}")
-  if @mark is some(mark) {
-    letters.insert(Int(@position) % (letters.size + 1), mark.text)
-  }
-
-  letters.join("")
-}
-
-// Returns trees and synonyms with a name in each place that one can be, which is marked by its
-// number.
-fn files_with_names(names: [Text]) -> (Text, Text) {
-  var synonyms = "y,z\n#0,\"#1\"\n"
-  var trees = """
-    <phyloxml><phylogeny><clade><name>#2</name><clade>
-      <clade><name>#3</name><taxonomy><scientific_name>#4</scientific_name>
-        <common_name>#5</common_name><code>#6</code></taxonomy></clade>
-      <clade><taxonomy><scientific_name>xy</scientific_name><code>xy</code></taxonomy></clade>
-    </clade></clade></phylogeny>
-    <phylogeny><clade><name>é b</name><clade><name>xy</name><name>#7</name></clade></clade>
-    </phylogeny></phyloxml>
-    """
-  for at, name in names {
-    synonyms = synonyms.replace("#{at}", name)
-    trees = trees.replace("#{at}", name)
-  }
-
-  (trees, synonyms)
-}
-
-test "an invisible character in a name never changes the result" (names: [Name; 8]) with scenarios {
-  with_tool(() => {
-    (marked_trees, marked_synonyms) = files_with_names(names.map(name => name.marked()))
-    (trees, synonyms) = files_with_names(names.map(name => "{name.word.text}"))
-    expect run_on_files([("trees.xml", marked_trees)], "", marked_synonyms)
-      == run_on_files([("trees.xml", trees)], "", synonyms)
-  })
-}
-
-test "trees and synonyms both lose each of the six, and keep the joiners" with scenarios {
-  with_tool(() => {
-    mark = each(Invisible.all).text
-    write_file("names.csv", "{mark}p\u{200c}q{mark}{mark},r\u{200d}s\n")
-    write_file("marked.xml", document_of(["(R{mark})"]).replace("R", "{mark}r\u{200d}{mark}s"))
-    expect run_command("marked.xml -s names.csv").stdout.starts_with(
-      "1 tree, 1 shared variety\nRead as p\u{200c}q: r\u{200d}s\nLeft out: 1 tip with no name\n\n"
-    )
-  })
-}
-
-test "input that can't be used is refused, with where the trouble is" with scenarios {
-  with_tool(() => {
-    write_file("empty.xml", "<phyloxml/>")
-    write_file("other.xml", document_of(["(pq)"]))
-    write_file("twice.xml", document_of(["(abc)", "((ab)(ca))"]))
-    expect run_command("one.xml empty.xml") == refusal(1, "empty.xml: it has no <phylogeny>")
-    expect run_command("one.xml other.xml") == refusal(1, "no variety is in every tree")
-    expect run_command("one.xml twice.xml")
-      == refusal(1, "twice.xml: tree 2 has a in more than one place")
-    expect run_command("absent.xml") == refusal(2, "absent.xml: no such file or folder")
-    expect run_command("").exit_code == 2
-  })
-}
-
-test "a tree or a branch that would be skipped gets its file refused" with scenarios {
-  with_tool(() => {
-    first = "<phylogeny>{clades_of("((AB)(CD))")}</phylogeny>"
-    second = "<phylogeny>{clades_of("((AC)(BD))")}</phylogeny>"
-    nodes = "<node><node><name>E</name></node><node><name>F</name></node></node>"
-    (trees, reason) = each(
-      (
-        first + second.replace("<phylogeny>", `<phylogeny xmlns="http://www.phyloXML.org">`),
-        "it has <\{http://www.phyloXML.org}phylogeny>, but phyloXML's namespace is"
-          + " \{http://www.phyloxml.org}",
-      ),
-      (
-        first + second.replace("phy", "Phy").replace("clade", "Clade").replace("name", "Name"),
-        "it has <Phylogeny>, which phyloXML doesn't define",
-      ),
-      (
-        first.replace("</clade></phylogeny>", "{nodes}</clade></phylogeny>"),
-        "it has <name> inside <node>, which phyloXML doesn't define",
-      ),
-    )
-    write_file("trees.xml", `<phyloxml xmlns="http://www.phyloxml.org">` + trees + "</phyloxml>")
-    expect run_command("trees.xml") == refusal(1, "trees.xml: {reason}")
-  })
-}
-
-test "other unknown elements, and other programs' own, change nothing" with scenarios {
-  with_tool(() => {
-    plain = document_of(["((AB)(CD))"])
-    extras = "<chart><content>3</content></chart><sequence><name>rbcL</name></sequence>"
-      + `<x:breeder xmlns:x="urn:other"><name>Husfeld</name></x:breeder>`
-    write_file("plain.xml", plain)
-    write_file("trees.xml", plain.replace("</clade></phylogeny>", "{extras}</clade></phylogeny>"))
-    result = run_command("trees.xml")
-    expect result.exit_code == 0 and result == run_command("plain.xml")
-  })
-}
-
 test "a refusal leaves an earlier result as it was" with scenarios {
   with_tool(() => {
     write_file("saved.xml", document_with([:consensus]))
@@ -212,48 +60,6 @@ test "a refusal leaves an earlier result as it was" with scenarios {
     result = run_command("one.xml bad.xml --out saved.xml")
     expect result.exit_code == 1 and result.stdout == ""
     expect scenarios.read_file("saved.xml") == document_with([:consensus])
-  })
-}
-
-test "--synonyms joins names, and its file is an input like any other" with scenarios {
-  with_tool(() => {
-    write_file("names.csv", "Alpha,a\nZed,z,y\n")
-    write_file("three.xml", document_of(["(aby)"]))
-    expect run_command("one.xml three.xml --synonyms names.csv").stdout
-      .starts_with("2 trees, 3 shared varieties\nRead as Alpha: a\nRead as Zed: y, z\n")
-    expect run_command("one.xml -s names.csv -o names.csv")
-      == refusal(2, "--out would overwrite names.csv")
-
-    write_file("names.csv", "a,x\nb,x\n")
-    expect run_command("one.xml -s names.csv")
-      == refusal(1, "names.csv: line 2: x is listed under both a and b")
-  })
-}
-
-test "a synonyms file whose names have run together is refused" with scenarios {
-  with_tool(() => {
-    write_file("semicolons.csv", "Syrah;Shiraz\nPinot Noir;Pinot Nero;Burgunder, Blauer\n")
-    expect run_command("one.xml -s semicolons.csv")
-      == refusal(1, "semicolons.csv: line 1: a name has a semicolon in it")
-
-    write_file("quotes.csv", "Syrah,\"Shiraz\nPinot Noir,Pinot Nero\"\n")
-    expect run_command("one.xml -s quotes.csv")
-      == refusal(1, "quotes.csv: line 1: a name has a line break in it")
-  })
-}
-
-test "a synonyms file whose end has turned to zero bytes is refused" with scenarios {
-  with_tool(() => {
-    write_file("synonyms.csv", "Pinot Noir,Pinot Nero\nSyrah,Shi\u{0}\u{0}\u{0}\u{0}")
-    expect run_command("one.xml --synonyms synonyms.csv")
-      == refusal(1, "synonyms.csv: line 2: a synonym has a character that XML can't hold")
-  })
-}
-
-test "a name in a tree may have a semicolon, a tab or a line break" with scenarios {
-  with_tool(() => {
-    write_file("odd.xml", document_of(["(X)"]).replace("X", "a;b\tc\nd"))
-    expect run_command("odd.xml").stdout.contains("└─ a;b c d\n")
   })
 }
 
