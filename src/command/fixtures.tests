@@ -1,4 +1,8 @@
 // What the tests of several subjects share.
+import server/scenarios { CommandResult }
+import ../main { Outcome }
+import ../model
+import ../samples { Study, chosen }
 
 pub table Invisible | text: Str {
   soft_hyphen       | "\u{ad}"
@@ -26,4 +30,33 @@ pub table Heading | text: Str {
 pub fn document_with(headings: [Heading]) -> Text {
   trees = headings.map(heading => "<phylogeny>{heading.text}<clade/><clade/></clade></phylogeny>")
   "<phyloxml>{trees.join("")}</phyloxml>"
+}
+
+// A study, and a mask of the varieties to ask for. With `has_copy`, b is a second tip of a in the
+// first tree, so that b isn't shared.
+pub data Request { study: Study, mask: u16, has_copy: Bool }
+
+pub fn Request.trees(self, layout: Int = 0) -> List<Text> {
+  var trees = @study.texts(layout).map(tree => model.deleting(tree, ""))
+  if @has_copy { trees[0] = trees[0].replace("b", "a") }
+  trees
+}
+
+pub fn Request.asked(self) -> Text { chosen(model.varieties(@trees()[0]), @mask) }
+
+pub fn Request.options(self) -> Text {
+  @asked().char_list().map(name => " --without {name}").join("")
+}
+
+// Removes the first stretch from `start` through `end`, if there's one.
+fn without_stretch(text: Str, start: Str, end: Str) -> Text {
+  (before, some(rest)) = text.cut_text(start) else return text
+  before + (rest.cut_text(end).1 else panic("it has an end"))
+}
+
+// Removes the section and the description on what was set aside.
+pub fn without_additions(outcome: Outcome) -> Outcome {
+  stdout = without_stretch(outcome.result.stdout, "Set aside, with", "\n\n")
+  tree = without_stretch(outcome.tree, "    <description>", "\n")
+  Outcome { ..outcome, result: CommandResult { ..outcome.result, stdout }, tree }
 }
