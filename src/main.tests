@@ -57,3 +57,8 @@ pub fn make_link(target: Path, at: Path) {
     with Fs, Disk, FileInfo, FileControl = edit disk { file_details.make_symlink(target, at) }
   })
 }
+
+// Returns each file on the machine, with its contents.
+pub fn all_files() -> Map<Text, List<u8>> {
+  scenarios.main_host().edit_disk(disk => copy disk.files)
+}

@@ -2,7 +2,7 @@
 import server/scenarios { CommandResult, run_command, write_file }
 import ./main { refusal, with_tool }
 import ./phyloxml { PhyloXml, tips_of, wrap }
-import ./samples { clades_of, document_of, taxonomy }
+import ./samples { clades_of, document_of, document_of_newick, taxonomy }
 
 // The reader has to accept the document, so that any refusal is this module's.
 fn species_refusal(document: [u8]) -> Text {
@@ -142,6 +142,37 @@ test "one cultivar counts once, though its species is spelled in two ways" with 
 
           """,
       }
+  })
+}
+
+test "two cultivars count once if a row of synonyms joins them" with scenarios {
+  with_tool(() => {
+    write_file("synonyms.csv", "Syrah,Shiraz\n")
+    trees = document_of_newick(["((Syrah,Shiraz),(Regent,Concord))"])
+      .replace("<name>Syrah</name>", taxonomy("Vitis vinifera", "Syrah"))
+      .replace("<name>Shiraz</name>", taxonomy("Vitis vinifera", "Shiraz"))
+    write_file("trees.xml", trees)
+    expect run_command("trees.xml --synonyms synonyms.csv") == CommandResult {
+      stdout: """
+        1 tree, 3 shared varieties
+        Counted once: Vitis vinifera (at neighboring tips of one tree)
+
+        Consensus, with the number of trees that support each grouping
+        ├─ Concord
+        ├─ Regent
+        └─ Vitis vinifera
+
+        Disputed divisions: 0 of the trees' 0
+        Changing places: (none)
+
+        Varieties, by how much removing each one improves agreement
+        Rank  Variety         Disputes settled  Disputes left
+           1  Concord                        0              0
+           1  Regent                         0              0
+           1  Vitis vinifera                 0              0
+
+        """,
+    }
   })
 }
 

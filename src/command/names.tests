@@ -1,7 +1,7 @@
 // Which names match, and --synonyms.
 import server/scenarios { run_command, write_file }
 import ../main { refusal, run_on_files, with_tool }
-import ../samples { document_of }
+import ../samples { document_of, document_of_newick }
 import ./fixtures { Invisible }
 
 // These meet the rules on blanks, spaces, case and accents.
@@ -109,6 +109,15 @@ test "--synonyms joins names, and its file is an input like any other" with scen
     write_file("names.csv", "a,x\nb,x\n")
     expect run_command("one.xml -s names.csv")
       == refusal(1, "names.csv: line 2: x is listed under both a and b")
+  })
+}
+
+test "a synonym of two varieties is refused, though no tree has it" with scenarios {
+  with_tool(() => {
+    write_file("trees.xml", document_of_newick(["((Gamay,Pinot Noir),(Merlot,Syrah))"]))
+    write_file("synonyms.csv", "Syrah,Hermitage\nCinsaut,Hermitage\n")
+    expect run_command("trees.xml --synonyms synonyms.csv")
+      == refusal(1, "synonyms.csv: line 2: Hermitage is listed under both Syrah and Cinsaut")
   })
 }
 

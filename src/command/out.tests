@@ -2,8 +2,8 @@
 import file_details
 import sim
 import server/scenarios { CommandResult, check_all_or_nothing, run_command, write_file }
-import ../main { refusal, with_tool }
-import ../samples { Study, document_of, taxonomy }
+import ../main { all_files, refusal, with_tool }
+import ../samples { Study, document_of, document_of_newick, taxonomy }
 import ./fixtures { Heading, document_with }
 
 fn not_replaced(name: Str) -> CommandResult {
@@ -60,6 +60,20 @@ test "--out replaces what it saved before, unless that's an input" (study: Study
     expect run_command("saved.xml --out saved.xml") == refusal(2, "--out would overwrite saved.xml")
     expect run_command("one.xml --out saved.xml") == run_command("one.xml --out free.xml")
     expect scenarios.read_file("saved.xml") == scenarios.read_file("free.xml")
+  })
+}
+
+test "--out over a consensus that's an input changes no file and creates none" with scenarios {
+  with_tool(() => {
+    title = "<phylogeny><name>Majority-rule consensus of 2 trees</name>"
+    earlier = document_of_newick(["((Gamay,Merlot),Pinot Noir,Syrah)"])
+    write_file("old.xml", earlier.replace("<phylogeny>", title))
+    write_file("trees.xml", document_of_newick(["((Gamay,Pinot Noir),(Merlot,Syrah))"]))
+    before = all_files()
+    expect before.has("old.xml")
+    expect run_command("old.xml trees.xml --out old.xml")
+      == refusal(2, "--out would overwrite old.xml")
+    expect all_files() == before
   })
 }
 

@@ -1,6 +1,6 @@
 // Setting varieties aside with --prune.
 import server/scenarios { CommandResult, run_command, write_file }
-import ../main { refused, run_on, with_tool }
+import ../main { refusal, refused, run_on, with_tool }
 import ../model
 import ../samples { Study, document_of_newick }
 import ./fixtures { Request, without_additions }
@@ -230,6 +230,17 @@ test "--prune doesn't excuse a variety in two places" with scenarios {
   with_tool(() => {
     expect run_on(["((ax)b(cx))"], "--prune")
       == refused(1, "trees.xml: tree 1 has x in more than one place")
+  })
+}
+
+test "--prune names the tree that has a variety in two places" with scenarios {
+  with_tool(() => {
+    write_file("trees.xml", document_of_newick([
+      "((Gamay,Regent),(Merlot,Syrah))",
+      "((Gamay,Regent),Merlot,(Syrah,Regent))",
+    ]))
+    expect run_command("trees.xml --prune")
+      == refusal(1, "trees.xml: tree 2 has Regent in more than one place")
   })
 }
 

@@ -1,6 +1,6 @@
 // Saving the ranking with --ranking, and the files that it leaves alone.
 import server/scenarios { CommandResult, check_all_or_nothing, run_command, write_file }
-import ../main { Outcome, make_link, refusal, refused, run_on, with_tool }
+import ../main { Outcome, all_files, make_link, refusal, refused, run_on, with_tool }
 import ../samples { document_of, document_of_newick }
 import ./fixtures { Request, document_with }
 
@@ -177,6 +177,20 @@ test "--ranking and --out can't be one file, whether or not it's there yet" with
     expect run_command("one.xml --out both.csv --ranking {destination}")
       == refusal(2, "--ranking would overwrite the tree in both.csv")
     expect scenarios.read_file("both.csv") == earlier
+  })
+}
+
+test "a clash with --ranking changes no file and creates none" with scenarios {
+  with_tool(() => {
+    write_file("trees.xml", document_of_newick(["((Gamay,Pinot Noir),(Merlot,Syrah))"]))
+    write_file("synonyms.csv", "Syrah,Shiraz\n")
+    (options, clash) = each(
+      ("--synonyms synonyms.csv --ranking ./synonyms.csv", "synonyms.csv"),
+      ("--out both.csv --ranking ./both.csv", "the tree in both.csv"),
+    )
+    before = all_files()
+    expect run_command("trees.xml {options}") == refusal(2, "--ranking would overwrite {clash}")
+    expect all_files() == before
   })
 }
 

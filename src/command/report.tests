@@ -1,7 +1,7 @@
 // What the report shows and mentions.
 import server/scenarios { CommandResult, run_command, start_command, write_file }
 import ../main { with_tool }
-import ../samples { document_of }
+import ../samples { document_of, document_of_newick }
 
 test "the report" with scenarios {
   with_tool(() => {
@@ -54,12 +54,79 @@ test "tips with no name are mentioned" with scenarios {
   })
 }
 
+test "a tip with no species is named by its cultivar, or else left out" with scenarios {
+  with_tool(() => {
+    trees = document_of_newick(["((E,T),(Spelt,?),Khorasan,_)"])
+      .replace(
+        "<name>E</name>",
+        "<taxonomy><code>TRIDC</code><common_name>Emmer</common_name></taxonomy>",
+      )
+      .replace("<name>T</name>", "<taxonomy><code>TRIMO</code></taxonomy>")
+      .replace("<clade><name>?</name></clade>", "<clade/>")
+    write_file("trees.xml", trees)
+    expect run_command("trees.xml") == CommandResult {
+      stdout: """
+        1 tree, 4 shared varieties
+        Left out: 2 tips with no name
+
+        Consensus, with the number of trees that support each grouping
+        ├─ Emmer
+        ├─ TRIMO
+        └─ 1/1
+           ├─ Khorasan
+           └─ Spelt
+
+        Disputed divisions: 0 of the trees' 1
+        Changing places: (none)
+
+        Varieties, by how much removing each one improves agreement
+        Rank  Variety   Disputes settled  Disputes left
+           1  Emmer                    0              0
+           1  Khorasan                 0              0
+           1  Spelt                    0              0
+           1  TRIMO                    0              0
+
+        """,
+    }
+  })
+}
+
 test "a file that's named twice votes twice" with scenarios {
   with_tool(() => {
     write_file("for.xml", document_of(["(ab(cd))"]))
     write_file("against.xml", document_of(["(ac(bd))"]))
     expect run_command("for.xml against.xml").stdout.contains("├─ c\n└─ d\n\n")
     expect run_command("for.xml against.xml for.xml").stdout.contains("└─ 2/3\n   ├─ c\n   └─ d\n")
+  })
+}
+
+test "a file's second vote counts in the ranking too" with scenarios {
+  with_tool(() => {
+    write_file("for.xml", document_of_newick(["((Zweigelt,Gamay),(Émir,Auxerrois))"]))
+    write_file("against.xml", document_of_newick(["((Auxerrois,Gamay),(Émir,Zweigelt))"]))
+    expect run_command("for.xml against.xml for.xml") == CommandResult {
+      stdout: """
+        3 trees, 4 shared varieties
+
+        Consensus, with the number of trees that support each grouping
+        ├─ Auxerrois
+        ├─ Émir
+        └─ 2/3
+           ├─ Gamay
+           └─ Zweigelt
+
+        Disputed divisions: 1 of the trees' 3
+        Changing places: (none)
+
+        Varieties, by how much removing each one improves agreement
+        Rank  Variety    Disputes settled  Disputes left
+           1  Auxerrois                 1              0
+           1  Émir                      1              0
+           1  Gamay                     1              0
+           1  Zweigelt                  1              0
+
+        """,
+    }
   })
 }
 
