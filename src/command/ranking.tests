@@ -226,6 +226,20 @@ test "a ranking that can't be saved is reported, and the tree stays" with scenar
   })
 }
 
+test "a file that can't be looked up is refused at once with --out, but not with --ranking"
+    with scenarios {
+  with_tool(() => {
+    write_file("empty.xml", "<phyloxml/>")
+    make_link("loop.csv", "loop.csv")
+    write_file("saved.csv", "")
+    (input, destination) = each(("", "loop.csv"), ("loop.csv", "saved.csv"))
+    expect run_command("empty.xml {input} --out {destination}")
+      == refusal(2, "loop.csv: the path or the operation is invalid")
+    expect run_command("empty.xml {input} --ranking {destination}")
+      == refusal(1, "empty.xml: it has no <phylogeny>")
+  })
+}
+
 test "no ranking is saved if the tree wasn't" with scenarios {
   with_tool(() => {
     expect run_command("one.xml --out absent/saved.xml --ranking ranking.csv")
