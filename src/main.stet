@@ -36,6 +36,13 @@ Options is cli.Cli {
   without as "--without NAME"
 }
 
+// Returns every file that the run reads its data from.
+fn Options.inputs(self) -> List<cli.File> {
+  var inputs: List<cli.File> = copy @files
+  if @synonyms is some(file) { inputs.push(file) }
+  inputs
+}
+
 table Cause     | exit_code: u8 {
   invalid_input | 1
   bad_argument  | 2
@@ -66,12 +73,72 @@ spec fn found_apart(out: Path, input: cli.File) -> Bool {
   }
 }
 
-// Fails if saving to `out` would replace the input.
-fn protect_input(out: cli.File, input: cli.File) {
-  is_input = io.is_same_file(out.path(), input.path()) catch e { fail unreadable(e) }
-  if is_input {
-    fail Failure { cause: :bad_argument, message: "--out would overwrite {input.text()}" }
+// Saving there replaces none of the run's inputs. It lists them itself, so that a slip in
+// `Options.inputs` would break the claims.
+spec fn spares_inputs(destination: Path, options: Options) -> Bool {
+  (every file in options.files { found_apart(destination, file) })
+    and if options.synonyms is some(file) { found_apart(destination, file) }
+}
+
+// Refuses the run if either save would replace a file that it mustn't.
+fn check_destinations(options: Options) {
+  if options.out is some(out) { check_tree_destination(out, options) }
+  if options.ranking is some(ranking) { check_ranking_destination(ranking, options) }
+}
+
+fn check_tree_destination(destination: cli.File, options: Options) {
+  clash = input_at(destination, options) catch e { fail unreadable(e) }
+  if clash is some(name) { fail would_overwrite("--out", name) }
+  check_contents(destination)
+}
+
+fn check_ranking_destination(destination: cli.File, options: Options) {
+  if options.out is some(out) and (is_same_place(destination, out) catch _ { false }) {
+    fail would_overwrite("--ranking", tree_in(out))
   }
+
+  clash = input_or_tree_at(destination, options) catch _ { none }
+  if clash is some(name) { fail would_overwrite("--ranking", name) }
+}
+
+fn save_tree(destination: cli.File, document: Str) {
+  // A large study takes long enough for a file to have been put there meanwhile.
+  check_contents(destination)
+  io.save_or_print(destination.path(), add => add(document)) catch e {
+    fail not_saved("tree", e.unquoted())
+  }
+}
+
+fn save_ranking(destination: cli.File, document: Str, options: Options) {
+  // Some clashes only show once the tree is saved, as on a disk that ignores case.
+  clash = input_or_tree_at(destination, options) catch e { fail not_saved("ranking", e.unquoted()) }
+  if clash is some(name) { fail not_saved("ranking", "it would overwrite {name}") }
+  io.save(destination.path(), document) catch e { fail not_saved("ranking", e.unquoted()) }
+}
+
+// Names the input that saving at `destination` would replace, if there's one.
+fn input_at(destination: cli.File, options: Options) -> Text? {
+  claim if succeeds and result is none { spares_inputs(destination.path(), options) }
+
+  inputs = options.inputs()
+  for done, input in inputs {
+    invariant every earlier in inputs[..done] { found_apart(destination.path(), earlier) }
+
+    if io.is_same_file(destination.path(), input.path()) { return input.text() }
+  }
+
+  none
+}
+
+fn input_or_tree_at(destination: cli.File, options: Options) -> Text? {
+  if input_at(destination, options) is some(name) { return name }
+  out = try options.out
+  if io.is_same_file(destination.path(), out.path()) { tree_in(out) } else { none }
+}
+
+// Unlike `io.is_same_file`, this can tell before the file exists.
+fn is_same_place(first: cli.File, second: cli.File) -> Bool {
+  io.is_within(first.path(), second.path()) and io.is_within(second.path(), first.path())
 }
 
 // These are only ever added to, even if the shell has sent them to a file.
@@ -80,7 +147,7 @@ fn is_output_stream(out: cli.File) -> Bool {
 }
 
 // Fails if saving to `out` would replace anything but an empty file or an earlier consensus.
-fn protect_contents(out: cli.File) {
+fn check_contents(out: cli.File) {
   claim if succeeds {
     is_output_stream(out)
       or (last io.stat(out.path()) returned found and found?.kind != :file)
@@ -98,55 +165,18 @@ fn protect_contents(out: cli.File) {
   if contents.is_empty() { return }
   is_consensus = export.is_consensus(trees_in(contents, :variety, Synonyms.new())) catch _ { false }
   if not is_consensus {
-    message = "--out would overwrite {out.text()}, which isn't an earlier consensus"
-    fail Failure { cause: :bad_argument, message }
+    fail would_overwrite("--out", "{out.text()}, which isn't an earlier consensus")
   }
 }
 
-// Names the input or tree that saving the ranking at `destination` would replace, if there's one.
-fn find_clash(destination: cli.File, options: Options) -> Text? {
-  for file in options.files {
-    if io.is_same_file(destination.path(), file.path()) { return file.text() }
-  }
+fn tree_in(out: cli.File) -> Text { "the tree in {out.text()}" }
 
-  if options.synonyms is some(file) and io.is_same_file(destination.path(), file.path()) {
-    return file.text()
-  }
-
-  if options.out is some(out) and io.is_same_file(destination.path(), out.path()) {
-    return "the tree in {out.text()}"
-  }
-
-  none
+fn would_overwrite(option: Str, name: Str) -> Failure {
+  Failure { cause: :bad_argument, message: "{option} would overwrite {name}" }
 }
 
-// Unlike `io.is_same_file`, this can tell before the file exists.
-fn is_same_place(first: cli.File, second: cli.File) -> Bool {
-  io.is_within(first.path(), second.path()) and io.is_within(second.path(), first.path())
-}
-
-// Refuses a clash before anything is saved. A file that can't be looked up isn't reported until
-// it's read or saved.
-fn refuse_clash(destination: cli.File, options: Options) {
-  var clash = find_clash(destination, options) catch _ { none }
-  if options.out is some(out) and (is_same_place(destination, out) catch _ { false }) {
-    clash = "the tree in {out.text()}"
-  }
-
-  if clash is some(name) {
-    fail Failure { cause: :bad_argument, message: "--ranking would overwrite {name}" }
-  }
-}
-
-fn ranking_lost(reason: Str) -> Failure {
-  Failure { cause: :output_lost, message: "the ranking wasn't saved: {reason}" }
-}
-
-fn save_ranking(destination: cli.File, document: Str, options: Options) {
-  // Some clashes only show once the tree is saved, as on a disk that ignores case.
-  clash = find_clash(destination, options) catch e { fail ranking_lost(e.unquoted()) }
-  if clash is some(name) { fail ranking_lost("it would overwrite {name}") }
-  io.save(destination.path(), document) catch e { fail ranking_lost(e.unquoted()) }
+fn not_saved(output: Str, reason: Str) -> Failure {
+  Failure { cause: :output_lost, message: "the {output} wasn't saved: {reason}" }
 }
 
 fn read_file(file: cli.File) -> List<u8> {
@@ -225,22 +255,16 @@ fn analyze(input: Input, synonyms: Synonyms, options: Options) -> Analysis {
 fn run(options: Options) {
   // An input is never overwritten.
   claim before io.save_or_print(destination, _) {
-    destination is some(path)
-      and (every file in options.files { found_apart(path, file) })
-      and if options.synonyms is some(file) { found_apart(path, file) }
+    destination is some(path) and spares_inputs(path, options)
   }
 
   // Nor is any other file, unless it's empty or an earlier consensus.
   claim before io.save_or_print(destination, _) {
-    last protect_contents(checked) returned _ and destination == checked.path()
+    last check_contents(checked) returned _ and destination == checked.path()
   }
 
   // The ranking replaces no input either. It's saved after the tree, and not over it.
-  claim before io.save(path, _, _) {
-    (every file in options.files { found_apart(path, file) })
-      and if options.synonyms is some(file) { found_apart(path, file) }
-  }
-
+  claim before io.save(path, _, _) { spares_inputs(path, options) }
   claim before io.save(path, _, _) {
     if options.out is some(out) {
       io.save_or_print(out.path(), _) returned _
@@ -324,14 +348,7 @@ fn run(options: Options) {
       and trimmed == analysis.trimmed
   }
 
-  if options.out is some(out) {
-    for file in options.files { protect_input(out, file) }
-    if options.synonyms is some(file) { protect_input(out, file) }
-    protect_contents(out)
-  }
-
-  if options.ranking is some(destination) { refuse_clash(destination, options) }
-
+  check_destinations(options)
   synonyms = if options.synonyms is some(file) { read_synonyms(file) } else { Synonyms.new() }
   trees = read_trees(options.files, options.named_root else :variety, synonyms)
   if options.named_root is none and common_root(trees.phylogenies, synonyms) is some(name) {
@@ -344,13 +361,7 @@ fn run(options: Options) {
   Analysis { trimmed, consensus, ranking, rounds: _, set_aside } = analyze(trees, synonyms, options)
 
   if options.out is some(out) {
-    document = export.document(consensus, trimmed, set_aside)
-
-    // A large study takes long enough for a file to have been put there meanwhile.
-    protect_contents(out)
-    io.save_or_print(out.path(), add => add(document)) catch e {
-      fail Failure { cause: :output_lost, message: "the tree wasn't saved: {e.unquoted()}" }
-    }
+    save_tree(out, export.document(consensus, trimmed, set_aside))
   }
 
   if options.ranking is some(destination) {
