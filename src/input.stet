@@ -2,7 +2,7 @@
 import cli
 import io
 import ./analysis { Analysis }
-import ./census { first_unknown }
+import ./census { common_root, first_unknown, have_same_root }
 import ./export
 import ./failure { Failure, invalid_input, unreadable }
 import ./names { Synonyms, without_invisibles }
@@ -10,11 +10,76 @@ import ./options { Options }
 import ./phyloxml { NamedRoot, PhyloXml, Phylogeny }
 import ./species { check_species }
 
+// `earlier` names each input that's an earlier consensus.
+pub data Findings { analysis: Analysis, earlier: List<Text> }
+
+pub fn analyze_inputs(options: Options) -> Findings {
+  // The analysis is of all the trees in the files that were named.
+  claim before read_trees(files, _, _) { files == options.files }
+  claim before Analysis.of(phylogenies, _, _, _) {
+    last read_trees returned input and phylogenies == input.phylogenies
+  }
+
+  // Its synonyms are those in the file that was named, and with no file there are none.
+  claim before read_synonyms(file) { options.synonyms == file }
+  claim before Analysis.of(_, used, _, _) {
+    if options.synonyms is none {
+      used == Synonyms.new()
+    } else {
+      last read_synonyms returned listed and used == listed
+    }
+  }
+
+  // Roots are read as --named-root says. Without it, a name that's on them all gives no result.
+  claim before read_trees(_, named_root, _) { named_root == (options.named_root else :variety) }
+  claim before Analysis.of(phylogenies, used, _, _) {
+    if have_same_root(phylogenies, used) { options.named_root is not none }
+  }
+
+  // It prunes only with --prune, and asks for nothing without --without.
+  claim before Analysis.of(_, _, asked, should_prune) {
+    should_prune == options.prune and asked.size == options.without.size
+  }
+
+  synonyms = if options.synonyms is some(file) { read_synonyms(file) } else { Synonyms.new() }
+  input = read_trees(options.files, options.named_root else :variety, synonyms)
+  if options.named_root is none { check_roots(input.phylogenies, synonyms) }
+  asked = keys_asked(options.without, input.phylogenies, synonyms)
+  analysis = Analysis.of(input.phylogenies, synonyms, asked, options.prune) catch problem {
+    fail invalid_input(match problem {
+      :nothing_shared => "no variety is in every tree"
+      :too_few_remain => "--without leaves fewer than two varieties"
+      :repeated(tree, name) => "{input.origins[tree]} has {name} in more than one place"
+    })
+  }
+
+  Findings { analysis, earlier: input.earlier }
+}
+
+// Fails if one name is on every root, since that may be a label or a variety.
+fn check_roots(phylogenies: [Phylogeny], synonyms: Synonyms) {
+  name = common_root(phylogenies, synonyms) else return
+  fail invalid_input(
+    "every tree has a root named {name} with one branch, so say which that is, with"
+      + " --named-root label or --named-root variety"
+  )
+}
+
+// Returns the key of each name that was given to --without.
+fn keys_asked(without: [Text], phylogenies: [Phylogeny], synonyms: Synonyms) -> List<Text> {
+  visible = without.map(name => without_invisibles(name))
+  if first_unknown(visible, phylogenies, synonyms) is some(name) {
+    fail Failure { cause: :bad_argument, message: "--without: no tree has \"{name}\"" }
+  }
+
+  visible.map(name => synonyms.key(name))
+}
+
 pub fn read_file(file: cli.File) -> List<u8> {
   io.read(file.path()) catch e { fail unreadable(e) }
 }
 
-pub fn read_synonyms(file: cli.File) -> Synonyms {
+fn read_synonyms(file: cli.File) -> Synonyms {
   claim before Synonyms.parse(parsed) { last read_file(file) returned bytes and parsed == bytes }
   claim if succeeds { last Synonyms.parse returned listed and result == listed }
 
@@ -23,7 +88,7 @@ pub fn read_synonyms(file: cli.File) -> Synonyms {
 }
 
 // `origins` says where each tree came from, and `earlier` names each file that's a consensus.
-pub data Input { phylogenies: List<Phylogeny>, origins: List<Text>, earlier: List<Text> }
+data Input { phylogenies: List<Phylogeny>, origins: List<Text>, earlier: List<Text> }
 
 pub fn trees_in(document: [u8], named_root: NamedRoot, synonyms: Synonyms) -> List<Phylogeny> {
   phylogenies = PhyloXml.read(document, named_root)
@@ -31,7 +96,7 @@ pub fn trees_in(document: [u8], named_root: NamedRoot, synonyms: Synonyms) -> Li
   phylogenies
 }
 
-pub fn read_trees(files: [cli.File], named_root: NamedRoot, synonyms: Synonyms) -> Input {
+fn read_trees(files: [cli.File], named_root: NamedRoot, synonyms: Synonyms) -> Input {
   // Each file is read once, in order, and each tree that's found is kept once.
   claim if succeeds {
     PhyloXml.read.calls.size == files.size and result.phylogenies == trees_found()
@@ -66,19 +131,3 @@ pub fn read_trees(files: [cli.File], named_root: NamedRoot, synonyms: Synonyms) 
 }
 
 spec fn trees_found() -> [Phylogeny] { PhyloXml.read.calls.flat_map(call => call.result else []) }
-
-pub fn analyze(input: Input, synonyms: Synonyms, options: Options) -> Analysis {
-  without = options.without.map(name => without_invisibles(name))
-  if first_unknown(without, input.phylogenies, synonyms) is some(name) {
-    fail Failure { cause: :bad_argument, message: "--without: no tree has \"{name}\"" }
-  }
-
-  asked = without.map(name => synonyms.key(name))
-  Analysis.of(input.phylogenies, synonyms, asked, options.prune) catch problem {
-    fail invalid_input(match problem {
-      :nothing_shared => "no variety is in every tree"
-      :too_few_remain => "--without leaves fewer than two varieties"
-      :repeated(tree, name) => "{input.origins[tree]} has {name} in more than one place"
-    })
-  }
-}

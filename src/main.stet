@@ -3,15 +3,11 @@ import cli
 import io
 import system
 import ./analysis { Analysis }
-import ./census { common_root, have_same_root }
 import ./export
-import ./failure { Failure, invalid_input }
-import ./input { analyze, read_synonyms, read_trees }
-import ./names { Synonyms }
+import ./failure { Failure }
+import ./input { analyze_inputs }
 import ./options { Options }
-import ./output {
-  check_contents, check_destinations, found_apart, save_ranking, save_tree, spares_inputs,
-}
+import ./output { check_contents, check_destinations, found_apart, save_results, spares_inputs }
 import ./report
 import ./spreadsheet
 
@@ -24,19 +20,49 @@ claim before io.save_or_print(_, _) inside run {
 
 claim before io.save(_, _, _) inside run { not io.save called }
 
+// No analysis is made outside the claims on `analyze_inputs`.
+claim never uses Analysis.of except [analyze_inputs]
+
+// The saved tree and the report are made from the analysis.
+claim before export.document(consensus, trimmed, set_aside) inside run {
+  last Analysis.of returned analysis
+    and consensus == analysis.consensus
+    and trimmed == analysis.trimmed
+    and set_aside == analysis.set_aside
+}
+
+claim before report.places(set_aside, trimmed) inside run {
+  last Analysis.of returned analysis
+    and set_aside == analysis.set_aside
+    and trimmed == analysis.trimmed
+}
+
+claim before report.drawing(consensus, trimmed) inside run {
+  last Analysis.of returned analysis
+    and consensus == analysis.consensus
+    and trimmed == analysis.trimmed
+}
+
+claim before report.agreement(ranking, trimmed) inside run {
+  last Analysis.of returned analysis and ranking == analysis.ranking and trimmed == analysis.trimmed
+}
+
 fn run(options: Options) {
+  // The analysis is the one that the command line asks for.
+  claim before analyze_inputs(given) { identical(given, options) }
+
   // An input is never overwritten.
+  claim before io.save(path, _, _) { spares_inputs(path, options) }
   claim before io.save_or_print(destination, _) {
     destination is some(path) and spares_inputs(path, options)
   }
 
-  // Nor is any other file, unless it's empty or an earlier consensus.
+  // Nor does the tree replace any other file, unless it's empty or an earlier consensus.
   claim before io.save_or_print(destination, _) {
     last check_contents(checked) returned _ and destination == checked.path()
   }
 
-  // The ranking replaces no input either. It's saved after the tree, and not over it.
-  claim before io.save(path, _, _) { spares_inputs(path, options) }
+  // The ranking is saved after the tree, and not over it.
   claim before io.save(path, _, _) {
     if options.out is some(out) {
       io.save_or_print(out.path(), _) returned _
@@ -44,49 +70,7 @@ fn run(options: Options) {
     }
   }
 
-  // A refused run saves nothing.
-  claim if fails Failure { cause: :invalid_input | :bad_argument, .. } {
-    io.save_or_print never called and io.save never called
-  }
-
-  // The analysis is of all the trees in the files that were named.
-  claim before read_trees(files, _, _) { files == options.files }
-  claim before Analysis.of(phylogenies, _, _, _) {
-    last read_trees returned input and phylogenies == input.phylogenies
-  }
-
-  // Its synonyms are those in the file that was named, and with no file there are none.
-  claim before read_synonyms(file) { options.synonyms == file }
-  claim before Analysis.of(_, used, _, _) {
-    if options.synonyms is none {
-      used == Synonyms.new()
-    } else {
-      last read_synonyms returned listed and used == listed
-    }
-  }
-
-  // Roots are read as --named-root says. Without it, a name that's on them all gives no result.
-  claim before read_trees(_, named_root, _) { named_root == (options.named_root else :variety) }
-  claim before Analysis.of(phylogenies, used, _, _) {
-    if have_same_root(phylogenies, used) { options.named_root is not none }
-  }
-
-  // It prunes only with --prune, and asks for nothing without --without.
-  claim before Analysis.of(_, _, asked, should_prune) {
-    should_prune == options.prune and asked.size == options.without.size
-  }
-
-  // With --out, a run succeeds only if a file was saved there.
-  claim if succeeds and options.out is some(out) { io.save_or_print(out.path(), _) returned _ }
-
-  // With --ranking, a run begins its report, or succeeds, only once the ranking was saved there.
-  claim before report.summary(_, _) {
-    if options.ranking is some(file) { io.save(file.path(), _, _) returned _ }
-  }
-
-  claim if succeeds and options.ranking is some(file) { io.save(file.path(), _, _) returned _ }
-
-  // What's printed and saved is that analysis.
+  // It's the analysis's ranking, and it goes where it was asked for.
   claim before io.save(path, saved, _) {
     options.ranking is some(file)
       and path == file.path()
@@ -95,52 +79,27 @@ fn run(options: Options) {
         == spreadsheet.document(report.ranking_table(analysis.ranking, analysis.trimmed)).bytes
   }
 
-  claim before export.document(consensus, trimmed, set_aside) {
-    last Analysis.of returned analysis
-      and consensus == analysis.consensus
-      and trimmed == analysis.trimmed
-      and set_aside == analysis.set_aside
+  // A refused run saves nothing.
+  claim if fails Failure { cause: :invalid_input | :bad_argument, .. } {
+    io.save_or_print never called and io.save never called
   }
 
-  claim before report.places(set_aside, trimmed) {
-    last Analysis.of returned analysis
-      and set_aside == analysis.set_aside
-      and trimmed == analysis.trimmed
-  }
-
-  claim before report.drawing(consensus, trimmed) {
-    last Analysis.of returned analysis
-      and consensus == analysis.consensus
-      and trimmed == analysis.trimmed
-  }
-
-  claim before report.agreement(ranking, trimmed) {
-    last Analysis.of returned analysis
-      and ranking == analysis.ranking
-      and trimmed == analysis.trimmed
+  // A run succeeds only if each file that was asked for is saved. The report waits for the ranking.
+  claim if succeeds and options.out is some(out) { io.save_or_print(out.path(), _) returned _ }
+  claim if succeeds and options.ranking is some(file) { io.save(file.path(), _, _) returned _ }
+  claim before report.summary(_, _) {
+    if options.ranking is some(file) { io.save(file.path(), _, _) returned _ }
   }
 
   check_destinations(options)
-  synonyms = if options.synonyms is some(file) { read_synonyms(file) } else { Synonyms.new() }
-  trees = read_trees(options.files, options.named_root else :variety, synonyms)
-  if options.named_root is none and common_root(trees.phylogenies, synonyms) is some(name) {
-    fail invalid_input(
-      "every tree has a root named {name} with one branch, so say which that is, with"
-        + " --named-root label or --named-root variety"
-    )
-  }
+  findings = analyze_inputs(options)
+  save_results(findings.analysis, options)
+  print_report(findings.analysis, findings.earlier)
+}
 
-  Analysis { trimmed, consensus, ranking, rounds: _, set_aside } = analyze(trees, synonyms, options)
-
-  if options.out is some(out) {
-    save_tree(out, export.document(consensus, trimmed, set_aside))
-  }
-
-  if options.ranking is some(destination) {
-    save_ranking(destination, spreadsheet.document(report.ranking_table(ranking, trimmed)), options)
-  }
-
-  var sections: List<Text> = [report.summary(trimmed, trees.earlier)]
+fn print_report(analysis: Analysis, earlier: [Text]) {
+  Analysis { trimmed, consensus, ranking, rounds: _, set_aside } = analysis
+  var sections: List<Text> = [report.summary(trimmed, earlier)]
   if not set_aside.is_empty() { sections.push(report.places(set_aside, trimmed)) }
   sections.push(report.drawing(consensus, trimmed))
   sections.push(report.agreement(ranking, trimmed))

@@ -10,12 +10,15 @@
 //   any tree is saved, so it's reported as output that was lost.
 import cli
 import io
+import ./analysis { Analysis }
 import ./export
 import ./failure { Failure, unreadable }
 import ./input { read_file, trees_in }
 import ./names { Synonyms }
 import ./options { Options }
 import ./phyloxml { PhyloXml }
+import ./report
+import ./spreadsheet
 
 // The system said that these are two different files, or that one is missing.
 pub spec fn found_apart(destination: Path, file: cli.File) -> Bool {
@@ -37,6 +40,18 @@ pub fn check_destinations(options: Options) {
   if options.ranking is some(ranking) { check_ranking_destination(ranking, options) }
 }
 
+// Saves the tree and then the ranking, if each was asked for.
+pub fn save_results(analysis: Analysis, options: Options) {
+  if options.out is some(out) {
+    save_tree(out, export.document(analysis.consensus, analysis.trimmed, analysis.set_aside))
+  }
+
+  if options.ranking is some(ranking) {
+    rows = report.ranking_table(analysis.ranking, analysis.trimmed)
+    save_ranking(ranking, spreadsheet.document(rows), options)
+  }
+}
+
 fn check_tree_destination(destination: cli.File, options: Options) {
   clash = input_at(destination, options) catch e { fail unreadable(e) }
   if clash is some(name) { fail would_overwrite("--out", name) }
@@ -52,7 +67,7 @@ fn check_ranking_destination(destination: cli.File, options: Options) {
   if clash is some(name) { fail would_overwrite("--ranking", name) }
 }
 
-pub fn save_tree(destination: cli.File, document: Str) {
+fn save_tree(destination: cli.File, document: Str) {
   // A large study takes long enough for a file to have been put there meanwhile.
   check_contents(destination)
   io.save_or_print(destination.path(), add => add(document)) catch e {
@@ -60,7 +75,7 @@ pub fn save_tree(destination: cli.File, document: Str) {
   }
 }
 
-pub fn save_ranking(destination: cli.File, document: Str, options: Options) {
+fn save_ranking(destination: cli.File, document: Str, options: Options) {
   // Some clashes only show once the tree is saved, as on a disk that ignores case.
   clash = input_or_tree_at(destination, options) catch e { fail not_saved("ranking", e.unquoted()) }
   if clash is some(name) { fail not_saved("ranking", "it would overwrite {name}") }
