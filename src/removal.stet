@@ -1,9 +1,10 @@
 // Works out the consensus's total support with a few varieties removed, without trimming again.
 //
 // What's left of a division is its remnant, and divisions with the same remnant become one. Nearly
-// every division is settled: it adds just what it did to the total, so it needn't be counted again.
-// One that's settled when many groups are removed together is settled for each of them alone. So
-// the groups are halved again and again, and each half keeps just the divisions that it unsettles.
+// every division is unaffected: it adds just what it did to the total, so it needn't be counted
+// again. One that's unaffected when many groups are removed together is unaffected by each of them
+// alone. So the groups are halved again and again, and each half keeps just the divisions that it
+// may affect.
 import parallel
 import ./division { Division }
 import ./group { Group, Variety, group_exists, prints_match, same_members_are_equal, size_is_count }
@@ -13,9 +14,9 @@ import ./remnants {
 import ./tally { Tally, containing, lists_holders }
 import ./tree { Tree }
 
-part proofs/removal, proofs/settling
+part proofs/fingerprints, proofs/removal
 
-// With fewer, a batch would remove so many varieties that it settled little.
+// With fewer, a batch would remove so many varieties that it affected nearly every division.
 const batch_count = 16
 
 // Returns the sum of the consensus's support counts, once each group alone is removed from every
@@ -35,7 +36,7 @@ pub fn totals_without(tally: Tally, groups: [Group]) -> List<Int> {
   totals.flat_map(batch => batch)
 }
 
-// `positions` has each division in the tally that any of the groups unsettles.
+// `positions` has each division in the tally that any of the groups affects.
 fn totals_by_halves(tally: Tally, before: Int, positions: [Size], groups: [Group]) -> List<Int> {
   proved require before == total_shown(tally) and are_positions(positions, tally)
   proved require every group in groups {
@@ -44,7 +45,7 @@ fn totals_by_halves(tally: Tally, before: Int, positions: [Size], groups: [Group
 
   claim are_totals(result, tally, groups)
 
-  fewer = unsettled(tally, positions, left_by_all(groups, tally.variety_count))
+  fewer = keep_affected(tally, positions, left_by_all(groups, tally.variety_count))
   if groups.size <= 1 {
     return groups.map(group => total_without(tally, before, fewer, group))
   }
@@ -76,10 +77,10 @@ fn left_by_all(groups: [Group], variety_count: Size) -> Group {
   kept
 }
 
-// Drops the divisions that are settled so long as the varieties in `kept` stay. Making every
+// Drops the divisions that are unaffected so long as the varieties in `kept` stay. Making every
 // remnant would be slow, so they're told apart by their fingerprints. Two that match by chance only
 // cost time.
-fn unsettled(tally: Tally, positions: [Size], kept: Group) -> List<Size> {
+fn keep_affected(tally: Tally, positions: [Size], kept: Group) -> List<Size> {
   proved require are_positions(positions, tally) and kept.variety_count == tally.variety_count
   claim are_positions(result, tally)
   claim every removed: Group {
@@ -162,11 +163,11 @@ fn total_without(tally: Tally, before: Int, positions: [Size], removed: Group) -
   anchor = removed.rest().first() else return 0
   merged = merge(tally, positions, removed, anchor)
   var total = before - positions.sum(at => support_shown(tally, at))
-  spec settled = total
+  spec from_unaffected = total
   spec var sides: [Group] = []
   for side, merging in merged {
     invariant total
-      == settled + sides.sum(other => support_left(other, tally.trees, removed, anchor))
+      == from_unaffected + sides.sum(other => support_left(other, tally.trees, removed, anchor))
     invariant sides.all_distinct(other => other) and sides.size + _rest.size() <= merged.size
     invariant every other: Group {
       sides.has(other)

@@ -33,7 +33,7 @@ test "the total is what deleting any group and counting again gives" (study: Stu
   expected = model.total_support(trees.map(tree => model.deleting(tree, group)))
   expect total_for(trees, group) == expected
 
-  // It's the same if no division is found to be settled, as when all the fingerprints match.
+  // It's the same if no division is found to be unaffected, as when all the fingerprints match.
   tally = tally_of(trees)
   all = List.filled_by(tally.holders.size, at => Size(at))
   expect total_without(tally, tally.total_support(), all, removed(group, tally)) == expected
@@ -52,6 +52,6 @@ test "a group's total doesn't depend on the others in its batch" (study: Study, 
 test "only divisions that merge into a majority, or vanish from one, are counted again" {
   tally = tally_of(["((abh)(cde)(fg))", "((ab)(cdh)e(fg))", "((ab)(ce)d(fg)h)"])
   all = List.filled_by(tally.holders.size, at => Size(at))
-  positions = unsettled(tally, all, removed("h", tally).rest())
+  positions = keep_affected(tally, all, removed("h", tally).rest())
   expect spell(positions.map(at => tally.holders.key_at(at))) == "ab abh"
 }

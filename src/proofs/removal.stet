@@ -1,4 +1,4 @@
-// Why a settled division needn't be counted again.
+// Why an unaffected division needn't be counted again.
 part of removal
 
 pub spec fn are_totals(totals: [Int], tally: Tally, groups: [Group]) -> Bool {
@@ -21,7 +21,7 @@ spec fn leaves(tally: Tally, at: Int, side: Group, removed: Group, anchor: Int) 
 }
 
 // Unless its remnant lacks a majority, the division neither vanishes nor merges with another.
-spec fn is_settled(tally: Tally, at: Int, removed: Group, anchor: Int) -> Bool {
+spec fn is_unaffected(tally: Tally, at: Int, removed: Group, anchor: Int) -> Bool {
   opaque
   every side: Group {
     if leaves(tally, at, side, removed, anchor)
@@ -42,7 +42,7 @@ spec fn are_positions(positions: [Size], tally: Tally) -> Bool {
   positions.all_distinct(at => at) and every at in positions { at < tally.holders.size }
 }
 
-// Each division that the removal unsettles is at one of these positions.
+// Each division that the removal affects is at one of these positions.
 spec fn covers(positions: [Size], tally: Tally, removed: Group) -> Bool {
   opaque
   every anchor in 0..removed.variety_count {
@@ -52,7 +52,7 @@ spec fn covers(positions: [Size], tally: Tally, removed: Group) -> Bool {
 
 spec fn covers_for(positions: [Size], tally: Tally, removed: Group, anchor: Int) -> Bool {
   every at in 0..tally.holders.size {
-    is_among(positions, at) or is_settled(tally, at, removed, anchor)
+    is_among(positions, at) or is_unaffected(tally, at, removed, anchor)
   }
 }
 
@@ -100,7 +100,7 @@ proof fn sum_of_members(members: [Size], end: Size, value: fn(Int) -> Int) {
 
 // `sides` has the groupings that are left of the first `end` divisions, apart from those at these
 // positions, and they have the support that those divisions had.
-spec fn lists_settled(
+spec fn lists_unaffected(
   sides: [Group],
   tally: Tally,
   positions: [Size],
@@ -123,14 +123,16 @@ spec fn lists_settled(
           .sum(at => if is_among(positions, at) { shown_at(tally, at) } else { 0 })
 }
 
-proof fn settled_add_up(tally: Tally, positions: [Size], removed: Group, anchor: Int, end: Int) {
+proof fn unaffected_add_up(tally: Tally, positions: [Size], removed: Group, anchor: Int, end: Int) {
   require covers_for(positions, tally, removed, anchor), 0 <= end <= tally.holders.size
-  claim any sides: List<Group> { lists_settled(sides, tally, positions, removed, anchor, end) }
+  claim any sides: List<Group> {
+    lists_unaffected(sides, tally, positions, removed, anchor, end)
+  }
 
   if end == 0 {
-    settled_exist([], tally, positions, removed, anchor, end)
+    unaffected_exist([], tally, positions, removed, anchor, end)
   } else {
-    settled_add_up(tally, positions, removed, anchor, end - 1)
+    unaffected_add_up(tally, positions, removed, anchor, end - 1)
     division = tally.holders.keys()[end - 1]
     group_exists(
       removed.variety_count,
@@ -139,18 +141,20 @@ proof fn settled_add_up(tally: Tally, positions: [Size], removed: Group, anchor:
     )
     prove every sides: List<Group> {
       every side: Group {
-        if lists_settled(sides, tally, positions, removed, anchor, end - 1)
+        if lists_unaffected(sides, tally, positions, removed, anchor, end - 1)
             and is_remnant(side, division, removed, anchor) {
-          any more: List<Group> { lists_settled(more, tally, positions, removed, anchor, end) }
+          any more: List<Group> {
+            lists_unaffected(more, tally, positions, removed, anchor, end)
+          }
         }
       }
     } by {
-      one_more_settled(sides, side, tally, positions, removed, anchor, end)
+      one_more_unaffected(sides, side, tally, positions, removed, anchor, end)
     }
   }
 }
 
-proof fn one_more_settled(
+proof fn one_more_unaffected(
   sides: [Group],
   side: Group,
   tally: Tally,
@@ -160,27 +164,29 @@ proof fn one_more_settled(
   end: Int,
 ) {
   require covers_for(positions, tally, removed, anchor), 0 < end <= tally.holders.size
-  require lists_settled(sides, tally, positions, removed, anchor, end - 1),
+  require lists_unaffected(sides, tally, positions, removed, anchor, end - 1),
     leaves(tally, end - 1, side, removed, anchor)
-  claim any more: List<Group> { lists_settled(more, tally, positions, removed, anchor, end) }
+  claim any more: List<Group> {
+    lists_unaffected(more, tally, positions, removed, anchor, end)
+  }
 
   has_one_remnant(side, tally.holders.keys()[end - 1], removed, anchor)
   if is_among(positions, end - 1) {
     // This one is counted again, so the list stays as it was.
-    settled_exist(sides, tally, positions, removed, anchor, end)
+    unaffected_exist(sides, tally, positions, removed, anchor, end)
   } else {
-    settled_keeps_support(tally, end - 1, side, removed, anchor)
+    unaffected_keeps_support(tally, end - 1, side, removed, anchor)
     if is_grouping_left(side, tally.trees, removed, anchor) {
       prove stands_alone(tally, end - 1, side, removed, anchor)
       prove not sides.has(side)
-      settled_exist(sides + [side], tally, positions, removed, anchor, end)
+      unaffected_exist(sides + [side], tally, positions, removed, anchor, end)
     } else {
-      settled_exist(sides, tally, positions, removed, anchor, end)
+      unaffected_exist(sides, tally, positions, removed, anchor, end)
     }
   }
 }
 
-proof fn settled_exist(
+proof fn unaffected_exist(
   sides: [Group],
   tally: Tally,
   positions: [Size],
@@ -188,12 +194,20 @@ proof fn settled_exist(
   anchor: Int,
   end: Int,
 ) {
-  require lists_settled(sides, tally, positions, removed, anchor, end), end <= tally.holders.size
-  claim any more: List<Group> { lists_settled(more, tally, positions, removed, anchor, end) }
+  require lists_unaffected(sides, tally, positions, removed, anchor, end), end <= tally.holders.size
+  claim any more: List<Group> {
+    lists_unaffected(more, tally, positions, removed, anchor, end)
+  }
 }
 
-proof fn settled_keeps_support(tally: Tally, at: Size, side: Group, removed: Group, anchor: Int) {
-  require is_settled(tally, at, removed, anchor), leaves(tally, at, side, removed, anchor)
+proof fn unaffected_keeps_support(
+  tally: Tally,
+  at: Size,
+  side: Group,
+  removed: Group,
+  anchor: Int,
+) {
+  require is_unaffected(tally, at, removed, anchor), leaves(tally, at, side, removed, anchor)
   claim shown_at(tally, at)
     == if is_grouping_left(side, tally.trees, removed, anchor) {
       support_left(side, tally.trees, removed, anchor)
@@ -233,7 +247,7 @@ proof fn adds_up(
 
   prove removed.size < removed.variety_count
 
-  settled_add_up(tally, positions, removed, anchor, tally.holders.size)
+  unaffected_add_up(tally, positions, removed, anchor, tally.holders.size)
   sum_of_members(positions, tally.holders.size, at => shown_at(tally, at))
   prove every side: Group {
     if is_grouping_left(side, tally.trees, removed, anchor) {
@@ -244,7 +258,7 @@ proof fn adds_up(
   }
 
   prove every rest: List<Group> {
-    if lists_settled(rest, tally, positions, removed, anchor, tally.holders.size) {
+    if lists_unaffected(rest, tally, positions, removed, anchor, tally.holders.size) {
       is_total_without(total, tally.trees, removed)
     }
   } by {

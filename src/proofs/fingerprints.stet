@@ -1,4 +1,4 @@
-// Why the divisions that `unsettled` drops are settled.
+// Why the divisions that `keep_affected` drops are unaffected.
 //
 // Divisions with one remnant have one fingerprint, even when more varieties are removed. Its votes
 // are then at least the number of trees that have any of them, and more than any one of them has.
@@ -206,7 +206,7 @@ proof fn still_covers(
   } by {
     prove covers_for(positions, tally, removed, anchor)
     prove every place, at in positions {
-      if not fewer.has(at) { is_settled(tally, at, removed, anchor) }
+      if not fewer.has(at) { is_unaffected(tally, at, removed, anchor) }
     } by {
       prove every side: Group {
         if leaves(tally, at, side, removed, anchor)
