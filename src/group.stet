@@ -106,20 +106,23 @@ pub fn Group.without(self, part: Group) -> Group {
   Group { words, variety_count: @variety_count, size: @size - part.size }
 }
 
-// Returns the same number for any two groups that part the same varieties of `kept` from `anchor`,
+// Returns the same number for any two groups that part the same varieties of `kept` from `pivot`,
 // and nearly always different numbers for any others.
-pub fn Group.fingerprint(self, kept: Group, anchor: Variety) -> u64 {
+pub fn Group.fingerprint(self, kept: Group, pivot: Variety) -> u64 {
   proved require kept.variety_count == @variety_count
-  claim result == @print(kept, anchor)
+  claim result == @spec_fingerprint(kept, pivot)
 
-  flip = if @has(anchor) { ~u64(0) } else { u64(0) }
-  var print = u64(0)
-  for at, word in @words { print +%= word_print((word ^ flip) & kept.words[at], at) }
-  print
+  flip = if @has(pivot) { ~u64(0) } else { u64(0) }
+  var fingerprint = u64(0)
+  for at, word in @words {
+    fingerprint +%= word_fingerprint((word ^ flip) & kept.words[at], at)
+  }
+
+  fingerprint
 }
 
 // Most words are empty.
-fn word_print(word: u64, at: Size) -> u64 {
+fn word_fingerprint(word: u64, at: Size) -> u64 {
   if word == 0 { 0 } else { splitmix.mix(word +% u64(at) *% splitmix.increment) }
 }
 

@@ -7,7 +7,9 @@
 // may affect.
 import parallel
 import ./division { Division }
-import ./group { Group, Variety, group_exists, prints_match, same_members_are_equal, size_is_count }
+import ./group {
+  Group, Variety, group_exists, fingerprints_match, same_members_are_equal, size_is_count,
+}
 import ./remnants {
   is_grouping_left, is_in_remnant, is_remnant, is_total_without, lists_groupings, support_left,
 }
@@ -79,7 +81,7 @@ fn left_by_all(groups: [Group], variety_count: Size) -> Group {
 
 // Drops the divisions that are unaffected so long as the varieties in `kept` stay. Making every
 // remnant would be slow, so they're told apart by their fingerprints. Two that match by chance only
-// cost time.
+// cost time. A fingerprint is of the side that lacks the pivot, which is one of the kept varieties.
 fn keep_affected(tally: Tally, positions: [Size], kept: Group) -> List<Size> {
   proved require are_positions(positions, tally) and kept.variety_count == tally.variety_count
   claim are_positions(result, tally)
@@ -92,18 +94,18 @@ fn keep_affected(tally: Tally, positions: [Size], kept: Group) -> List<Size> {
   }
 
   proof tally_facts(tally)
-  anchor = kept.first() else return positions
-  prints = positions.map(at => tally.holders.key_at(at).group.fingerprint(kept, anchor))
-  votes = votes_by_print(tally, positions, prints)
+  pivot = kept.first() else return positions
+  fingerprints = positions.map(at => tally.holders.key_at(at).group.fingerprint(kept, pivot))
+  votes = votes_by_fingerprint(tally, positions, fingerprints)
   var fewer = List<Size>()
-  for place, at in positions {
+  for index, at in positions {
     invariant fewer.all_distinct(kept_at => kept_at)
-      and every kept_at in fewer { positions[..place].has(kept_at) }
-    invariant every earlier in 0..place {
-      fewer.has(positions[earlier]) or may_drop(tally, positions, prints, kept, earlier)
+      and every kept_at in fewer { positions[..index].has(kept_at) }
+    invariant every earlier in 0..index {
+      fewer.has(positions[earlier]) or may_drop(tally, positions, fingerprints, kept, earlier)
     }
 
-    pooled = votes[prints[place]]
+    pooled = votes[fingerprints[index]]
     if not tally.is_majority(pooled) { continue }
     has_company = pooled > tally.holders.value_at(at).size
     if has_company or may_vanish(tally.holders.key_at(at), kept) { fewer.push(at) }
@@ -116,27 +118,29 @@ fn keep_affected(tally: Tally, positions: [Size], kept: Group) -> List<Size> {
       covers(fewer, tally, removed)
     }
   } by {
-    still_covers(tally, positions, prints, kept, anchor, fewer, removed)
+    still_covers(tally, positions, fingerprints, kept, pivot, fewer, removed)
   }
 
   fewer
 }
 
 // A tree that has two divisions with one fingerprint is counted twice.
-fn votes_by_print(tally: Tally, positions: [Size], prints: [u64]) -> Map<u64, Size> {
-  proved require prints.size == positions.size
-  claim every print: u64 {
-    (result.get(print) else 0) == votes_for(tally, positions, prints, print, positions.size)
+fn votes_by_fingerprint(tally: Tally, positions: [Size], fingerprints: [u64]) -> Map<u64, Size> {
+  proved require fingerprints.size == positions.size
+  claim every fingerprint: u64 {
+    (result.get(fingerprint) else 0)
+      == votes_for(tally, positions, fingerprints, fingerprint, positions.size)
   }
 
   var votes = Map<u64, Size>()
   votes.reserve(positions.size)
-  for place, at in positions {
-    invariant every print: u64 {
-      (votes.get(print) else 0) == votes_for(tally, positions, prints, print, place)
+  for index, at in positions {
+    invariant every fingerprint: u64 {
+      (votes.get(fingerprint) else 0)
+        == votes_for(tally, positions, fingerprints, fingerprint, index)
     }
 
-    votes.get_or_insert(prints[place], 0) += tally.holders.value_at(at).size
+    votes.get_or_insert(fingerprints[index], 0) += tally.holders.value_at(at).size
   }
 
   votes

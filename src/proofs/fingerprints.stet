@@ -90,113 +90,130 @@ proof fn sides_hold_kept(
   }
 }
 
-spec fn are_prints(
-  prints: [u64],
+spec fn are_fingerprints(
+  fingerprints: [u64],
   tally: Tally,
   positions: [Size],
   kept: Group,
-  anchor: Int,
+  pivot: Int,
 ) -> Bool {
-  prints.size == positions.size and every place, at in positions {
+  fingerprints.size == positions.size and every index, at in positions {
     tally.holders.keys().get(at) is some(division)
-      and prints[place] == division.group.print(kept, anchor)
+      and fingerprints[index] == division.group.spec_fingerprint(kept, pivot)
   }
 }
 
 spec fn votes_at(tally: Tally, at: Int) -> Int { tally.holders.values().get(at)?.size else 0 }
 
 // The fingerprint's votes from the divisions at the first `end` positions.
-spec fn votes_for(tally: Tally, positions: [Size], prints: [u64], print: u64, end: Int) -> Int {
+spec fn votes_for(
+  tally: Tally,
+  positions: [Size],
+  fingerprints: [u64],
+  fingerprint: u64,
+  end: Int,
+) -> Int {
   if end <= 0 { return 0 }
-  votes = if prints.get(end - 1) == print and positions.get(end - 1) is some(at) {
+  votes = if fingerprints.get(end - 1) == fingerprint and positions.get(end - 1) is some(at) {
     votes_at(tally, at)
   } else {
     0
   }
 
-  votes_for(tally, positions, prints, print, end - 1) + votes
+  votes_for(tally, positions, fingerprints, fingerprint, end - 1) + votes
 }
 
-spec fn may_drop(tally: Tally, positions: [Size], prints: [u64], kept: Group, place: Int) -> Bool {
+spec fn may_drop(
+  tally: Tally,
+  positions: [Size],
+  fingerprints: [u64],
+  kept: Group,
+  index: Int,
+) -> Bool {
   opaque
-  at = positions.get(place) else return false
-  print = prints.get(place) else return false
+  at = positions.get(index) else return false
+  fingerprint = fingerprints.get(index) else return false
   division = tally.holders.keys().get(at) else return false
-  votes = votes_for(tally, positions, prints, print, positions.size)
+  votes = votes_for(tally, positions, fingerprints, fingerprint, positions.size)
   2 * votes <= tally.tree_count or (votes <= votes_at(tally, at) and keeps_two_each(division, kept))
 }
 
 proof fn votes_bound_support(
   tally: Tally,
   positions: [Size],
-  prints: [u64],
-  print: u64,
+  fingerprints: [u64],
+  fingerprint: u64,
   end: Size,
 ) {
-  require end <= positions.size, prints.size == positions.size, are_positions(positions, tally)
-  claim tally.trees.count(tree => has_print(tree, tally, positions, prints, print, end))
-    <= votes_for(tally, positions, prints, print, end)
+  require end <= positions.size,
+    fingerprints.size == positions.size,
+    are_positions(positions, tally)
+  claim tally.trees.count(
+    tree => has_fingerprint(tree, tally, positions, fingerprints, fingerprint, end)
+  ) <= votes_for(tally, positions, fingerprints, fingerprint, end)
 
   if end > 0 {
-    votes_bound_support(tally, positions, prints, print, end - 1)
+    votes_bound_support(tally, positions, fingerprints, fingerprint, end - 1)
     tally_facts(tally)
     prove votes_at(tally, positions[end - 1])
       == tally.trees.count(tree => contains_at(tree, tally, positions[end - 1]))
   }
 }
 
-spec fn has_print(
+spec fn has_fingerprint(
   tree: Tree,
   tally: Tally,
   positions: [Size],
-  prints: [u64],
-  print: u64,
+  fingerprints: [u64],
+  fingerprint: u64,
   end: Int,
 ) -> Bool {
-  any place in 0..end {
-    prints.get(place) == print and positions.get(place) is some(at) and contains_at(tree, tally, at)
+  any index in 0..end {
+    fingerprints.get(index) == fingerprint
+      and positions.get(index) is some(at)
+      and contains_at(tree, tally, at)
   }
 }
 
 proof fn votes_hold_both(
   tally: Tally,
   positions: [Size],
-  prints: [u64],
+  fingerprints: [u64],
   first: Size,
   second: Size,
   end: Size,
 ) {
-  require end <= positions.size, prints.size == positions.size
+  require end <= positions.size, fingerprints.size == positions.size
   require first < positions.size,
     second < positions.size,
     first != second,
-    prints[first] == prints[second]
-  claim votes_for(tally, positions, prints, prints[first], end)
+    fingerprints[first] == fingerprints[second]
+  claim votes_for(tally, positions, fingerprints, fingerprints[first], end)
     >= (if first < end { votes_at(tally, positions[first]) } else { 0 })
       + (if second < end { votes_at(tally, positions[second]) } else { 0 })
 
   if end > 0 {
-    votes_hold_both(tally, positions, prints, first, second, end - 1)
+    votes_hold_both(tally, positions, fingerprints, first, second, end - 1)
   }
 }
 
-// `pivot` is the fingerprints' anchor.
+// Fingerprints are taken from one pivot, but this holds whichever anchor the remnants have.
 proof fn still_covers(
   tally: Tally,
   positions: [Size],
-  prints: [u64],
+  fingerprints: [u64],
   kept: Group,
   pivot: Int,
   fewer: [Size],
   removed: Group,
 ) {
   require are_positions(positions, tally),
-    are_prints(prints, tally, positions, kept, pivot),
+    are_fingerprints(fingerprints, tally, positions, kept, pivot),
     kept.holds(pivot)
   require kept.variety_count == tally.variety_count, removed.variety_count == tally.variety_count
   require are_apart(removed, kept), covers(positions, tally, removed)
-  require every place, at in positions {
-    fewer.has(at) or may_drop(tally, positions, prints, kept, place)
+  require every index, at in positions {
+    fewer.has(at) or may_drop(tally, positions, fingerprints, kept, index)
   }
 
   claim covers(fewer, tally, removed)
@@ -205,7 +222,7 @@ proof fn still_covers(
     if not removed.holds(anchor) { covers_for(fewer, tally, removed, anchor) }
   } by {
     prove covers_for(positions, tally, removed, anchor)
-    prove every place, at in positions {
+    prove every index, at in positions {
       if not fewer.has(at) { is_unaffected(tally, at, removed, anchor) }
     } by {
       prove every side: Group {
@@ -214,7 +231,9 @@ proof fn still_covers(
           stands_alone(tally, at, side, removed, anchor)
         }
       } by {
-        dropped_stands_alone(tally, positions, prints, kept, pivot, place, side, removed, anchor)
+        dropped_stands_alone(
+          tally, positions, fingerprints, kept, pivot, index, side, removed, anchor,
+        )
       }
     }
   }
@@ -223,54 +242,62 @@ proof fn still_covers(
 proof fn dropped_stands_alone(
   tally: Tally,
   positions: [Size],
-  prints: [u64],
+  fingerprints: [u64],
   kept: Group,
   pivot: Int,
-  place: Size,
+  index: Size,
   side: Group,
   removed: Group,
   anchor: Int,
 ) {
   require are_positions(positions, tally),
-    are_prints(prints, tally, positions, kept, pivot),
+    are_fingerprints(fingerprints, tally, positions, kept, pivot),
     kept.holds(pivot)
   require kept.variety_count == tally.variety_count, removed.variety_count == tally.variety_count
   require are_apart(removed, kept), covers_for(positions, tally, removed, anchor)
-  require place < positions.size, may_drop(tally, positions, prints, kept, place)
-  require leaves(tally, positions[place], side, removed, anchor),
+  require index < positions.size, may_drop(tally, positions, fingerprints, kept, index)
+  require leaves(tally, positions[index], side, removed, anchor),
     2 * support_left(side, tally.trees, removed, anchor) > tally.tree_count
-  claim stands_alone(tally, positions[place], side, removed, anchor)
+  claim stands_alone(tally, positions[index], side, removed, anchor)
 
-  division = tally.holders.keys()[positions[place]]
+  division = tally.holders.keys()[positions[index]]
   class_is_whole(tally, positions, side, removed, anchor)
   prove every other, at in positions {
-    if leaves(tally, at, side, removed, anchor) { prints[other] == prints[place] }
+    if leaves(tally, at, side, removed, anchor) { fingerprints[other] == fingerprints[index] }
   } by {
     tally_facts(tally)
-    one_remnant_one_print(side, tally.holders.keys()[at], division, removed, anchor, kept, pivot)
+    one_remnant_one_fingerprint(
+      side,
+      tally.holders.keys()[at],
+      division,
+      removed,
+      anchor,
+      kept,
+      pivot,
+    )
   }
 
   support_is_in_tally(tally, side, removed, anchor)
-  votes_bound_support(tally, positions, prints, prints[place], positions.size)
+  votes_bound_support(tally, positions, fingerprints, fingerprints[index], positions.size)
   prove every tree in tally.trees {
     if supports(tree, tally, side, removed, anchor, tally.holders.size) {
-      has_print(tree, tally, positions, prints, prints[place], positions.size)
+      has_fingerprint(tree, tally, positions, fingerprints, fingerprints[index], positions.size)
     }
   }
 
-  votes = votes_for(tally, positions, prints, prints[place], positions.size)
+  votes = votes_for(tally, positions, fingerprints, fingerprints[index], positions.size)
   prove support_left(side, tally.trees, removed, anchor) <= votes
   does_not_vanish(side, division, removed, anchor, kept)
   prove every other, at in positions {
-    if other != place { not leaves(tally, at, side, removed, anchor) }
+    if other != index { not leaves(tally, at, side, removed, anchor) }
   } by {
     if leaves(tally, at, side, removed, anchor) {
-      votes_hold_both(tally, positions, prints, place, other, positions.size)
+      votes_hold_both(tally, positions, fingerprints, index, other, positions.size)
     }
   }
 }
 
-proof fn one_remnant_one_print(
+proof fn one_remnant_one_fingerprint(
   side: Group,
   first: Division,
   second: Division,
@@ -283,9 +310,9 @@ proof fn one_remnant_one_print(
   require are_apart(removed, kept), kept.holds(pivot), removed.variety_count == kept.variety_count
   require first.group.variety_count == kept.variety_count,
     second.group.variety_count == kept.variety_count
-  claim first.group.print(kept, pivot) == second.group.print(kept, pivot)
+  claim first.group.spec_fingerprint(kept, pivot) == second.group.spec_fingerprint(kept, pivot)
 
-  prints_match(first.group, second.group, kept, pivot)
+  fingerprints_match(first.group, second.group, kept, pivot)
 }
 
 proof fn batches_join(tally: Tally, batches: [[Group]], totals: [List<Int>]) {

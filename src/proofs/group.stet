@@ -66,30 +66,30 @@ pub proof fn size_is_count(group: Group) {
   claim group.size == range_list(0, group.variety_count).count(variety => group.holds(variety))
 }
 
-pub spec fn Group.print(self, kept: Group, anchor: Int) -> u64 {
+// What `Group.fingerprint` returns, in a form that proofs can use.
+pub spec fn Group.spec_fingerprint(self, kept: Group, pivot: Int) -> u64 {
   opaque
-  print_below(@words, kept.words, if @holds(anchor) { ~u64(0) } else { u64(0) }, @words.size)
+  fingerprint_below(@words, kept.words, if @holds(pivot) { ~u64(0) } else { u64(0) }, @words.size)
 }
 
-spec fn print_below(words: [u64], kept: [u64], flip: u64, end: Int) -> u64 {
+spec fn fingerprint_below(words: [u64], kept: [u64], flip: u64, end: Int) -> u64 {
   if end <= 0 or end > words.size or end > kept.size or end > 1 << 48 { return 0 }
-  print_below(words, kept, flip, end - 1)
-    +% word_print((words[end - 1] ^ flip) & kept[end - 1], end - 1)
+  fingerprint_below(words, kept, flip, end - 1)
+    +% word_fingerprint((words[end - 1] ^ flip) & kept[end - 1], end - 1)
 }
 
-pub proof fn prints_match(first: Group, second: Group, kept: Group, anchor: Int) {
+pub proof fn fingerprints_match(first: Group, second: Group, kept: Group, pivot: Int) {
   require first.variety_count == kept.variety_count, second.variety_count == kept.variety_count
   require every variety in 0..kept.variety_count {
     if kept.holds(variety) {
-      (first.holds(variety) == first.holds(anchor))
-        == (second.holds(variety) == second.holds(anchor))
+      (first.holds(variety) == first.holds(pivot)) == (second.holds(variety) == second.holds(pivot))
     }
   }
 
-  claim first.print(kept, anchor) == second.print(kept, anchor)
+  claim first.spec_fingerprint(kept, pivot) == second.spec_fingerprint(kept, pivot)
 
-  first_flip = if first.holds(anchor) { ~u64(0) } else { u64(0) }
-  second_flip = if second.holds(anchor) { ~u64(0) } else { u64(0) }
+  first_flip = if first.holds(pivot) { ~u64(0) } else { u64(0) }
+  second_flip = if second.holds(pivot) { ~u64(0) } else { u64(0) }
   prove every at in 0..kept.words.size {
     (first.words[at] ^ first_flip) & kept.words[at]
       == (second.words[at] ^ second_flip) & kept.words[at]
@@ -109,8 +109,8 @@ pub proof fn prints_match(first: Group, second: Group, kept: Group, anchor: Int)
   }
 
   prove every end in 0..=kept.words.size {
-    print_below(first.words, kept.words, first_flip, end)
-      == print_below(second.words, kept.words, second_flip, end)
+    fingerprint_below(first.words, kept.words, first_flip, end)
+      == fingerprint_below(second.words, kept.words, second_flip, end)
   }
 }
 
