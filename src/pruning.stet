@@ -1,4 +1,15 @@
 // Sets varieties aside in rounds, for as long as that raises the consensus's total support.
+//
+// A round first chooses a group to set aside, without changing anything:
+// - candidates.stet lists the groups that it may take, and picks the one with the highest gain.
+// - removal.stet gives it the total support without each group. It works that out from the tally,
+//   by pooling the divisions that have the same remnant. A remnant is what's left of one side of a
+//   division, and its varieties keep their numbers.
+// - remnants.stet defines that total by counting again, for the claims alone.
+//
+// Then the round sets that one group aside. renumbering.stet gives the remaining varieties new
+// numbers, and `Trimmed.narrowed` and `Tally.narrowed` restate the trees and their tally by those.
+// The next round starts from them, so the files' trees are only trimmed once.
 import ./candidates { Candidate, best_candidate, is_best, none_gains_more }
 import ./census { Sighting }
 import ./group { Group }

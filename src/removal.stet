@@ -211,7 +211,7 @@ fn merge(
   proved require are_positions(positions, tally) and covers_for(positions, tally, removed, anchor)
   claim every side: Group { is_counted(side, result, tally, removed, anchor) }
   claim every side: Group {
-    result.has(side) == any at in positions { leaves(tally, at, side, removed, anchor) }
+    result.has(side) == any at in positions { has_remnant(tally, at, side, removed, anchor) }
   }
 
   proof tally_facts(tally)
@@ -221,7 +221,7 @@ fn merge(
     invariant every side: Group {
       every other: Size {
         positions_for(merged, side).has(other)
-          == (positions[..done].has(other) and leaves(tally, other, side, removed, anchor))
+          == (positions[..done].has(other) and has_remnant(tally, other, side, removed, anchor))
       }
     }
 

@@ -1,4 +1,5 @@
-// Numbers the varieties that stay once some are removed, in the order that they had.
+// Numbers the varieties that stay once some are removed, in the order that they had. To narrow a
+// division, a tree or a tally is to restate it for just those varieties, by their new numbers.
 import ./division { Division }
 import ./group { Group, Variety }
 import ./tree { Tree }
@@ -42,7 +43,7 @@ pub fn Renumbering.without(removed: Group) -> Renumbering {
 // Returns what's left of the division, or none if it vanishes.
 pub fn Renumbering.narrow(self, division: Division) -> Division? {
   proved require division.group.variety_count == @numbers.size
-  claim every left: Division { (result == left) == @leaves(division, left) }
+  claim every left: Division { (result == left) == @narrows_to(division, left) }
 
   members = division.group.members()
   var group = Group.empty(@kept.size)
@@ -57,7 +58,7 @@ pub fn Renumbering.narrow(self, division: Division) -> Division? {
 }
 
 // `left` divides the varieties that stay as `division` does.
-pub spec fn Renumbering.leaves(self, division: Division, left: Division) -> Bool {
+pub spec fn Renumbering.narrows_to(self, division: Division, left: Division) -> Bool {
   left.group.variety_count == @kept.size
     and ((every number, variety in @kept {
       left.group.holds(number) == division.group.holds(variety)
@@ -70,12 +71,13 @@ pub spec fn Renumbering.leaves(self, division: Division, left: Division) -> Bool
 // `narrowed` has just what's left of the tree's divisions.
 pub spec fn Renumbering.narrows(self, tree: Tree, narrowed: Tree) -> Bool {
   narrowed.tips.size == @kept.size
-    and every left: Division { narrowed.contains(left) == @leaves_one(tree, left) }
+    and every left: Division { narrowed.contains(left) == @narrows_one_to(tree, left) }
 }
 
-pub spec fn Renumbering.leaves_one(self, tree: Tree, left: Division) -> Bool {
+// One of the tree's divisions narrows to `left`.
+pub spec fn Renumbering.narrows_one_to(self, tree: Tree, left: Division) -> Bool {
   opaque
-  any division: Division { tree.contains(division) and @leaves(division, left) }
+  any division: Division { tree.contains(division) and @narrows_to(division, left) }
 }
 
 pub spec fn Renumbering.narrows_all(self, trees: [Tree], narrowed: [Tree]) -> Bool {

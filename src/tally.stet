@@ -77,31 +77,31 @@ pub fn Tally.narrowed(self, renumbering: Renumbering, trees: ProofOnly<List<Tree
   claim result.trees == trees and result.variety_count == renumbering.kept.size
 
   proof lists_each_holder(self)
-  left = parallel.filled_by(@holders.size, at => renumbering.narrow(@holders.key_at(at)))
-  spec remnants = left
-  prove are_left(remnants, self, renumbering)
+  narrowed = parallel.filled_by(@holders.size, at => renumbering.narrow(@holders.key_at(at)))
+  spec narrowings = narrowed
+  prove are_narrowings(narrowings, self, renumbering)
   var holders = Map<Division, List<Size>>()
-  holders.reserve(left.size)
-  for at, remnant in take left {
+  holders.reserve(narrowed.size)
+  for at, left in take narrowed {
     invariant every _, numbers in holders { numbers.size > 0 }
     invariant every division: Division {
-      is_pooled(holders_of(holders, division), self, remnants, division, at)
+      is_pooled(holders_of(holders, division), self, narrowings, division, at)
     }
 
-    if take remnant is some(division) {
+    if take left is some(division) {
       pool(edit holders.get_or_insert(division, []), @holders.value_at(at))
     }
   }
 
-  prove are_left(remnants, self, renumbering) and renumbering.narrows_all(@trees, trees)
+  prove are_narrowings(narrowings, self, renumbering) and renumbering.narrows_all(@trees, trees)
   prove every division: Division {
-    is_pooled(holders_of(holders, division), self, remnants, division, remnants.size)
+    is_pooled(holders_of(holders, division), self, narrowings, division, narrowings.size)
   }
 
   prove every division: Division {
     holders_of(holders, division) == containing(trees, division)
   } by {
-    pool_is_complete(holders_of(holders, division), self, renumbering, remnants, trees, division)
+    pool_is_complete(holders_of(holders, division), self, renumbering, narrowings, trees, division)
   }
 
   Tally { variety_count: renumbering.kept.size, tree_count: @tree_count, holders, trees }

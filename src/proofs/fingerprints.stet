@@ -226,7 +226,7 @@ proof fn still_covers(
       if not fewer.has(at) { is_unaffected(tally, at, removed, anchor) }
     } by {
       prove every side: Group {
-        if leaves(tally, at, side, removed, anchor)
+        if has_remnant(tally, at, side, removed, anchor)
             and 2 * support_left(side, tally.trees, removed, anchor) > tally.tree_count {
           stands_alone(tally, at, side, removed, anchor)
         }
@@ -256,14 +256,14 @@ proof fn dropped_stands_alone(
   require kept.variety_count == tally.variety_count, removed.variety_count == tally.variety_count
   require are_apart(removed, kept), covers_for(positions, tally, removed, anchor)
   require index < positions.size, may_drop(tally, positions, fingerprints, kept, index)
-  require leaves(tally, positions[index], side, removed, anchor),
+  require has_remnant(tally, positions[index], side, removed, anchor),
     2 * support_left(side, tally.trees, removed, anchor) > tally.tree_count
   claim stands_alone(tally, positions[index], side, removed, anchor)
 
   division = tally.holders.keys()[positions[index]]
   class_is_whole(tally, positions, side, removed, anchor)
   prove every other, at in positions {
-    if leaves(tally, at, side, removed, anchor) { fingerprints[other] == fingerprints[index] }
+    if has_remnant(tally, at, side, removed, anchor) { fingerprints[other] == fingerprints[index] }
   } by {
     tally_facts(tally)
     one_remnant_one_fingerprint(
@@ -289,9 +289,9 @@ proof fn dropped_stands_alone(
   prove support_left(side, tally.trees, removed, anchor) <= votes
   does_not_vanish(side, division, removed, anchor, kept)
   prove every other, at in positions {
-    if other != index { not leaves(tally, at, side, removed, anchor) }
+    if other != index { not has_remnant(tally, at, side, removed, anchor) }
   } by {
-    if leaves(tally, at, side, removed, anchor) {
+    if has_remnant(tally, at, side, removed, anchor) {
       votes_hold_both(tally, positions, fingerprints, index, other, positions.size)
     }
   }

@@ -202,12 +202,12 @@ proof fn narrowing_keeps_tips(
     is_trimmed_from(tree, tips, clades)
   claim has_all(left, renumbering.kept.size) and not is_ambiguous(left, clades)
   claim every division: Division {
-    renumbering.leaves_one(tree, division)
+    renumbering.narrows_one_to(tree, division)
       == (division.group.variety_count == renumbering.kept.size and divides(left, clades, division))
   } by {
-    if renumbering.leaves_one(tree, division) {
+    if renumbering.narrows_one_to(tree, division) {
       prove every whole: Division {
-        if tree.contains(whole) and renumbering.leaves(whole, division) {
+        if tree.contains(whole) and renumbering.narrows_to(whole, division) {
           divides(left, clades, division)
         }
       }
@@ -217,11 +217,11 @@ proof fn narrowing_keeps_tips(
           and not side_is(left, clade, false, division.group)
       } by {
         if side_is(left, clade, true, division.group) {
-          is_a_remnant(left, tips, clades, clade, true, tree, renumbering, division)
+          is_narrowed_from_tree(left, tips, clades, clade, true, tree, renumbering, division)
         }
 
         if side_is(left, clade, false, division.group) {
-          is_a_remnant(left, tips, clades, clade, false, tree, renumbering, division)
+          is_narrowed_from_tree(left, tips, clades, clade, false, tree, renumbering, division)
         }
       }
     }
@@ -236,7 +236,7 @@ proof fn narrowing_keeps_tips(
 
 // A branch that divides the varieties that stay has others on each side, so it can't have a removed
 // one on both. So it divides all the varieties too.
-proof fn is_a_remnant(
+proof fn is_narrowed_from_tree(
   left: [Int?],
   tips: [Int?],
   clades: [Span],
@@ -253,7 +253,7 @@ proof fn is_a_remnant(
   require clades.has(clade),
     division.group.variety_count == renumbering.kept.size,
     side_is(left, clade, inside, division.group)
-  claim renumbering.leaves_one(tree, division)
+  claim renumbering.narrows_one_to(tree, division)
 
   prove every number, variety in renumbering.kept {
     side_has(tips, clade, division.group.holds(number) == inside, variety)
@@ -272,7 +272,7 @@ proof fn is_a_remnant(
     if group.variety_count == tree.tips.size and every variety in 0..tree.tips.size {
       group.holds(variety) == side_has(tips, clade, inside, variety)
     } {
-      renumbering.leaves_one(tree, division)
+      renumbering.narrows_one_to(tree, division)
     }
   } by {
     side_makes_division(tips, clades, clade, inside, tree, renumbering, division, group)
@@ -303,7 +303,7 @@ proof fn side_makes_division(
     group.holds(variety) == division.group.holds(number)
   }
 
-  claim renumbering.leaves_one(tree, division)
+  claim renumbering.narrows_one_to(tree, division)
 
   prove every first, one in renumbering.kept {
     every second, other in renumbering.kept {
@@ -333,6 +333,6 @@ proof fn side_makes_division(
   if Division.of(group) is some(whole) {
     prove whole.cuts_off(group)
     prove side_is(tips, clade, inside, whole.group) or side_is(tips, clade, not inside, whole.group)
-    prove tree.contains(whole) and renumbering.leaves(whole, division)
+    prove tree.contains(whole) and renumbering.narrows_to(whole, division)
   }
 }

@@ -16,7 +16,7 @@ proof fn has_one_remnant(side: Group, division: Division, removed: Group, anchor
 }
 
 // The division at this position in the tally has `side` as its remnant.
-spec fn leaves(tally: Tally, at: Int, side: Group, removed: Group, anchor: Int) -> Bool {
+spec fn has_remnant(tally: Tally, at: Int, side: Group, removed: Group, anchor: Int) -> Bool {
   tally.holders.keys().get(at) is some(division) and is_remnant(side, division, removed, anchor)
 }
 
@@ -24,7 +24,7 @@ spec fn leaves(tally: Tally, at: Int, side: Group, removed: Group, anchor: Int) 
 spec fn is_unaffected(tally: Tally, at: Int, removed: Group, anchor: Int) -> Bool {
   opaque
   every side: Group {
-    if leaves(tally, at, side, removed, anchor)
+    if has_remnant(tally, at, side, removed, anchor)
         and 2 * support_left(side, tally.trees, removed, anchor) > tally.tree_count {
       stands_alone(tally, at, side, removed, anchor)
     }
@@ -34,7 +34,7 @@ spec fn is_unaffected(tally: Tally, at: Int, removed: Group, anchor: Int) -> Boo
 spec fn stands_alone(tally: Tally, at: Int, side: Group, removed: Group, anchor: Int) -> Bool {
   2 <= side.size <= removed.variety_count - removed.size - 2
     and every other in 0..tally.holders.size {
-      other == at or not leaves(tally, other, side, removed, anchor)
+      other == at or not has_remnant(tally, other, side, removed, anchor)
     }
 }
 
@@ -64,9 +64,9 @@ spec fn is_among(members: [Size], number: Int) -> Bool {
 proof fn class_is_whole(tally: Tally, positions: [Size], side: Group, removed: Group, anchor: Int) {
   require covers_for(positions, tally, removed, anchor), are_positions(positions, tally)
   claim if 2 * support_left(side, tally.trees, removed, anchor) > tally.tree_count
-      and any at in positions { leaves(tally, at, side, removed, anchor) } {
+      and any at in positions { has_remnant(tally, at, side, removed, anchor) } {
     every at in 0..tally.holders.size {
-      if leaves(tally, at, side, removed, anchor) { is_among(positions, at) }
+      if has_remnant(tally, at, side, removed, anchor) { is_among(positions, at) }
     }
   }
 }
@@ -114,7 +114,7 @@ spec fn lists_unaffected(
     and (every side: Group {
       sides.has(side)
         == (is_grouping_left(side, tally.trees, removed, anchor) and any at in 0..end {
-          not is_among(positions, at) and leaves(tally, at, side, removed, anchor)
+          not is_among(positions, at) and has_remnant(tally, at, side, removed, anchor)
         })
     })
     and sides.sum(side => support_left(side, tally.trees, removed, anchor))
@@ -165,7 +165,7 @@ proof fn one_more_unaffected(
 ) {
   require covers_for(positions, tally, removed, anchor), 0 < end <= tally.holders.size
   require lists_unaffected(sides, tally, positions, removed, anchor, end - 1),
-    leaves(tally, end - 1, side, removed, anchor)
+    has_remnant(tally, end - 1, side, removed, anchor)
   claim any more: List<Group> {
     lists_unaffected(more, tally, positions, removed, anchor, end)
   }
@@ -207,7 +207,7 @@ proof fn unaffected_keeps_support(
   removed: Group,
   anchor: Int,
 ) {
-  require is_unaffected(tally, at, removed, anchor), leaves(tally, at, side, removed, anchor)
+  require is_unaffected(tally, at, removed, anchor), has_remnant(tally, at, side, removed, anchor)
   claim shown_at(tally, at)
     == if is_grouping_left(side, tally.trees, removed, anchor) {
       support_left(side, tally.trees, removed, anchor)
@@ -236,7 +236,7 @@ proof fn adds_up(
     every side: Group {
       sides.has(side)
         == (is_grouping_left(side, tally.trees, removed, anchor)
-          and any at in positions { leaves(tally, at, side, removed, anchor) })
+          and any at in positions { has_remnant(tally, at, side, removed, anchor) })
     }
 
   require total
@@ -251,7 +251,7 @@ proof fn adds_up(
   sum_of_members(positions, tally.holders.size, at => shown_at(tally, at))
   prove every side: Group {
     if is_grouping_left(side, tally.trees, removed, anchor) {
-      any at in 0..tally.holders.size { leaves(tally, at, side, removed, anchor) }
+      any at in 0..tally.holders.size { has_remnant(tally, at, side, removed, anchor) }
     }
   } by {
     support_is_in_tally(tally, side, removed, anchor)
@@ -286,7 +286,7 @@ spec fn supports(
   end: Int,
 ) -> Bool {
   any at in 0..end {
-    contains_at(tree, tally, at) and leaves(tally, at, side, removed, anchor)
+    contains_at(tree, tally, at) and has_remnant(tally, at, side, removed, anchor)
   }
 }
 
@@ -340,13 +340,13 @@ proof fn holders_give_support(
   removed: Group,
   anchor: Int,
 ) {
-  require every at in positions { leaves(tally, at, side, removed, anchor) }
+  require every at in positions { has_remnant(tally, at, side, removed, anchor) }
 
   spec support = support_left(side, tally.trees, removed, anchor)
   claim holder_count(tally, positions) <= support
   claim if positions.is_empty() { holder_count(tally, positions) == 0 }
   claim if (every at in 0..tally.holders.size {
-    if leaves(tally, at, side, removed, anchor) { positions.has(at) }
+    if has_remnant(tally, at, side, removed, anchor) { positions.has(at) }
   }) {
     holder_count(tally, positions) == support
   }

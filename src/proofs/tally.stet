@@ -39,19 +39,21 @@ spec fn is_holder(tally: Tally, at: Int, number: Int) -> Bool {
     and tree.contains(division)
 }
 
-// `remnants` has what's left of each of the tally's divisions.
-spec fn are_left(remnants: [Division?], tally: Tally, renumbering: Renumbering) -> Bool {
+// `narrowings` has what each of the tally's divisions narrows to, or none if it vanishes.
+spec fn are_narrowings(narrowings: [Division?], tally: Tally, renumbering: Renumbering) -> Bool {
   opaque
-  remnants.size == tally.holders.size and every at, division in tally.holders.keys() {
-    every left: Division { (remnants[at] == left) == renumbering.leaves(division, left) }
+  narrowings.size == tally.holders.size and every at, division in tally.holders.keys() {
+    every left: Division {
+      (narrowings[at] == left) == renumbering.narrows_to(division, left)
+    }
   }
 }
 
-// The list has the trees that contain any of the first `end` divisions whose remnant is `left`.
+// The list has the trees that contain any of the first `end` divisions that narrow to `left`.
 spec fn is_pooled(
   numbers: [Int],
   tally: Tally,
-  remnants: [Division?],
+  narrowings: [Division?],
   left: Division,
   end: Int,
 ) -> Bool {
@@ -59,7 +61,7 @@ spec fn is_pooled(
     and (every number in numbers { 0 <= number < tally.tree_count })
     and every number: Int {
       is_listed(numbers, number) == any at in 0..end {
-        at < remnants.size and remnants[at] == left and is_holder(tally, at, number)
+        at < narrowings.size and narrowings[at] == left and is_holder(tally, at, number)
       }
     }
 }
@@ -68,17 +70,18 @@ proof fn pool_is_complete(
   numbers: [Int],
   tally: Tally,
   renumbering: Renumbering,
-  remnants: [Division?],
+  narrowings: [Division?],
   trees: [Tree],
   left: Division,
 ) {
-  require are_left(remnants, tally, renumbering), renumbering.narrows_all(tally.trees, trees)
-  require is_pooled(numbers, tally, remnants, left, remnants.size)
+  require are_narrowings(narrowings, tally, renumbering),
+    renumbering.narrows_all(tally.trees, trees)
+  require is_pooled(numbers, tally, narrowings, left, narrowings.size)
   claim numbers == containing(trees, left)
 
   lists_holders(trees, left)
   prove every number, tree in tally.trees {
-    is_listed(numbers, number) == renumbering.leaves_one(tree, left)
+    is_listed(numbers, number) == renumbering.narrows_one_to(tree, left)
   } by {
     prove every division: Division {
       if tree.contains(division) { tally.holders.keys().has(division) }
