@@ -13,7 +13,7 @@ import ./group {
 import ./remnants {
   is_grouping_left, is_in_remnant, is_remnant, is_total_without, lists_groupings, support_left,
 }
-import ./tally { Tally, containing, lists_holders }
+import ./tally { Tally, contains_at, is_listed, lists_each_holder }
 import ./tree { Tree }
 
 part proofs/fingerprints, proofs/removal
@@ -93,7 +93,7 @@ fn keep_affected(tally: Tally, positions: [Size], kept: Group) -> List<Size> {
     }
   }
 
-  proof tally_facts(tally)
+  proof lists_each_holder(tally)
   pivot = kept.first() else return positions
   fingerprints = positions.map(at => tally.holders.key_at(at).group.fingerprint(kept, pivot))
   votes = votes_by_fingerprint(tally, positions, fingerprints)
@@ -214,7 +214,7 @@ fn merge(
     result.has(side) == any at in positions { has_remnant(tally, at, side, removed, anchor) }
   }
 
-  proof tally_facts(tally)
+  proof lists_each_holder(tally)
   members = removed.members()
   var merged = Map<Group, List<Size>>()
   for done, at in positions {
@@ -266,7 +266,7 @@ fn remnant(division: Division, removed: [Variety], anchor: Variety) -> Group {
 fn count_holders(tally: Tally, positions: [Size]) -> Size {
   claim result == holder_count(tally, positions)
 
-  proof tally_facts(tally)
+  proof lists_each_holder(tally)
   if positions is [at] { return tally.holders.value_at(at).size }
 
   var is_holder = List.filled(tally.tree_count, false)

@@ -48,7 +48,7 @@ proof fn count_of_members(members: [Variety], group: Group, kept: Group) {
 
   sum_of_members(members, group.variety_count, variety => Int(kept.holds(variety)))
   prove every variety in 0..group.variety_count {
-    is_among(members, variety) == group.holds(variety)
+    is_listed(members, variety) == group.holds(variety)
   }
 }
 
@@ -154,7 +154,7 @@ proof fn votes_bound_support(
 
   if end > 0 {
     votes_bound_support(tally, positions, fingerprints, fingerprint, end - 1)
-    tally_facts(tally)
+    lists_each_holder(tally)
     prove votes_at(tally, positions[end - 1])
       == tally.trees.count(tree => contains_at(tree, tally, positions[end - 1]))
   }
@@ -265,7 +265,7 @@ proof fn dropped_stands_alone(
   prove every other, at in positions {
     if has_remnant(tally, at, side, removed, anchor) { fingerprints[other] == fingerprints[index] }
   } by {
-    tally_facts(tally)
+    lists_each_holder(tally)
     one_remnant_one_fingerprint(
       side,
       tally.holders.keys()[at],

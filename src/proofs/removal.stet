@@ -52,12 +52,8 @@ spec fn covers(positions: [Size], tally: Tally, removed: Group) -> Bool {
 
 spec fn covers_for(positions: [Size], tally: Tally, removed: Group, anchor: Int) -> Bool {
   every at in 0..tally.holders.size {
-    is_among(positions, at) or is_unaffected(tally, at, removed, anchor)
+    is_listed(positions, at) or is_unaffected(tally, at, removed, anchor)
   }
-}
-
-spec fn is_among(members: [Size], number: Int) -> Bool {
-  any member in members { member == number }
 }
 
 // Of the divisions that make up a majority, all are at these positions or none is.
@@ -66,7 +62,7 @@ proof fn class_is_whole(tally: Tally, positions: [Size], side: Group, removed: G
   claim if 2 * support_left(side, tally.trees, removed, anchor) > tally.tree_count
       and any at in positions { has_remnant(tally, at, side, removed, anchor) } {
     every at in 0..tally.holders.size {
-      if has_remnant(tally, at, side, removed, anchor) { is_among(positions, at) }
+      if has_remnant(tally, at, side, removed, anchor) { is_listed(positions, at) }
     }
   }
 }
@@ -84,7 +80,7 @@ spec fn total_shown(tally: Tally) -> Int {
 proof fn sum_of_members(members: [Size], end: Size, value: fn(Int) -> Int) {
   require members.all_distinct(member => member), every member in members { member < end }
   claim members.sum(member => value(member))
-    == range_list(0, end).sum(number => if is_among(members, number) { value(number) } else { 0 })
+    == range_list(0, end).sum(number => if is_listed(members, number) { value(number) } else { 0 })
 
   if members.last() is some(last) {
     earlier = members[..members.size - 1]
@@ -92,8 +88,8 @@ proof fn sum_of_members(members: [Size], end: Size, value: fn(Int) -> Int) {
     sum_differs_at(
       range_list(0, end),
       last,
-      number => if is_among(members, number) { value(number) } else { 0 },
-      number => if is_among(earlier, number) { value(number) } else { 0 },
+      number => if is_listed(members, number) { value(number) } else { 0 },
+      number => if is_listed(earlier, number) { value(number) } else { 0 },
     )
   }
 }
@@ -114,13 +110,13 @@ spec fn lists_unaffected(
     and (every side: Group {
       sides.has(side)
         == (is_grouping_left(side, tally.trees, removed, anchor) and any at in 0..end {
-          not is_among(positions, at) and has_remnant(tally, at, side, removed, anchor)
+          not is_listed(positions, at) and has_remnant(tally, at, side, removed, anchor)
         })
     })
     and sides.sum(side => support_left(side, tally.trees, removed, anchor))
       == range_list(0, end).sum(at => shown_at(tally, at))
         - range_list(0, end)
-          .sum(at => if is_among(positions, at) { shown_at(tally, at) } else { 0 })
+          .sum(at => if is_listed(positions, at) { shown_at(tally, at) } else { 0 })
 }
 
 proof fn unaffected_add_up(tally: Tally, positions: [Size], removed: Group, anchor: Int, end: Int) {
@@ -171,7 +167,7 @@ proof fn one_more_unaffected(
   }
 
   has_one_remnant(side, tally.holders.keys()[end - 1], removed, anchor)
-  if is_among(positions, end - 1) {
+  if is_listed(positions, end - 1) {
     // This one is counted again, so the list stays as it was.
     unaffected_exist(sides, tally, positions, removed, anchor, end)
   } else {
@@ -215,7 +211,7 @@ proof fn unaffected_keeps_support(
       0
     }
 
-  tally_facts(tally)
+  lists_each_holder(tally)
   holders_give_support(tally, [at], side, removed, anchor)
   prove holder_count(tally, [at]) == tally.trees.count(tree => contains_at(tree, tally, at))
 }
@@ -269,11 +265,6 @@ proof fn adds_up(
     prove lists_groupings(sides + rest, tally.trees, removed, anchor)
     prove total == (sides + rest).sum(side => support_left(side, tally.trees, removed, anchor))
   }
-}
-
-spec fn contains_at(tree: Tree, tally: Tally, at: Int) -> Bool {
-  opaque
-  tally.holders.keys().get(at) is some(division) and tree.contains(division)
 }
 
 // One of the first `end` divisions is in the tree, and has `side` as its remnant.
@@ -352,18 +343,4 @@ proof fn holders_give_support(
   }
 
   support_is_in_tally(tally, side, removed, anchor)
-}
-
-proof fn tally_facts(tally: Tally) {
-  claim every at in 0..tally.holders.size {
-    tally.holders.keys()[at].group.variety_count == tally.variety_count
-      and tally.holders.values()[at].size == tally.trees.count(tree => contains_at(tree, tally, at))
-      and every number in 0..tally.tree_count {
-        tally.holders.values()[at].has(number) == contains_at(tally.trees[number], tally, at)
-      }
-  } by {
-    division = tally.holders.keys()[at]
-    prove tally.holders.values()[at] == containing(tally.trees, division)
-    lists_holders(tally.trees, division)
-  }
 }

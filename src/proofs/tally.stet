@@ -1,4 +1,5 @@
-// Why pooling the divisions that become the same gives what counting the narrowed trees does.
+// What a tally holds at each position, and why pooling the divisions that become the same gives
+// what counting the narrowed trees does.
 part of tally
 
 spec fn is_rising(numbers: [Int]) -> Bool {
@@ -7,9 +8,9 @@ spec fn is_rising(numbers: [Int]) -> Bool {
   }
 }
 
-spec fn is_listed(numbers: [Int], number: Int) -> Bool { numbers.has(number) }
+pub spec fn is_listed(numbers: [Int], number: Int) -> Bool { numbers.has(number) }
 
-pub proof fn lists_holders(trees: [Tree], division: Division) {
+proof fn lists_holders(trees: [Tree], division: Division) {
   claim is_rising(containing(trees, division))
   claim every number, tree in trees {
     containing(trees, division).has(number) == tree.contains(division)
@@ -18,25 +19,30 @@ pub proof fn lists_holders(trees: [Tree], division: Division) {
   if trees.size > 0 { lists_holders(trees[..trees.size - 1], division) }
 }
 
-proof fn lists_each_holder(tally: Tally) {
+pub proof fn lists_each_holder(tally: Tally) {
   claim every at in 0..tally.holders.size {
     tally.holders.keys()[at].group.variety_count == tally.variety_count
       and tally.holders.values()[at].size > 0
+      and tally.holders.values()[at].size == tally.trees.count(tree => contains_at(tree, tally, at))
       and is_rising(tally.holders.values()[at])
       and every number: Int {
         is_listed(tally.holders.values()[at], number) == is_holder(tally, at, number)
       }
   } by {
     division = tally.holders.keys()[at]
+    prove tally.holders.values()[at] == containing(tally.trees, division)
     lists_holders(tally.trees, division)
   }
 }
 
-// The tree with this number contains the division at this position.
+// The tree contains the division at this position.
+pub spec fn contains_at(tree: Tree, tally: Tally, at: Int) -> Bool {
+  opaque
+  tally.holders.keys().get(at) is some(division) and tree.contains(division)
+}
+
 spec fn is_holder(tally: Tally, at: Int, number: Int) -> Bool {
-  tally.holders.keys().get(at) is some(division)
-    and tally.trees.get(number) is some(tree)
-    and tree.contains(division)
+  tally.trees.get(number) is some(tree) and contains_at(tree, tally, at)
 }
 
 // `narrowings` has what each of the tally's divisions narrows to, or none if it vanishes.
