@@ -40,7 +40,7 @@ pub fn Analysis.of(
   // Each variety that all the trees share either remains or is set aside, once. No other does
   // either.
   claim if succeeds {
-    accounts_for_each(result.trimmed.shared, result.set_aside, phylogenies, synonyms)
+    accounts_for_each(result.trimmed.remaining, result.set_aside, phylogenies, synonyms)
   }
 
   // Without pruning, only what was asked for is set aside.
@@ -48,7 +48,7 @@ pub fn Analysis.of(
 
   // Each remaining variety appears once, and no other does.
   claim if succeeds {
-    shows_each_once(result.consensus.rows, result.trimmed.shared.size)
+    shows_each_once(result.consensus.rows, result.trimmed.remaining.size)
   }
 
   // A grouping appears, with its count, exactly when more than half of the trees contain it.
@@ -60,7 +60,7 @@ pub fn Analysis.of(
   // A variety's score is what removing it from every tree and counting again gives.
   claim if succeeds {
     any divisions: List<Division> {
-      is_ranking(result.ranking, divisions, result.trimmed.trees, result.trimmed.shared.size)
+      is_ranking(result.ranking, divisions, result.trimmed.trees, result.trimmed.remaining.size)
     }
   }
 

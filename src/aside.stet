@@ -1,5 +1,5 @@
 // The varieties that were set aside, why, and where they stand.
-import ./census { Sighting, is_shared, lists_set_aside, lists_shared }
+import ./census { Sighting, is_shared, lists_set_aside, lists_remaining }
 import ./names { Synonyms }
 import ./phyloxml { Phylogeny }
 import ./places { Place, find_places }

@@ -10,8 +10,8 @@ fn groups_for(trees: [Text]) -> Text {
 
 fn best_for(trees: [Text]) -> (Text, Int)? {
   trimmed = trimming.trim(PhyloXml.read(document_of(trees), :variety), Synonyms.new())
-  best = try best_candidate(Tally.of(trimmed.trees, trimmed.shared.size))
-  (best.group.members().map(variety => trimmed.shared[variety].name).join(""), best.gain)
+  best = try best_candidate(Tally.of(trimmed.trees, trimmed.remaining.size))
+  (best.group.members().map(variety => trimmed.remaining[variety].name).join(""), best.gain)
 }
 
 test "either side of a grouping is a candidate, if it has five varieties at most" {

@@ -1,4 +1,5 @@
-// Finds the varieties that the trees have, and those that they all share.
+// Finds the varieties that the trees have, and those that they all share. A shared variety is
+// either set aside or remaining.
 import ./group { Variety }
 import ./names { Synonyms }
 import ./phyloxml { Phylogeny }
@@ -7,14 +8,14 @@ import ./phyloxml { Phylogeny }
 // and `spellings` is sorted.
 pub data Sighting { key: Text, name: Text, spellings: List<Text>, trees: Size }
 
-// The lists are in alphabetical order, and a Variety is a position in `shared`. Neither their order
-// nor their names depend on the order of the input. A variety that every tree has is in either
-// `shared` or `set_aside`.
+// The lists are in alphabetical order, and a Variety is a position in `remaining`. Neither their
+// order nor their names depend on the order of the input. A variety that every tree has is in
+// either `remaining` or `set_aside`.
 pub type Census {
-  pub readonly shared: List<Sighting>,
+  pub readonly remaining: List<Sighting>,
   pub readonly set_aside: List<Sighting>,
   pub readonly left_out: List<Sighting>,
-  varieties: Map<Text, Variety>,  // Has each spelling of each shared variety.
+  varieties: Map<Text, Variety>,  // Has each spelling of each remaining variety.
 }
 
 // Two tips are the same variety if they have the same key. A tip with no name has none.
@@ -30,22 +31,22 @@ pub spec fn is_shared(key: Text, phylogenies: [Phylogeny], synonyms: Synonyms) -
 
 // The list has just the varieties that every tree has, each once and in order, apart from those
 // whose keys are in `aside`.
-pub spec fn lists_shared(
-  shared: [Sighting],
+pub spec fn lists_remaining(
+  remaining: [Sighting],
   phylogenies: [Phylogeny],
   synonyms: Synonyms,
   aside: [Text],
 ) -> Bool {
   opaque
-  (every j in 0..shared.size {
-    every i in 0..j { shared[i].key < shared[j].key }
+  (every j in 0..remaining.size {
+    every i in 0..j { remaining[i].key < remaining[j].key }
   })
-    and (every sighting in shared {
+    and (every sighting in remaining {
       is_shared(sighting.key, phylogenies, synonyms) and not aside.has(sighting.key)
     })
     and every key: Text {
       if is_shared(key, phylogenies, synonyms) and not aside.has(key) {
-        any sighting in shared { sighting.key == key }
+        any sighting in remaining { sighting.key == key }
       }
     }
 }
@@ -69,23 +70,23 @@ pub spec fn lists_set_aside(
     }
 }
 
-// Which of the shared varieties a tip is, if it's any of them.
-pub spec fn variety_of(tip: Text?, shared: [Sighting], synonyms: Synonyms) -> Int? {
-  shared.find_where(sighting => key_of(tip, synonyms) == sighting.key)
+// Which of the remaining varieties a tip is, if it's any of them.
+pub spec fn variety_of(tip: Text?, remaining: [Sighting], synonyms: Synonyms) -> Int? {
+  remaining.find_where(sighting => key_of(tip, synonyms) == sighting.key)
 }
 
 pub fn Census.of(phylogenies: [Phylogeny], synonyms: Synonyms, aside: [Text] = []) -> Census {
-  claim lists_shared(result.shared, phylogenies, synonyms, aside)
+  claim lists_remaining(result.remaining, phylogenies, synonyms, aside)
   claim lists_set_aside(result.set_aside, phylogenies, synonyms, aside)
   claim every phylogeny in phylogenies {
     every tip in phylogeny.tips {
-      result.variety_at(tip) == variety_of(tip, result.shared, synonyms)
+      result.variety_at(tip) == variety_of(tip, result.remaining, synonyms)
     }
   }
 
   keys = find_keys(phylogenies, synonyms)
   sightings = list_sightings(count_trees(phylogenies, keys), keys, synonyms)
-  shared =
+  remaining =
     sightings.filter(sighting => sighting.trees == phylogenies.size and not aside.has(sighting.key))
   set_aside =
     sightings.filter(sighting => sighting.trees == phylogenies.size and aside.has(sighting.key))
@@ -106,13 +107,13 @@ pub fn Census.of(phylogenies: [Phylogeny], synonyms: Synonyms, aside: [Text] = [
           == phylogenies.size)
   }
 
-  prove every sighting in shared {
+  prove every sighting in remaining {
     is_shared(sighting.key, phylogenies, synonyms) and not aside.has(sighting.key)
   }
 
   prove every key: Text {
     if is_shared(key, phylogenies, synonyms) and not aside.has(key) {
-      any sighting in shared { sighting.key == key }
+      any sighting in remaining { sighting.key == key }
     }
   } by {
     prove any sighting in sightings { sighting.key == key and sighting.trees == phylogenies.size }
@@ -127,7 +128,7 @@ pub fn Census.of(phylogenies: [Phylogeny], synonyms: Synonyms, aside: [Text] = [
     prove any sighting in sightings { sighting.key == key and sighting.trees == phylogenies.size }
   }
 
-  Census { shared, set_aside, left_out, varieties: number_spellings(keys, shared) }
+  Census { remaining, set_aside, left_out, varieties: number_spellings(keys, remaining) }
 }
 
 pub fn Census.variety_at(self, tip: Text?) -> Variety? { @varieties.get(try tip) }
@@ -268,16 +269,16 @@ fn list_sightings(
   })
 }
 
-fn number_spellings(keys: Map<Text, Text>, shared: [Sighting]) -> Map<Text, Variety> {
-  proved require shared.all_distinct(sighting => sighting.key)
+fn number_spellings(keys: Map<Text, Text>, remaining: [Sighting]) -> Map<Text, Variety> {
+  proved require remaining.all_distinct(sighting => sighting.key)
   claim every spelling, key in keys {
-    result.get(spelling) == shared.find_where(sighting => sighting.key == key)
+    result.get(spelling) == remaining.find_where(sighting => sighting.key == key)
   }
 
   var by_key = Map<Text, Variety>()
-  for variety, sighting in shared {
+  for variety, sighting in remaining {
     invariant every key: Text {
-      by_key.get(key) == shared[..variety].find_where(earlier => earlier.key == key)
+      by_key.get(key) == remaining[..variety].find_where(earlier => earlier.key == key)
     }
 
     by_key[sighting.key] = variety

@@ -22,7 +22,7 @@ test "a variety is shared if every tree has it by any name, and is otherwise lef
     ("{variety}", Size(trees.count(tips => tips.any(tip => tip.variety == variety))))
   })
 
-  expect census.shared.map(sighting => (sighting.key, sighting.trees))
+  expect census.remaining.map(sighting => (sighting.key, sighting.trees))
     == counts.filter(((_, count)) => count == trees.size)
   expect census.left_out.map(sighting => (sighting.key, sighting.trees))
     == counts.filter(((_, count)) => 0 < count < trees.size)
@@ -43,7 +43,7 @@ fn varieties_for(names: [Text]) -> List<Text>? {
   synonyms = Synonyms.parse("y,z\n{preferred},{synonym}") catch _ { return none }
   fields = "<name>{name}</name><taxonomy><code>{code}</code></taxonomy>"
   trees = PhyloXml.read(document_of(["(x)"]).replace("<name>x</name>", fields), :variety)
-  Census.of(trees, synonyms).shared.map(sighting => sighting.key)
+  Census.of(trees, synonyms).remaining.map(sighting => sighting.key)
 }
 
 test "wherever a name is written, an underscore does what a space does" (spellings: [Spelling; 4]) {

@@ -35,7 +35,7 @@ pub fn document(consensus: Consensus, trimmed: Trimmed, set_aside: [SetAside]) -
     open_clades = row.depth
     match row.node {
       :tip(variety) => {
-        name = codec.escape_markup(trimmed.shared[variety].name, markup)
+        name = codec.escape_markup(trimmed.remaining[variety].name, markup)
         add_line(edit text, row.depth, "<clade><name>{name}</name></clade>")
       }
       :grouping(_, support) => {

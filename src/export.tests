@@ -7,7 +7,7 @@ import ./trimming
 
 fn export(input: Str) -> Text {
   trimmed = trimming.trim(PhyloXml.read(input, :variety), Synonyms.new())
-  document(Consensus.of(Tally.of(trimmed.trees, trimmed.shared.size)), trimmed, [])
+  document(Consensus.of(Tally.of(trimmed.trees, trimmed.remaining.size)), trimmed, [])
 }
 
 test "each grouping has its count" {

@@ -1,10 +1,10 @@
-// A group of the shared varieties, with one bit for each. Proofs know neither the size nor the
+// A group of the remaining varieties, with one bit for each. Proofs know neither the size nor the
 // words of the library's BitSet, and a division's form rests on both.
 import splitmix
 
 part proofs/group
 
-// A variety's position in the list of shared varieties.
+// A variety's position in the list of remaining varieties.
 pub type Variety = Size
 
 pub type Group { words: List<u64>, pub readonly variety_count: Size, pub readonly size: Size }

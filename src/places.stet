@@ -13,11 +13,11 @@ pub data Place { varieties: List<Variety>, trees: Size }
 pub fn find_places(phylogenies: [Phylogeny], trimmed: Trimmed) -> List<List<Place>> {
   if trimmed.set_aside.is_empty() { return [] }
 
-  remaining = by_spelling(trimmed.shared)
+  remaining = by_spelling(trimmed.remaining)
   aside = by_spelling(trimmed.set_aside)
   var counts = List.filled(trimmed.set_aside.size, Map<List<Variety>, Size>())
   for phylogeny in phylogenies {
-    layout = Layout.of(phylogeny, remaining, trimmed.shared.size)
+    layout = Layout.of(phylogeny, remaining, trimmed.remaining.size)
     var sides = Map<Size, List<List<Variety>>>()
     for at, tip in phylogeny.tips {
       if tip is some(name) and aside.get(name) is some(number) {

@@ -10,7 +10,7 @@ fn places_of(trees: [Text], aside: Str) -> List<Text> {
   find_places(phylogenies, trimmed).map(places => {
     places
       .map(place => {
-        "{place.trees}" + place.varieties.map(variety => trimmed.shared[variety].name).join("")
+        "{place.trees}" + place.varieties.map(variety => trimmed.remaining[variety].name).join("")
       })
       .join(" ")
   })

@@ -39,7 +39,7 @@ pub fn Pruned.of(
   claim if succeeds {
     is_trimming(result.trimmed, phylogenies, synonyms, keys_aside(asked, result.rounds))
       and result.tally.trees == result.trimmed.trees
-      and result.tally.variety_count == result.trimmed.shared.size
+      and result.tally.variety_count == result.trimmed.remaining.size
       and (should_prune or result.rounds.is_empty())
   } else {
     is_unusable(phylogenies, synonyms, asked)
@@ -57,22 +57,22 @@ pub fn Pruned.of(
   }
 
   claim if succeeds and should_prune {
-    none_gains_more(0, result.trimmed.trees, result.trimmed.shared.size)
+    none_gains_more(0, result.trimmed.trees, result.trimmed.remaining.size)
   }
 
   var rounds = List<Round>()
   var trimmed = trim(phylogenies, synonyms, asked)
-  var tally = Tally.of(trimmed.trees, trimmed.shared.size)
+  var tally = Tally.of(trimmed.trees, trimmed.remaining.size)
   while should_prune and best_candidate(tally) is some(best) {
     invariant is_trimming(trimmed, phylogenies, synonyms, keys_aside(asked, rounds))
-    invariant tally.trees == trimmed.trees and tally.variety_count == trimmed.shared.size
+    invariant tally.trees == trimmed.trees and tally.variety_count == trimmed.remaining.size
 
     // Each round was the best for the trees as the earlier rounds left them.
     invariant every at, earlier in rounds {
       is_best_round(earlier, phylogenies, synonyms, keys_aside(asked, rounds[..at]))
     }
 
-    round = Round { keys: keys_of(best.group, trimmed.shared), gain: best.gain }
+    round = Round { keys: keys_of(best.group, trimmed.remaining), gain: best.gain }
     prove is_round_for(round, best, trimmed)
 
     expected = tally.total_support() + best.gain
@@ -81,7 +81,7 @@ pub fn Pruned.of(
     spec before = trimmed
     trimmed = trimmed.narrowed(renumbering)
     spec aside = keys_aside(asked, rounds)
-    proof keys_are_removed(aside, round.keys, best.group, before.shared, renumbering)
+    proof keys_are_removed(aside, round.keys, best.group, before.remaining, renumbering)
     proof stays_trimming(
       trimmed,
       before,
@@ -99,12 +99,12 @@ pub fn Pruned.of(
   Pruned { rounds, trimmed, tally }
 }
 
-fn keys_of(group: Group, shared: [Sighting]) -> List<Text> {
-  claim are_keys_of(result, group, shared)
+fn keys_of(group: Group, remaining: [Sighting]) -> List<Text> {
+  claim are_keys_of(result, group, remaining)
 
   members = group.members()
-  prove every variety in 0..shared.size { members.has(variety) == group.holds(variety) }
-  members.map(variety => shared[variety].key)
+  prove every variety in 0..remaining.size { members.has(variety) == group.holds(variety) }
+  members.map(variety => remaining[variety].key)
 }
 
 // The round takes a best candidate among the varieties that remain without those in `aside`.
@@ -123,17 +123,17 @@ spec fn is_best_round(
 
 spec fn is_round_for(round: Round, best: Candidate, trimmed: Trimmed) -> Bool {
   opaque
-  is_best(best, trimmed.trees, trimmed.shared.size)
+  is_best(best, trimmed.trees, trimmed.remaining.size)
     and round.gain == best.gain
-    and are_keys_of(round.keys, best.group, trimmed.shared)
+    and are_keys_of(round.keys, best.group, trimmed.remaining)
 }
 
-spec fn are_keys_of(keys: [Text], group: Group, shared: [Sighting]) -> Bool {
+spec fn are_keys_of(keys: [Text], group: Group, remaining: [Sighting]) -> Bool {
   opaque
   (every key in keys {
-    any variety, sighting in shared { group.holds(variety) and sighting.key == key }
+    any variety, sighting in remaining { group.holds(variety) and sighting.key == key }
   })
-    and every variety, sighting in shared {
+    and every variety, sighting in remaining {
       if group.holds(variety) { keys.has(sighting.key) }
     }
 }
@@ -142,10 +142,10 @@ proof fn keys_are_removed(
   aside: [Text],
   keys: [Text],
   group: Group,
-  shared: [Sighting],
+  remaining: [Sighting],
   renumbering: Renumbering,
 ) {
-  require are_keys_of(keys, group, shared), renumbering.numbers.size == shared.size
+  require are_keys_of(keys, group, remaining), renumbering.numbers.size == remaining.size
   require every variety, number in renumbering.numbers { (number is none) == group.holds(variety) }
-  claim adds_removed(aside + keys, aside, shared, renumbering)
+  claim adds_removed(aside + keys, aside, remaining, renumbering)
 }

@@ -19,12 +19,12 @@ test "narrowing gives what trimming and counting again does" (study: Study, mask
   trimmed = trim(phylogenies, Synonyms.new(), ["r"])
   keys = chosen(model.varieties(study.texts()[0]), mask).char_list().map(name => "{name}")
   removed: List<Size> =
-    keys.filter_map(key => trimmed.shared.find_where(variety => variety.key == key))
-  renumbering = Renumbering.without(group_of(removed, trimmed.shared.size))
+    keys.filter_map(key => trimmed.remaining.find_where(variety => variety.key == key))
+  renumbering = Renumbering.without(group_of(removed, trimmed.remaining.size))
 
   again = trim(phylogenies, Synonyms.new(), keys + ["r"])
   expect trimmed.narrowed(renumbering) == again
-  expect Tally.of(trimmed.trees, trimmed.shared.size)
+  expect Tally.of(trimmed.trees, trimmed.remaining.size)
       .narrowed(renumbering, proof_only(again.trees)).holders
-    == Tally.of(again.trees, again.shared.size).holders
+    == Tally.of(again.trees, again.remaining.size).holders
 }

@@ -12,12 +12,14 @@ const names_shown = 4
 // `earlier` names the inputs that are each an earlier consensus.
 pub fn summary(trimmed: Trimmed, earlier: [Text]) -> Text {
   trees = trimmed.trees.size.with_noun("tree", "trees")
-  var text = "{trees}, {trimmed.shared.size.with_noun("shared variety", "shared varieties")}\n"
+
+  // Those that are set aside aren't counted, since the report reads as if they had been deleted.
+  var text = "{trees}, {trimmed.remaining.size.with_noun("shared variety", "shared varieties")}\n"
   if trimmed.trees.size > 1 {
     for file in earlier { text.add(line("Earlier consensus, with one vote: {file}")) }
   }
 
-  for variety in trimmed.shared {
+  for variety in trimmed.remaining {
     others = variety.spellings.filter(spelling => spelling != variety.name)
     if not others.is_empty() {
       text.add(line("Read as {variety.name}: {others.join(", ")}"))
@@ -25,7 +27,9 @@ pub fn summary(trimmed: Trimmed, earlier: [Text]) -> Text {
   }
 
   for variety in trimmed.merged {
-    text.add(line("Counted once: {trimmed.shared[variety].name} (at neighboring tips of one tree)"))
+    text.add(
+      line("Counted once: {trimmed.remaining[variety].name} (at neighboring tips of one tree)")
+    )
   }
 
   for variety in trimmed.left_out {
@@ -49,7 +53,8 @@ pub fn places(set_aside: [SetAside], trimmed: Trimmed) -> Text {
 
     text.add(line("{entry.variety.name} ({reason})"))
     for place in entry.places.first_items(places_shown) {
-      names = place.varieties.first_items(names_shown).map(variety => trimmed.shared[variety].name)
+      names =
+        place.varieties.first_items(names_shown).map(variety => trimmed.remaining[variety].name)
       others = place.varieties.size - names.size
       more: Text = if others > 0 { " and {others} more" } else { "" }
       text.add(line("  {place.trees}/{trimmed.trees.size} {names.join(", ")}{more}"))
@@ -65,7 +70,7 @@ pub fn drawing(consensus: Consensus, trimmed: Trimmed) -> Text {
   for row in consensus.rows {
     margins.truncate(row.depth)
     label = match row.node {
-      :tip(variety) => printf.replace_control_chars(trimmed.shared[variety].name)
+      :tip(variety) => printf.replace_control_chars(trimmed.remaining[variety].name)
       :grouping(_, support) => "{support}/{trimmed.trees.size}"
     }
 
@@ -79,7 +84,7 @@ pub fn drawing(consensus: Consensus, trimmed: Trimmed) -> Text {
 pub fn agreement(ranking: Ranking, trimmed: Trimmed) -> Text {
   claim before unicode.format_table(rows, _) { rows == ranking_table(ranking, trimmed) }
 
-  wanderers = ranking.wanderers().map(variety => trimmed.shared[variety].name)
+  wanderers = ranking.wanderers().map(variety => trimmed.remaining[variety].name)
   "Disputed divisions: {ranking.disputes} of the trees' {ranking.divisions}\n"
     + line("Changing places: {if wanderers.is_empty() { "(none)" } else { wanderers.join(", ") }}")
     + "\nVarieties, by how much removing each one improves agreement\n"
@@ -91,7 +96,7 @@ pub fn ranking_table(ranking: Ranking, trimmed: Trimmed) -> List<List<Text>> {
   claim result.size == ranking.scores.size + 1
   claim every at, score in ranking.scores {
     result[at + 1] is [_, name, settled, left]
-      and name == trimmed.shared[score.variety].name
+      and name == trimmed.remaining[score.variety].name
       and settled == "{score.settled}"
       and left == "{ranking.disputes - score.settled}"
   }
@@ -100,7 +105,7 @@ pub fn ranking_table(ranking: Ranking, trimmed: Trimmed) -> List<List<Text>> {
   var rank = 1
   for at, score in ranking.scores {
     if at > 0 and score.settled < ranking.scores[at - 1].settled { rank = at + 1 }
-    name = trimmed.shared[score.variety].name
+    name = trimmed.remaining[score.variety].name
     rows.push(["{rank}", name, "{score.settled}", "{ranking.disputes - score.settled}"])
   }
 

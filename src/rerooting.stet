@@ -1,7 +1,7 @@
 // Proves that neither an input tree's root nor the order of its branches changes a count. The
 // command runs none of this.
 import ./analysis { Analysis }
-import ./census { Sighting, has_variety, is_shared, lists_shared, variety_of }
+import ./census { Sighting, has_variety, is_shared, lists_remaining, variety_of }
 import ./consensus { Row, is_grouping }
 import ./division { Division, has_another_on_each_side }
 import ./names { Synonyms }
@@ -86,13 +86,13 @@ pub proof fn counts_are_unchanged(
   // same groupings.
   claim if Analysis.of(first, synonyms, asked, false) returns one
       and Analysis.of(second, synonyms, asked, false) returns two {
-    have_same_keys(one.trimmed.shared, two.trimmed.shared)
+    have_same_keys(one.trimmed.remaining, two.trimmed.remaining)
       and have_same_counts(one.trimmed.trees, two.trimmed.trees)
       and have_same_groupings(one.consensus.rows, two.consensus.rows)
   }
 
   if Analysis.of(first, synonyms, asked, false) returns one {
-    stays_usable(first, second, one.trimmed.shared, synonyms, asked)
+    stays_usable(first, second, one.trimmed.remaining, synonyms, asked)
     if Analysis.of(second, synonyms, asked, false) returns two {
       same_counts(first, second, one.trimmed, two.trimmed, synonyms, asked)
     }

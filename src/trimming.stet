@@ -1,6 +1,6 @@
 // Trims the trees to the varieties that they all share, less any that are set aside.
 import ./census {
-  Census, Sighting, has_variety, is_shared, key_of, lists_set_aside, lists_shared, variety_of,
+  Census, Sighting, has_variety, is_shared, key_of, lists_set_aside, lists_remaining, variety_of,
 }
 import ./division { Division, has_another_on_each_side }
 import ./group { Group, Variety, group_exists, has_two }
@@ -11,10 +11,10 @@ import ./tree { Span, Tree, has_each_once, makes }
 
 part proofs/narrowing, proofs/trimming
 
-// The lists of varieties are in alphabetical order, and a Variety is a position in `shared`.
+// The lists of varieties are in alphabetical order, and a Variety is a position in `remaining`.
 pub data Trimmed {
-  shared: List<Sighting>,
-  set_aside: List<Sighting>,  // Every tree has these too, but they aren't in `shared`.
+  remaining: List<Sighting>,
+  set_aside: List<Sighting>,  // Every tree has these too, but they aren't in `remaining`.
   left_out: List<Sighting>,
   merged: List<Variety>,  // These were at several tips of some tree, side by side.
   unnamed_tips: Int,
@@ -33,34 +33,34 @@ pub fn trim(phylogenies: [Phylogeny], synonyms: Synonyms, aside: [Text] = []) ->
   }
 
   census = Census.of(phylogenies, synonyms, aside)
-  spec shared = census.shared
-  if census.shared.size < 2 and not census.set_aside.is_empty() { fail Problem.too_few_remain }
-  if census.shared.is_empty() { fail Problem.nothing_shared }
+  spec remaining = census.remaining
+  if census.remaining.size < 2 and not census.set_aside.is_empty() { fail Problem.too_few_remain }
+  if census.remaining.is_empty() { fail Problem.nothing_shared }
 
   var trees = List<Tree>(), merged = Set<Variety>()
   for number, phylogeny in phylogenies {
     invariant trees.size == number
 
     tips = phylogeny.tips.map(tip => census.variety_at(tip))
-    prove tips == varieties_in(phylogeny, shared, synonyms)
+    prove tips == varieties_in(phylogeny, remaining, synonyms)
     repeated = repeated_varieties(tips)
     if find_split(tips, phylogeny.clades, repeated) is some(variety) {
-      fail Problem.repeated(number, census.shared[variety].name)
+      fail Problem.repeated(number, census.remaining[variety].name)
     }
 
-    prove every variety in 0..shared.size {
+    prove every variety in 0..remaining.size {
       any tip in tips { tip == variety }
     } by {
-      prove has_variety(phylogeny, shared[variety].key, synonyms)
+      prove has_variety(phylogeny, remaining[variety].key, synonyms)
     }
 
     merged.extend(repeated)
-    trees.push(keep_first_tips(tips, phylogeny.clades, census.shared.size))
+    trees.push(keep_first_tips(tips, phylogeny.clades, census.remaining.size))
   }
 
   unnamed_tips = phylogenies.sum(phylogeny => phylogeny.tips.count(name => name is none))
   Trimmed {
-    shared: census.shared,
+    remaining: census.remaining,
     set_aside: census.set_aside,
     left_out: census.left_out,
     merged: merged.keys().sorted(),
@@ -72,13 +72,13 @@ pub fn trim(phylogenies: [Phylogeny], synonyms: Synonyms, aside: [Text] = []) ->
 // Sets more varieties aside. That's quicker than trimming the files' trees again, since no name has
 // to be looked up.
 pub fn Trimmed.narrowed(self, renumbering: Renumbering) -> Trimmed {
-  proved require renumbering.numbers.size == @shared.size
-  proved require every tree in @trees { tree.tips.size == @shared.size }
+  proved require renumbering.numbers.size == @remaining.size
+  proved require every tree in @trees { tree.tips.size == @remaining.size }
   claim is_narrowing(result, self, renumbering)
 
-  set_aside = (copy @set_aside) + renumbering.removed.map(variety => @shared[variety])
+  set_aside = (copy @set_aside) + renumbering.removed.map(variety => @remaining[variety])
   Trimmed {
-    shared: renumbering.kept.map(variety => @shared[variety]),
+    remaining: renumbering.kept.map(variety => @remaining[variety]),
     set_aside: set_aside.sorted_by(sighting => sighting.key[..]),
     left_out: copy @left_out,
     merged: @merged.filter_map(variety => renumbering.numbers[variety]),
@@ -98,58 +98,66 @@ fn narrow_tree(tree: Tree, renumbering: Renumbering) -> Tree {
   keep_first_tips(tips, tree.clades, renumbering.kept.size)
 }
 
-// No tree is lost. Each has every shared variety once and no other, and contains just the divisions
-// that its input makes of them.
+// No tree is lost. Each has every remaining variety once and no other, and contains just the
+// divisions that its input makes of them.
 pub spec fn is_trimming(
   trimmed: Trimmed,
   phylogenies: [Phylogeny],
   synonyms: Synonyms,
   aside: [Text],
 ) -> Bool {
-  lists_shared(trimmed.shared, phylogenies, synonyms, aside)
+  lists_remaining(trimmed.remaining, phylogenies, synonyms, aside)
     and lists_set_aside(trimmed.set_aside, phylogenies, synonyms, aside)
-    and not must_refuse(phylogenies, trimmed.shared, synonyms)
-    and not leaves_too_few(trimmed.shared, phylogenies, synonyms, aside)
+    and not must_refuse(phylogenies, trimmed.remaining, synonyms)
+    and not leaves_too_few(trimmed.remaining, phylogenies, synonyms, aside)
     and trimmed.trees.size == phylogenies.size
     and every number, tree in trimmed.trees {
-      has_each_once(tree.tips, trimmed.shared.size)
+      has_each_once(tree.tips, trimmed.remaining.size)
         and is_trimmed_from(
           tree,
-          varieties_in(phylogenies[number], trimmed.shared, synonyms),
+          varieties_in(phylogenies[number], trimmed.remaining, synonyms),
           phylogenies[number].clades,
         )
     }
 }
 
 pub spec fn is_unusable(phylogenies: [Phylogeny], synonyms: Synonyms, aside: [Text]) -> Bool {
-  any shared: List<Sighting> {
-    lists_shared(shared, phylogenies, synonyms, aside)
-      and (must_refuse(phylogenies, shared, synonyms)
-        or leaves_too_few(shared, phylogenies, synonyms, aside))
+  any remaining: List<Sighting> {
+    lists_remaining(remaining, phylogenies, synonyms, aside)
+      and (must_refuse(phylogenies, remaining, synonyms)
+        or leaves_too_few(remaining, phylogenies, synonyms, aside))
   }
 }
 
 // Some variety was set aside, and fewer than two remain.
 pub spec fn leaves_too_few(
-  shared: [Sighting],
+  remaining: [Sighting],
   phylogenies: [Phylogeny],
   synonyms: Synonyms,
   aside: [Text],
 ) -> Bool {
   opaque
-  shared.size < 2 and any key in aside { is_shared(key, phylogenies, synonyms) }
+  remaining.size < 2 and any key in aside { is_shared(key, phylogenies, synonyms) }
 }
 
-// The trees share nothing, or one of them has a shared variety in two places.
-pub spec fn must_refuse(phylogenies: [Phylogeny], shared: [Sighting], synonyms: Synonyms) -> Bool {
+// No variety remains, or one of the trees has a remaining variety in two places.
+pub spec fn must_refuse(
+  phylogenies: [Phylogeny],
+  remaining: [Sighting],
+  synonyms: Synonyms,
+) -> Bool {
   opaque
-  shared.is_empty() or any phylogeny in phylogenies {
-    is_ambiguous(varieties_in(phylogeny, shared, synonyms), phylogeny.clades)
+  remaining.is_empty() or any phylogeny in phylogenies {
+    is_ambiguous(varieties_in(phylogeny, remaining, synonyms), phylogeny.clades)
   }
 }
 
-pub spec fn varieties_in(phylogeny: Phylogeny, shared: [Sighting], synonyms: Synonyms) -> [Int?] {
-  phylogeny.tips.map(tip => variety_of(tip, shared, synonyms))
+pub spec fn varieties_in(
+  phylogeny: Phylogeny,
+  remaining: [Sighting],
+  synonyms: Synonyms,
+) -> [Int?] {
+  phylogeny.tips.map(tip => variety_of(tip, remaining, synonyms))
 }
 
 pub spec fn is_trimmed_from(tree: Tree, tips: [Int?], clades: [Span]) -> Bool {
@@ -160,7 +168,7 @@ pub spec fn is_trimmed_from(tree: Tree, tips: [Int?], clades: [Span]) -> Bool {
 }
 
 // Some branch has all the tips of the division's group on one side, and all those of the other
-// shared varieties on the other.
+// remaining varieties on the other.
 pub spec fn divides(tips: [Int?], clades: [Span], division: Division) -> Bool {
   any clade in clades {
     side_is(tips, clade, true, division.group) or side_is(tips, clade, false, division.group)

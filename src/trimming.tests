@@ -12,7 +12,7 @@ fn groups(trees: [Text]) -> List<Text> {
 
 test "varieties that some tree lacks are left out" {
   result = trimmed(["(cyabz)", "(zbca)", "(abc)"])
-  expect result.shared.map(sighting => sighting.name) == ["a", "b", "c"]
+  expect result.remaining.map(sighting => sighting.name) == ["a", "b", "c"]
   expect result.left_out.map(sighting => "{sighting.name}{sighting.trees}") == ["y1", "z2"]
 }
 
@@ -26,13 +26,13 @@ test "the nameless tip that's left when a tree with a stem is rerooted is trimme
 }
 
 test "spellings are reconciled before trimming, whichever comes first" {
-  expect trimmed(each(["(a)", "(A)"], ["(A)", "(a)"])).shared
+  expect trimmed(each(["(a)", "(A)"], ["(A)", "(a)"])).remaining
     == [Sighting { key: "a", name: "A", spellings: ["A", "a"], trees: 2 }]
 }
 
 test "synonyms are reconciled before trimming, even if no tree has the preferred name" {
   result = trim(PhyloXml.read(document_of(["(am)", "(mb)"]), :variety), Synonyms.parse("Zed,a,b"))
-  expect result.shared.map(sighting => sighting.name) == ["m", "Zed"]
+  expect result.remaining.map(sighting => sighting.name) == ["m", "Zed"]
   expect result.trees.map(tree => tree.tips) == [[1, 0], [0, 1]]
 }
 

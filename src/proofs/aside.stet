@@ -8,17 +8,17 @@ pub proof fn none_is_lost(
   synonyms: Synonyms,
   keys: [Text],
 ) {
-  require lists_shared(trimmed.shared, phylogenies, synonyms, keys)
+  require lists_remaining(trimmed.remaining, phylogenies, synonyms, keys)
   require lists_set_aside(trimmed.set_aside, phylogenies, synonyms, keys)
   require has_entry_for_each(entries, trimmed.set_aside)
-  claim accounts_for_each(trimmed.shared, entries, phylogenies, synonyms)
+  claim accounts_for_each(trimmed.remaining, entries, phylogenies, synonyms)
 
   prove every key: Text {
-    trimmed.shared.count(sighting => sighting.key == key)
+    trimmed.remaining.count(sighting => sighting.key == key)
         + trimmed.set_aside.count(sighting => sighting.key == key)
       == Int(is_shared(key, phylogenies, synonyms))
   } by {
-    counted_once(trimmed.shared, key)
+    counted_once(trimmed.remaining, key)
     counted_once(trimmed.set_aside, key)
   }
 }

@@ -2,18 +2,18 @@
 part of trimming
 
 pub spec fn is_narrowing(narrowed: Trimmed, trimmed: Trimmed, renumbering: Renumbering) -> Bool {
-  renumbering.numbers.size == trimmed.shared.size
-    and is_selection(narrowed.shared, trimmed.shared, renumbering.kept)
+  renumbering.numbers.size == trimmed.remaining.size
+    and is_selection(narrowed.remaining, trimmed.remaining, renumbering.kept)
     and (any leaving: List<Sighting> {
-      is_selection(leaving, trimmed.shared, renumbering.removed)
+      is_selection(leaving, trimmed.remaining, renumbering.removed)
         and is_permutation(narrowed.set_aside, trimmed.set_aside + leaving)
     })
     and renumbering.narrows_all(trimmed.trees, narrowed.trees)
 }
 
-spec fn is_selection(chosen: [Sighting], shared: [Sighting], varieties: [Variety]) -> Bool {
+spec fn is_selection(chosen: [Sighting], remaining: [Sighting], varieties: [Variety]) -> Bool {
   chosen.size == varieties.size and every at, variety in varieties {
-    variety < shared.size and chosen[at].key == shared[variety].key
+    variety < remaining.size and chosen[at].key == remaining[variety].key
   }
 }
 
@@ -21,12 +21,13 @@ spec fn is_selection(chosen: [Sighting], shared: [Sighting], varieties: [Variety
 pub spec fn adds_removed(
   more: [Text],
   aside: [Text],
-  shared: [Sighting],
+  remaining: [Sighting],
   renumbering: Renumbering,
 ) -> Bool {
   every key: Text {
     more.has(key)
-      == (aside.has(key) or any variety in renumbering.removed { shared.get(variety)?.key == key })
+      == (aside.has(key)
+        or any variety in renumbering.removed { remaining.get(variety)?.key == key })
   }
 }
 
@@ -57,12 +58,14 @@ pub proof fn stays_trimming(
 ) {
   require is_trimming(trimmed, phylogenies, synonyms, aside),
     is_narrowing(narrowed, trimmed, renumbering)
-  require adds_removed(more, aside, trimmed.shared, renumbering), renumbering.kept.size >= 2
+  require adds_removed(more, aside, trimmed.remaining, renumbering), renumbering.kept.size >= 2
   claim is_trimming(narrowed, phylogenies, synonyms, more)
 
-  rest_are_shared(narrowed.shared, trimmed.shared, renumbering, phylogenies, synonyms, aside, more)
+  rest_remain(
+    narrowed.remaining, trimmed.remaining, renumbering, phylogenies, synonyms, aside, more,
+  )
   prove every leaving: List<Sighting> {
-    if is_selection(leaving, trimmed.shared, renumbering.removed)
+    if is_selection(leaving, trimmed.remaining, renumbering.removed)
         and is_permutation(narrowed.set_aside, trimmed.set_aside + leaving) {
       lists_set_aside(narrowed.set_aside, phylogenies, synonyms, more)
     }
@@ -73,42 +76,42 @@ pub proof fn stays_trimming(
   }
 
   prove every number, phylogeny in phylogenies {
-    not is_ambiguous(varieties_in(phylogeny, narrowed.shared, synonyms), phylogeny.clades)
+    not is_ambiguous(varieties_in(phylogeny, narrowed.remaining, synonyms), phylogeny.clades)
       and is_trimmed_from(
         narrowed.trees[number],
-        varieties_in(phylogeny, narrowed.shared, synonyms),
+        varieties_in(phylogeny, narrowed.remaining, synonyms),
         phylogeny.clades,
       )
   } by {
-    tips = varieties_in(phylogeny, trimmed.shared, synonyms)
-    left = varieties_in(phylogeny, narrowed.shared, synonyms)
-    prove trimmed.shared.all_distinct(sighting => sighting.key)
-    prove every sighting in trimmed.shared { has_variety(phylogeny, sighting.key, synonyms) }
-    tips_are_renumbered(phylogeny, narrowed.shared, trimmed.shared, renumbering, synonyms)
+    tips = varieties_in(phylogeny, trimmed.remaining, synonyms)
+    left = varieties_in(phylogeny, narrowed.remaining, synonyms)
+    prove trimmed.remaining.all_distinct(sighting => sighting.key)
+    prove every sighting in trimmed.remaining { has_variety(phylogeny, sighting.key, synonyms) }
+    tips_are_renumbered(phylogeny, narrowed.remaining, trimmed.remaining, renumbering, synonyms)
     prove not is_ambiguous(tips, phylogeny.clades)
-    prove has_each_once(trimmed.trees[number].tips, trimmed.shared.size)
+    prove has_each_once(trimmed.trees[number].tips, trimmed.remaining.size)
     narrowing_keeps_tips(left, tips, phylogeny.clades, trimmed.trees[number], renumbering)
     prove renumbering.narrows(trimmed.trees[number], narrowed.trees[number])
   }
 
-  prove not must_refuse(phylogenies, narrowed.shared, synonyms)
-  prove not leaves_too_few(narrowed.shared, phylogenies, synonyms, more)
+  prove not must_refuse(phylogenies, narrowed.remaining, synonyms)
+  prove not leaves_too_few(narrowed.remaining, phylogenies, synonyms, more)
 }
 
-proof fn rest_are_shared(
+proof fn rest_remain(
   rest: [Sighting],
-  shared: [Sighting],
+  remaining: [Sighting],
   renumbering: Renumbering,
   phylogenies: [Phylogeny],
   synonyms: Synonyms,
   aside: [Text],
   more: [Text],
 ) {
-  require lists_shared(shared, phylogenies, synonyms, aside),
-    renumbering.numbers.size == shared.size
-  require is_selection(rest, shared, renumbering.kept),
-    adds_removed(more, aside, shared, renumbering)
-  claim lists_shared(rest, phylogenies, synonyms, more)
+  require lists_remaining(remaining, phylogenies, synonyms, aside),
+    renumbering.numbers.size == remaining.size
+  require is_selection(rest, remaining, renumbering.kept),
+    adds_removed(more, aside, remaining, renumbering)
+  claim lists_remaining(rest, phylogenies, synonyms, more)
 }
 
 proof fn removed_are_aside(
@@ -121,15 +124,15 @@ proof fn removed_are_aside(
   aside: [Text],
   more: [Text],
 ) {
-  require lists_shared(trimmed.shared, phylogenies, synonyms, aside),
+  require lists_remaining(trimmed.remaining, phylogenies, synonyms, aside),
     lists_set_aside(trimmed.set_aside, phylogenies, synonyms, aside)
-  require is_selection(leaving, trimmed.shared, renumbering.removed),
+  require is_selection(leaving, trimmed.remaining, renumbering.removed),
     is_permutation(set_aside, trimmed.set_aside + leaving)
-  require adds_removed(more, aside, trimmed.shared, renumbering)
+  require adds_removed(more, aside, trimmed.remaining, renumbering)
   claim lists_set_aside(set_aside, phylogenies, synonyms, more)
 
   joined = trimmed.set_aside + leaving
-  prove trimmed.shared.all_distinct(sighting => sighting.key)
+  prove trimmed.remaining.all_distinct(sighting => sighting.key)
   prove leaving.all_distinct(sighting => sighting.key)
   prove every sighting in leaving {
     is_shared(sighting.key, phylogenies, synonyms)
@@ -167,17 +170,18 @@ proof fn removed_are_aside(
 proof fn tips_are_renumbered(
   phylogeny: Phylogeny,
   rest: [Sighting],
-  shared: [Sighting],
+  remaining: [Sighting],
   renumbering: Renumbering,
   synonyms: Synonyms,
 ) {
-  require shared.all_distinct(sighting => sighting.key), renumbering.numbers.size == shared.size
-  require is_selection(rest, shared, renumbering.kept),
-    every sighting in shared { has_variety(phylogeny, sighting.key, synonyms) }
-  claim has_all(varieties_in(phylogeny, shared, synonyms), shared.size)
+  require remaining.all_distinct(sighting => sighting.key),
+    renumbering.numbers.size == remaining.size
+  require is_selection(rest, remaining, renumbering.kept),
+    every sighting in remaining { has_variety(phylogeny, sighting.key, synonyms) }
+  claim has_all(varieties_in(phylogeny, remaining, synonyms), remaining.size)
   claim are_renumbered(
     varieties_in(phylogeny, rest, synonyms),
-    varieties_in(phylogeny, shared, synonyms),
+    varieties_in(phylogeny, remaining, synonyms),
     renumbering,
   )
 }

@@ -4,20 +4,20 @@ part of rerooting
 proof fn stays_usable(
   first: [Phylogeny],
   second: [Phylogeny],
-  shared: [Sighting],
+  remaining: [Sighting],
   synonyms: Synonyms,
   aside: [Text],
 ) {
   require are_same_trees(first, second),
-    lists_shared(shared, first, synonyms, aside),
-    not must_refuse(first, shared, synonyms),
-    not leaves_too_few(shared, first, synonyms, aside)
+    lists_remaining(remaining, first, synonyms, aside),
+    not must_refuse(first, remaining, synonyms),
+    not leaves_too_few(remaining, first, synonyms, aside)
   claim every other: List<Sighting> {
-    not (lists_shared(other, second, synonyms, aside)
+    not (lists_remaining(other, second, synonyms, aside)
       and (must_refuse(second, other, synonyms) or leaves_too_few(other, second, synonyms, aside)))
   } by {
-    if lists_shared(other, second, synonyms, aside) {
-      all_alike(first, second, shared, other, synonyms, aside)
+    if lists_remaining(other, second, synonyms, aside) {
+      all_alike(first, second, remaining, other, synonyms, aside)
     }
   }
 
@@ -35,9 +35,9 @@ proof fn same_counts(
   require are_same_trees(first, second),
     is_trimming(one, first, synonyms, aside),
     is_trimming(two, second, synonyms, aside)
-  claim have_same_keys(one.shared, two.shared) and have_same_counts(one.trees, two.trees)
+  claim have_same_keys(one.remaining, two.remaining) and have_same_counts(one.trees, two.trees)
 
-  all_alike(first, second, one.shared, two.shared, synonyms, aside)
+  all_alike(first, second, one.remaining, two.remaining, synonyms, aside)
   prove every number in 0..first.size {
     every division: Division {
       one.trees[number].contains(division) == two.trees[number].contains(division)
@@ -48,62 +48,62 @@ proof fn same_counts(
 proof fn all_alike(
   first: [Phylogeny],
   second: [Phylogeny],
-  shared: [Sighting],
-  other_shared: [Sighting],
+  remaining: [Sighting],
+  other_remaining: [Sighting],
   synonyms: Synonyms,
   aside: [Text],
 ) {
   require are_same_trees(first, second)
-  require lists_shared(shared, first, synonyms, aside),
-    lists_shared(other_shared, second, synonyms, aside)
-  claim have_same_keys(shared, other_shared)
+  require lists_remaining(remaining, first, synonyms, aside),
+    lists_remaining(other_remaining, second, synonyms, aside)
+  claim have_same_keys(remaining, other_remaining)
   claim every number in 0..first.size {
-    are_alike(first[number], shared, second[number], other_shared, synonyms)
+    are_alike(first[number], remaining, second[number], other_remaining, synonyms)
   }
 
-  claim must_refuse(first, shared, synonyms) == must_refuse(second, other_shared, synonyms)
+  claim must_refuse(first, remaining, synonyms) == must_refuse(second, other_remaining, synonyms)
 
-  same_varieties(first, second, shared, other_shared, synonyms, aside)
+  same_varieties(first, second, remaining, other_remaining, synonyms, aside)
   prove every number in 0..first.size {
-    are_alike(first[number], shared, second[number], other_shared, synonyms)
+    are_alike(first[number], remaining, second[number], other_remaining, synonyms)
   } by {
-    keeps_meaning(first[number], shared, second[number], other_shared, synonyms)
-    keeps_meaning(second[number], other_shared, first[number], shared, synonyms)
+    keeps_meaning(first[number], remaining, second[number], other_remaining, synonyms)
+    keeps_meaning(second[number], other_remaining, first[number], remaining, synonyms)
   }
 }
 
 proof fn same_varieties(
   first: [Phylogeny],
   second: [Phylogeny],
-  shared: [Sighting],
-  other_shared: [Sighting],
+  remaining: [Sighting],
+  other_remaining: [Sighting],
   synonyms: Synonyms,
   aside: [Text],
 ) {
   require are_same_trees(first, second)
-  require lists_shared(shared, first, synonyms, aside),
-    lists_shared(other_shared, second, synonyms, aside)
-  claim have_same_keys(shared, other_shared)
+  require lists_remaining(remaining, first, synonyms, aside),
+    lists_remaining(other_remaining, second, synonyms, aside)
+  claim have_same_keys(remaining, other_remaining)
 
   same_members_sorted(
-    shared.map(sighting => sighting.key),
-    other_shared.map(sighting => sighting.key),
+    remaining.map(sighting => sighting.key),
+    other_remaining.map(sighting => sighting.key),
     (a, b) => a < b,
   )
 }
 
 spec fn are_alike(
   first: Phylogeny,
-  shared: [Sighting],
+  remaining: [Sighting],
   second: Phylogeny,
-  other_shared: [Sighting],
+  other_remaining: [Sighting],
   synonyms: Synonyms,
 ) -> Bool {
-  tips = varieties_in(first, shared, synonyms)
-  other_tips = varieties_in(second, other_shared, synonyms)
+  tips = varieties_in(first, remaining, synonyms)
+  other_tips = varieties_in(second, other_remaining, synonyms)
   is_ambiguous(tips, first.clades) == is_ambiguous(other_tips, second.clades)
     and every division: Division {
-      if division.group.variety_count == shared.size {
+      if division.group.variety_count == remaining.size {
         divides(tips, first.clades, division) == divides(other_tips, second.clades, division)
       }
     }
@@ -111,35 +111,35 @@ spec fn are_alike(
 
 proof fn keeps_meaning(
   from: Phylogeny,
-  shared: [Sighting],
+  remaining: [Sighting],
   to: Phylogeny,
-  other_shared: [Sighting],
+  other_remaining: [Sighting],
   synonyms: Synonyms,
 ) {
-  require keeps_branches(from, to), have_same_keys(shared, other_shared)
-  require shared.all_distinct(sighting => sighting.key)
-  require every sighting in shared { has_variety(from, sighting.key, synonyms) }
+  require keeps_branches(from, to), have_same_keys(remaining, other_remaining)
+  require remaining.all_distinct(sighting => sighting.key)
+  require every sighting in remaining { has_variety(from, sighting.key, synonyms) }
 
-  spec tips = varieties_in(from, shared, synonyms)
-  spec other_tips = varieties_in(to, other_shared, synonyms)
+  spec tips = varieties_in(from, remaining, synonyms)
+  spec other_tips = varieties_in(to, other_remaining, synonyms)
   claim if is_ambiguous(tips, from.clades) { is_ambiguous(other_tips, to.clades) }
   claim every division: Division {
-    if division.group.variety_count == shared.size and divides(tips, from.clades, division) {
+    if division.group.variety_count == remaining.size and divides(tips, from.clades, division) {
       divides(other_tips, to.clades, division)
     }
   }
 
   prove every tip in to.tips {
-    variety_of(tip, shared, synonyms) == variety_of(tip, other_shared, synonyms)
+    variety_of(tip, remaining, synonyms) == variety_of(tip, other_remaining, synonyms)
   }
 
-  prove every variety in 0..shared.size {
+  prove every variety in 0..remaining.size {
     any tip in tips { tip == variety }
   }
 
   keeps_ambiguity(from, tips, to, other_tips)
   prove every division: Division {
-    if division.group.variety_count == shared.size and divides(tips, from.clades, division) {
+    if division.group.variety_count == remaining.size and divides(tips, from.clades, division) {
       divides(other_tips, to.clades, division)
     }
   } by {
