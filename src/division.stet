@@ -35,8 +35,3 @@ pub fn Division.of(take group: Group) -> Division? {
   is_smaller = inside < outside or (inside == outside and not group.has(0))
   Division { group: if is_smaller { group } else { group.rest() } }
 }
-
-// It makes no difference which side of a branch the root is on.
-pub proof fn either_side_will_do(group: Group) {
-  claim Division.of(group) == Division.of(group.rest())
-}

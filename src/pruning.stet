@@ -77,7 +77,7 @@ pub fn Pruned.of(
 
     expected = tally.total_support() + best.gain
     renumbering = Renumbering.without(best.group)
-    if renumbering.kept.size < 2 { panic("pruning leaves usable trees usable") }
+    if renumbering.kept.size < 2 { panic("a round leaves two varieties or more") }
     spec before = trimmed
     trimmed = trimmed.narrowed(renumbering)
     spec aside = keys_aside(asked, rounds)
