@@ -42,54 +42,54 @@ def read(document: bytes, named_root: NamedRoot) -> list[Phylogeny]:
 
 def top_level_elements(document):
     """Yields each child of <phyloxml> as it ends. Files differ in whether they use the namespace, so it's removed."""
-    open_tags = []
+    ancestors = []
     try:
         for event, element in ElementTree.iterparse(io.BytesIO(document), ("start", "end")):
             if event == "start":
                 element.tag = element.tag.removeprefix(NAMESPACE)
-                check_place(element.tag, open_tags)
-                open_tags.append(element.tag)
+                check_nothing_is_skipped(event, element, ancestors)
+                ancestors.append(element.tag)
             else:
-                if open_tags.pop() not in DEFINED and open_tags[-1] in PARENTS:
-                    check_unknown(element)
-                if len(open_tags) == 1:
+                ancestors.pop()
+                check_nothing_is_skipped(event, element, ancestors)
+                if len(ancestors) == 1:
                     yield element
     # The last two are how the parser refuses an encoding.
     except (ElementTree.ParseError, LookupError, ValueError) as error:
         raise InvalidDocument(f"it can't be read as XML: {error}") from error
 
 
-def check_place(tag, ancestors):
-    """Unknown elements are passed over, so this refuses a tree, a branch or a tip that would go with them."""
+def check_nothing_is_skipped(event, element, ancestors):
+    """The reader passes over what it doesn't know, so this refuses a tree, a branch or a tip that would go with it.
+
+    It sees each element twice: at its start to judge its tag and its place, and at its end to judge what it holds.
+    `ancestors` has the tags of the elements around it. A tag that starts with "{" is in another namespace.
+    """
+    tag = element.tag
     if not ancestors:
         if tag != "phyloxml":
             raise InvalidDocument(f"it starts with <{tag}>, and not with <phyloxml>")
-    elif is_misplaced(tag, ancestors):
-        raise InvalidDocument(f"it has <{tag}> inside <{ancestors[-1]}>")
+        return
+
+    parent = ancestors[-1]
+    if event == "end":
+        if tag not in DEFINED and parent in PARENTS and not tag.startswith("{"):
+            for part in element.iter():
+                if part.tag.lower() in TREE_PARTS:
+                    found = f"<{part.tag}>" if part is element else f"<{part.tag}> inside <{tag}>"
+                    raise InvalidDocument(f"it has {found}, which phyloXML doesn't define")
+    elif tag in PARENTS:
+        if parent not in PARENTS[tag]:
+            raise InvalidDocument(f"it has <{tag}> inside <{parent}>")
+    elif tag in ("name", "taxonomy"):
+        # What has a name and stands where a clade could is a misspelt tip, unless it may have a name of its own.
+        may_have_name = parent in ("clade", "sequence", "taxonomy") or parent.startswith("{")
+        if not may_have_name and len(ancestors) > 1 and ancestors[-2] in PARENTS["clade"]:
+            raise InvalidDocument(f"it has <{tag}> inside <{parent}>")
     elif tag == INCLUDE:
         raise InvalidDocument("it includes another file, which can't be read from here")
     elif "phyloxml.org" in tag.lower():
         raise InvalidDocument(f"it has <{tag}>, but phyloXML's namespace is {NAMESPACE}")
-
-
-def is_misplaced(tag, ancestors):
-    parent = ancestors[-1]
-    if tag in PARENTS:
-        return parent not in PARENTS[tag]
-    # What has a name and stands where a clade could is a misspelt tip, unless it has a namespace of its own.
-    if tag in ("name", "taxonomy") and parent not in ("clade", "sequence", "taxonomy"):
-        return len(ancestors) > 1 and ancestors[-2] in PARENTS["clade"] and not parent.startswith("{")
-    return False
-
-
-def check_unknown(element):
-    """Refuses an element that phyloXML doesn't define, if it is or holds part of a tree and isn't another program's."""
-    if element.tag.startswith("{"):
-        return
-    for part in element.iter():
-        if part.tag.lower() in TREE_PARTS:
-            found = f"<{part.tag}>" if part is element else f"<{part.tag}> inside <{element.tag}>"
-            raise InvalidDocument(f"it has {found}, which phyloXML doesn't define")
 
 
 def flatten(phylogeny, number, named_root):
