@@ -66,30 +66,27 @@ def check_nothing_is_skipped(event, element, ancestors):
     `ancestors` has the tags of the elements around it. A tag that starts with "{" is in another namespace.
     """
     tag = element.tag
-    if not ancestors:
-        if tag != "phyloxml":
-            raise InvalidDocument(f"it starts with <{tag}>, and not with <phyloxml>")
-        return
-
-    parent = ancestors[-1]
     if event == "end":
-        if tag not in DEFINED and parent in PARENTS and not tag.startswith("{"):
+        if tag not in DEFINED and ancestors[-1] in PARENTS and not tag.startswith("{"):
             for part in element.iter():
                 if part.tag.lower() in TREE_PARTS:
                     found = f"<{part.tag}>" if part is element else f"<{part.tag}> inside <{tag}>"
                     raise InvalidDocument(f"it has {found}, which phyloXML doesn't define")
+    elif not ancestors:
+        if tag != "phyloxml":
+            raise InvalidDocument(f"it starts with <{tag}>, and not with <phyloxml>")
     elif tag in PARENTS:
-        if parent not in PARENTS[tag]:
-            raise InvalidDocument(f"it has <{tag}> inside <{parent}>")
-    elif tag in ("name", "taxonomy"):
-        # What has a name and stands where a clade could is a misspelt tip, unless it may have a name of its own.
-        may_have_name = parent in ("clade", "sequence", "taxonomy") or parent.startswith("{")
-        if not may_have_name and len(ancestors) > 1 and ancestors[-2] in PARENTS["clade"]:
-            raise InvalidDocument(f"it has <{tag}> inside <{parent}>")
-    elif tag == INCLUDE:
-        raise InvalidDocument("it includes another file, which can't be read from here")
-    elif "phyloxml.org" in tag.lower():
-        raise InvalidDocument(f"it has <{tag}>, but phyloXML's namespace is {NAMESPACE}")
+        if ancestors[-1] not in PARENTS[tag]:
+            raise InvalidDocument(f"it has <{tag}> inside <{ancestors[-1]}>")
+    elif tag in ("name", "taxonomy") and ancestors[-1] not in ("clade", "sequence", "taxonomy"):
+        # What has a name and stands where a clade could is a misspelt tip, unless it has a namespace of its own.
+        if len(ancestors) > 1 and ancestors[-2] in PARENTS["clade"] and not ancestors[-1].startswith("{"):
+            raise InvalidDocument(f"it has <{tag}> inside <{ancestors[-1]}>")
+    elif tag not in DEFINED:
+        if tag == INCLUDE:
+            raise InvalidDocument("it includes another file, which can't be read from here")
+        if "phyloxml.org" in tag.lower():
+            raise InvalidDocument(f"it has <{tag}>, but phyloXML's namespace is {NAMESPACE}")
 
 
 def flatten(phylogeny, number, named_root):
@@ -103,9 +100,11 @@ def flatten(phylogeny, number, named_root):
 
     # This is how a tree is written when it's rooted at one of its tips.
     may_be_tip = named_root == NamedRoot.variety and len(root.findall("clade")) == 1
-    root_name = name_of(root, number, species_tips) if may_be_tip else None
+    root_name, root_species = read_tip(root, number) if may_be_tip else (None, None)
     if root_name:
         tips.append(root_name)
+    if root_species:
+        species_tips.append(root_species)
 
     # Each entry is a clade to enter, or the start of one whose children have all been visited.
     pending = [root]
@@ -117,7 +116,10 @@ def flatten(phylogeny, number, named_root):
             pending.append(len(tips))
             pending.extend(reversed(children))
         else:
-            tips.append(name_of(entry, number, species_tips))
+            name, species = read_tip(entry, number)
+            tips.append(name)
+            if species:
+                species_tips.append(species)
 
     return Phylogeny(tips, clades, title_of(phylogeny), root_name, species_tips)
 
@@ -128,25 +130,24 @@ def title_of(phylogeny):
     return text_of(names[0]) if len(names) == 1 and not len(names[0]) else None
 
 
-def name_of(clade, number, species_tips):
-    """Returns the clade's name as a tip. If that's its species' name, the tip is added to `species_tips`."""
+def read_tip(clade, number):
+    """Returns the clade's name as a tip, and a SpeciesTip if that's its species' name. Either may be None."""
     if name := only_name([clade], "name", number):
-        return name
+        return name, None
     taxonomies = clade.findall("taxonomy")
     if species := names_in(taxonomies, "scientific_name", number):
-        species_tips.append(SpeciesTip(species[0], species[1:], cultivar_in(taxonomies, number)))
-        return species[0]
-    return variety_in(taxonomies, number)
+        return species[0], SpeciesTip(species[0], species[1:], cultivar_in(taxonomies, number))
+    return cultivar_name_in(taxonomies, number), None
 
 
-def variety_in(taxonomies, number):
+def cultivar_name_in(taxonomies, number):
     return only_name(taxonomies, "common_name", number) or only_name(taxonomies, "code", number)
 
 
 def cultivar_in(taxonomies, number):
     """One that would have to be guessed only matters if another tip has the same species."""
     try:
-        name = variety_in(taxonomies, number)
+        name = cultivar_name_in(taxonomies, number)
     except InvalidDocument as refusal:
         return Cultivar.unclear(refusal.reason)
     return Cultivar.named(name) if name else Cultivar.missing
