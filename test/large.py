@@ -4,31 +4,14 @@
 usage: large.py [VARIETIES TREES]
 """
 import csv
-import os
 import random
-import subprocess
 import sys
-import time
 import xml.etree.ElementTree as ElementTree
 from collections import Counter
 
-NAMESPACE = "{http://www.phyloxml.org}"
-sys.setrecursionlimit(100_000)
+from studies import NAMESPACE, balanced, ladder, run, write_trees
 
-
-def balanced(names, rng):
-    """Splits the names in the middle, or now and then just beside it."""
-    if len(names) == 1:
-        return names[0]
-    middle = len(names) // 2 + (len(names) > 3 and rng.random() < 0.05)
-    return [balanced(names[:middle], rng), balanced(names[middle:], rng)]
-
-
-def ladder(names, _rng):
-    tree = names[0]
-    for name in names[1:]:
-        tree = [tree, name]
-    return tree
+SHAPES = {"balanced": lambda tips, rng: balanced(tips, rng, noise=0.05), "ladder": lambda tips, _rng: ladder(tips)}
 
 
 def with_wanderer(tree, rng):
@@ -38,16 +21,6 @@ def with_wanderer(tree, rng):
         parent, side = parent[side], rng.randrange(2)
     parent[side] = [parent[side], 0]
     return tree
-
-
-def write(tree, out):
-    if isinstance(tree, int):
-        out.write(f"<clade><name>V{tree}</name><branch_length>0.1</branch_length></clade>")
-        return
-    out.write("<clade>")
-    for child in tree:
-        write(child, out)
-    out.write("</clade>")
 
 
 def clades(tree, found):
@@ -79,41 +52,33 @@ def read_back(clade, everyone, tips, supports):
 
 
 def check(shape, variety_count, tree_count):
-    rng, everyone, trees = random.Random(1), (1 << variety_count) - 1, []
-    with open("trees.xml", "w") as out:
-        out.write("<phyloxml>")
-        for _ in range(tree_count):
-            tree = with_wanderer(shape(range(1, variety_count), rng), rng)
-            trees.append([])
-            clades(tree, trees[-1])
-            out.write("<phylogeny>")
-            write(tree, out)
-            out.write("</phylogeny>")
-        out.write("</phyloxml>")
-
-    started = time.monotonic()
-    command = [os.environ["PROGRAM"], "trees.xml", "--out", "consensus.xml", "--ranking", "ranking.csv"]
-    report = subprocess.run(command, check=True, stdout=subprocess.PIPE, encoding="utf-8").stdout
-    print(f"{tree_count} {shape.__name__} trees of {variety_count}: {time.monotonic() - started:.1f} s")
+    rng, everyone = random.Random(1), (1 << variety_count) - 1
+    trees = [with_wanderer(SHAPES[shape](range(1, variety_count), rng), rng) for _ in range(tree_count)]
+    cuts = [[] for _ in trees]
+    for tree, masks in zip(trees, cuts):
+        clades(tree, masks)
+    write_trees(trees, lambda variety: f"V{variety}", tip_fields="<branch_length>0.1</branch_length>")
+    report, seconds = run("--out", "consensus.xml", "--ranking", "ranking.csv")
+    print(f"{tree_count} {shape} trees of {variety_count}: {seconds:.1f} s")
 
     tips, supports = [], {}
     root = ElementTree.parse("consensus.xml").find(f"{NAMESPACE}phylogeny/{NAMESPACE}clade")
     read_back(root, everyone, tips, supports)
-    counts = Counter(side for masks in trees for side in sides(masks, everyone))
+    counts = Counter(side for masks in cuts for side in sides(masks, everyone))
     assert sorted(tips) == list(range(variety_count))
     assert supports == {side: count for side, count in counts.items() if 2 * count > tree_count}
 
     ranking = [line.split() for line in report.splitlines()[-variety_count:]]
     assert ranking[0][1] == "V0", ranking[0]
     for _, name, _, left in [ranking[0], ranking[1], ranking[-1]]:
-        assert int(left) == disputes(trees, everyone - (1 << int(name[1:]))), name
+        assert int(left) == disputes(cuts, everyone - (1 << int(name[1:]))), name
 
     with open("ranking.csv", encoding="utf-8-sig", newline="") as saved:
         assert list(csv.reader(saved)) == [["Rank", "Variety", "Disputes settled", "Disputes left"]] + ranking
 
 
 if len(sys.argv) == 3:
-    check(balanced, int(sys.argv[1]), int(sys.argv[2]))
+    check("balanced", int(sys.argv[1]), int(sys.argv[2]))
 else:
-    check(balanced, 1000, 200)
-    check(ladder, 2001, 10)
+    check("balanced", 1000, 200)
+    check("ladder", 2001, 10)

@@ -3,37 +3,22 @@
 
 usage: prune.py [VARIETIES TREES]
 """
-import os
 import random
 import re
-import subprocess
 import sys
-import time
 from collections import Counter
 from itertools import groupby
 
+from studies import balanced, ladder, run, write_trees
+
+SHAPES = {
+    "balanced": lambda tips, rng: balanced(tips, rng, noise=0.02),
+    "noisy": lambda tips, rng: balanced(tips, rng, noise=0.3),
+    "ladder": lambda tips, _rng: ladder(tips),
+}
+
 # Ten wanderers, of which five move with their sisters.
 WANDERERS = [0, 1, 2, 3, 4, [5, 6], [[7, 8], 9]]
-sys.setrecursionlimit(100_000)
-
-
-def balanced(names, rng, noise=0.02):
-    """Splits the names in the middle, or now and then just beside it."""
-    if len(names) == 1:
-        return names[0]
-    middle = len(names) // 2 + (len(names) > 3 and rng.random() < noise)
-    return [balanced(names[:middle], rng, noise), balanced(names[middle:], rng, noise)]
-
-
-def noisy(names, rng):
-    return balanced(names, rng, 0.3)
-
-
-def ladder(names, _rng):
-    tree = names[0]
-    for name in names[1:]:
-        tree = [tree, name]
-    return tree
 
 
 def grow(shape, variety_count, rng):
@@ -41,7 +26,7 @@ def grow(shape, variety_count, rng):
     for lot in WANDERERS:
         at = rng.randrange(len(tips))
         tips[at] = [tips[at], lot]
-    return shape(tips, rng)
+    return SHAPES[shape](tips, rng)
 
 
 def name(variety):
@@ -50,24 +35,6 @@ def name(variety):
 
 def members(mask):
     return [variety for variety in range(mask.bit_length()) if mask >> variety & 1]
-
-
-def xml_of(tree, kept):
-    if isinstance(tree, int):
-        return f"<clade><name>{name(tree)}</name></clade>" if kept >> tree & 1 else ""
-    children = "".join([xml_of(child, kept) for child in tree])
-    return children and f"<clade>{children}</clade>"
-
-
-def run(trees, kept, *options):
-    """Returns the report on the trees with just these varieties, and the seconds that it took."""
-    with open("trees.xml", "w") as out:
-        phylogenies = "".join(f"<phylogeny>{xml_of(tree, kept)}</phylogeny>" for tree in trees)
-        out.write(f"<phyloxml>{phylogenies}</phyloxml>")
-    started = time.monotonic()
-    command = [os.environ["PROGRAM"], "trees.xml", *options]
-    report = subprocess.run(command, check=True, stdout=subprocess.PIPE, encoding="utf-8").stdout
-    return report, time.monotonic() - started
 
 
 def clades(tree, found):
@@ -120,9 +87,10 @@ def check(shape, variety_count, tree_count, tries_every_candidate=False):
     rng, kept = random.Random(variety_count), (1 << variety_count) - 1
     trees = [grow(shape, variety_count, rng) for _ in range(tree_count)]
     cuts = [clades(tree, []) for tree in trees]
-    report, seconds = run(trees, kept, "--prune")
+    write_trees(trees, name)
+    report, seconds = run("--prune")
     entries = re.findall(r"^V(\d+) \(round (\d+), gain (\d+)\)\n((?:  .*\n)+)", report, re.MULTILINE)
-    print(f"{tree_count} {shape.__name__} trees of {variety_count}: {len(entries)} set aside in {seconds:.1f} s")
+    print(f"{tree_count} {shape} trees of {variety_count}: {len(entries)} set aside in {seconds:.1f} s")
     assert entries
 
     support = total(cuts, kept)
@@ -141,14 +109,16 @@ def check(shape, variety_count, tree_count, tries_every_candidate=False):
 
     for variety, _, _, lines in entries:
         assert lines == place_lines(cuts, kept, int(variety)), variety
-    assert re.sub(r"Set aside, .*\n(.+\n)+\n", "", report) == run(trees, kept)[0]
+
+    write_trees(trees, lambda variety: name(variety) if kept >> variety & 1 else None)
+    assert re.sub(r"Set aside, .*\n(.+\n)+\n", "", report) == run()[0]
     return seconds
 
 
 if len(sys.argv) == 3:
-    check(balanced, int(sys.argv[1]), int(sys.argv[2]))
+    check("balanced", int(sys.argv[1]), int(sys.argv[2]))
 else:
-    for shape in (balanced, noisy, ladder):
+    for shape in SHAPES:
         # Pruning takes these across the end of a machine word.
         check(shape, 68, 8, tries_every_candidate=True)
         check(shape, 131, 5, tries_every_candidate=True)

@@ -4,17 +4,16 @@
 The studies aim at what small ones can't reach: more varieties than fit in one machine word, and
 trees that disagree about a branch with nearly half of the varieties on each side.
 """
-import os
 import random
-import subprocess
 import xml.etree.ElementTree as ElementTree
 from collections import Counter, defaultdict
 
-NAMESPACE = "{http://www.phyloxml.org}"
+from studies import NAMESPACE, run, write_trees
+
 VARIETY_COUNTS = [4, 5, 6, 7, 15, 16, 17, 63, 64, 65, 66, 127, 128, 129, 130, 193]
 
 
-def ladder(order, rng):
+def unrooted_ladder(order, rng):
     """Returns each node's neighbors. Tips are names and forks are numbers, and some forks have several tips."""
     neighbors, fork = defaultdict(list), 0
     for tip in order:
@@ -40,22 +39,22 @@ def study(names, middle_name, rng):
         # The first tree has no stray, so strays are never shared.
         for stray in range(rng.randrange(3) if number else 0):
             moved.insert(rng.randrange(len(moved)), f"stray{stray}")
-        trees.append(ladder(moved, rng))
+        trees.append(unrooted_ladder(moved, rng))
     return trees
 
 
-def xml_below(tree, node, parent, rng):
+def tree_below(tree, node, parent, rng):
     if isinstance(node, str):
-        return f"<clade><name>{node}</name></clade>"
+        return node
     children = [child for child in tree[node] if child != parent]
     rng.shuffle(children)
-    return "<clade>" + "".join(xml_below(tree, child, node, rng) for child in children) + "</clade>"
+    return [tree_below(tree, child, node, rng) for child in children]
 
 
-def xml_of(tree, rng):
+def rooted(tree, rng):
     """Roots the tree at any fork, with its branches in any order."""
     root = rng.choice([node for node in tree if isinstance(node, int)])
-    return f"<phylogeny>{xml_below(tree, root, None, rng)}</phylogeny>"
+    return tree_below(tree, root, None, rng)
 
 
 def cuts(tree, bits):
@@ -110,10 +109,8 @@ def check(variety_count, middle_variety):
     names = [f"V{number:03}" for number in range(variety_count)]
     bits, everyone = {name: 1 << at for at, name in enumerate(names)}, (1 << variety_count) - 1
     ladders = study(names, names[middle_variety], rng)
-    with open("ladders.xml", "w") as out:
-        out.write("<phyloxml>" + "".join(xml_of(tree, rng) for tree in ladders) + "</phyloxml>")
-    command = [os.environ["PROGRAM"], "ladders.xml", "--out", "saved.xml"]
-    report = subprocess.run(command, check=True, stdout=subprocess.PIPE, encoding="utf-8").stdout
+    write_trees([rooted(tree, rng) for tree in ladders])
+    report, _ = run("--out", "saved.xml")
 
     trees = [cuts(tree, bits) for tree in ladders]
     found = counts(trees, everyone)
