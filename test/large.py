@@ -7,8 +7,8 @@ import csv
 import random
 import sys
 import xml.etree.ElementTree as ElementTree
-from collections import Counter
 
+from divisions import consensus, cuts_of, disputes
 from studies import NAMESPACE, balanced, ladder, run, write_trees
 
 SHAPES = {"balanced": lambda tips, rng: balanced(tips, rng, noise=0.05), "ladder": lambda tips, _rng: ladder(tips)}
@@ -21,24 +21,6 @@ def with_wanderer(tree, rng):
         parent, side = parent[side], rng.randrange(2)
     parent[side] = [parent[side], 0]
     return tree
-
-
-def clades(tree, found):
-    """Adds each clade to `found` as a mask of its varieties, and returns the whole tree's."""
-    mask = 1 << tree if isinstance(tree, int) else sum([clades(child, found) for child in tree])
-    found.append(mask)
-    return mask
-
-
-def sides(masks, everyone):
-    """Returns the divisions of those varieties, each as the lesser mask of its two sides."""
-    lesser = {min(mask & everyone, ~mask & everyone) for mask in masks}
-    return {side for side in lesser if 2 <= side.bit_count() <= everyone.bit_count() - 2}
-
-
-def disputes(trees, everyone):
-    counts = Counter(side for masks in trees for side in sides(masks, everyone))
-    return sum(count for count in counts.values() if 2 * count <= len(trees))
 
 
 def read_back(clade, everyone, tips, supports):
@@ -54,9 +36,7 @@ def read_back(clade, everyone, tips, supports):
 def check(shape, variety_count, tree_count):
     rng, everyone = random.Random(1), (1 << variety_count) - 1
     trees = [with_wanderer(SHAPES[shape](range(1, variety_count), rng), rng) for _ in range(tree_count)]
-    cuts = [[] for _ in trees]
-    for tree, masks in zip(trees, cuts):
-        clades(tree, masks)
+    cuts = [cuts_of(tree) for tree in trees]
     write_trees(trees, lambda variety: f"V{variety}", tip_fields="<branch_length>0.1</branch_length>")
     report, seconds = run("--out", "consensus.xml", "--ranking", "ranking.csv")
     print(f"{tree_count} {shape} trees of {variety_count}: {seconds:.1f} s")
@@ -64,9 +44,8 @@ def check(shape, variety_count, tree_count):
     tips, supports = [], {}
     root = ElementTree.parse("consensus.xml").find(f"{NAMESPACE}phylogeny/{NAMESPACE}clade")
     read_back(root, everyone, tips, supports)
-    counts = Counter(side for masks in cuts for side in sides(masks, everyone))
     assert sorted(tips) == list(range(variety_count))
-    assert supports == {side: count for side, count in counts.items() if 2 * count > tree_count}
+    assert supports == consensus(cuts, everyone)
 
     ranking = [line.split() for line in report.splitlines()[-variety_count:]]
     assert ranking[0][1] == "V0", ranking[0]

@@ -9,6 +9,7 @@ import sys
 from collections import Counter
 from itertools import groupby
 
+from divisions import consensus, cuts_of
 from studies import balanced, ladder, run, write_trees
 
 SHAPES = {
@@ -35,23 +36,6 @@ def name(variety):
 
 def members(mask):
     return [variety for variety in range(mask.bit_length()) if mask >> variety & 1]
-
-
-def clades(tree, found):
-    """Adds each clade to `found` as a mask of its varieties, with the whole tree's last."""
-    found.append(1 << tree if isinstance(tree, int) else sum([clades(child, found)[-1] for child in tree]))
-    return found
-
-
-def consensus(cuts, kept):
-    counts = Counter()
-    for masks in cuts:
-        counts.update({min(mask & kept, ~mask & kept) for mask in masks if mask.bit_count() > 1})
-    return {
-        side: count
-        for side, count in counts.items()
-        if 2 * count > len(cuts) and 2 <= side.bit_count() <= kept.bit_count() - 2
-    }
 
 
 def total(cuts, kept):
@@ -86,7 +70,7 @@ def place_lines(cuts, kept, variety):
 def check(shape, variety_count, tree_count, tries_every_candidate=False):
     rng, kept = random.Random(variety_count), (1 << variety_count) - 1
     trees = [grow(shape, variety_count, rng) for _ in range(tree_count)]
-    cuts = [clades(tree, []) for tree in trees]
+    cuts = [cuts_of(tree) for tree in trees]
     write_trees(trees, name)
     report, seconds = run("--prune")
     entries = re.findall(r"^V(\d+) \(round (\d+), gain (\d+)\)\n((?:  .*\n)+)", report, re.MULTILINE)

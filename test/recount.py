@@ -6,8 +6,9 @@ trees that disagree about a branch with nearly half of the varieties on each sid
 """
 import random
 import xml.etree.ElementTree as ElementTree
-from collections import Counter, defaultdict
+from collections import defaultdict
 
+from divisions import consensus, counts, disputes
 from studies import NAMESPACE, run, write_trees
 
 VARIETY_COUNTS = [4, 5, 6, 7, 15, 16, 17, 63, 64, 65, 66, 127, 128, 129, 130, 193]
@@ -57,24 +58,12 @@ def rooted(tree, rng):
     return tree_below(tree, root, None, rng)
 
 
-def cuts(tree, bits):
+def ladder_cuts(tree, bits):
     """Returns the varieties on one side of each branch of a ladder, as masks."""
     masks = [0]
     for fork in sorted(node for node in tree if isinstance(node, int)):
         masks.append(masks[-1] + sum(bits.get(node, 0) for node in tree[fork]))
     return masks
-
-
-def counts(trees, everyone):
-    found = Counter()
-    for masks in trees:
-        lesser = {min(mask & everyone, ~mask & everyone) for mask in masks}
-        found.update(side for side in lesser if 2 <= side.bit_count() <= everyone.bit_count() - 2)
-    return found
-
-
-def disputes(trees, everyone):
-    return sum(count for count in counts(trees, everyone).values() if 2 * count <= len(trees))
 
 
 def read_drawing(report, bits):
@@ -112,16 +101,15 @@ def check(variety_count, middle_variety):
     write_trees([rooted(tree, rng) for tree in ladders])
     report, _ = run("--out", "saved.xml")
 
-    trees = [cuts(tree, bits) for tree in ladders]
-    found = counts(trees, everyone)
-    majority = sorted((side, count) for side, count in found.items() if 2 * count > len(trees))
+    cuts = [ladder_cuts(tree, bits) for tree in ladders]
+    majority = sorted(consensus(cuts, everyone).items())
     for tips, groupings in (read_drawing(report, bits), read_saved(bits)):
         assert sorted(tips) == names
         assert sorted((min(mask, everyone - mask), count) for mask, count in groupings) == majority
 
-    before = disputes(trees, everyone)
-    assert f"Disputed divisions: {before} of the trees' {found.total()}\n" in report
-    left = {name: disputes(trees, everyone - bits[name]) for name in names}
+    before = disputes(cuts, everyone)
+    assert f"Disputed divisions: {before} of the trees' {sum(counts(cuts, everyone).values())}\n" in report
+    left = {name: disputes(cuts, everyone - bits[name]) for name in names}
     assert [line.split() for line in report.splitlines()[-variety_count:]] == [
         [str(1 + sum(other < left[name] for other in left.values())), name, str(before - left[name]), str(left[name])]
         for name in sorted(names, key=left.get)
