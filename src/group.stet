@@ -150,6 +150,7 @@ pub fn Group.members(self) -> List<Variety> {
   var members = List<Variety>()
   members.reserve(@size)
   for at, word in @words {
+    // The members in the earlier words are listed.
     invariant lists_below(members, @words, 64 * at)
 
     var unlisted = word

@@ -99,7 +99,6 @@ pub proof fn fingerprints_match(first: Group, second: Group, kept: Group, pivot:
         == has_bit((second.words[at] ^ second_flip) & kept.words[at], bit)
     } by {
       prove holds(kept.words, 64 * at + bit) == has_bit(kept.words[at], bit)
-      prove holds(second.words, 64 * at + bit) == has_bit(second.words[at], bit)
     }
 
     same_bits(

@@ -262,6 +262,7 @@ proof fn adds_up(
       class_is_whole(tally, positions, side, removed, anchor)
     }
 
+    // Those that were counted again and the unaffected ones make up the whole total.
     prove lists_groupings(sides + rest, tally.trees, removed, anchor)
     prove total == (sides + rest).sum(side => support_left(side, tally.trees, removed, anchor))
   }

@@ -95,9 +95,6 @@ proof fn pool_is_complete(
   }
 
   prove every at in 0..numbers.size { is_listed(numbers, numbers[at]) }
-  prove every number: Int {
-    if is_listed(numbers, number) { 0 <= number < trees.size }
-  }
 
   prove every number in containing(trees, left) { is_listed(numbers, number) }
   same_members_sorted(numbers, containing(trees, left), (first, second) => first < second)
