@@ -3,7 +3,8 @@
 // Each destination is checked before the inputs are read, and again just before its save. Neither
 // may be an input. The two differ in three ways, which are all meant:
 // - --out replaces only an empty file or an earlier consensus. --ranking replaces any file but the
-//   run's own tree. That's what the second check is for, so the tree's doesn't look at the inputs.
+//   run's own tree. So the tree's second check looks at what the file holds by then, and the
+//   ranking's at which file it is.
 // - If a file can't be looked up, --out refuses the run at once. --ranking leaves it to be reported
 //   when that file is read or saved.
 // - The tree's second check refuses the run, since nothing is saved yet. The ranking's comes after
